@@ -1,0 +1,43 @@
+// fieldmap FOLDER
+//
+// Shows the mapping in FOLDER on the terminal until the user quits.
+import cli
+import io
+import screen_io { ScreenIo }
+import terminal
+import extra/term_ui as ui
+import ./app { App }
+import ./folder { Failure }
+import ./view
+
+// Maps old fixed-width fields to new ones, and shows what would be cut off, merged or lost.
+data Options { folder: cli.File }
+
+Options is cli.Cli { folder as "FOLDER" }
+
+// How long the program has to finish after a signal such as SIGTERM.
+const time_to_stop = 5s
+
+fn run(path: Path) -> ui.Ending {
+  var state = App { mapping: folder.read_mapping(path) }
+  (ending, received) = terminal.full_screen(time_to_stop, screen => with ScreenIo = screen.io() {
+    ui.run(edit state, (edit draft, edit provider) => with ui.View = edit provider {
+      view.show(edit draft)
+    })
+  }) catch e {
+    fail Failure { message: "can't use the terminal: {e}" }
+  }
+
+  // If a signal stopped the program, it exits by that signal once main has returned.
+  if received is some(signal) { Signals.exit_with_signal(signal) }
+  ending
+}
+
+fn main() -> u8 {
+  options = cli.read<Options>("fieldmap") catch e { return cli.report(e) }
+  ending = run(options.folder.path()) catch e { return io.report(1, "fieldmap: {e.message}") }
+  match ending {
+    :quit => 0
+    :interrupted => 130  // as a shell reports Ctrl-C
+  }
+}

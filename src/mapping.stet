@@ -1,0 +1,26 @@
+// The old layout, the new layout, and where each new field gets its value.
+import json { Json }
+import ./room { Room, Width }
+
+pub type Name = Text where not it.is_blank(), "can't be blank"
+
+// The old fields follow each other with no gaps, so a field's position comes from the widths.
+pub data OldField { name: Name, width: Width, is_key: Bool = false }
+
+// A key can't be blank either.
+pub type Role = key | required | optional
+
+pub data NewField { name: Name, room: Room, role: Role = :required, source: Text? = none }
+
+pub data Mapping { title: Text, old_fields: List<OldField> = [], new_fields: List<NewField> = [] }
+  where are_distinct(old_fields.map(field => field.name)), "two old fields have the same name",
+    are_distinct(new_fields.map(field => field.name)), "two new fields have the same name",
+    has_sources(old_fields, new_fields), "a source isn't one of the old fields"
+
+pub Mapping is Json { is_saved = true }
+
+fn are_distinct(names: [Text]) -> Bool { Set.of(names).size == names.size }
+
+fn has_sources(old_fields: [OldField], new_fields: [NewField]) -> Bool {
+  new_fields.all(field => field.source is none or old_fields.any(each => each.name == field.source))
+}

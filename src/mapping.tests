@@ -1,0 +1,23 @@
+fn decode(old_fields: Str, new_fields: Str) -> Mapping {
+  json.decode_saved<Mapping>(
+    "\{\"title\":\"T\",\"old_fields\":[{old_fields}],\"new_fields\":[{new_fields}]}"
+  )
+}
+
+const code = `{"name":"CODE","width":4}`
+const id = `{"name":"id","room":{"width":4},"source":"CODE"}`
+
+test "a new field is required, and counts bytes, unless the file says otherwise" {
+  expect decode(code, id).new_fields == [
+    NewField { name: "id", room: Room { width: 4, unit: :bytes }, role: :required, source: "CODE" },
+  ]
+}
+
+test "a file that doesn't make sense is refused" {
+  expect decode("{code},{code}", id) fails json.Error { .. }
+  expect decode(code, "{id},{id}") fails json.Error { .. }
+  expect decode("", id) fails json.Error { .. }
+  expect decode(`{"name":" ","width":4}`, "") fails json.Error { .. }
+  expect decode(`{"name":"CODE","width":0}`, "") fails json.Error { .. }
+  expect decode(`{"name":"CODE","width":4,"is_kye":true}`, "") fails json.Error { .. }
+}
