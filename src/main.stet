@@ -8,6 +8,7 @@ import terminal
 import extra/term_ui as ui
 import ./app { App }
 import ./folder { Failure }
+import ./trial { Trial }
 import ./view
 
 // Maps old fixed-width fields to new ones, and shows what would be cut off, merged or lost.
@@ -19,7 +20,8 @@ Options is cli.Cli { folder as "FOLDER" }
 const time_to_stop = 5s
 
 fn run(path: Path) -> ui.Ending {
-  var state = App { mapping: folder.read_mapping(path) }
+  mapping = folder.read_mapping(path)
+  var state = App { mapping, trial: Trial(mapping, folder.read_samples(path)) }
   (ending, received) = terminal.full_screen(time_to_stop, screen => with ScreenIo = screen.io() {
     ui.run(edit state, (edit draft, edit provider) => with ui.View = edit provider {
       view.show(edit draft)

@@ -15,8 +15,15 @@ const small_mapping = `
   }
   `
 
+const small_samples = "001Rabat   \r\n002Tanger  \r\n003Safi    \r\n"
+
 fn with_folder(scene: fn()) {
-  scenarios.run(main, autostart: false, files: [("work/mapping.json", small_mapping)], scene)
+  scenarios.run(
+    main,
+    autostart: false,
+    files: [("work/mapping.json", small_mapping), ("work/samples.txt", small_samples)],
+    scene,
+  )
 }
 
 fn screen(program: HostProcess) -> Text {
@@ -41,6 +48,7 @@ test "the mapping is shown, and q quits" with scenarios {
   with_folder(() => {
     program = open()
     expect screen(program).contains("Towns") and screen(program).contains("5 bytes")
+    expect screen(program).contains("2 converted") and screen(program).contains("1 rejected")
     program.type_text("q")
     expect program.wait_for_exit(5s) == 0
   })
@@ -67,5 +75,13 @@ test "a file that isn't a mapping is left alone" with scenarios {
     ended = run_command("work")
     expect ended.exit_code == 1 and ended.stderr.contains("isn't a valid mapping")
     expect read_file("work/mapping.json") == "shopping list"
+  })
+}
+
+test "samples that aren't UTF-8 are refused, not guessed at" with scenarios {
+  with_folder(() => {
+    write_file("work/samples.txt", concat(["001Rabat   \n002F", [u8(0xe8)], "s     \n"]))
+    ended = run_command("work")
+    expect ended.exit_code == 1 and ended.stderr.contains("line 2 of samples.txt isn't UTF-8")
   })
 }

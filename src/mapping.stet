@@ -24,3 +24,8 @@ fn are_distinct(names: [Text]) -> Bool { Set.of(names).size == names.size }
 fn has_sources(old_fields: [OldField], new_fields: [NewField]) -> Bool {
   new_fields.all(field => field.source is none or old_fields.any(each => each.name == field.source))
 }
+
+// Returns the position of the old field that this one is filled from.
+pub fn Mapping.source_index(self, field: NewField) -> Size? {
+  @old_fields.find_where(each => each.name == field.source)
+}

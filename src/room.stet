@@ -13,3 +13,13 @@ pub data Room is Json { width: Width, unit: Unit = :bytes }
 pub Room is Shown {
   fn text(self) -> Text { "{@width} {@unit.name}" }
 }
+
+pub fn Room.holds(self, text: Str) -> Bool {
+  match @unit {
+    :bytes => text.size <= @width
+    :chars => text.char_count() <= @width
+  }
+}
+
+// Spaces at the end of a fixed-width field aren't part of its value.
+pub fn without_padding(text: Str) -> Str { text.trim_end_chars(" ") }

@@ -12,6 +12,7 @@ const field_columns = [
 // This runs again after every key, so change the state only inside a handler.
 pub fn show(edit state: App) {
   ui.label(state.mapping.title, style: Style { bold: true })
+  ui.label("{state.trial.converted} converted, {state.trial.rejected} rejected")
   fields = state.mapping.new_fields
   state.field = ui.table_list("fields", field_columns, fields.size, state.field, (row, column) => {
     field = fields[row]

@@ -1,0 +1,61 @@
+// Converts one record.
+import unicode
+import ./mapping { Mapping, NewField, OldField }
+import ./room { without_padding }
+import ./values { Refused, Value }
+
+// Why a line doesn't fit the old layout.
+pub type Misfit = wrong_length(Size) | split_character(field: Text)
+
+// What became of one new field.
+pub type Cell = filled(Value) | refused(Refused)
+
+// There's an old value for each old field, and a cell for each new field.
+pub data Record { old_values: List<Text>, cells: List<Cell> }
+
+pub type Outcome = unreadable(Misfit) | read(Record)
+
+pub fn Outcome.is_converted(self) -> Bool {
+  self is :read(record) and record.cells.all(cell => cell is :filled(_))
+}
+
+// Every field is tried, even after one is refused, so that one problem doesn't hide another.
+pub fn convert(mapping: Mapping, line: Str) -> Outcome {
+  claim if result is :read(record) { record.cells.size == mapping.new_fields.size }
+
+  old_values = split(mapping.old_fields, line) catch misfit { return :unreadable(misfit) }
+  cells = mapping.new_fields.map(field => match mapping.source_index(field) {
+    some(index) => fill(field, old_values[index])
+    none => Cell.refused(Refused { reason: :no_source, at: "" })
+  })
+
+  :read(Record { old_values, cells })
+}
+
+fn split(fields: [OldField], line: Str) -> List<Text> {
+  length = line.char_count()
+  if length != fields.sum(field => field.width) { fail Misfit.wrong_length(length) }
+
+  var old_values = List<Text>(), start = 0
+  for field in fields {
+    text = line[start..].first_chars(field.width)
+    start += text.size
+    if unicode.grapheme_start(line, start) != start { fail Misfit.split_character(field.name) }
+    old_values.push(text)
+  }
+
+  old_values
+}
+
+pub fn fill(field: NewField, old_value: Str) -> Cell {
+  // Nothing is cut to make it fit: a value that's too long is refused.
+  claim if result is :filled(value) { field.room.holds(value.text) }
+
+  text = without_padding(old_value)
+  if field.role is not :optional and unicode.trim(text).is_empty() {
+    return :refused(Refused { reason: :blank, at: text })
+  }
+
+  if not field.room.holds(text) { return :refused(Refused { reason: :too_long, at: text }) }
+  :filled(Value { text })
+}

@@ -1,0 +1,38 @@
+import ./examples { towns }
+import ./room { Room }
+
+fn filled(text: Str) -> Cell { :filled(Value { text }) }
+
+test "a line is split by characters, and loses its padding" {
+  expect convert(towns(), "001Fès     ")
+    == :read(Record { old_values: ["001", "Fès     "], cells: [filled("001"), filled("Fès")] })
+}
+
+test "a line of the wrong length is unreadable" {
+  line = each("", "001Fès", "001Fès      ")
+  expect convert(towns(), line) == :unreadable(:wrong_length(line.char_count()))
+}
+
+test "an old field can't end between a letter and its accent" {
+  expect convert(towns(), "00e\u{301}Rabat  ") == :unreadable(:split_character("CODE"))
+}
+
+test "Arabic that fits as characters may be too long as bytes" {
+  in_chars = NewField { name: "name", room: Room { width: 5, unit: :chars } }
+  expect fill(in_chars, "فاس") == filled("فاس")
+  expect fill(NewField { ..in_chars, room: Room { width: 5 } }, "فاس")
+    == :refused(Refused { reason: :too_long, at: "فاس" })
+}
+
+test "only an optional field may be blank" {
+  field = NewField { name: "name", room: Room { width: 5 }, role: each(:key, :required) }
+  expect fill(field, each("  ", "\u{a0}")) is :refused(Refused { reason: :blank, .. })
+  expect fill(NewField { ..field, role: :optional }, "  ") == filled("")
+}
+
+test "a field with no source is refused, and the others are still tried" {
+  var unfinished = towns()
+  unfinished.new_fields[0].source = none
+  :read(record) = convert(unfinished, "001Rabat   ") else panic("it's readable")
+  expect record.cells == [Cell.refused(Refused { reason: :no_source, at: "" }), filled("Rabat")]
+}

@@ -1,0 +1,22 @@
+// One run of a mapping over all of the sample records.
+import ./mapping { Mapping }
+import ./records { Outcome }
+
+pub type Trial {
+  pub readonly outcomes: List<Outcome>,
+  pub readonly converted: Size,
+  pub readonly rejected: Size,
+}
+  claim @converted == @outcomes.count(outcome => outcome.is_converted())
+  claim @converted + @rejected == @outcomes.size
+
+pub fn Trial.new(mapping: Mapping, samples: [Text]) -> Trial {
+  // Every sample record is counted once, by its own outcome.
+  claim result.converted + result.rejected == samples.size
+  claim every i in 0..samples.size { result.outcomes[i] == records.convert(mapping, samples[i]) }
+
+  outcomes = samples.map(line => records.convert(mapping, line))
+  converted = outcomes.count(outcome => outcome.is_converted())
+  rejected = outcomes.count(outcome => not outcome.is_converted())
+  Trial { outcomes, converted, rejected }
+}

@@ -1,0 +1,13 @@
+// What can happen to one value on its way to a new field.
+
+// Why a value can't go into a new field.
+pub table Refusal | text: Str {
+  no_source       | "no source"
+  blank           | "blank"
+  too_long        | "too long"
+}
+
+pub data Value { text: Text }
+
+// `at` is the value as it was when it was refused.
+pub data Refused { reason: Refusal, at: Text }
