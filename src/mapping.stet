@@ -1,6 +1,7 @@
 // The old layout, the new layout, and where each new field gets its value.
 import json { Json }
 import ./room { Room, Width }
+import ./steps { Step }
 
 pub type Name = Text where not it.is_blank(), "can't be blank"
 
@@ -10,7 +11,13 @@ pub data OldField { name: Name, width: Width, is_key: Bool = false }
 // A key can't be blank either.
 pub type Role = key | required | optional
 
-pub data NewField { name: Name, room: Room, role: Role = :required, source: Text? = none }
+pub data NewField {
+  name: Name,
+  room: Room,
+  role: Role = :required,
+  source: Text? = none,
+  chain: List<Step> = [],
+}
 
 pub data Mapping { title: Text, old_fields: List<OldField> = [], new_fields: List<NewField> = [] }
   where are_distinct(old_fields.map(field => field.name)), "two old fields have the same name",

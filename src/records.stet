@@ -2,6 +2,7 @@
 import unicode
 import ./mapping { Mapping, NewField, OldField }
 import ./room { without_padding }
+import ./steps
 import ./values { Refused, Value }
 
 // Why a line doesn't fit the old layout.
@@ -51,11 +52,12 @@ pub fn fill(field: NewField, old_value: Str) -> Cell {
   // Nothing is cut to make it fit: a value that's too long is refused.
   claim if result is :filled(value) { field.room.holds(value.text) }
 
-  text = without_padding(old_value)
+  made = steps.run_chain(field.chain, old_value, field.room)
+  text = without_padding(made.text)
   if field.role is not :optional and unicode.trim(text).is_empty() {
     return :refused(Refused { reason: :blank, at: text })
   }
 
   if not field.room.holds(text) { return :refused(Refused { reason: :too_long, at: text }) }
-  :filled(Value { text })
+  :filled(Value { text, losses: made.losses })
 }

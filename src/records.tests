@@ -36,3 +36,13 @@ test "a field with no source is refused, and the others are still tried" {
   :read(record) = convert(unfinished, "001Rabat   ") else panic("it's readable")
   expect record.cells == [Cell.refused(Refused { reason: :no_source, at: "" }), filled("Rabat")]
 }
+
+test "a value that grows again after it's shortened is refused" {
+  field = NewField {
+    name: "name",
+    room: Room { width: 2, unit: :chars },
+    chain: [:shorten, :capitals],
+  }
+
+  expect fill(field, "aßc") == :refused(Refused { reason: :too_long, at: "ASS" })
+}

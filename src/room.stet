@@ -1,5 +1,6 @@
 // How much text a field has room for.
 import json { Json }
+import unicode
 
 pub const max_width = 9999
 
@@ -14,12 +15,30 @@ pub Room is Shown {
   fn text(self) -> Text { "{@width} {@unit.name}" }
 }
 
-pub fn Room.holds(self, text: Str) -> Bool {
+pub fn Room.measure(self, text: Str) -> Int {
   match @unit {
-    :bytes => text.size <= @width
-    :chars => text.char_count() <= @width
+    :bytes => text.size
+    :chars => text.char_count()
   }
 }
 
+pub fn Room.holds(self, text: Str) -> Bool { @measure(text) <= @width }
+
 // Spaces at the end of a fixed-width field aren't part of its value.
 pub fn without_padding(text: Str) -> Str { text.trim_end_chars(" ") }
+
+// Returns as much of the text as fits. It's cut between the characters that a person sees, so a
+// letter keeps its accents or its vowel marks, or goes with them.
+pub fn Room.shorten(self, text: Str) -> Str {
+  claim text.starts_with(result) and text.is_boundary(result.size)
+  claim if @holds(text) { result == text }
+  claim if @unit is :bytes { result.size <= @width }
+
+  if @holds(text) { return text }
+  limit = match @unit {
+    :bytes => @width
+    :chars => text.first_chars(@width).size
+  }
+
+  text[..unicode.grapheme_start(text, limit)]
+}

@@ -7,7 +7,13 @@ pub table Refusal | text: Str {
   too_long        | "too long"
 }
 
-pub data Value { text: Text }
+// What a value can lose, and still be accepted.
+pub table Loss    | text: Str {
+  shortened       | "shortened"
+  accents_removed | "accents removed"
+}
+
+pub data Value { text: Text, losses: List<Loss> = [] }
 
 // `at` is the value as it was when it was refused.
 pub data Refused { reason: Refusal, at: Text }

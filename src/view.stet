@@ -6,7 +6,8 @@ import ./app { App }
 const field_columns = [
   ui.TableColumn { title: "New field", width: :fit },
   ui.TableColumn { title: "Room", width: :fit },
-  ui.TableColumn { title: "Source" },
+  ui.TableColumn { title: "Source", width: :fit },
+  ui.TableColumn { title: "Steps" },
 ]
 
 // This runs again after every key, so change the state only inside a handler.
@@ -19,7 +20,8 @@ pub fn show(edit state: App) {
     match column {
       0 => ui.label(field.name)
       1 => ui.label("{field.room}")
-      else => ui.label(field.source else "none")
+      2 => ui.label(field.source else "none")
+      else => ui.label(field.chain.map(step => step.description()).join(", "))
     }
   })
 

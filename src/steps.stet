@@ -1,0 +1,70 @@
+// The steps that a value can be put through.
+import unicode
+import ./room { Room, without_padding }
+import ./values { Loss, Value }
+
+pub type Step = trim | capitals | remove_accents | strip_zeros | pad_zeros | shorten
+
+pub fn Step.description(self) -> Text {
+  match self {
+    :trim => "trim"
+    :capitals => "capitals"
+    :remove_accents => "remove accents"
+    :strip_zeros => "strip zeros"
+    :pad_zeros => "pad with zeros"
+    :shorten => "shorten"
+  }
+}
+
+pub fn run_chain(chain: [Step], old_value: Str, room: Room) -> Value {
+  var value = Value { text: old_value }
+  for step in chain {
+    (text, loss) = step.apply(value.text, room)
+    value.text = text
+    if loss is some(lost) { value.losses.push_unique(lost) }
+  }
+
+  value
+}
+
+// Returns the new text, and what was lost in making it.
+fn Step.apply(self, text: Str, room: Room) -> (Text, Loss?) {
+  match self {
+    :trim => (unicode.trim(text), none)
+    :capitals => (unicode.upper(text), none)
+    :remove_accents => remove_accents(text)
+    :strip_zeros => (strip_zeros(text), none)
+    :pad_zeros => (pad_zeros(text, room), none)
+    :shorten => {
+      kept = room.shorten(text)
+      (kept, if without_padding(kept) == without_padding(text) { none } else { :shortened })
+    }
+  }
+}
+
+// Arabic marks are outside this block, and stay: a hamza is part of its letter.
+fn is_accent(char: Char) -> Bool { char is '\u{300}'..='\u{36f}' }
+
+fn remove_accents(text: Str) -> (Text, Loss?) {
+  parts = unicode.nfd(text)
+  var plain = ""
+  for char in parts.chars {
+    if not is_accent(char) { plain.push_char(char) }
+  }
+
+  if plain == parts { (text, none) } else { (unicode.nfc(plain), :accents_removed) }
+}
+
+// A zero goes only if a digit follows it, so 000 is 0, and 00.5 is 0.5.
+fn strip_zeros(text: Str) -> Str {
+  var rest = text
+  while rest.strip_prefix("0") is some(after) and after.get(0) is some('0'..='9') { rest = after }
+  rest
+}
+
+// A blank stays blank, since a row of zeros would be a value that nobody entered.
+fn pad_zeros(text: Str, room: Room) -> Text {
+  value = without_padding(text)
+  if unicode.trim(value).is_empty() { return value }
+  "0".repeat(max(room.width - room.measure(value), 0)) + value
+}
