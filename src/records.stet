@@ -1,7 +1,7 @@
 // Converts one record.
 import unicode
 import ./mapping { Mapping, NewField, OldField }
-import ./room { without_padding }
+import ./room { is_blank, without_padding }
 import ./steps
 import ./values { Refused, Value }
 
@@ -52,9 +52,12 @@ pub fn fill(field: NewField, old_value: Str) -> Cell {
   // Nothing is cut to make it fit: a value that's too long is refused.
   claim if result is :filled(value) { field.room.holds(value.text) }
 
-  made = steps.run_chain(field.chain, old_value, field.room)
+  made = steps.run_chain(field.chain, old_value, field.room) catch refused {
+    return :refused(refused)
+  }
+
   text = without_padding(made.text)
-  if field.role is not :optional and unicode.trim(text).is_empty() {
+  if field.role is not :optional and is_blank(text) {
     return :refused(Refused { reason: :blank, at: text })
   }
 

@@ -42,3 +42,5 @@ pub fn Room.shorten(self, text: Str) -> Str {
 
   text[..unicode.grapheme_start(text, limit)]
 }
+
+pub fn is_blank(text: Str) -> Bool { unicode.trim(text).is_empty() }

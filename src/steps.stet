@@ -1,9 +1,19 @@
 // The steps that a value can be put through.
 import unicode
-import ./room { Room, without_padding }
-import ./values { Loss, Value }
+import ./amounts { AmountRule }
+import ./dates { DateRule }
+import ./room { Room, is_blank, without_padding }
+import ./values { Loss, Refused, Value }
 
-pub type Step = trim | capitals | remove_accents | strip_zeros | pad_zeros | shorten
+pub type Step =
+  | trim
+  | capitals
+  | remove_accents
+  | strip_zeros
+  | pad_zeros
+  | shorten
+  | date(DateRule)
+  | amount(AmountRule)
 
 pub fn Step.description(self) -> Text {
   match self {
@@ -13,9 +23,12 @@ pub fn Step.description(self) -> Text {
     :strip_zeros => "strip zeros"
     :pad_zeros => "pad with zeros"
     :shorten => "shorten"
+    :date(rule) => rule.description()
+    :amount(rule) => rule.description()
   }
 }
 
+// Fails with a Refused at the first step that can't take the value.
 pub fn run_chain(chain: [Step], old_value: Str, room: Room) -> Value {
   var value = Value { text: old_value }
   for step in chain {
@@ -39,6 +52,14 @@ fn Step.apply(self, text: Str, room: Room) -> (Text, Loss?) {
       kept = room.shorten(text)
       (kept, if without_padding(kept) == without_padding(text) { none } else { :shortened })
     }
+    // A blank isn't a wrong date or amount. The field's role says whether it may be blank.
+    :date(_) | :amount(_) if is_blank(text) => ("", none)
+    :date(rule) => {
+      date = rule.convert(unicode.trim(text)) else fail Refused { reason: :bad_date, at: text }
+      (date, none)
+    }
+    :amount(rule) => rule.convert(unicode.trim(text))
+      else fail Refused { reason: :bad_amount, at: text }
   }
 }
 
@@ -65,6 +86,6 @@ fn strip_zeros(text: Str) -> Str {
 // A blank stays blank, since a row of zeros would be a value that nobody entered.
 fn pad_zeros(text: Str, room: Room) -> Text {
   value = without_padding(text)
-  if unicode.trim(value).is_empty() { return value }
+  if is_blank(value) { return value }
   "0".repeat(max(room.width - room.measure(value), 0)) + value
 }

@@ -28,3 +28,13 @@ test "cutting off text is a loss, but cutting off padding isn't" {
   expect after([:shorten], "Tanger    ") == Value { text: "Tanger" }
   expect after([:shorten, :shorten], "Marrakech") == Value { text: "Marrak", losses: [:shortened] }
 }
+
+test "a date or an amount may be padded or blank, but not wrong" {
+  date = Step.date(DateRule { from: "YYYYMMDD", to: "DD/MM/YYYY" })
+  amount = Step.amount(AmountRule { old_places: 2, new_places: 1 })
+  expect after([date], "19560302  ").text == "02/03/1956"
+  expect after([amount], "  125") == Value { text: "1.2", losses: [:decimals_cut] }
+  expect after([each(date, amount)], "   ") == Value { text: "" }
+  expect after([:trim, date], " 1956") fails Refused { reason: :bad_date, at: "1956" }
+  expect after([amount], "N/A") fails Refused { reason: :bad_amount, at: "N/A" }
+}

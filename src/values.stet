@@ -5,12 +5,15 @@ pub table Refusal | text: Str {
   no_source       | "no source"
   blank           | "blank"
   too_long        | "too long"
+  bad_date        | "not a date"
+  bad_amount      | "not an amount"
 }
 
 // What a value can lose, and still be accepted.
 pub table Loss    | text: Str {
   shortened       | "shortened"
   accents_removed | "accents removed"
+  decimals_cut    | "decimals cut off"
 }
 
 pub data Value { text: Text, losses: List<Loss> = [] }
