@@ -21,3 +21,9 @@ test "a file that doesn't make sense is refused" {
   expect decode(`{"name":"CODE","width":0}`, "") fails json.Error { .. }
   expect decode(`{"name":"CODE","width":4,"is_kye":true}`, "") fails json.Error { .. }
 }
+
+test "a file can't give one code two replacements" {
+  field = `{"name":"id","room":{"width":4},"chain":[{"replace":{"codes":{"A":"1","B":"2"}}}]}`
+  expect decode(code, field).new_fields[0].chain[0].description() == "2 codes"
+  expect decode(code, field.replace(`"B"`, `"A"`)) fails json.Error { .. }
+}

@@ -51,6 +51,7 @@ fn split(fields: [OldField], line: Str) -> List<Text> {
 pub fn fill(field: NewField, old_value: Str) -> Cell {
   // Nothing is cut to make it fit: a value that's too long is refused.
   claim if result is :filled(value) { field.room.holds(value.text) }
+  claim if result is :filled(_) { steps.run_chain never failed }
 
   made = steps.run_chain(field.chain, old_value, field.room) catch refused {
     return :refused(refused)

@@ -1,3 +1,4 @@
+import ./codes { CodeTable }
 import ./examples { towns }
 import ./room { Room }
 
@@ -45,4 +46,15 @@ test "a value that grows again after it's shortened is refused" {
   }
 
   expect fill(field, "aßc") == :refused(Refused { reason: :too_long, at: "ASS" })
+}
+
+test "an unknown code is refused even in an optional field" {
+  field = NewField {
+    name: "kind",
+    room: Room { width: 5 },
+    role: :optional,
+    chain: [:replace(CodeTable {})],
+  }
+
+  expect fill(field, "X ") == :refused(Refused { reason: :unknown_code, at: "X" })
 }

@@ -1,6 +1,7 @@
 // The steps that a value can be put through.
 import unicode
 import ./amounts { AmountRule }
+import ./codes { CodeTable }
 import ./dates { DateRule }
 import ./room { Room, is_blank, without_padding }
 import ./values { Loss, Refused, Value }
@@ -14,6 +15,7 @@ pub type Step =
   | shorten
   | date(DateRule)
   | amount(AmountRule)
+  | replace(CodeTable)
 
 pub fn Step.description(self) -> Text {
   match self {
@@ -25,11 +27,14 @@ pub fn Step.description(self) -> Text {
     :shorten => "shorten"
     :date(rule) => rule.description()
     :amount(rule) => rule.description()
+    :replace(lookup) => lookup.description()
   }
 }
 
 // Fails with a Refused at the first step that can't take the value.
 pub fn run_chain(chain: [Step], old_value: Str, room: Room) -> Value {
+  claim if succeeds { Step.apply never failed }
+
   var value = Value { text: old_value }
   for step in chain {
     (text, loss) = step.apply(value.text, room)
@@ -42,6 +47,11 @@ pub fn run_chain(chain: [Step], old_value: Str, room: Room) -> Value {
 
 // Returns the new text, and what was lost in making it.
 fn Step.apply(self, text: Str, room: Room) -> (Text, Loss?) {
+  // An unknown code is refused, unless its table has a default.
+  claim if self is :replace(lookup) and not lookup.codes.has(without_padding(text)) {
+    if lookup.default is none { fails } else { succeeds and result.1 == :defaulted }
+  }
+
   match self {
     :trim => (unicode.trim(text), none)
     :capitals => (unicode.upper(text), none)
@@ -52,6 +62,7 @@ fn Step.apply(self, text: Str, room: Room) -> (Text, Loss?) {
       kept = room.shorten(text)
       (kept, if without_padding(kept) == without_padding(text) { none } else { :shortened })
     }
+    :replace(lookup) => lookup.replace(without_padding(text))
     // A blank isn't a wrong date or amount. The field's role says whether it may be blank.
     :date(_) | :amount(_) if is_blank(text) => ("", none)
     :date(rule) => {

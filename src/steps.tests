@@ -38,3 +38,25 @@ test "a date or an amount may be padded or blank, but not wrong" {
   expect after([:trim, date], " 1956") fails Refused { reason: :bad_date, at: "1956" }
   expect after([amount], "N/A") fails Refused { reason: :bad_amount, at: "N/A" }
 }
+
+const statuses: Map<Text, Text> = Map.of_pairs([("A", "OPEN"), ("F", "CLOSED")])
+
+test "a code is replaced once, whatever its padding" {
+  expect after([:replace(CodeTable { codes: statuses })], "F  ") == Value { text: "CLOSED" }
+  swapped = CodeTable { codes: Map.of_pairs([("A", "B"), ("B", "A")]) }
+  expect after([:replace(swapped)], "A").text == "B"
+}
+
+test "an unknown code is refused, even a blank or a near miss" {
+  code = each("X", "", "a", " A")
+  expect after([:replace(CodeTable { codes: statuses })], code) fails Refused {
+    reason: :unknown_code,
+    ..,
+  }
+}
+
+test "a default is used only for unknown codes, and is reported" {
+  step = Step.replace(CodeTable { codes: statuses, default: "OTHER" })
+  expect after([step, :trim], "X") == Value { text: "OTHER", losses: [:defaulted] }
+  expect after([step], "A") == Value { text: "OPEN" }
+}

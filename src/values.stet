@@ -7,6 +7,7 @@ pub table Refusal | text: Str {
   too_long        | "too long"
   bad_date        | "not a date"
   bad_amount      | "not an amount"
+  unknown_code    | "unknown code"
 }
 
 // What a value can lose, and still be accepted.
@@ -14,6 +15,7 @@ pub table Loss    | text: Str {
   shortened       | "shortened"
   accents_removed | "accents removed"
   decimals_cut    | "decimals cut off"
+  defaulted       | "given the default"
 }
 
 pub data Value { text: Text, losses: List<Loss> = [] }
