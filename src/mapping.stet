@@ -36,3 +36,7 @@ fn has_sources(old_fields: [OldField], new_fields: [NewField]) -> Bool {
 pub fn Mapping.source_index(self, field: NewField) -> Size? {
   @old_fields.find_where(each => each.name == field.source)
 }
+
+pub fn Mapping.has_keys(self) -> Bool {
+  @old_fields.any(field => field.is_key) and @new_fields.any(field => field.role is :key)
+}

@@ -11,13 +11,22 @@ pub type Misfit = wrong_length(Size) | split_character(field: Text)
 // What became of one new field.
 pub type Cell = filled(Value) | refused(Refused)
 
+// The values of a record's key fields, in order.
+pub type Key = List<Text>
+
+pub data KeyChange { old_key: Key, new_key: Key }
+
 // There's an old value for each old field, and a cell for each new field.
-pub data Record { old_values: List<Text>, cells: List<Cell> }
+pub data Record { old_values: List<Text>, cells: List<Cell>, key_change: KeyChange? }
 
 pub type Outcome = unreadable(Misfit) | read(Record)
 
 pub fn Outcome.is_converted(self) -> Bool {
   self is :read(record) and record.cells.all(cell => cell is :filled(_))
+}
+
+pub fn Outcome.key_change(self) -> read KeyChange? {
+  if self is :read(record) { record.key_change } else { none }
 }
 
 // Every field is tried, even after one is refused, so that one problem doesn't hide another.
@@ -30,7 +39,27 @@ pub fn convert(mapping: Mapping, line: Str) -> Outcome {
     none => Cell.refused(Refused { reason: :no_source, at: "" })
   })
 
-  :read(Record { old_values, cells })
+  key_change = find_key_change(mapping, old_values, cells)
+  :read(Record { old_values, cells, key_change })
+}
+
+// Returns none if the mapping has no keys, or a part of the new key was refused. Old keys differ if
+// any character does. New keys are compared in one normal form, since é is the same letter to a
+// person, and to many databases, however it's stored.
+fn find_key_change(mapping: Mapping, old_values: [Text], cells: [Cell]) -> KeyChange? {
+  if not mapping.has_keys() { return none }
+  var change = KeyChange { old_key: [], new_key: [] }
+  for index, field in mapping.old_fields {
+    if field.is_key { change.old_key.push(old_values[index]) }
+  }
+
+  for index, field in mapping.new_fields {
+    if field.role is not :key { continue }
+    :filled(value) = cells[index] else return none
+    change.new_key.push(unicode.nfc(value.text))
+  }
+
+  change
 }
 
 fn split(fields: [OldField], line: Str) -> List<Text> {

@@ -5,8 +5,11 @@ import ./room { Room }
 fn filled(text: Str) -> Cell { :filled(Value { text }) }
 
 test "a line is split by characters, and loses its padding" {
-  expect convert(towns(), "001Fès     ")
-    == :read(Record { old_values: ["001", "Fès     "], cells: [filled("001"), filled("Fès")] })
+  expect convert(towns(), "001Fès     ") == :read(Record {
+    old_values: ["001", "Fès     "],
+    cells: [filled("001"), filled("Fès")],
+    key_change: KeyChange { old_key: ["001"], new_key: ["001"] },
+  })
 }
 
 test "a line of the wrong length is unreadable" {

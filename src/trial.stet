@@ -1,14 +1,17 @@
 // One run of a mapping over all of the sample records.
+import ./keys
 import ./mapping { Mapping }
-import ./records { Outcome }
+import ./records { Key, Outcome }
 
 pub type Trial {
   pub readonly outcomes: List<Outcome>,
   pub readonly converted: Size,
   pub readonly rejected: Size,
+  pub readonly colliding_keys: Set<Key>,
 }
   claim @converted == @outcomes.count(outcome => outcome.is_converted())
   claim @converted + @rejected == @outcomes.size
+  claim @colliding_keys.is_empty() == not keys.has_collision(@outcomes)
 
 pub fn Trial.new(mapping: Mapping, samples: [Text]) -> Trial {
   // Every sample record is counted once, by its own outcome.
@@ -18,5 +21,6 @@ pub fn Trial.new(mapping: Mapping, samples: [Text]) -> Trial {
   outcomes = samples.map(line => records.convert(mapping, line))
   converted = outcomes.count(outcome => outcome.is_converted())
   rejected = outcomes.count(outcome => not outcome.is_converted())
-  Trial { outcomes, converted, rejected }
+  colliding_keys = keys.colliding_keys(outcomes)
+  Trial { outcomes, converted, rejected, colliding_keys }
 }
