@@ -1,4 +1,4 @@
-// fieldmap FOLDER
+// fieldmap FOLDER [--new branches|products|blank]
 //
 // Shows the mapping in FOLDER on the terminal until the user quits.
 import cli
@@ -8,18 +8,23 @@ import terminal
 import extra/term_ui as ui
 import ./app { App }
 import ./folder { Failure }
+import ./starters { Starter }
 import ./trial { Trial }
 import ./view
 
 // Maps old fixed-width fields to new ones, and shows what would be cut off, merged or lost.
-data Options { folder: cli.File }
+data Options {
+  folder: cli.File,   // holds mapping.json and samples.txt
+  starter: Starter?,  // start a new mapping in FOLDER
+}
 
-Options is cli.Cli { folder as "FOLDER" }
+Options is cli.Cli { folder as "FOLDER", starter as "--new" }
 
 // How long the program has to finish after a signal such as SIGTERM.
 const time_to_stop = 5s
 
-fn run(path: Path) -> ui.Ending {
+fn run(path: Path, starter: Starter?) -> ui.Ending {
+  if starter is some(chosen) { folder.create(path, chosen) }
   mapping = folder.read_mapping(path)
   var state = App { mapping, trial: Trial(mapping, folder.read_samples(path)) }
   (ending, received) = terminal.full_screen(time_to_stop, screen => with ScreenIo = screen.io() {
@@ -37,7 +42,10 @@ fn run(path: Path) -> ui.Ending {
 
 fn main() -> u8 {
   options = cli.read<Options>("fieldmap") catch e { return cli.report(e) }
-  ending = run(options.folder.path()) catch e { return io.report(1, "fieldmap: {e.message}") }
+  ending = run(options.folder.path(), options.starter) catch e {
+    return io.report(1, "fieldmap: {e.message}")
+  }
+
   match ending {
     :quit => 0
     :interrupted => 130  // as a shell reports Ctrl-C

@@ -85,3 +85,34 @@ test "samples that aren't UTF-8 are refused, not guessed at" with scenarios {
     expect ended.exit_code == 1 and ended.stderr.contains("line 2 of samples.txt isn't UTF-8")
   })
 }
+
+table Expected | starter: Starter | converted: Int | rejected: Int {
+  branches     | :branches        | 19             | 7
+  products     | :products        | 13             | 5
+  blank        | :blank           | 0              | 0
+}
+
+test "each starter opens" with scenarios {
+  expected = each(Expected.all)
+  with_folder(() => {
+    shown = screen(open("fresh --new {expected.starter.name}"))
+    expect shown.contains("{expected.converted} converted")
+    expect shown.contains("{expected.rejected} rejected")
+  })
+}
+
+test "starting anew never replaces a mapping or its samples" with scenarios {
+  with_folder(() => {
+    ended = run_command("work --new branches")
+    expect ended.exit_code == 1 and ended.stderr.contains("can't start a new mapping")
+    expect read_file("work/mapping.json") == small_mapping
+    expect read_file("work/samples.txt") == small_samples
+  })
+}
+
+test "it says how to start if there's no mapping" with scenarios {
+  with_folder(() => {
+    ended = run_command("elsewhere")
+    expect ended.exit_code == 1 and ended.stderr.contains("--new branches")
+  })
+}
