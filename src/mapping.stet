@@ -40,3 +40,5 @@ pub fn Mapping.source_index(self, field: NewField) -> Size? {
 pub fn Mapping.has_keys(self) -> Bool {
   @old_fields.any(field => field.is_key) and @new_fields.any(field => field.role is :key)
 }
+
+pub fn Mapping.old_length(self) -> Int { @old_fields.sum(field => field.width) }

@@ -1,6 +1,6 @@
 // Converts one record.
 import unicode
-import ./mapping { Mapping, NewField, OldField }
+import ./mapping { Mapping, NewField }
 import ./room { is_blank, without_padding }
 import ./steps
 import ./values { Refused, Value }
@@ -19,6 +19,11 @@ pub data KeyChange { old_key: Key, new_key: Key }
 // There's an old value for each old field, and a cell for each new field.
 pub data Record { old_values: List<Text>, cells: List<Cell>, key_change: KeyChange? }
 
+// A new field that has no source reads as a blank.
+pub fn Record.old_value(self, source: Size?) -> Str {
+  if source is some(index) { @old_values[index] } else { "" }
+}
+
 pub type Outcome = unreadable(Misfit) | read(Record)
 
 pub fn Outcome.is_converted(self) -> Bool {
@@ -33,7 +38,7 @@ pub fn Outcome.key_change(self) -> read KeyChange? {
 pub fn convert(mapping: Mapping, line: Str) -> Outcome {
   claim if result is :read(record) { record.cells.size == mapping.new_fields.size }
 
-  old_values = split(mapping.old_fields, line) catch misfit { return :unreadable(misfit) }
+  old_values = split(mapping, line) catch misfit { return :unreadable(misfit) }
   cells = mapping.new_fields.map(field => match mapping.source_index(field) {
     some(index) => fill(field, old_values[index])
     none => Cell.refused(Refused { reason: :no_source, at: "" })
@@ -62,12 +67,12 @@ fn find_key_change(mapping: Mapping, old_values: [Text], cells: [Cell]) -> KeyCh
   change
 }
 
-fn split(fields: [OldField], line: Str) -> List<Text> {
+fn split(mapping: Mapping, line: Str) -> List<Text> {
   length = line.char_count()
-  if length != fields.sum(field => field.width) { fail Misfit.wrong_length(length) }
+  if length != mapping.old_length() { fail Misfit.wrong_length(length) }
 
   var old_values = List<Text>(), start = 0
-  for field in fields {
+  for field in mapping.old_fields {
     text = line[start..].first_chars(field.width)
     start += text.size
     if unicode.grapheme_start(line, start) != start { fail Misfit.split_character(field.name) }

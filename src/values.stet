@@ -1,4 +1,5 @@
 // What can happen to one value on its way to a new field.
+import ./room { Room, without_padding }
 
 // Why a value can't go into a new field.
 pub table Refusal | text: Str {
@@ -22,3 +23,9 @@ pub data Value { text: Text, losses: List<Loss> = [] }
 
 // `at` is the value as it was when it was refused.
 pub data Refused { reason: Refusal, at: Text }
+
+// Says what the reason and the old value leave out.
+pub fn Refused.note(self, old_value: Str, room: Room) -> Text {
+  if @reason is :too_long { return "needs {room.measure(@at)} {room.unit.name}" }
+  if without_padding(@at) == without_padding(old_value) { "" } else { "by then \"{@at}\"" }
+}
