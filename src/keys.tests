@@ -41,6 +41,13 @@ test "leaving out part of the old key collides" {
   expect collisions(plan, ["001Rabat   ", "001Safi    "]) == [["001"]]
 }
 
+test "marking the wrong old field as the key doesn't hide a collision" {
+  var plan = keyed_by([:shorten], 2)
+  plan.old_fields[0].is_key = false
+  plan.old_fields[1].is_key = true
+  expect collisions(plan, ["001Rabat   ", "002Rabat   "]) == [["00"]]
+}
+
 test "the parts of a key don't run together" {
   var plan = towns()
   plan.new_fields[1].role = :key

@@ -42,3 +42,9 @@ pub fn Mapping.has_keys(self) -> Bool {
 }
 
 pub fn Mapping.old_length(self) -> Int { @old_fields.sum(field => field.width) }
+
+// Whatever feeds the new key counts as part of the old one, so that a field that was marked wrongly
+// can't hide a collision.
+pub fn Mapping.is_in_old_key(self, field: OldField) -> Bool {
+  field.is_key or @new_fields.any(each => each.role is :key and each.source == field.name)
+}

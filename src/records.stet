@@ -55,7 +55,7 @@ fn find_key_change(mapping: Mapping, old_values: [Text], cells: [Cell]) -> KeyCh
   if not mapping.has_keys() { return none }
   var change = KeyChange { old_key: [], new_key: [] }
   for index, field in mapping.old_fields {
-    if field.is_key { change.old_key.push(old_values[index]) }
+    if mapping.is_in_old_key(field) { change.old_key.push(old_values[index]) }
   }
 
   for index, field in mapping.new_fields {
