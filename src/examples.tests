@@ -1,5 +1,6 @@
 // Small mappings that several tests share.
 import ./mapping { Mapping, NewField, OldField }
+import ./review { Review }
 import ./room { Room }
 
 // An old record is a code of three characters and a name of eight.
@@ -15,4 +16,8 @@ pub fn towns() -> Mapping {
       NewField { name: "name", room: Room { width: 5 }, source: "NAME" },
     ],
   }
+}
+
+pub fn review_of(plan: Mapping, lines: [Str]) -> Review {
+  Review(plan, Frozen.of(lines.map(line => copy line)))
 }

@@ -168,7 +168,7 @@ fn add_field_problems(edit found: List<Problem>, plan: Mapping, index: Size, out
     }
   }
 
-  for kind, changes in by_kind { add(edit found, :new_field(field.name), kind, changes) }
+  for kind, changes in take by_kind { add(edit found, :new_field(field.name), kind, changes) }
 }
 
 fn add_left_behind(edit found: List<Problem>, plan: Mapping, index: Size, outcomes: [Outcome]) {

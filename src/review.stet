@@ -1,0 +1,70 @@
+// A mapping together with what it does to the samples, and its approval. A Review's mapping never
+// changes: an edit makes a new Review, which runs the samples again and isn't approved.
+import codec
+import json
+import sha256
+import ./keys
+import ./mapping { Mapping, Name }
+import ./problems { Problem }
+import ./records
+import ./trial { Trial }
+
+// The fingerprint says which mapping and samples were approved, since files can be edited by hand.
+pub data Approval { by: Name, at: Moment, fingerprint: Text }
+
+pub table Blocker   | text: Str {
+  collision         | "different keys become equal"
+  no_keys           | "both layouts need a key"
+  no_source         | "a new field has no source"
+  nothing_converted | "no sample record converts"
+}
+
+// The large parts are Frozen, since the interface copies its state at each key.
+pub type Review {
+  pub readonly mapping: Mapping,
+  pub readonly samples: Frozen<List<Text>>,
+  pub readonly trial: Frozen<Trial>,
+  pub readonly problems: Frozen<List<Problem>>,
+  pub readonly approval: Approval? = none,
+}
+  // The trial is of this mapping, on these samples.
+  claim @trial.outcomes.size == @samples.size
+  claim every i in 0..@samples.size { @trial.outcomes[i] == records.convert(@mapping, @samples[i]) }
+  // An approved mapping never makes two different keys equal.
+  claim @approval is none or not keys.has_collision(@trial.outcomes)
+
+pub fn Review.new(take plan: Mapping, take samples: Frozen<List<Text>>) -> Review {
+  claim identical(result.mapping, plan) and result.samples == samples and result.approval is none
+
+  trial = Trial(plan, samples.value)
+  found = problems.find(plan, samples.value, trial)
+  Review { mapping: plan, samples, trial: Frozen.of(trial), problems: Frozen.of(found) }
+}
+
+// All but the first stop an approval whose keys were never really tried.
+pub fn Review.blocker(self) -> Blocker? {
+  claim (result == :collision) == keys.has_collision(@trial.outcomes)
+
+  if not @trial.colliding_keys.is_empty() { return :collision }
+  if not @mapping.has_keys() { return :no_keys }
+  if @mapping.new_fields.any(field => field.source is none) { return :no_source }
+  if @trial.converted == 0 { return :nothing_converted }
+  none
+}
+
+pub fn Review.approve(edit self, by: Name, at: Moment) {
+  claim fails == ((old self).blocker() is not none)
+  claim if succeeds { @approval is not none }
+
+  if @blocker() is some(blocker) { fail blocker }
+  @approval = Approval { by, at, fingerprint: @fingerprint() }
+}
+
+// Takes up an earlier approval, if it was for just this mapping and these samples.
+pub fn Review.restore(edit self, approval: Approval) {
+  if @blocker() is none and approval.fingerprint == @fingerprint() { @approval = approval }
+}
+
+fn Review.fingerprint(self) -> Text {
+  codec.hex(sha256.sha256(json.encode(@mapping) + json.encode(@samples.value)))
+}

@@ -1,0 +1,51 @@
+import ./examples { review_of, towns }
+
+const good = ["001Rabat   ", "002Tanger  "]
+
+test "a mapping may be approved though it rejects some records" {
+  var review = review_of(towns(), good)
+  review.approve("Salma", Moment.epoch())
+  expect review.trial.rejected == 1 and review.approval?.by == "Salma"
+}
+
+test "a collision blocks approval, however few records it's in" {
+  var plan = towns()
+  plan.new_fields[0].chain = [:trim]
+  var review = review_of(plan, ["001Rabat   ", "002Safi    ", " 12Tanger  ", "12 Essaouir"])
+  expect review.approve("Salma", Moment.epoch()) fails :collision
+  expect review.approval is none
+}
+
+test "keys that were never tried block approval" {
+  var no_old_key = towns(), no_new_key = towns(), no_source = towns()
+  no_old_key.old_fields[0].is_key = false
+  no_new_key.new_fields[0].role = :required
+  no_source.new_fields[1].source = none
+  expect review_of(each(no_old_key, no_new_key), good).blocker() == :no_keys
+  expect review_of(no_source, good).blocker() == :no_source
+  expect review_of(towns(), []).blocker() == :nothing_converted
+  expect review_of(towns(), ["001"]).blocker() == :nothing_converted
+}
+
+fn is_restored(plan: Mapping, lines: [Str]) -> Bool {
+  var first = review_of(towns(), good), second = review_of(plan, lines)
+  first.approve("Salma", Moment.epoch()) catch _ { panic("nothing blocks it") }
+  second.restore(first.approval else panic("it's approved"))
+  second.approval is not none
+}
+
+test "an approval holds only for the same mapping and samples" {
+  var wider = towns()
+  wider.new_fields[1].room.width = 6
+  expect is_restored(towns(), good)
+  expect not is_restored(wider, good)
+  expect not is_restored(towns(), good[..1])
+}
+
+test "a made-up approval with the right fingerprint doesn't get past a collision" {
+  var plan = towns()
+  plan.new_fields[0].chain = [:trim]
+  var review = review_of(plan, [" 12Rabat   ", "12 Safi    "])
+  review.restore(Approval { by: "Nobody", at: Moment.epoch(), fingerprint: review.fingerprint() })
+  expect review.approval is none
+}
