@@ -8,9 +8,9 @@ import terminal
 import extra/term_ui as ui
 import ./app { App }
 import ./folder { Failure }
+import ./review { Review }
+import ./screen/view
 import ./starters { Starter }
-import ./trial { Trial }
-import ./view
 
 // Maps old fixed-width fields to new ones, and shows what would be cut off, merged or lost.
 data Options {
@@ -26,7 +26,7 @@ const time_to_stop = 5s
 fn run(path: Path, starter: Starter?) -> ui.Ending {
   if starter is some(chosen) { folder.create(path, chosen) }
   mapping = folder.read_mapping(path)
-  var state = App { mapping, trial: Trial(mapping, folder.read_samples(path)) }
+  var state = App { review: Review(mapping, Frozen.of(folder.read_samples(path))) }
   (ending, received) = terminal.full_screen(time_to_stop, screen => with ScreenIo = screen.io() {
     ui.run(edit state, (edit draft, edit provider) => with ui.View = edit provider {
       view.show(edit draft)

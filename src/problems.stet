@@ -31,7 +31,7 @@ pub data Change { before: Text, after: Text? = none, note: Text = "" }
 // `records` has the position of each record in which this happened.
 pub data Example { change: Change, records: List<Size> }
 
-pub data Problem { subject: Subject, kind: Kind, examples: List<Example> }
+pub data Problem { subject: Subject, kind: Kind, examples: List<Example>, record_count: Int }
   where not examples.is_empty()
 
 pub fn Subject.label(self) -> Text {
@@ -63,8 +63,6 @@ pub fn Kind.effect(self) -> Effect {
   }
 }
 
-pub fn Problem.record_count(self) -> Int { @examples.sum(example => example.records.size) }
-
 // The records in which each change happened, in the order that the changes were first seen.
 type Changes = Map<Change, List<Size>>
 
@@ -88,7 +86,8 @@ fn add(edit found: List<Problem>, subject: Subject, kind: Kind, take changes: Ch
 
   // Values that became the same are shown together.
   if kind is :collision | :merged { examples.sort_by(example => example.change.after else "") }
-  found.push(Problem { subject, kind, examples })
+  record_count = examples.sum(example => example.records.size)
+  found.push(Problem { subject, kind, examples, record_count })
 }
 
 fn key_text(key: Key) -> Text { key.join("|") }

@@ -41,6 +41,22 @@ pub fn Review.new(take plan: Mapping, take samples: Frozen<List<Text>>) -> Revie
   Review { mapping: plan, samples, trial: Frozen.of(trial), problems: Frozen.of(found) }
 }
 
+// `shortened` counts values, and `colliding` counts different old keys.
+pub data Counts { converted: Int, rejected: Int, shortened: Int, colliding: Int }
+
+pub fn Review.counts(self) -> Counts {
+  Counts {
+    converted: @trial.converted,
+    rejected: @trial.rejected,
+    shortened: @problems.sum(each => if each.kind == :lost(:shortened) {
+      each.record_count
+    } else {
+      0
+    }),
+    colliding: @problems.sum(each => if each.kind is :collision { each.examples.size } else { 0 }),
+  }
+}
+
 // All but the first stop an approval whose keys were never really tried.
 pub fn Review.blocker(self) -> Blocker? {
   claim (result == :collision) == keys.has_collision(@trial.outcomes)

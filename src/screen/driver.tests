@@ -1,0 +1,40 @@
+// Runs the view with no terminal.
+import json
+import extra/term_ui as ui
+import ../app { App }
+import ../mapping { Mapping }
+import ../review { Review }
+import ../starters { Starter }
+import ./view
+
+pub const up = "\x1b[A"
+pub const down = "\x1b[B"
+pub const right = "\x1b[C"
+pub const left = "\x1b[D"
+pub const escape = "\x1b"
+pub const erase = "\x15"  // Ctrl-U empties an input.
+
+pub data Driver { state: App, session: ui.Session }
+
+pub fn open(starter: Starter) -> Driver {
+  (mapping_bytes, samples_bytes) = starter.files()
+  plan = json.decode_saved<Mapping>(mapping_bytes) catch e { panic("{e}") }
+  samples = samples_bytes.utf8_lossy().lines().map(line => copy line)
+  Driver {
+    state: App { review: Review(plan, Frozen.of(samples)) },
+    session: ui.Session.new((80, 24)),
+  }
+}
+
+// Types the keys, and returns what the screen then shows.
+pub fn Driver.press(edit self, keys: Str = "") -> Text {
+  @session.send_keys(keys)
+  frame =
+    @session.render((edit provider) => with ui.View = edit provider { view.show(edit @state) })
+  frame.text()
+}
+
+// Like `press`, but with each run of spaces as one, so that a test doesn't depend on column widths.
+pub fn Driver.words(edit self, keys: Str = "") -> Text {
+  @press(keys).lines().map(line => line.words().list().join(" ")).join("\n")
+}

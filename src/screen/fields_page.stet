@@ -1,0 +1,67 @@
+// The mapping table, with a row for each new field.
+import extra/term_ui as ui
+import extra/tui { Style }
+import ../app { App }
+import ../mapping { NewField }
+import ../problems { Kind }
+import ../review { Review }
+import ./problems_page
+import ./styles
+
+const columns = [
+  ui.TableColumn { title: "New field", width: :at_most(18) },
+  ui.TableColumn { title: "Room", width: :fit },
+  ui.TableColumn { title: "Source", width: :at_most(14) },
+  ui.TableColumn { title: "Steps" },
+  ui.TableColumn { title: "Fail", width: :fit, align: :right },
+  ui.TableColumn { title: "Lose", width: :fit, align: :right },
+  ui.TableColumn { title: "Merge", width: :fit, align: :right },
+]
+
+pub fn show(edit state: App) {
+  count = state.review.mapping.new_fields.size
+  ui.panel("", height: :fill, () => {
+    state.cursor.field = ui.table_list(
+      "fields",
+      columns,
+      count,
+      state.cursor.field,
+      (row, column) => {
+        cell(state.review, state.review.mapping.new_fields[row], column)
+      },
+    )
+  })
+
+  if state.review.mapping.new_fields.get(state.cursor.field) is some(field) {
+    problems_page.field_panel(state.review, field)
+  }
+}
+
+fn cell(review: Review, field: NewField, column: Size) {
+  match column {
+    0 => ui.label(if field.role is :key { "{field.name} (key)" } else { field.name })
+    1 => ui.label("{field.room}", align: :right)
+    2 => if field.source is some(name) {
+      ui.label(name)
+    } else {
+      ui.label("none", style: styles.bad)
+    }
+    3 => ui.label(field.chain.map(step => step.description()).join(" › "))
+    4 => tally(review, field, styles.bad, kind => kind is :refused(_))
+    5 => tally(review, field, styles.lossy, kind => kind is :lost(_))
+    else => tally(review, field, styles.lossy, kind => kind is :merged)
+  }
+}
+
+fn tally(review: Review, field: NewField, style: Style, is_counted: fn(Kind) -> Bool) {
+  count = review.problems.sum(problem => {
+    if problem.subject == :new_field(field.name) and is_counted(problem.kind) {
+      problem.record_count
+    } else {
+      0
+    }
+  })
+
+  if count == 0 { return ui.label("·", style: styles.muted, align: :right) }
+  ui.label("{count}", style: style, align: :right)
+}

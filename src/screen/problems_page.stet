@@ -1,0 +1,112 @@
+// Every problem, and the examples of the one that's selected.
+import unicode
+import extra/term_ui as ui
+import extra/tui { Run, Style }
+import ../app { App }
+import ../mapping { NewField }
+import ../problems { Example, Kind, Problem }
+import ../review { Review }
+import ../wording { quoted, record_numbers, visible }
+import ./styles
+
+const columns = [
+  ui.TableColumn { title: "Field", width: :at_most(18) },
+  ui.TableColumn { title: "Problem" },
+  ui.TableColumn { title: "Effect", width: :fit },
+  ui.TableColumn { title: "Records", width: :fit, align: :right },
+]
+
+pub fn show(edit state: App) {
+  found = state.review.problems
+  if found.is_empty() {
+    return ui.panel(
+      "",
+      height: :fill,
+      () => ui.label("The samples show no problems.", style: styles.good),
+    )
+  }
+
+  ui.panel("", height: :fill, () => {
+    state.cursor.problem = ui.table_list(
+      "problems",
+      columns,
+      found.size,
+      state.cursor.problem,
+      (row, column) => {
+        problem = found[row]
+        match column {
+          0 => ui.label(problem.subject.label())
+          1 => ui.label(problem.kind.label())
+          2 => ui.label(problem.kind.effect().text, style: styles.of_effect(problem.kind.effect()))
+          else => ui.label("{problem.record_count}", align: :right)
+        }
+      },
+    )
+  })
+
+  problem = found[state.cursor.problem]
+  ui.panel("Examples (Tab to scroll)", height: :fill, () => {
+    ui.component("{state.cursor.problem}", () => {
+      ui.scroll_list(
+        "examples",
+        problem.examples.size,
+        at => example_line(problem.kind, problem.examples[at]),
+      )
+    })
+  })
+}
+
+// Shows the first examples of each of one new field's problems.
+pub fn field_panel(review: Review, field: NewField) {
+  ui.panel("What happens to {field.name}", height: :percent(40), () => {
+    ui.scroll("problems of {field.name}", takes_focus: false, () => field_problems(review, field))
+  })
+}
+
+fn field_problems(review: Review, field: NewField) {
+  count = review.problems.count(problem => is_about(problem, field))
+  if count == 0 { ui.label("No problems in the samples.", style: styles.good) }
+  shown = match count {
+    1 => 6
+    2 => 2
+    else => 1
+  }
+
+  for problem in review.problems.value {
+    if not is_about(problem, field) { continue }
+    more = if problem.examples.size > shown { " (more under Problems)" } else { "" }
+    ui.label(
+      "{problem.record_count.with_noun("record", "records")}: {problem.kind.label()}{more}",
+      style: styles.of_effect(problem.kind.effect()),
+    )
+    for example in problem.examples.first_items(shown) { example_line(problem.kind, example) }
+  }
+}
+
+fn is_about(problem: Problem, field: NewField) -> Bool {
+  problem.subject == :new_field(field.name) or (problem.subject is :key and field.role is :key)
+}
+
+fn example_line(kind: Kind, example: Example) {
+  change = example.change
+  var runs: List<Run> = [
+    Run { text: "  {record_numbers(example.records, 2).pad_end(4)} ", style: styles.muted },
+  ]
+  runs.append(old_value_runs(kind, change.before, change.after else ""))
+  if change.after is some(after) { runs.push(Run { text: " → {quoted(after)}" }) }
+  runs.push(Run { text: " {visible(change.note)}", style: styles.muted })
+  ui.styled_text(runs)
+}
+
+// The part that's cut off is marked, if the rest was left as it was.
+fn old_value_runs(kind: Kind, before: Str, after: Str) -> List<Run> {
+  if kind == :lost(:shortened) and unicode.trim(before).strip_prefix(after) is some(cut) {
+    return [
+      Run { text: "\"{visible(after)}" },
+      Run { text: visible(cut), style: Style { ..styles.bad, underline: true } },
+      Run { text: "\"" },
+    ]
+  }
+
+  [Run { text: quoted(before) }]
+}

@@ -1,0 +1,16 @@
+// The colors, and what each means.
+import extra/tui { Style }
+import ../problems { Effect }
+
+pub const good = Style { color: :green }
+pub const bad = Style { color: :red }
+pub const lossy = Style { color: :yellow }
+pub const strong = Style { bold: true }
+pub const muted = Style { dim: true }
+
+pub fn of_effect(effect: Effect) -> Style {
+  match effect {
+    :blocks_approval | :rejects => bad
+    :loses | :warns => lossy
+  }
+}

@@ -1,0 +1,66 @@
+// The whole screen: the counts at the top, one page below them, and the keys at the bottom.
+import extra/term_ui as ui
+import extra/tui { Run, Style }
+import ../app { App, Tab }
+import ../review { Review }
+import ./fields_page
+import ./problems_page
+import ./styles
+
+// This runs again after every key, so change the state only inside a handler.
+pub fn show(edit state: App) {
+  title_line(state.review)
+  counts_line(state)
+  tab_line(edit state)
+  match state.tab {
+    :mapping => fields_page.show(edit state)
+    :problems => problems_page.show(edit state)
+  }
+
+  if ui.is_pressed(:char('q'), help: "quit") { ui.quit() }
+  ui.key_help()
+}
+
+fn title_line(review: Review) {
+  ui.row(gap: 2, () => {
+    ui.label(review.mapping.title, style: styles.strong, width: :fill)
+    if review.blocker() is some(blocker) {
+      ui.label(" Blocked: {blocker.text} ", style: Style { ..styles.bad, reverse: true })
+    } else {
+      ui.label("Ready to approve", style: styles.good)
+    }
+  })
+}
+
+fn counts_line(state: App) {
+  counts = state.review.counts()
+  ui.styled_text(
+    runs: [
+      Run { text: "{state.review.samples.size.with_noun("record", "records")}:" },
+      count(counts.converted, "converted", styles.good),
+      count(counts.rejected, "rejected", styles.bad),
+      count(counts.shortened, "shortened", styles.lossy),
+      count(counts.colliding, "keys collide", styles.bad),
+    ],
+    wraps: false,
+  )
+}
+
+fn count(number: Int, what: Str, style: Style) -> Run {
+  Run { text: "  {number} {what}", style: if number == 0 { styles.muted } else { style } }
+}
+
+fn tab_line(edit state: App) {
+  ui.row(gap: 1, () => {
+    for index, tab in Tab.all {
+      style = if tab == state.tab {
+        Style { bold: true, reverse: true, color: :cyan }
+      } else {
+        Style {}
+      }
+
+      ui.label(" {index + 1} {tab.title} ", style: style)
+      if ui.is_pressed(:char(Char(u8('1' + index)))) { state.tab = tab }
+    }
+  })
+}

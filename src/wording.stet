@@ -1,0 +1,31 @@
+// How values are written for people, on the screen and in the export.
+import unicode
+
+// Spells out whatever couldn't be seen, or could disturb the text around it.
+pub fn visible(text: Str) -> Text {
+  var shown = ""
+  for char in text.chars {
+    is_hidden = char.is_unsafe_to_print()
+      or unicode.is_default_ignorable(char)
+      or (char.is_space() and char != ' ')
+    if is_hidden {
+      shown.add("‹U+{Int(char).hex(4).upper_ascii()}›")
+    } else {
+      shown.push_char(char)
+    }
+  }
+
+  shown
+}
+
+pub fn quoted(text: Str) -> Text { "\"{visible(text)}\"" }
+
+// Records are numbered as the lines of samples.txt are.
+pub fn record_numbers(positions: [Size], at_most: Size) -> Text {
+  listed = positions.first_items(at_most).map(at => "#{at + 1}").join(" ")
+  if positions.size > at_most { "{listed} +{positions.size - at_most}" } else { listed }
+}
+
+expect quoted("Fès\u{a0}\u{200f}\x1b ") == "\"Fès‹U+00A0›‹U+200F›‹U+001B› \""
+expect record_numbers([0, 4], 2) == "#1 #5"
+expect record_numbers([0, 4, 8, 9], 2) == "#1 #5 +2"
