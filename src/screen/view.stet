@@ -5,6 +5,7 @@ import ../app { App, Tab }
 import ../review { Review }
 import ./fields_page
 import ./problems_page
+import ./records_page
 import ./styles
 
 // This runs again after every key, so change the state only inside a handler.
@@ -15,6 +16,7 @@ pub fn show(edit state: App) {
   match state.tab {
     :mapping => fields_page.show(edit state)
     :problems => problems_page.show(edit state)
+    :records => records_page.show(edit state)
   }
 
   if ui.is_pressed(:char('q'), help: "quit") { ui.quit() }
