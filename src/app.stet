@@ -1,5 +1,6 @@
 // The state of the interface, and what the user can do to it. There are no ports here.
-import ./review { Review }
+import ./mapping { Mapping }
+import ./review { Counts, Document, Review }
 
 pub table Tab | title: Str {
   mapping     | "Mapping"
@@ -10,7 +11,33 @@ pub table Tab | title: Str {
 // The selected row of each list.
 pub data Cursor { field: Size = 0, problem: Size = 0, record: Size = 0 }
 
-pub data App { review: Review, tab: Tab = :mapping, cursor: Cursor = Cursor {} }
+pub data App {
+  review: Review,
+  // What undo goes back to, the latest last.
+  earlier: List<Frozen<Document>> = [],
+  // The counts before the last edit, to show what it did.
+  counts_before: Counts? = none,
+  tab: Tab = :mapping,
+  cursor: Cursor = Cursor {},
+}
+
+// Every edit goes through here, and runs the samples again. If `change` fails, nothing changes.
+pub fn App.revise<E>(edit self, change: fn(edit Mapping) fails E) {
+  var plan = copy @review.mapping
+  change(edit plan)
+  if plan == @review.mapping { return }
+  @earlier.push(Frozen.of(@review.document()))
+  @show(Review(plan, @review.samples))
+}
+
+pub fn App.undo(edit self) {
+  if @earlier.pop() is some(document) { @show(Review.open(document.value, @review.samples)) }
+}
+
+fn App.show(edit self, take review: Review) {
+  @counts_before = @review.counts()
+  @review = review
+}
 
 // After the last record, it goes on from the first.
 pub fn App.select_next_rejected(edit self) {

@@ -12,6 +12,9 @@ import ./trial { Trial }
 // The fingerprint says which mapping and samples were approved, since files can be edited by hand.
 pub data Approval { by: Name, at: Moment, fingerprint: Text }
 
+// What an analyst has decided. Everything else in a Review can be worked out again from this.
+pub data Document { mapping: Mapping, approval: Approval? = none }
+
 pub table Blocker   | text: Str {
   collision         | "different keys become equal"
   no_keys           | "both layouts need a key"
@@ -40,6 +43,14 @@ pub fn Review.new(take plan: Mapping, take samples: Frozen<List<Text>>) -> Revie
   found = problems.find(plan, samples.value, trial)
   Review { mapping: plan, samples, trial: Frozen.of(trial), problems: Frozen.of(found) }
 }
+
+pub fn Review.open(document: Document, take samples: Frozen<List<Text>>) -> Review {
+  var review = Review(document.mapping, samples)
+  if document.approval is some(approval) { review.restore(approval) }
+  review
+}
+
+pub fn Review.document(self) -> Document { Document { mapping: @mapping, approval: @approval } }
 
 // `shortened` counts values, and `colliding` counts different old keys.
 pub data Counts { converted: Int, rejected: Int, shortened: Int, colliding: Int }
@@ -77,7 +88,7 @@ pub fn Review.approve(edit self, by: Name, at: Moment) {
 }
 
 // Takes up an earlier approval, if it was for just this mapping and these samples.
-pub fn Review.restore(edit self, approval: Approval) {
+fn Review.restore(edit self, approval: Approval) {
   if @blocker() is none and approval.fingerprint == @fingerprint() { @approval = approval }
 }
 

@@ -5,6 +5,7 @@ import ../app { App }
 import ../mapping { NewField }
 import ../problems { Kind }
 import ../review { Review }
+import ./list_keys
 import ./problems_page
 import ./styles
 
@@ -34,6 +35,18 @@ pub fn show(edit state: App) {
 
   if state.review.mapping.new_fields.get(state.cursor.field) is some(field) {
     problems_page.field_panel(state.review, field)
+    field_keys(edit state, state.cursor.field)
+  }
+}
+
+fn field_keys(edit state: App, at: Size) {
+  if list_keys.move_target(at, state.review.mapping.new_fields.size) is some(target) {
+    state.revise((edit plan) => plan.new_fields.swap(at, target))
+    state.cursor.field = target
+  }
+
+  if ui.is_pressed(:char('d'), help: "delete") {
+    state.revise((edit plan) => { _ = plan.new_fields.remove(at) })
   }
 }
 

@@ -19,6 +19,7 @@ pub fn show(edit state: App) {
     :records => records_page.show(edit state)
   }
 
+  if not state.earlier.is_empty() and ui.is_pressed(:char('u'), help: "undo") { state.undo() }
   if ui.is_pressed(:char('q'), help: "quit") { ui.quit() }
   ui.key_help()
 }
@@ -35,21 +36,22 @@ fn title_line(review: Review) {
 }
 
 fn counts_line(state: App) {
-  counts = state.review.counts()
-  ui.styled_text(
-    runs: [
-      Run { text: "{state.review.samples.size.with_noun("record", "records")}:" },
-      count(counts.converted, "converted", styles.good),
-      count(counts.rejected, "rejected", styles.bad),
-      count(counts.shortened, "shortened", styles.lossy),
-      count(counts.colliding, "keys collide", styles.bad),
-    ],
-    wraps: false,
-  )
+  now = state.review.counts()
+  before = state.counts_before else now
+  runs: List<Run> = [
+    Run { text: "{state.review.samples.size.with_noun("record", "records")}:" },
+    count("converted", now.converted, before.converted, styles.good),
+    count("rejected", now.rejected, before.rejected, styles.bad),
+    count("shortened", now.shortened, before.shortened, styles.lossy),
+    count("keys collide", now.colliding, before.colliding, styles.bad),
+  ]
+
+  ui.styled_text(runs)
 }
 
-fn count(number: Int, what: Str, style: Style) -> Run {
-  Run { text: "  {number} {what}", style: if number == 0 { styles.muted } else { style } }
+fn count(what: Str, now: Int, before: Int, style: Style) -> Run {
+  change = if now == before { "" } else { " ({if now > before { "+" } else { "" }}{now - before})" }
+  Run { text: "  {now} {what}{change}", style: if now == 0 { styles.muted } else { style } }
 }
 
 fn tab_line(edit state: App) {
