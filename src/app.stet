@@ -17,6 +17,8 @@ pub data App {
   earlier: List<Frozen<Document>> = [],
   // The counts before the last edit, to show what it did.
   counts_before: Counts? = none,
+  // Why the last save failed, until one succeeds.
+  save_failure: Text? = none,
   tab: Tab = :mapping,
   cursor: Cursor = Cursor {},
 }

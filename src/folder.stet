@@ -1,12 +1,29 @@
 // The folder that holds one mapping's files.
+import file_changes
+import format { Flat }
 import io
-import json
+import json { Json }
 import ./mapping { Mapping }
+import ./review { Approval, Document }
 import ./starters { Starter }
 
-pub data Failure { message: LogLine }
+pub data Failure { message: Text }
 
-pub fn read_mapping(folder: Path) -> Mapping {
+// What mapping.json holds.
+data Contents { mapping: Flat<Mapping>, approval: Approval? = none }
+
+Contents is Json { is_saved = true }
+
+// What this program may find in mapping.json without anyone else having changed it: the bytes that
+// it last read or saved, and those of any save since then that failed, but may have got through.
+pub type KnownVersions { versions: List<List<u8>> }
+
+pub fn encode(document: Document) -> Text {
+  contents = Contents { mapping: Flat(document.mapping), approval: document.approval }
+  json.pretty(json.encode(contents)) + "\n"
+}
+
+pub fn read_document(folder: Path) -> (Document, KnownVersions) {
   bytes = io.read("{folder}/mapping.json") catch e {
     if e.reason is :missing {
       fail Failure { message: "{e}. To start one, add --new branches." }
@@ -15,8 +32,47 @@ pub fn read_mapping(folder: Path) -> Mapping {
     fail Failure { message: "{e}" }
   }
 
-  json.decode_saved<Mapping>(bytes) catch e {
+  contents = json.decode_saved<Contents>(bytes) catch e {
     fail Failure { message: "mapping.json isn't a valid mapping: {e}" }
+  }
+
+  document = Document { mapping: contents.mapping.value, approval: contents.approval }
+  (document, KnownVersions { versions: [bytes] })
+}
+
+// Fails, and leaves the file alone, if someone else has changed it.
+pub fn save_document(folder: Path, document: Document, edit known: KnownVersions) {
+  bytes = encode(document).into_bytes()
+  {
+    seen = file_changes.snapshot("{folder}/mapping.json")
+    if not known.versions.any(version => version == seen.bytes) {
+      fail io.error("{folder}/mapping.json", :changed)
+    }
+
+    known.versions.push_unique(bytes)
+    seen.replace_if_unchanged("{folder}/mapping.json", bytes)
+  } catch e {
+    if e.reason is :changed {
+      fail Failure { message: "someone else has changed mapping.json" }
+    }
+
+    fail Failure { message: "{e}" }
+  }
+
+  known.versions = [bytes]
+}
+
+// Saves the document beside mapping.json, under a name that's free, and returns that name.
+pub fn save_spare_copy(folder: Path, document: Document) -> Text {
+  var number = 0
+  loop {
+    number += 1
+    name = "unsaved-{number}.json"
+    io.save_new("{folder}/{name}", encode(document)) catch io.Error { reason: :exists, .. } {
+      continue
+    }
+
+    return name
   }
 }
 

@@ -4,13 +4,13 @@
 import cli
 import io
 import screen_io { ScreenIo }
+import system
 import terminal
 import extra/term_ui as ui
-import ./app { App }
 import ./folder { Failure }
-import ./review { Review }
 import ./screen/view
 import ./starters { Starter }
+import ./workspace { Workspace }
 
 // Maps old fixed-width fields to new ones, and shows what would be cut off, merged or lost.
 data Options {
@@ -25,25 +25,27 @@ const time_to_stop = 5s
 
 fn run(path: Path, starter: Starter?) -> ui.Ending {
   if starter is some(chosen) { folder.create(path, chosen) }
-  mapping = folder.read_mapping(path)
-  var state = App { review: Review(mapping, Frozen.of(folder.read_samples(path))) }
+  var work = Workspace.open(path)
   (ending, received) = terminal.full_screen(time_to_stop, screen => with ScreenIo = screen.io() {
-    ui.run(edit state, (edit draft, edit provider) => with ui.View = edit provider {
-      view.show(edit draft)
+    ui.run(edit work, (edit draft, edit provider) => with ui.View = edit provider {
+      view.show(edit draft.app)
+      draft.sync(path)
     })
   }) catch e {
+    work.close(path)
     fail Failure { message: "can't use the terminal: {e}" }
   }
 
   // If a signal stopped the program, it exits by that signal once main has returned.
   if received is some(signal) { Signals.exit_with_signal(signal) }
+  work.close(path)
   ending
 }
 
 fn main() -> u8 {
   options = cli.read<Options>("fieldmap") catch e { return cli.report(e) }
   ending = run(options.folder.path(), options.starter) catch e {
-    return io.report(1, "fieldmap: {e.message}")
+    return io.report(1, "fieldmap: {system.unquoted_line(e.message)}")
   }
 
   match ending {

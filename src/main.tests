@@ -1,7 +1,8 @@
 // These tests run the real main on a simulated machine.
+import json
 import extra/tui
 import server/scenarios {
-  HostProcess, becomes_true, read_file, run_command, start_command, write_file,
+  HostProcess, becomes_true, main_host, read_file, run_command, start_command, write_file,
 }
 
 const small_mapping = `
@@ -114,5 +115,85 @@ test "it says how to start if there's no mapping" with scenarios {
   with_folder(() => {
     ended = run_command("elsewhere")
     expect ended.exit_code == 1 and ended.stderr.contains("--new branches")
+  })
+}
+
+const down = "\x1b[B"
+
+fn quit(program: HostProcess) -> Int? {
+  program.type_text("q")
+  program.wait_for_exit(10s)
+}
+
+// Returns the names of the new fields in a saved mapping, in order.
+fn saved_fields(name: Str = "mapping.json") -> List<Text> {
+  saved = json.parse(read_file("work/{name}") else panic("{name} is missing")) catch e {
+    panic("{e}")
+  }
+
+  saved.at("new_fields").items().map(field => copy field.at("name").text()) catch e { panic("{e}") }
+}
+
+test "looking doesn't change the file" with scenarios {
+  with_folder(() => {
+    program = open()
+    press(program, "3", "Old record")
+    expect quit(program) == 0 and read_file("work/mapping.json") == small_mapping
+  })
+}
+
+test "an edit is saved without being asked, and is there the next time" with scenarios {
+  with_folder(() => {
+    program = open()
+    press(program, down + "d", "3 converted")
+    expect becomes_true(1s, () => saved_fields() == ["id"])
+    program.signal(:kill)
+    expect screen(open()).contains("3 converted")
+  })
+}
+
+test "an edit just before the end is saved, however it ends" with scenarios {
+  ending = each("q", "\x03", "signal")
+  with_folder(() => {
+    program = open()
+    press(program, down + "d", "3 converted")
+    if ending == "signal" { program.signal(:term) } else { program.type_text(ending) }
+    expect program.wait_for_exit(10s) is not none
+    expect saved_fields() == ["id"]
+  })
+}
+
+test "of two analysts who edit at once, one is told, and neither's work is lost" with scenarios {
+  with_folder(() => {
+    programs = [open(), open()]
+    programs[0].type_text("d")
+    programs[1].type_text(down + "d")
+    expect becomes_true(
+      5s,
+      () => programs.any(program => screen(program).contains("Not saved: someone else")),
+    )
+    expect programs.map(program => quit(program) else panic("it didn't end")).sorted() == [0, 1]
+    expect [saved_fields(), saved_fields("unsaved-1.json")].sorted() == [["id"], ["name"]]
+  })
+}
+
+test "a full disk is shown, and the save is made once there's room" with scenarios {
+  with_folder(() => {
+    program = open()
+    main_host().edit_disk(disk => disk.free_bytes = 0)
+    press(program, "d", "Not saved")
+    expect read_file("work/mapping.json") == small_mapping
+    main_host().edit_disk(disk => disk.free_bytes = 1 << 30)
+    expect becomes_true(5s, () => not screen(program).contains("Not saved"))
+    expect saved_fields() == ["name"]
+  })
+}
+
+test "a mapping that can't be saved anywhere is printed at the end" with scenarios {
+  with_folder(() => {
+    program = open()
+    main_host().edit_disk(disk => disk.free_bytes = 0)
+    press(program, "d", "Not saved")
+    expect quit(program) == 1 and program.terminal_output().contains(`"new_fields"`)
   })
 }

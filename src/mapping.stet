@@ -24,7 +24,7 @@ pub data Mapping { title: Text, old_fields: List<OldField> = [], new_fields: Lis
     are_distinct(new_fields.map(field => field.name)), "two new fields have the same name",
     has_sources(old_fields, new_fields), "a source isn't one of the old fields"
 
-pub Mapping is Json { is_saved = true }
+pub Mapping is Json
 
 fn are_distinct(names: [Text]) -> Bool { Set.of(names).size == names.size }
 

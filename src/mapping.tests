@@ -1,5 +1,5 @@
 fn decode(old_fields: Str, new_fields: Str) -> Mapping {
-  json.decode_saved<Mapping>(
+  json.decode_strict<Mapping>(
     "\{\"title\":\"T\",\"old_fields\":[{old_fields}],\"new_fields\":[{new_fields}]}"
   )
 }

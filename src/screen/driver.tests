@@ -18,7 +18,7 @@ pub data Driver { state: App, session: ui.Session }
 
 pub fn open(starter: Starter) -> Driver {
   (mapping_bytes, samples_bytes) = starter.files()
-  plan = json.decode_saved<Mapping>(mapping_bytes) catch e { panic("{e}") }
+  plan = json.decode_strict<Mapping>(mapping_bytes) catch e { panic("{e}") }
   samples = samples_bytes.utf8_lossy().lines().map(line => copy line)
   Driver {
     state: App { review: Review(plan, Frozen.of(samples)) },

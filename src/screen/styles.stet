@@ -4,6 +4,7 @@ import ../problems { Effect }
 
 pub const good = Style { color: :green }
 pub const bad = Style { color: :red }
+pub const alarm = Style { color: :red, reverse: true }
 pub const lossy = Style { color: :yellow }
 pub const strong = Style { bold: true }
 pub const muted = Style { dim: true }

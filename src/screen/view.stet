@@ -21,6 +21,7 @@ pub fn show(edit state: App) {
 
   if not state.earlier.is_empty() and ui.is_pressed(:char('u'), help: "undo") { state.undo() }
   if ui.is_pressed(:char('q'), help: "quit") { ui.quit() }
+  if state.save_failure is some(reason) { ui.text("Not saved: {reason}", style: styles.alarm) }
   ui.key_help()
 }
 
@@ -28,7 +29,7 @@ fn title_line(review: Review) {
   ui.row(gap: 2, () => {
     ui.label(review.mapping.title, style: styles.strong, width: :fill)
     if review.blocker() is some(blocker) {
-      ui.label(" Blocked: {blocker.text} ", style: Style { ..styles.bad, reverse: true })
+      ui.label(" Blocked: {blocker.text} ", style: styles.alarm)
     } else {
       ui.label("Ready to approve", style: styles.good)
     }

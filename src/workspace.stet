@@ -1,0 +1,49 @@
+// Keeps the interface's state and the folder's files in step.
+import extra/term_ui as ui
+import ./app { App }
+import ./folder { Failure, KnownVersions }
+import ./review { Document, Review }
+
+const save_interval = 200ms
+
+// `saved` is the document as it was when it was last opened or saved.
+pub type Workspace { pub app: App, saved: Document, known: KnownVersions }
+
+pub fn Workspace.open(path: Path) -> Workspace {
+  (document, known) = folder.read_document(path)
+  review = Review.open(document, Frozen.of(folder.read_samples(path)))
+  Workspace { app: App { review }, saved: review.document(), known }
+}
+
+// Call this in each pass of the view. A save that fails is shown, and tried again.
+pub fn Workspace.sync(edit self, path: Path) {
+  if @needs_save() and ui.every("save", save_interval) {
+    @save(path) catch e { @app.save_failure = e.message }
+  }
+}
+
+// Edits that can't be saved are kept somewhere else, and the failure says where.
+pub fn Workspace.close(edit self, path: Path) {
+  if not @needs_save() { return }
+  @save(path) catch e {
+    document = @app.review.document()
+    name = folder.save_spare_copy(path, document) catch _ {
+      Console.print(folder.encode(document))
+      fail Failure { message: "your mapping wasn't saved, so it's printed above: {e.message}" }
+    }
+
+    fail Failure { message: "your mapping is in {name}, since it wasn't saved: {e.message}" }
+  }
+}
+
+// After a failure the file may hold either version, even if the edit has since been undone.
+fn Workspace.needs_save(self) -> Bool {
+  @app.review.document() != @saved or @app.save_failure is not none
+}
+
+fn Workspace.save(edit self, path: Path) {
+  document = @app.review.document()
+  folder.save_document(path, document, edit @known)
+  @saved = document
+  @app.save_failure = none
+}
