@@ -1,4 +1,6 @@
 // The state of the interface, and what the user can do to it. There are no ports here.
+import ./field_forms
+import ./form { Form }
 import ./mapping { Mapping }
 import ./review { Counts, Document, Review }
 
@@ -21,6 +23,7 @@ pub data App {
   save_failure: Text? = none,
   tab: Tab = :mapping,
   cursor: Cursor = Cursor {},
+  form: Form? = none,
 }
 
 // Every edit goes through here, and runs the samples again. If `change` fails, nothing changes.
@@ -39,6 +42,25 @@ pub fn App.undo(edit self) {
 fn App.show(edit self, take review: Review) {
   @counts_before = @review.counts()
   @review = review
+}
+
+// Acts on the form that's open. If an answer is wrong, the form stays open and says why.
+pub fn App.submit(edit self) {
+  var submitted = @form.take() else panic("a form is open")
+  @accept(submitted) catch invalid {
+    submitted.error = invalid.message
+    @form = submitted
+  }
+}
+
+fn App.accept(edit self, submitted: Form) {
+  inputs = submitted.inputs
+  match submitted.purpose {
+    :new_field(slot) => {
+      @revise((edit plan) => field_forms.put_new_field(edit plan, slot, inputs))
+      @cursor.field = slot.position()
+    }
+  }
 }
 
 // After the last record, it goes on from the first.

@@ -2,6 +2,8 @@
 import extra/term_ui as ui
 import extra/tui { Style }
 import ../app { App }
+import ../field_forms
+import ../form { Slot }
 import ../mapping { NewField }
 import ../problems { Kind }
 import ../review { Review }
@@ -33,6 +35,11 @@ pub fn show(edit state: App) {
     )
   })
 
+  if ui.is_pressed(:char('n'), help: "new") {
+    state.form =
+      field_forms.for_new_field(state.review.mapping, Slot.below(state.cursor.field, count))
+  }
+
   if state.review.mapping.new_fields.get(state.cursor.field) is some(field) {
     problems_page.field_panel(state.review, field)
     field_keys(edit state, state.cursor.field)
@@ -40,6 +47,10 @@ pub fn show(edit state: App) {
 }
 
 fn field_keys(edit state: App, at: Size) {
+  if ui.is_pressed(:char('e'), help: "edit") {
+    state.form = field_forms.for_new_field(state.review.mapping, :replace(at))
+  }
+
   if list_keys.move_target(at, state.review.mapping.new_fields.size) is some(target) {
     state.revise((edit plan) => plan.new_fields.swap(at, target))
     state.cursor.field = target

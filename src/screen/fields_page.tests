@@ -1,4 +1,5 @@
-import ./driver { down, open }
+import ../room { Room }
+import ./driver { down, erase, escape, left, open, right }
 
 test "deleting a field reruns the samples and shows the difference, and u brings it back" {
   var user = open(:branches)
@@ -19,4 +20,39 @@ test "J and K move a field, and stop at the ends" {
 test "every field can be deleted" {
   var user = open(:products)
   expect user.words("d".repeat(9)).contains("both layouts need a key")
+}
+
+test "making the region part of the key ends the collision" {
+  var user = open(:branches)
+  shown = user.words(down + "e" + down.repeat(4) + left + "\r")
+  expect shown.contains("region (key) 3 bytes REGION 9 codes")
+  expect shown.contains("0 keys collide (-2)") and shown.contains("Ready to approve")
+}
+
+test "counting characters instead of bytes keeps the Arabic names whole" {
+  var user = open(:branches)
+  expect user.words(down.repeat(3) + "e\t\t\t" + right + "\r").contains("7 shortened (-5)")
+}
+
+test "a new field goes below the selected one" {
+  var user = open(:branches)
+  shown = user.words("ntelex\t" + left + "\t5\t\t" + right + "\r")
+  expect shown.contains("What happens to telex") and shown.contains("19 converted")
+  expect user.state.review.mapping.new_fields[1]
+    == NewField { name: "telex", room: Room { width: 5 }, role: :optional, source: "TELEX" }
+}
+
+test "a wrong answer keeps the form open, and changes nothing" {
+  var user = open(:branches)
+  expect user.words("e" + erase + "\r").contains("Name can't be blank.")
+  expect user.words("region\r").contains("already a field called region")
+  expect user.words("2\t\t" + erase + each("0", "10000", "-1", "x", "9".repeat(30)) + "\r")
+    .contains("from 1 to 9999")
+  expect not user.words(escape).contains("Counted in") and user.state.earlier.is_empty()
+}
+
+test "accepting a form as it is isn't an edit" {
+  var user = open(:products)
+  _ = user.press(down.repeat(each(0..7)) + "e\r")
+  expect user.state.form is none and user.state.earlier.is_empty()
 }

@@ -2,6 +2,7 @@
 import extra/tui { Style }
 import ../problems { Effect }
 
+pub const plain = Style {}
 pub const good = Style { color: :green }
 pub const bad = Style { color: :red }
 pub const alarm = Style { color: :red, reverse: true }

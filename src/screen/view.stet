@@ -4,6 +4,7 @@ import extra/tui { Run, Style }
 import ../app { App, Tab }
 import ../review { Review }
 import ./fields_page
+import ./form_dialog
 import ./problems_page
 import ./records_page
 import ./styles
@@ -23,6 +24,7 @@ pub fn show(edit state: App) {
   if ui.is_pressed(:char('q'), help: "quit") { ui.quit() }
   if state.save_failure is some(reason) { ui.text("Not saved: {reason}", style: styles.alarm) }
   ui.key_help()
+  form_dialog.show(edit state)
 }
 
 fn title_line(review: Review) {
@@ -61,7 +63,7 @@ fn tab_line(edit state: App) {
       style = if tab == state.tab {
         Style { bold: true, reverse: true, color: :cyan }
       } else {
-        Style {}
+        styles.plain
       }
 
       ui.label(" {index + 1} {tab.title} ", style: style)

@@ -1,0 +1,54 @@
+// The forms that describe a field.
+import ./form { Form, Input, Invalid, Slot }
+import ./mapping { Mapping, NewField, Role }
+import ./room { Room, Unit, max_width }
+
+pub fn for_new_field(plan: Mapping, slot: Slot) -> Form {
+  field = slot.current(plan.new_fields)
+  source = if field is some(each) { plan.source_index(each) } else { none }
+  Form {
+    title: "New field",
+    purpose: :new_field(slot),
+    inputs: [
+      Input { label: "Name", text: field?.name else "" },
+      Input {
+        label: "Source",
+        choices: ["(none)"] + plan.old_fields.map(each => each.name),
+        chosen: source.map(index => index + 1) else 0,
+      },
+      Input { label: "Width", text: field.map(each => "{each.room.width}") else "" },
+      Input {
+        label: "Counted in",
+        choices: Unit.all.map(unit => copy unit.name),
+        chosen: Int(field.map(each => each.room.unit) else Unit.bytes),
+      },
+      Input {
+        label: "Role",
+        choices: Role.all.map(role => copy role.name),
+        chosen: Int(field?.role else Role.required),
+      },
+    ],
+  }
+}
+
+pub fn put_new_field(edit plan: Mapping, slot: Slot, inputs: [Input]) {
+  [name, source, width, unit, role] = inputs else panic("those are the form's inputs")
+  field = NewField {
+    name: free_name(name, plan.new_fields.map(each => each.name), slot),
+    room: Room { width: width.number(1, max_width), unit: Unit.all[unit.chosen] },
+    role: Role.all[role.chosen],
+    source: if source.chosen == 0 { none } else { source.choices[source.chosen] },
+    chain: slot.current(plan.new_fields)?.chain else [],
+  }
+
+  slot.put(edit plan.new_fields, field)
+}
+
+fn free_name(input: Input, names: [Text], slot: Slot) -> Text {
+  name = input.name()
+  if names.find(name) is some(at) and slot != :replace(at) {
+    fail Invalid { message: "There's already a field called {name}." }
+  }
+
+  name
+}

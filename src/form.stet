@@ -1,0 +1,51 @@
+// A few questions that are answered together, in a dialog.
+import unicode
+
+pub data Invalid { message: Text }
+
+// An input with no choices is typed in.
+pub data Input { label: Text, text: Text = "", choices: List<Text> = [], chosen: Size = 0 }
+
+// Where an item goes in its list.
+pub type Slot = insert(Size) | replace(Size)
+
+// What the answers are for.
+pub type Purpose = new_field(Slot)
+
+pub data Form { title: Text, purpose: Purpose, inputs: List<Input>, error: Text = "" }
+
+pub fn Input.name(self) -> Text {
+  name = unicode.trim(@text)
+  if name.is_empty() { fail Invalid { message: "{@label} can't be blank." } }
+  name
+}
+
+pub fn Input.number(self, low: Int, high: Int) -> Int {
+  claim if succeeds { low <= result <= high }
+
+  if @text.trim().to_int() is some(number) and low <= number <= high { return number }
+  fail Invalid { message: "{@label} has to be a whole number from {low} to {high}." }
+}
+
+// Goes round from the last choice to the first, and back.
+pub fn Input.cycle(edit self, by: Int) { @chosen = (@chosen + by).floor_mod(@choices.size) }
+
+// The slot for a new item, below the selected one.
+pub fn Slot.below(selected: Size, count: Size) -> Slot { :insert(min(selected + 1, count)) }
+
+pub fn Slot.position(self) -> Size {
+  match self {
+    :insert(at) | :replace(at) => at
+  }
+}
+
+pub fn Slot.current<T>(self, items: [T]) -> read T? {
+  if self is :replace(at) { items[at] } else { none }
+}
+
+pub fn Slot.put<T>(self, edit items: List<T>, take item: T) {
+  match self {
+    :insert(at) => items.insert(at, item)
+    :replace(at) => items[at] = item
+  }
+}
