@@ -1,29 +1,37 @@
 // The state of the interface, and what the user can do to it. There are no ports here.
 import ./field_forms
-import ./form { Form }
-import ./mapping { Mapping }
+import ./form { Form, Slot }
+import ./mapping { Mapping, NewField }
 import ./review { Counts, Document, Review }
+import ./step_forms
+import ./steps { Step }
 
-pub table Tab | title: Str {
-  mapping     | "Mapping"
-  problems    | "Problems"
-  records     | "Records"
+pub type Page = mapping | chain | problems | records
+
+// The page that's shown, and the selected row of each list. On the chain page, there is a selected
+// field.
+pub data Cursor {
+  page: Page = :mapping,
+  field: Size = 0,
+  step: Size = 0,
+  problem: Size = 0,
+  record: Size = 0,
 }
 
-// The selected row of each list.
-pub data Cursor { field: Size = 0, problem: Size = 0, record: Size = 0 }
+// How things were just before an edit.
+pub data Earlier { document: Document, cursor: Cursor }
 
 pub data App {
   review: Review,
   // What undo goes back to, the latest last.
-  earlier: List<Frozen<Document>> = [],
+  earlier: List<Frozen<Earlier>> = [],
   // The counts before the last edit, to show what it did.
   counts_before: Counts? = none,
   // Why the last save failed, until one succeeds.
   save_failure: Text? = none,
-  tab: Tab = :mapping,
   cursor: Cursor = Cursor {},
   form: Form? = none,
+  is_adding_step: Bool = false,
 }
 
 // Every edit goes through here, and runs the samples again. If `change` fails, nothing changes.
@@ -31,17 +39,31 @@ pub fn App.revise<E>(edit self, change: fn(edit Mapping) fails E) {
   var plan = copy @review.mapping
   change(edit plan)
   if plan == @review.mapping { return }
-  @earlier.push(Frozen.of(@review.document()))
+  @earlier.push(Frozen.of(Earlier { document: @review.document(), cursor: @cursor }))
   @show(Review(plan, @review.samples))
 }
 
 pub fn App.undo(edit self) {
-  if @earlier.pop() is some(document) { @show(Review.open(document.value, @review.samples)) }
+  earlier = @earlier.pop() else return
+  @show(Review.open(earlier.document, @review.samples))
+  @cursor = earlier.cursor
 }
 
 fn App.show(edit self, take review: Review) {
   @counts_before = @review.counts()
   @review = review
+}
+
+pub fn App.field(self) -> read NewField { @review.mapping.new_fields[@cursor.field] }
+
+pub fn App.revise_chain<E>(edit self, change: fn(edit List<Step>) fails E) {
+  field = @cursor.field
+  @revise((edit plan) => change(edit plan.new_fields[field].chain))
+}
+
+pub fn App.put_step(edit self, slot: Slot, step: Step) {
+  @revise_chain((edit chain) => slot.put(edit chain, step))
+  @cursor.step = slot.position()
 }
 
 // Acts on the form that's open. If an answer is wrong, the form stays open and says why.
@@ -60,6 +82,15 @@ fn App.accept(edit self, submitted: Form) {
       @revise((edit plan) => field_forms.put_new_field(edit plan, slot, inputs))
       @cursor.field = slot.position()
     }
+    :date(slot) => @put_step(slot, step_forms.read_date(inputs))
+    :amount(slot) => @put_step(slot, step_forms.read_amount(inputs))
+  }
+}
+
+pub fn App.select_record_by(edit self, distance: Int) {
+  count = @review.samples.size
+  if count > 0 {
+    @cursor.record = (@cursor.record + distance).floor_mod(count)
   }
 }
 

@@ -3,8 +3,10 @@ import time
 
 pub type Pattern = Text where is_pattern(it), "needs DD, MM and YY or YYYY, as in DD/MM/YYYY"
 
+pub const last_first_year = 9900
+
 // A two-digit year is taken to be in the hundred years that begin with this one.
-pub type FirstYear = Int where 1 <= it <= 9900
+pub type FirstYear = Int where 1 <= it <= last_first_year
 
 pub data DateRule { from: Pattern, to: Pattern, first_year: FirstYear? = none }
   where has_century(to), "the new pattern needs YYYY",

@@ -4,13 +4,19 @@ import unicode
 pub data Invalid { message: Text }
 
 // An input with no choices is typed in.
-pub data Input { label: Text, text: Text = "", choices: List<Text> = [], chosen: Size = 0 }
+pub data Input {
+  label: Text,
+  text: Text = "",
+  hint: Text = "",
+  choices: List<Text> = [],
+  chosen: Size = 0,
+}
 
 // Where an item goes in its list.
 pub type Slot = insert(Size) | replace(Size)
 
-// What the answers are for.
-pub type Purpose = new_field(Slot)
+// What the answers are for. A step is one of the selected field's.
+pub type Purpose = new_field(Slot) | date(Slot) | amount(Slot)
 
 pub data Form { title: Text, purpose: Purpose, inputs: List<Input>, error: Text = "" }
 

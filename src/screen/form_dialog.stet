@@ -28,7 +28,7 @@ fn input_row(edit input: Input) -> Bool {
   ui.row(gap: 1, () => {
     ui.label(input.label, style: styles.strong, width: :fixed(20))
     if input.choices.is_empty() {
-      is_entered = ui.text_input(input.label, edit input.text)
+      is_entered = ui.text_input(input.label, edit input.text, placeholder: input.hint)
     } else {
       chooser(edit input)
     }

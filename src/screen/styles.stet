@@ -8,6 +8,7 @@ pub const bad = Style { color: :red }
 pub const alarm = Style { color: :red, reverse: true }
 pub const lossy = Style { color: :yellow }
 pub const strong = Style { bold: true }
+pub const current = Style { color: :cyan, bold: true, reverse: true }
 pub const muted = Style { dim: true }
 
 pub fn of_effect(effect: Effect) -> Style {

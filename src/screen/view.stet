@@ -1,21 +1,35 @@
 // The whole screen: the counts at the top, one page below them, and the keys at the bottom.
 import extra/term_ui as ui
 import extra/tui { Run, Style }
-import ../app { App, Tab }
+import ../app { App, Page }
 import ../review { Review }
+import ./chain_page
 import ./fields_page
 import ./form_dialog
 import ./problems_page
 import ./records_page
 import ./styles
 
+table Tab  | key: Char | title: Str | page: Page {
+  mapping  | '1'       | "Mapping"  | :mapping
+  problems | '2'       | "Problems" | :problems
+  records  | '3'       | "Records"  | :records
+}
+
+table tab_of(page: Page) -> Tab {
+  :mapping or :chain => :mapping
+  :problems          => :problems
+  :records           => :records
+}
+
 // This runs again after every key, so change the state only inside a handler.
 pub fn show(edit state: App) {
   title_line(state.review)
   counts_line(state)
   tab_line(edit state)
-  match state.tab {
+  match state.cursor.page {
     :mapping => fields_page.show(edit state)
+    :chain => chain_page.show(edit state)
     :problems => problems_page.show(edit state)
     :records => records_page.show(edit state)
   }
@@ -59,15 +73,10 @@ fn count(what: Str, now: Int, before: Int, style: Style) -> Run {
 
 fn tab_line(edit state: App) {
   ui.row(gap: 1, () => {
-    for index, tab in Tab.all {
-      style = if tab == state.tab {
-        Style { bold: true, reverse: true, color: :cyan }
-      } else {
-        styles.plain
-      }
-
-      ui.label(" {index + 1} {tab.title} ", style: style)
-      if ui.is_pressed(:char(Char(u8('1' + index)))) { state.tab = tab }
+    for tab in Tab.all {
+      style = if tab == tab_of(state.cursor.page) { styles.current } else { styles.plain }
+      ui.label(" {tab.key} {tab.title} ", style: style)
+      if ui.is_pressed(:char(tab.key)) { state.cursor.page = tab.page }
     }
   })
 }

@@ -1,0 +1,136 @@
+// One new field's steps, with what each makes of a sample record.
+import extra/term_ui as ui
+import ../app { App }
+import ../codes { CodeTable }
+import ../form { Slot }
+import ../mapping { NewField }
+import ../step_forms
+import ../steps
+import ../wording { quoted }
+import ./list_keys
+import ./problems_page
+import ./styles
+
+table Offer      | key: Char | title: Str {
+  trim           | 't'       | "trim spaces at both ends"
+  capitals       | 'c'       | "turn into capitals"
+  remove_accents | 'a'       | "remove accents"
+  strip_zeros    | 'z'       | "strip leading zeros"
+  pad_zeros      | 'p'       | "pad with zeros to the width"
+  shorten        | 's'       | "shorten to fit"
+  date           | 'd'       | "convert a date"
+  amount         | 'm'       | "convert an amount"
+  replace        | 'r'       | "replace codes from a table"
+}
+
+const columns = [
+  ui.TableColumn { title: "Step", width: :at_most(40) },
+  ui.TableColumn { title: "Gives" },
+]
+
+pub fn show(edit state: App) {
+  field = copy state.field()
+  sample = sample_value(state, field)
+  ui.panel(
+    "Steps from {field.source else "no source"} to {field.name} ({field.room})",
+    height: :fill,
+    () => {
+      if sample is some(text) {
+        ui.label("Record {state.cursor.record + 1} has {quoted(text)}")
+      } else {
+        ui.label("Record {state.cursor.record + 1} has no value to try.", style: styles.muted)
+      }
+
+      count = field.chain.size
+      state.cursor.step = ui.table_list(
+        "steps",
+        columns,
+        count,
+        state.cursor.step,
+        (row, column) => {
+          if column == 0 {
+            return ui.label("{row + 1}. {field.chain[row].description()} ")
+          }
+
+          if sample is some(text) { value_after(field, row, text) }
+        },
+      )
+    },
+  )
+
+  problems_page.field_panel(state.review, field)
+  keys(edit state, field.chain.size)
+  if state.is_adding_step {
+    step_menu(edit state, Slot.below(state.cursor.step, field.chain.size))
+  }
+}
+
+fn sample_value(state: App, field: NewField) -> Text? {
+  :read(record) = try state.review.trial.outcomes.get(state.cursor.record) else return none
+  record.old_values[try state.review.mapping.source_index(field)]
+}
+
+fn value_after(field: NewField, step: Size, old_value: Str) {
+  before = steps.run_chain(field.chain[..step], old_value, field.room) catch _ { return }
+  value = steps.run_chain(field.chain[step..step + 1], before.text, field.room) catch refused {
+    return ui.label(refused.reason.text, style: styles.bad)
+  }
+
+  if value.losses.is_empty() { return ui.label(quoted(value.text)) }
+  ui.label("{quoted(value.text)} {value.losses[0].text}", style: styles.lossy)
+}
+
+fn keys(edit state: App, count: Size) {
+  if ui.is_pressed(:escape, help: "back") { state.cursor.page = :mapping }
+  if ui.is_pressed(:char('n'), help: "new") { state.is_adding_step = true }
+  if ui.is_pressed(:left) { state.select_record_by(-1) }
+  if ui.is_pressed(:right, help: "record") { state.select_record_by(1) }
+
+  at = state.cursor.step
+  step = copy state.field().chain.get(at) else return
+  if step is :date(rule) and ui.is_pressed(:enter, help: "edit") {
+    state.form = step_forms.for_date(:replace(at), rule)
+  }
+
+  if step is :amount(rule) and ui.is_pressed(:enter, help: "edit") {
+    state.form = step_forms.for_amount(:replace(at), rule)
+  }
+
+  if list_keys.move_target(at, count) is some(target) {
+    state.revise_chain((edit chain) => chain.swap(at, target))
+    state.cursor.step = target
+  }
+
+  if ui.is_pressed(:char('d'), help: "delete") {
+    state.revise_chain((edit chain) => { _ = chain.remove(at) })
+  }
+}
+
+fn step_menu(edit state: App, slot: Slot) {
+  ui.dialog("step menu", "Add a step", width: :fixed(38), () => {
+    for offer in Offer.all {
+      ui.label("  {offer.key}  {offer.title}")
+      if ui.is_pressed(:char(offer.key)) {
+        state.is_adding_step = false
+        add_step(edit state, slot, offer)
+      }
+    }
+
+    ui.label("Esc  cancel", style: styles.muted)
+    if ui.is_pressed(:escape) { state.is_adding_step = false }
+  })
+}
+
+fn add_step(edit state: App, slot: Slot, offer: Offer) {
+  match offer {
+    :trim => state.put_step(slot, :trim)
+    :capitals => state.put_step(slot, :capitals)
+    :remove_accents => state.put_step(slot, :remove_accents)
+    :strip_zeros => state.put_step(slot, :strip_zeros)
+    :pad_zeros => state.put_step(slot, :pad_zeros)
+    :shorten => state.put_step(slot, :shorten)
+    :date => state.form = step_forms.for_date(slot, none)
+    :amount => state.form = step_forms.for_amount(slot, none)
+    :replace => state.put_step(slot, :replace(CodeTable {}))
+  }
+}

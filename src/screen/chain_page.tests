@@ -1,0 +1,44 @@
+import ./driver { down, erase, escape, left, open, right }
+
+test "each step shows what it makes of the record, and the arrows change the record" {
+  var user = open(:branches)
+  shown = user.words(down + down + "\r" + right)
+  expect shown.contains(`1. trim "Casablanca Boulevard Mohammed V"`)
+  expect shown.contains(`2. shorten "Casablanca Boulevard Moh" shortened`)
+  expect user.words(left + left).contains("Record 26 has no value to try.")
+  expect user.words(escape).contains("New field")
+}
+
+test "steps can be added, moved and deleted" {
+  var user = open(:branches)
+  expect user.words(down + down + "\rna").contains(`2. remove accents "Casablanca Maarif"`)
+  _ = user.press("ncK")
+  expect user.state.field().chain == [:trim, :capitals, :remove_accents, :shorten]
+  expect user.words("ddd").contains("too long") and user.state.field().chain == [:trim]
+}
+
+test "a date's first year can be changed, but not left out" {
+  var user = open(:branches)
+  expect user.words(down.repeat(4) + "\r\r\t\t" + erase + "\r").contains("First year has to be")
+  expect user.words("1970\r").contains(`"2062-03-15"`)
+}
+
+test "a date's patterns are checked" {
+  var user = open(:branches)
+  expect user.words("\rnd\r").contains("Old pattern needs DD, MM and YY")
+  expect user.words("yyyymmdd\t" + erase + "DDMMYY\r").contains("New pattern needs YYYY.")
+  expect user.words("YY\r").contains("2. date YYYYMMDD to DDMMYYYY not a date")
+}
+
+test "keeping more places ends the loss" {
+  var user = open(:products)
+  expect user.words(down.repeat(4) + "\r").contains("2 records: decimals cut off")
+  expect not user.words("\r\t" + erase + "4\r").contains("decimals cut off")
+}
+
+test "undo goes back to where the edit was made, even past the field's creation" {
+  var user = open(:blank)
+  expect user.words("nid\t\t5\r\rnt").contains("1. trim")
+  expect user.words("u").contains("Steps from no source to id")
+  expect user.words("u").contains("New field") and user.state.review.mapping.new_fields.is_empty()
+}
