@@ -1,4 +1,6 @@
 // The state of the interface, and what the user can do to it. There are no ports here.
+import ./code_list { CodeRow }
+import ./codes { CodeTable }
 import ./field_forms
 import ./form { Form, Slot }
 import ./mapping { Mapping, NewField }
@@ -6,14 +8,15 @@ import ./review { Counts, Document, Review }
 import ./step_forms
 import ./steps { Step }
 
-pub type Page = mapping | chain | problems | records
+pub type Page = mapping | chain | codes | problems | records
 
 // The page that's shown, and the selected row of each list. On the chain page, there is a selected
-// field.
+// field, and on the codes page its selected step replaces codes.
 pub data Cursor {
   page: Page = :mapping,
   field: Size = 0,
   step: Size = 0,
+  code: Size = 0,
   problem: Size = 0,
   record: Size = 0,
 }
@@ -30,6 +33,8 @@ pub data App {
   // Why the last save failed, until one succeeds.
   save_failure: Text? = none,
   cursor: Cursor = Cursor {},
+  // What the codes page lists. It's kept because finding it reads every sample.
+  code_rows: Frozen<List<CodeRow>> = Frozen.of([]),
   form: Form? = none,
   is_adding_step: Bool = false,
 }
@@ -45,13 +50,14 @@ pub fn App.revise<E>(edit self, change: fn(edit Mapping) fails E) {
 
 pub fn App.undo(edit self) {
   earlier = @earlier.pop() else return
-  @show(Review.open(earlier.document, @review.samples))
   @cursor = earlier.cursor
+  @show(Review.open(earlier.document, @review.samples))
 }
 
 fn App.show(edit self, take review: Review) {
   @counts_before = @review.counts()
   @review = review
+  if @cursor.page is :codes { @open_codes() }
 }
 
 pub fn App.field(self) -> read NewField { @review.mapping.new_fields[@cursor.field] }
@@ -64,6 +70,19 @@ pub fn App.revise_chain<E>(edit self, change: fn(edit List<Step>) fails E) {
 pub fn App.put_step(edit self, slot: Slot, step: Step) {
   @revise_chain((edit chain) => slot.put(edit chain, step))
   @cursor.step = slot.position()
+}
+
+pub fn App.open_codes(edit self) {
+  @cursor.page = :codes
+  @code_rows = Frozen.of(code_list.rows(@review, @field(), @cursor.step))
+}
+
+pub fn App.code_table(self) -> read CodeTable { code_list.table_at(@field(), @cursor.step) }
+
+pub fn App.revise_codes<E>(edit self, change: fn(edit CodeTable) fails E) {
+  var lookup = copy @code_table()
+  change(edit lookup)
+  @put_step(:replace(@cursor.step), :replace(lookup))
 }
 
 // Acts on the form that's open. If an answer is wrong, the form stays open and says why.
@@ -84,6 +103,12 @@ fn App.accept(edit self, submitted: Form) {
     }
     :date(slot) => @put_step(slot, step_forms.read_date(inputs))
     :amount(slot) => @put_step(slot, step_forms.read_amount(inputs))
+    :code(edited) => {
+      var code = ""
+      @revise_codes((edit lookup) => code = code_list.put_code(edit lookup, edited, inputs))
+      @cursor.code = @code_rows.find_where(row => row.code == code) else panic("it's in the table")
+    }
+    :default => @revise_codes((edit lookup) => code_list.put_default(edit lookup, inputs))
   }
 }
 

@@ -15,10 +15,16 @@ pub data Input {
 // Where an item goes in its list.
 pub type Slot = insert(Size) | replace(Size)
 
-// What the answers are for. A step is one of the selected field's.
-pub type Purpose = new_field(Slot) | date(Slot) | amount(Slot)
+// What the answers are for. A step is the selected field's, and a code is the selected step's.
+pub type Purpose = new_field(Slot) | date(Slot) | amount(Slot) | code(Text?) | default
 
-pub data Form { title: Text, purpose: Purpose, inputs: List<Input>, error: Text = "" }
+pub data Form {
+  title: Text,
+  purpose: Purpose,
+  inputs: List<Input>,
+  first_input: Size = 0,
+  error: Text = "",
+}
 
 pub fn Input.name(self) -> Text {
   name = unicode.trim(@text)

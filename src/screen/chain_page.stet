@@ -96,6 +96,7 @@ fn keys(edit state: App, count: Size) {
     state.form = step_forms.for_amount(:replace(at), rule)
   }
 
+  if step is :replace(_) and ui.is_pressed(:enter, help: "codes") { open_codes(edit state) }
   if list_keys.move_target(at, count) is some(target) {
     state.revise_chain((edit chain) => chain.swap(at, target))
     state.cursor.step = target
@@ -131,6 +132,14 @@ fn add_step(edit state: App, slot: Slot, offer: Offer) {
     :shorten => state.put_step(slot, :shorten)
     :date => state.form = step_forms.for_date(slot, none)
     :amount => state.form = step_forms.for_amount(slot, none)
-    :replace => state.put_step(slot, :replace(CodeTable {}))
+    :replace => {
+      state.put_step(slot, :replace(CodeTable {}))
+      open_codes(edit state)
+    }
   }
+}
+
+fn open_codes(edit state: App) {
+  state.cursor.code = 0
+  state.open_codes()
 }

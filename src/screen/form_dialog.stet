@@ -12,6 +12,7 @@ pub fn show(edit state: App) {
       if input_row(edit input) { is_submitted = true }
     }
 
+    ui.autofocus(open.inputs[open.first_input].label)
     ui.text(open.error, style: styles.bad)
     if ui.is_pressed(:enter, help: "accept") { is_submitted = true }
     if ui.is_pressed(:escape, help: "cancel") { is_canceled = true }

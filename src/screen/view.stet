@@ -4,6 +4,7 @@ import extra/tui { Run, Style }
 import ../app { App, Page }
 import ../review { Review }
 import ./chain_page
+import ./codes_page
 import ./fields_page
 import ./form_dialog
 import ./problems_page
@@ -17,9 +18,9 @@ table Tab  | key: Char | title: Str | page: Page {
 }
 
 table tab_of(page: Page) -> Tab {
-  :mapping or :chain => :mapping
-  :problems          => :problems
-  :records           => :records
+  :mapping or :chain or :codes => :mapping
+  :problems                    => :problems
+  :records                     => :records
 }
 
 // This runs again after every key, so change the state only inside a handler.
@@ -30,6 +31,7 @@ pub fn show(edit state: App) {
   match state.cursor.page {
     :mapping => fields_page.show(edit state)
     :chain => chain_page.show(edit state)
+    :codes => codes_page.show(edit state)
     :problems => problems_page.show(edit state)
     :records => records_page.show(edit state)
   }

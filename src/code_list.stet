@@ -1,0 +1,89 @@
+// A table of codes as the analyst edits it, beside the codes that the samples really have.
+import ./codes { CodeTable }
+import ./form { Form, Input, Invalid }
+import ./mapping { NewField }
+import ./review { Review }
+import ./room { without_padding }
+import ./steps
+import ./wording { quoted }
+
+// A code with no replacement is in the samples, but not in the table.
+pub data CodeRow { code: Text, replacement: Text?, records: Int }
+
+pub fn table_at(field: NewField, step: Size) -> read CodeTable {
+  :replace(lookup) = field.chain[step] else panic("that step replaces codes")
+  lookup
+}
+
+// Returns a row for each code that's in the table or gets as far as it, sorted by code.
+pub fn rows(review: Review, field: NewField, step: Size) -> List<CodeRow> {
+  lookup = table_at(field, step)
+  var uses = Map.of(lookup.codes.keys(), code => (code, 0))
+  if review.mapping.source_index(field) is some(source) {
+    for outcome in review.trial.outcomes {
+      :read(record) = outcome else continue
+      value = steps.run_chain(field.chain[..step], record.old_values[source], field.room) catch _ {
+        continue
+      }
+
+      uses.increment(without_padding(value.text))
+    }
+  }
+
+  uses
+    .map((code, records) => CodeRow { code, replacement: lookup.codes.get(code), records })
+    .sorted_by(row => row.code)
+}
+
+pub fn code_form(row: CodeRow?) -> Form {
+  Form {
+    title: "Replace a code",
+    purpose: :code(row?.code),
+    inputs: [
+      Input { label: "Old code", text: row?.code else "" },
+      Input { label: "New code", text: row?.replacement else "" },
+    ],
+    first_input: if row is none { 0 } else { 1 },
+  }
+}
+
+// `edited` is the code that the form was opened for. Returns the code that was entered.
+pub fn put_code(edit lookup: CodeTable, edited: Text?, inputs: [Input]) -> Text {
+  [old_code, new_code] = inputs else panic("those are the form's inputs")
+  code = without_padding(old_code.text)
+  if code != edited {
+    if lookup.codes.has(code) {
+      fail Invalid { message: "{quoted(code)} is already in the table." }
+    }
+
+    if edited is some(replaced) { remove_code(edit lookup, replaced) }
+  }
+
+  lookup.codes[code] = without_padding(new_code.text)
+  code
+}
+
+pub fn remove_code(edit lookup: CodeTable, code: Str) {
+  lookup.codes.retain((each, _) => each != code)
+}
+
+pub fn default_form(lookup: CodeTable) -> Form {
+  Form {
+    title: "Codes that aren't in the table",
+    purpose: :default,
+    inputs: [
+      Input {
+        label: "An unknown code",
+        choices: ["rejects its record", "gets the default"],
+        chosen: if lookup.default is none { 0 } else { 1 },
+      },
+      Input { label: "Default", text: lookup.default else "" },
+    ],
+  }
+}
+
+// An empty input isn't a choice, so a default has to be asked for. Then it may be blank.
+pub fn put_default(edit lookup: CodeTable, inputs: [Input]) {
+  [policy, default] = inputs else panic("those are the form's inputs")
+  lookup.default = if policy.chosen == 0 { none } else { without_padding(default.text) }
+}
