@@ -8,7 +8,7 @@ import ./review { Counts, Document, Review }
 import ./step_forms
 import ./steps { Step }
 
-pub type Page = mapping | chain | codes | problems | records
+pub type Page = mapping | chain | codes | problems | records | layout
 
 // The page that's shown, and the selected row of each list. On the chain page, there is a selected
 // field, and on the codes page its selected step replaces codes.
@@ -19,6 +19,7 @@ pub data Cursor {
   code: Size = 0,
   problem: Size = 0,
   record: Size = 0,
+  old_field: Size = 0,
 }
 
 // How things were just before an edit.
@@ -97,9 +98,14 @@ pub fn App.submit(edit self) {
 fn App.accept(edit self, submitted: Form) {
   inputs = submitted.inputs
   match submitted.purpose {
+    :title => @revise((edit plan) => plan.title = inputs[0].name())
     :new_field(slot) => {
       @revise((edit plan) => field_forms.put_new_field(edit plan, slot, inputs))
       @cursor.field = slot.position()
+    }
+    :old_field(slot) => {
+      @revise((edit plan) => field_forms.put_old_field(edit plan, slot, inputs))
+      @cursor.old_field = slot.position()
     }
     :date(slot) => @put_step(slot, step_forms.read_date(inputs))
     :amount(slot) => @put_step(slot, step_forms.read_amount(inputs))

@@ -1,6 +1,6 @@
-// The forms that describe a field.
+// The forms that describe the mapping and its fields.
 import ./form { Form, Input, Invalid, Slot }
-import ./mapping { Mapping, NewField, Role }
+import ./mapping { Mapping, NewField, OldField, Role }
 import ./room { Room, Unit, max_width }
 
 pub fn for_new_field(plan: Mapping, slot: Slot) -> Form {
@@ -42,6 +42,45 @@ pub fn put_new_field(edit plan: Mapping, slot: Slot, inputs: [Input]) {
   }
 
   slot.put(edit plan.new_fields, field)
+}
+
+pub fn for_old_field(plan: Mapping, slot: Slot) -> Form {
+  field = slot.current(plan.old_fields)
+  Form {
+    title: "Old field",
+    purpose: :old_field(slot),
+    inputs: [
+      Input { label: "Name", text: field?.name else "" },
+      Input { label: "Width", text: field.map(each => "{each.width}") else "" },
+      Input {
+        label: "Part of the key",
+        choices: ["no", "yes"],
+        chosen: if field?.is_key == true { 1 } else { 0 },
+      },
+    ],
+  }
+}
+
+pub fn put_old_field(edit plan: Mapping, slot: Slot, inputs: [Input]) {
+  [name, width, is_key] = inputs else panic("those are the form's inputs")
+  field = OldField {
+    name: free_name(name, plan.old_fields.map(each => each.name), slot),
+    width: width.number(1, max_width),
+    is_key: is_key.chosen == 1,
+  }
+
+  match slot {
+    :insert(at) => plan.old_fields.insert(at, field)
+    :replace(at) => plan.replace_old_field(at, field)
+  }
+}
+
+pub fn for_title(plan: Mapping) -> Form {
+  Form {
+    title: "Name this mapping",
+    purpose: :title,
+    inputs: [Input { label: "Title", text: plan.title }],
+  }
 }
 
 fn free_name(input: Input, names: [Text], slot: Slot) -> Text {

@@ -16,7 +16,14 @@ pub data Input {
 pub type Slot = insert(Size) | replace(Size)
 
 // What the answers are for. A step is the selected field's, and a code is the selected step's.
-pub type Purpose = new_field(Slot) | date(Slot) | amount(Slot) | code(Text?) | default
+pub type Purpose =
+  | title
+  | new_field(Slot)
+  | old_field(Slot)
+  | date(Slot)
+  | amount(Slot)
+  | code(Text?)
+  | default
 
 pub data Form {
   title: Text,

@@ -48,3 +48,14 @@ pub fn Mapping.old_length(self) -> Int { @old_fields.sum(field => field.width) }
 pub fn Mapping.is_in_old_key(self, field: OldField) -> Bool {
   field.is_key or @new_fields.any(each => each.role is :key and each.source == field.name)
 }
+
+// Changes or removes an old field. What it fed follows it, or is left with no source.
+pub fn Mapping.replace_old_field(edit self, at: Size, replacement: OldField?) {
+  var old_fields = copy @old_fields, new_fields = copy @new_fields
+  for edit field in new_fields {
+    if field.source == @old_fields[at].name { field.source = replacement?.name }
+  }
+
+  if replacement is some(field) { old_fields[at] = field } else { _ = old_fields.remove(at) }
+  self = Mapping { title: @title, old_fields, new_fields }
+}

@@ -7,20 +7,23 @@ import ./chain_page
 import ./codes_page
 import ./fields_page
 import ./form_dialog
+import ./layout_page
 import ./problems_page
 import ./records_page
 import ./styles
 
-table Tab  | key: Char | title: Str | page: Page {
-  mapping  | '1'       | "Mapping"  | :mapping
-  problems | '2'       | "Problems" | :problems
-  records  | '3'       | "Records"  | :records
+table Tab  | key: Char | title: Str   | page: Page {
+  mapping  | '1'       | "Mapping"    | :mapping
+  problems | '2'       | "Problems"   | :problems
+  records  | '3'       | "Records"    | :records
+  layout   | '4'       | "Old fields" | :layout
 }
 
 table tab_of(page: Page) -> Tab {
   :mapping or :chain or :codes => :mapping
   :problems                    => :problems
   :records                     => :records
+  :layout                      => :layout
 }
 
 // This runs again after every key, so change the state only inside a handler.
@@ -34,6 +37,7 @@ pub fn show(edit state: App) {
     :codes => codes_page.show(edit state)
     :problems => problems_page.show(edit state)
     :records => records_page.show(edit state)
+    :layout => layout_page.show(edit state)
   }
 
   if not state.earlier.is_empty() and ui.is_pressed(:char('u'), help: "undo") { state.undo() }

@@ -1,0 +1,31 @@
+import ./driver { down, erase, left, open, right }
+
+test "each old field shows its place, its use and its value" {
+  var user = open(:branches)
+  shown = user.words("4")
+  expect shown.contains(`AGENCE (key) 3–6 branch_id "0101"`)
+  expect shown.contains(`TELEX 80–84 nowhere "21001"`)
+  expect user.words(left).contains("84 characters, and record 26 has 12.")
+}
+
+test "a renamed field is still the source of what it fed" {
+  var user = open(:branches)
+  expect user.words("4e2\r").contains("19 converted 7 rejected")
+  expect user.state.review.mapping.new_fields[1].source == "REGION2"
+  expect user.words("e" + erase + "NOM\r").contains("already a field called NOM")
+}
+
+test "deleting an old field leaves what it fed with no source" {
+  var user = open(:branches)
+  expect user.words("4" + down + down + "d").contains("0 converted (-19)")
+  expect user.words("1").contains("name 24 bytes none")
+}
+
+test "a whole mapping can be entered from nothing" {
+  var user = open(:blank)
+  _ = user.press("4nCODE\t3\t" + right + "\rnNAME\t8\rJKt" + erase + "Towns\r")
+  _ = user.press("1nid\t" + left + "\t3\t\t" + left + "\r")
+  plan = user.state.review.mapping
+  expect plan.title == "Towns" and plan.old_fields.map(field => field.name) == ["NAME", "CODE"]
+  expect plan.new_fields[0].source == "CODE" and plan.has_keys()
+}
