@@ -2,9 +2,9 @@
 import ./code_list { CodeRow }
 import ./codes { CodeTable }
 import ./field_forms
-import ./form { Form, Slot }
+import ./form { Form, Input, Invalid, Slot }
 import ./mapping { Mapping, NewField }
-import ./review { Counts, Document, Review }
+import ./review { Blocker, Counts, Document, Review }
 import ./step_forms
 import ./steps { Step }
 
@@ -31,6 +31,8 @@ pub data App {
   earlier: List<Frozen<Earlier>> = [],
   // The counts before the last edit, to show what it did.
   counts_before: Counts? = none,
+  // A message that lasts until the next key.
+  notice: Text? = none,
   // Why the last save failed, until one succeeds.
   save_failure: Text? = none,
   cursor: Cursor = Cursor {},
@@ -56,6 +58,10 @@ pub fn App.undo(edit self) {
 }
 
 fn App.show(edit self, take review: Review) {
+  if @review.approval is not none and review.approval is none {
+    @notice = "That change withdrew the approval."
+  }
+
   @counts_before = @review.counts()
   @review = review
   if @cursor.page is :codes { @open_codes() }
@@ -86,16 +92,34 @@ pub fn App.revise_codes<E>(edit self, change: fn(edit CodeTable) fails E) {
   @put_step(:replace(@cursor.step), :replace(lookup))
 }
 
+// Asks who approves, or shows why nobody can.
+pub fn App.begin_approval(edit self) {
+  if @review.blocker() is some(blocker) {
+    @notice = "It can't be approved: {blocker.text}."
+    if blocker is :collision { (@cursor.page, @cursor.problem) = (:problems, 0) }
+    return
+  }
+
+  remaining = @review.problems.size.with_noun("problem", "problems")
+  rejected = @review.trial.rejected.with_noun("rejected record", "rejected records")
+  @form = Form {
+    title: "Approve this mapping",
+    purpose: :approval,
+    note: "No keys collide. It leaves {remaining} and {rejected}.",
+    inputs: [Input { label: "Your name" }],
+  }
+}
+
 // Acts on the form that's open. If an answer is wrong, the form stays open and says why.
-pub fn App.submit(edit self) {
+pub fn App.submit(edit self, now: Moment) {
   var submitted = @form.take() else panic("a form is open")
-  @accept(submitted) catch invalid {
+  @accept(submitted, now) catch invalid {
     submitted.error = invalid.message
     @form = submitted
   }
 }
 
-fn App.accept(edit self, submitted: Form) {
+fn App.accept(edit self, submitted: Form, now: Moment) {
   inputs = submitted.inputs
   match submitted.purpose {
     :title => @revise((edit plan) => plan.title = inputs[0].name())
@@ -115,6 +139,9 @@ fn App.accept(edit self, submitted: Form) {
       @cursor.code = @code_rows.find_where(row => row.code == code) else panic("it's in the table")
     }
     :default => @revise_codes((edit lookup) => code_list.put_default(edit lookup, inputs))
+    :approval => @review.approve(inputs[0].name(), now) catch Blocker(blocker) {
+      fail Invalid { message: "It can't be approved: {blocker.text}." }
+    }
   }
 }
 

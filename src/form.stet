@@ -24,12 +24,15 @@ pub type Purpose =
   | amount(Slot)
   | code(Text?)
   | default
+  | approval
 
 pub data Form {
   title: Text,
   purpose: Purpose,
   inputs: List<Input>,
   first_input: Size = 0,
+  // Shown above the inputs.
+  note: Text = "",
   error: Text = "",
 }
 

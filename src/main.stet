@@ -28,7 +28,7 @@ fn run(path: Path, starter: Starter?) -> ui.Ending {
   var work = Workspace.open(path)
   (ending, received) = terminal.full_screen(time_to_stop, screen => with ScreenIo = screen.io() {
     ui.run(edit work, (edit draft, edit provider) => with ui.View = edit provider {
-      view.show(edit draft.app)
+      view.show(edit draft.app, Clock.now())
       draft.sync(path)
     })
   }) catch e {

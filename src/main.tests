@@ -197,3 +197,19 @@ test "a mapping that can't be saved anywhere is printed at the end" with scenari
     expect quit(program) == 1 and program.terminal_output().contains(`"new_fields"`)
   })
 }
+
+test "an approval is kept, until either file is changed by hand" with scenarios {
+  (file, from, to) =
+    each(("mapping.json", `"width": 5`, `"width": 6`), ("samples.txt", "Safi", "Taza"))
+  with_folder(() => {
+    first = open()
+    press(first, "aSalma\r", "Approved by Salma")
+    expect quit(first) == 0
+    second = open()
+    expect screen(second).contains("Approved by Salma") and quit(second) == 0
+
+    write_file("work/{file}", (read_file("work/{file}") else "").replace(from, to))
+    shown = screen(open())
+    expect shown.contains("changed since Salma approved") and shown.contains("Ready to approve")
+  })
+}

@@ -12,7 +12,13 @@ pub type Workspace { pub app: App, saved: Document, known: KnownVersions }
 pub fn Workspace.open(path: Path) -> Workspace {
   (document, known) = folder.read_document(path)
   review = Review.open(document, Frozen.of(folder.read_samples(path)))
-  Workspace { app: App { review }, saved: review.document(), known }
+  notice: Text? = if document.approval is some(approval) and review.approval is none {
+    "The files have changed since {approval.by} approved them, so that approval no longer holds."
+  } else {
+    none
+  }
+
+  Workspace { app: App { review, notice }, saved: review.document(), known }
 }
 
 // Call this in each pass of the view. A save that fails is shown, and tried again.

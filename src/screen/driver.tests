@@ -29,8 +29,10 @@ pub fn open(starter: Starter) -> Driver {
 // Types the keys, and returns what the screen then shows.
 pub fn Driver.press(edit self, keys: Str = "") -> Text {
   @session.send_keys(keys)
-  frame =
-    @session.render((edit provider) => with ui.View = edit provider { view.show(edit @state) })
+  frame = @session.render((edit provider) => with ui.View = edit provider {
+    view.show(edit @state, Moment.epoch())
+  })
+
   frame.text()
 }
 

@@ -4,10 +4,11 @@ import ../app { App }
 import ../form { Input }
 import ./styles
 
-pub fn show(edit state: App) {
+pub fn show(edit state: App, now: Moment) {
   edit open = state.form else return
   var is_submitted = false, is_canceled = false
   ui.dialog("form", open.title, width: :fixed(60), () => {
+    if not open.note.is_empty() { ui.text("{open.note}\n") }
     for edit input in open.inputs {
       if input_row(edit input) { is_submitted = true }
     }
@@ -19,7 +20,7 @@ pub fn show(edit state: App) {
     ui.label("Enter accept  Esc cancel  Tab next  ←→ choose", style: styles.muted)
   })
 
-  if is_submitted { state.submit() }
+  if is_submitted { state.submit(now) }
   if is_canceled { state.form = none }
 }
 

@@ -4,6 +4,7 @@ import ../problems { Effect }
 
 pub const plain = Style {}
 pub const good = Style { color: :green }
+pub const agreed = Style { color: :green, reverse: true }
 pub const bad = Style { color: :red }
 pub const alarm = Style { color: :red, reverse: true }
 pub const lossy = Style { color: :yellow }

@@ -1,4 +1,5 @@
 // The whole screen: the counts at the top, one page below them, and the keys at the bottom.
+import time
 import extra/term_ui as ui
 import extra/tui { Run, Style }
 import ../app { App, Page }
@@ -27,7 +28,12 @@ table tab_of(page: Page) -> Tab {
 }
 
 // This runs again after every key, so change the state only inside a handler.
-pub fn show(edit state: App) {
+pub fn show(edit state: App, now: Moment) {
+  ui.intercept_keys(_ => {
+    state.notice = none
+    false
+  })
+
   title_line(state.review)
   counts_line(state)
   tab_line(edit state)
@@ -40,11 +46,16 @@ pub fn show(edit state: App) {
     :layout => layout_page.show(edit state)
   }
 
+  if state.review.approval is none and ui.is_pressed(:char('a'), help: "approve") {
+    state.begin_approval()
+  }
+
   if not state.earlier.is_empty() and ui.is_pressed(:char('u'), help: "undo") { state.undo() }
   if ui.is_pressed(:char('q'), help: "quit") { ui.quit() }
+  if state.notice is some(notice) { ui.text(notice, style: styles.strong) }
   if state.save_failure is some(reason) { ui.text("Not saved: {reason}", style: styles.alarm) }
   ui.key_help()
-  form_dialog.show(edit state)
+  form_dialog.show(edit state, now)
 }
 
 fn title_line(review: Review) {
@@ -52,6 +63,8 @@ fn title_line(review: Review) {
     ui.label(review.mapping.title, style: styles.strong, width: :fill)
     if review.blocker() is some(blocker) {
       ui.label(" Blocked: {blocker.text} ", style: styles.alarm)
+    } else if review.approval is some(approval) {
+      ui.label(" Approved by {approval.by} on {time.date(approval.at)} ", style: styles.agreed)
     } else {
       ui.label("Ready to approve", style: styles.good)
     }

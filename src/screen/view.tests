@@ -1,4 +1,4 @@
-import ./driver { down, open }
+import ./driver { Driver, down, left, open }
 
 test "the top of the screen has the counts, and what blocks approval" {
   var user = open(:branches)
@@ -31,4 +31,38 @@ test "the records page shows each field of a record, and n goes round the reject
 test "every page can be drawn with nothing in it" {
   var user = open(:blank)
   expect user.words("{each(1..=Tab.all.size)}").contains("0 records")
+}
+
+test "a collision refuses approval, and shows the keys" {
+  var user = open(:products)
+  shown = user.words("a")
+  expect shown.contains("It can't be approved: different keys become equal.")
+  expect shown.contains(`"EPARGN02" → "EPARGN"`) and shown.contains(`"cbgold " → "CBGOLD"`)
+  expect not user.words(down).contains("can't be approved")
+}
+
+fn approved_branches() -> Driver {
+  var user = open(:branches)
+  _ = user.press(down + "e" + down.repeat(4) + left + "\raSalma\r")
+  user
+}
+
+test "an approval needs a name, and says what remains" {
+  var user = open(:branches)
+  shown = user.words(down + "e" + down.repeat(4) + left + "\ra\r")
+  expect shown.contains("10 problems and 7 rejected")
+    and shown.contains("Your name can't be blank.")
+  expect user.words("Salma\r").contains("Approved by Salma on 1970-01-01")
+}
+
+test "any edit withdraws the approval, and undoing it brings that back" {
+  var user = approved_branches()
+  shown = user.words(each("J", "\rnt", "\r\rd", "4ex\r"))
+  expect shown.contains("That change withdrew the approval.") and not shown.contains("Approved by")
+  expect user.words("u").contains("Approved by Salma")
+}
+
+test "undoing the edit that ended a collision blocks it again" {
+  var user = approved_branches()
+  expect user.words("u").contains("Blocked") and user.state.review.approval is none
 }
