@@ -25,12 +25,16 @@ pub data Cursor {
 // How things were just before an edit.
 pub data Earlier { document: Document, cursor: Cursor }
 
+// Work that needs files, which the workspace does once the view has run.
+pub type Request = export
+
 pub data App {
   review: Review,
   // What undo goes back to, the latest last.
   earlier: List<Frozen<Earlier>> = [],
   // The counts before the last edit, to show what it did.
   counts_before: Counts? = none,
+  request: Request? = none,
   // A message that lasts until the next key.
   notice: Text? = none,
   // Why the last save failed, until one succeeds.

@@ -3,8 +3,10 @@ import file_changes
 import format { Flat }
 import io
 import json { Json }
+import ./keys
 import ./mapping { Mapping }
-import ./review { Approval, Document }
+import ./report
+import ./review { Approval, Document, Review }
 import ./starters { Starter }
 
 pub data Failure { message: Text }
@@ -74,6 +76,22 @@ pub fn save_spare_copy(folder: Path, document: Document) -> Text {
 
     return name
   }
+}
+
+pub const report_name = "agreed-mapping.html"
+
+// Returns false, and writes nothing, unless the mapping is approved.
+pub fn save_report(folder: Path, review: Review) -> Bool {
+  claim before io.save(_, _) {
+    review.approval is not none and not keys.has_collision(review.trial.outcomes)
+  }
+
+  approval = review.approval else return false
+  io.save("{folder}/{report_name}", report.page(review, approval).text()) catch e {
+    fail Failure { message: "{e}" }
+  }
+
+  true
 }
 
 // Each line is a record, even a blank one.

@@ -213,3 +213,29 @@ test "an approval is kept, until either file is changed by hand" with scenarios 
     expect shown.contains("changed since Salma approved") and shown.contains("Ready to approve")
   })
 }
+
+const exported = "work/agreed-mapping.html"
+
+test "only an approved mapping is exported" with scenarios {
+  with_folder(() => {
+    program = open()
+    press(program, "x", "Only an approved mapping can be exported.")
+    press(program, "aSalma\rJx", "Only an approved mapping can be exported.")
+    expect read_file(exported) is none
+    press(program, "ux", "Exported agreed-mapping.html, with 1 problem.")
+    expect (read_file(exported) else "").contains("Tanger")
+  })
+}
+
+test "a mapping that a colleague has since changed isn't exported" with scenarios {
+  with_folder(() => {
+    first = open()
+    press(first, "aSalma\r", "Approved by Salma")
+    expect becomes_true(1s, () => (read_file("work/mapping.json") else "").contains("Salma"))
+    second = open()
+    press(second, "J", "withdrew the approval")
+    expect quit(second) == 0
+    press(first, "x", "Not exported: someone else has changed mapping.json")
+    expect read_file(exported) is none and saved_fields() == ["name", "id"]
+  })
+}

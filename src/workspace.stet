@@ -23,6 +23,11 @@ pub fn Workspace.open(path: Path) -> Workspace {
 
 // Call this in each pass of the view. A save that fails is shown, and tried again.
 pub fn Workspace.sync(edit self, path: Path) {
+  match @app.request.take() {
+    some(:export) => @app.notice = @export(path) catch e { "Not exported: {e.message}" }
+    none => {}
+  }
+
   if @needs_save() and ui.every("save", save_interval) {
     @save(path) catch e { @app.save_failure = e.message }
   }
@@ -40,6 +45,17 @@ pub fn Workspace.close(edit self, path: Path) {
 
     fail Failure { message: "your mapping is in {name}, since it wasn't saved: {e.message}" }
   }
+}
+
+// Returns what to tell the user. The mapping is saved first even if it hasn't changed, since that
+// fails if a colleague has changed the file, and this mapping may no longer be the agreed one.
+fn Workspace.export(edit self, path: Path) -> Text {
+  if @app.review.approval is not none { @save(path) }
+  if not folder.save_report(path, @app.review) {
+    return "Only an approved mapping can be exported."
+  }
+
+  "Exported {folder.report_name}, with {@app.review.problems.size.with_noun("problem", "problems")}."
 }
 
 // After a failure the file may hold either version, even if the edit has since been undone.

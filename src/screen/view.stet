@@ -50,6 +50,10 @@ pub fn show(edit state: App, now: Moment) {
     state.begin_approval()
   }
 
+  if ui.is_pressed(:char('x'), help: if state.review.approval is none { "" } else { "export" }) {
+    state.request = :export
+  }
+
   if not state.earlier.is_empty() and ui.is_pressed(:char('u'), help: "undo") { state.undo() }
   if ui.is_pressed(:char('q'), help: "quit") { ui.quit() }
   if state.notice is some(notice) { ui.text(notice, style: styles.strong) }

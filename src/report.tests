@@ -1,0 +1,45 @@
+import ./examples { review_of, towns }
+
+fn exported(plan: Mapping, lines: [Str]) -> Text {
+  var review = review_of(plan, lines)
+  review.approve("Salma", Moment.epoch()) catch _ { panic("nothing blocks it") }
+  page(review, review.approval else panic("it's approved")).text()
+}
+
+fn row(cells: [Str]) -> Text { cells.map(cell => "<td><bdi>{cell}</bdi></td>").join("") }
+
+fn plain(html: Str) -> Text { html.replace("&quot;", "\"").replace("&#34;", "\"") }
+
+test "it has the whole mapping, its codes and its default" {
+  var plan = towns()
+  lookup = CodeTable { codes: Map.of_pairs([("Rabat", "RBA")]), default: "OTHER" }
+  plan.new_fields[1].chain = [:trim, :replace(lookup)]
+  html = plain(exported(plan, ["001Rabat   ", "002Safi    ", "3"]))
+  expect html.contains("Approved by Salma") and html.contains("Sample records: 3. Converted: 2.")
+  expect html.contains(row(["NAME", "4–11", ""]))
+  expect html.contains(row([
+    "name",
+    "5 bytes",
+    "required",
+    "NAME",
+    `trim › 1 code, default "OTHER"`,
+  ]))
+  expect html.contains(row([`"Rabat"`, `"RBA"`]))
+  expect html.contains(row(["any other", `"OTHER", by default`]))
+  expect html.contains("name: given the default")
+    and html.contains(row([`"Safi"`, `"OTHER"`, "#2"]))
+  expect html.contains(row([`"3"`, "has 1 character, not 11", "#3"]))
+}
+
+test "a rare problem isn't crowded out by a common one" {
+  var lines = List.filled_by(500, n => "{n.zero_pad(3)}Long {n.zero_pad(3)}")
+  lines.append(["500Rabat   ", "501        ", "500Safi    "])
+  html = plain(exported(towns(), lines.map(line => line[..])))
+  expect html.count("needs 8 bytes") == 500
+  expect html.contains("name: blank") and html.contains(row([`""`, "", "#502"]))
+  expect html.contains("old key is repeated") and html.contains("#501 #503")
+}
+
+test "a sample can't put markup in the page" {
+  expect not exported(towns(), ["001Rabat   ", "002<script>"]).contains("<script>")
+}
