@@ -26,7 +26,7 @@ pub data Cursor {
 pub data Earlier { document: Document, cursor: Cursor }
 
 // Work that needs files, which the workspace does once the view has run.
-pub type Request = export
+pub type Request = export | reload_samples
 
 pub data App {
   review: Review,
@@ -59,6 +59,13 @@ pub fn App.undo(edit self) {
   earlier = @earlier.pop() else return
   @cursor = earlier.cursor
   @show(Review.open(earlier.document, @review.samples))
+}
+
+// An approval lasts only if the samples are the same as before.
+pub fn App.replace_samples(edit self, take samples: List<Text>) {
+  if @cursor.record >= samples.size { @cursor.record = 0 }
+  @notice = "Read {samples.size.with_noun("record", "records")}."
+  @show(Review.open(@review.document(), Frozen.of(samples)))
 }
 
 fn App.show(edit self, take review: Review) {

@@ -239,3 +239,19 @@ test "a mapping that a colleague has since changed isn't exported" with scenario
     expect read_file(exported) is none and saved_fields() == ["name", "id"]
   })
 }
+
+test "new samples are rerun, and a collision among them takes the approval away" with scenarios {
+  with_folder(() => {
+    program = open()
+    press(program, "\rnt1aSalma\rr", "Read 3 records.")
+    expect screen(program).contains("Approved by Salma")
+
+    write_file("work/samples.txt", [u8(0xff)])
+    press(program, "r", "weren't reloaded")
+    expect screen(program).contains("2 converted")
+
+    write_file("work/samples.txt", " 1 Rabat   \n1  Safi    \n")
+    press(program, "r", "Blocked: different keys become equal")
+    press(program, "x", "Only an approved mapping can be exported.")
+  })
+}

@@ -25,6 +25,9 @@ pub fn Workspace.open(path: Path) -> Workspace {
 pub fn Workspace.sync(edit self, path: Path) {
   match @app.request.take() {
     some(:export) => @app.notice = @export(path) catch e { "Not exported: {e.message}" }
+    some(:reload_samples) => @app.replace_samples(folder.read_samples(path)) catch e {
+      @app.notice = "The samples weren't reloaded: {e.message}"
+    }
     none => {}
   }
 

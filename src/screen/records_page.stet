@@ -17,7 +17,11 @@ const columns = [
 pub fn show(edit state: App) {
   count = state.review.samples.size
   if count == 0 {
-    return ui.panel("", height: :fill, () => ui.text("There are no records in samples.txt."))
+    return ui.panel(
+      "",
+      height: :fill,
+      () => ui.text("There are no records. Put some in samples.txt, and press r."),
+    )
   }
 
   ui.panel("", height: :fill, () => {

@@ -54,6 +54,13 @@ pub fn show(edit state: App, now: Moment) {
     state.request = :export
   }
 
+  if ui.is_pressed(
+    :char('r'),
+    help: if state.cursor.page is :records { "reload samples" } else { "" },
+  ) {
+    state.request = :reload_samples
+  }
+
   if not state.earlier.is_empty() and ui.is_pressed(:char('u'), help: "undo") { state.undo() }
   if ui.is_pressed(:char('q'), help: "quit") { ui.quit() }
   if state.notice is some(notice) { ui.text(notice, style: styles.strong) }
