@@ -255,3 +255,21 @@ test "new samples are rerun, and a collision among them takes the approval away"
     press(program, "x", "Only an approved mapping can be exported.")
   })
 }
+
+test "whatever fails, the file is whole, and a clean exit means that the edit is in it"
+    with scenarios {
+  with_folder(() => {
+    program = open()
+    simulate(() => {
+      program.type_text("d")
+      _ = program.wait_for_exit(1s)
+    })
+
+    program.type_text("q")
+    if program.wait_for_exit(1m) == 0 {
+      expect saved_fields() == ["name"]
+    } else {
+      expect saved_fields() == ["name"] or saved_fields() == ["id", "name"]
+    }
+  })
+}

@@ -1,0 +1,92 @@
+// Presses whatever keys the screen listens for, and checks the rules after each.
+import ../records { Outcome }
+import ../review { Review }
+import ../starters { Starter }
+import ./driver { open }
+
+// Works from the cells alone, and uses none of the code that finds or counts problems.
+fn check_rules(review: Review) {
+  var rejected = 0, shortened = 0, has_collision = false
+  for at, outcome in review.trial.outcomes {
+    if check_record(review, at, outcome) { rejected += 1 }
+    :read(record) = outcome else continue
+    shortened += record.cells.count(cell => cell is :filled(value) and value.losses.has(:shortened))
+    mine = record.key_change else continue
+    for other in review.trial.outcomes {
+      if other.key_change() is some(theirs)
+          and mine.new_key == theirs.new_key
+          and mine.old_key != theirs.old_key {
+        has_collision = true
+      }
+    }
+  }
+
+  counts = review.counts()
+  expect (counts.converted, counts.rejected) == (review.samples.size - rejected, rejected)
+  expect counts.shortened == shortened and (counts.colliding >= 2) == has_collision
+  expect not (has_collision and review.approval is not none)
+}
+
+// Checks that all that befell a record is in an example. Returns whether it was rejected.
+fn check_record(review: Review, at: Size, outcome: Outcome) -> Bool {
+  listed = review.problems
+    .filter(problem => problem.examples.any(each => each.records.has(at)))
+    .map(problem => (problem.subject, problem.kind))
+  :read(record) = outcome else {
+    expect listed == [(:record, :unreadable)]
+    return true
+  }
+
+  for index, field in review.mapping.new_fields {
+    match record.cells[index] {
+      :refused(refused) => expect listed.has((:new_field(field.name), :refused(refused.reason)))
+      :filled(value) => for loss in value.losses {
+        expect listed.has((:new_field(field.name), :lost(loss)))
+        has_default =
+          field.chain.any(step => step is :replace(lookup) and lookup.default is not none)
+        expect loss is not :defaulted or has_default
+      }
+    }
+  }
+
+  record.cells.any(cell => cell is :refused(_))
+}
+
+// Typing reaches what single keys seldom do: a form that's filled in, and an approval.
+table Phrase  | keys: Str {
+  number      | "\x153\t"
+  pattern     | "\x15DDMMYYYY\t"
+  next_choice | "\x1b[C"
+  enter       | "\r"
+  escape      | "\x1b"
+  approve     | "aSalma\r"
+  widen_key   | "1\x1b[He\t\t\x158\r"
+  add_region  | "1\x1b[H\x1b[Be\t\t\t\t\x1b[D\r"
+}
+
+type Action = listened_for(u8) | typed(Phrase)
+
+test "the rules hold whatever is pressed, and undo leads back to the start" (
+  starter: Starter,
+  actions: List<Action>,
+) {
+  set_time_limit(120s)
+  var user = open(starter)
+  first = copy user.state.review.mapping
+  _ = user.press()
+  for action in actions.first_items(40) {
+    match action {
+      :typed(phrase) => user.session.send_keys(phrase.keys)
+      :listened_for(choice) => {
+        events = user.session.active_events().filter(event => event is not :key(:char('q'), _))
+        user.session.send_event(events[choice % events.size])
+      }
+    }
+
+    _ = user.press()
+    check_rules(user.state.review)
+  }
+
+  while not user.state.earlier.is_empty() { user.state.undo() }
+  expect user.state.review.mapping == first
+}
