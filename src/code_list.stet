@@ -85,5 +85,9 @@ pub fn default_form(lookup: CodeTable) -> Form {
 // An empty input isn't a choice, so a default has to be asked for. Then it may be blank.
 pub fn put_default(edit lookup: CodeTable, inputs: [Input]) {
   [policy, default] = inputs else panic("those are the form's inputs")
+  if policy.chosen == 0 and lookup.default is none and not default.text.is_empty() {
+    fail Invalid { message: "To use that default, choose \"{policy.choices[1]}\"." }
+  }
+
   lookup.default = if policy.chosen == 0 { none } else { without_padding(default.text) }
 }

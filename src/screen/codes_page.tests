@@ -20,8 +20,9 @@ test "an unknown code is listed, and can be given a replacement" {
 test "there's no default until one is chosen, and it can be taken away" {
   var user = open_statuses()
   expect user.words("f\r").contains("unknown ones are rejected")
-  expect user.words("f\tOTHER\r").contains("unknown ones are rejected")
-  shown = user.words("f" + right + "\tOTHER\r")
+  expect user.words("f\tOTHER\r").contains("To use that default, choose")
+  expect user.state.code_table().default is none
+  shown = user.words("\t" + right + "\r")
   expect shown.contains(`"T" unknown: "OTHER" by default`) and shown.contains("5 rejected (-2)")
   expect shown.contains("2 records: given the default")
   expect user.words("f" + left + "\r").contains("7 rejected (+2)")

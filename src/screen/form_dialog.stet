@@ -15,8 +15,8 @@ pub fn show(edit state: App, now: Moment) {
 
     ui.autofocus(open.inputs[open.first_input].label)
     ui.text(open.error, style: styles.bad)
-    if ui.is_pressed(:enter, help: "accept") { is_submitted = true }
-    if ui.is_pressed(:escape, help: "cancel") { is_canceled = true }
+    if ui.is_pressed(:enter) { is_submitted = true }
+    if ui.is_pressed(:escape) { is_canceled = true }
     ui.label("Enter accept  Esc cancel  Tab next  ←→ choose", style: styles.muted)
   })
 
