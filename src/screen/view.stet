@@ -97,8 +97,16 @@ fn counts_line(state: App) {
 }
 
 fn count(what: Str, now: Int, before: Int, style: Style) -> Run {
-  change = if now == before { "" } else { " ({if now > before { "+" } else { "" }}{now - before})" }
-  Run { text: "  {now} {what}{change}", style: if now == 0 { styles.muted } else { style } }
+  change = if now == before {
+    ""
+  } else {
+    " ({if now > before { "+" } else { "" }}{(now - before).with_commas()})"
+  }
+
+  Run {
+    text: "  {now.with_commas()} {what}{change}",
+    style: if now == 0 { styles.muted } else { style },
+  }
 }
 
 fn tab_line(edit state: App) {

@@ -1,0 +1,37 @@
+// Edits, approves and exports a mapping over 100,000 records, in which every name is shortened.
+import io
+import ./keyboard
+
+const down = "\x1b[B"
+const left = "\x1b[D"
+const up = "\x1b[A"
+
+fn record(region: Int, branch: Int) -> Text {
+  name = "Agence n° {region}-{branch} du Boulevard".pad_end(32)
+  arabic_name = "وكالة شارع الحسن {branch}".pad_end(24)
+  "{region.zero_pad(2)}{branch.zero_pad(4)}{name}{arabic_name}150362A050000{branch.zero_pad(4)}21001\n"
+}
+
+fn main() {
+  // The starter has no code for the tenth region.
+  var samples = ""
+  for region in 1..=10 {
+    for branch in 0..10_000 { samples.add(record(region, branch)) }
+  }
+
+  io.make_folders("work")
+  io.save("work/samples.txt", samples)
+
+  var user = keyboard.start()
+  user.press("", "90,000 converted  10,000 rejected  200,000 shortened  100,000")
+  user.press(down + "e" + up + left + "\r", "Ready to approve")
+  user.press("\r\r" + down.repeat(9) + "\rGON\r", "100,000 converted")
+  user.press("2" + down, "Examples")
+  user.press("3\x1b[F", "Record 100000")
+  user.press("aSalma\rx", "Exported")
+  user.quit()
+
+  if not io.read_text("work/agreed-mapping.html").contains("Agence n° 10-9999 du Boulevard") {
+    panic("the export leaves out the last record's name")
+  }
+}
