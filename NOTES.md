@@ -18,3 +18,29 @@
 5. The counts and the approval are for the mapping as it is now, never for an earlier one.
 6. What I export is the approved mapping, with examples of every problem that remains.
 7. My edits are never lost in silence, and never overwrite a colleague's.
+
+## Other rules
+- A line that isn't exactly as long as the old layout is rejected, even a blank one. So is one in
+  which an old field ends between a letter and its marks. Samples that aren't UTF-8 aren't opened.
+- Widths are from 1 to 9,999, and amounts have up to 18 places. `chars` counts code points.
+- Spaces at the end of a value are padding, so losing them isn't a loss. Any other value that's too
+  long is rejected, unless a step shortens it.
+- A key or a required field can't be blank. A blank stays blank through a date, an amount or zero
+  padding, but in a table of codes it's a code like any other. Codes match exactly, case included.
+- A new field with no source rejects every record.
+- A two-digit year needs the analyst to say where its hundred years begin. Spare decimals are cut
+  off, not rounded, and are reported unless they're zeros. Removing accents leaves Arabic marks.
+- The old key is the old fields that are marked as the key, and any that feed the new key. Old keys
+  differ if any character does. New keys are equal if they differ only in padding, or in how an
+  accent is stored.
+- A record that's rejected for another field still counts in collisions and losses. One whose new
+  key is refused, or that doesn't fit the old layout, has no new key to collide.
+- The same old key twice is reported, but doesn't block approval. Nor do merged values outside the
+  key, or old fields that aren't carried over.
+- Approval also needs a key in both layouts, a source for every new field, and one converted record.
+- An approval has a name, which nothing verifies, and a time in UTC. Any change to the mapping or
+  the samples withdraws it, and undoing an edit brings it back. Undo lasts until the program ends.
+- An export stays in the folder until the next replaces it, even if its approval is withdrawn.
+- If a save fails, or someone else has changed mapping.json, the screen says so. If that's still so
+  at the end, the mapping goes to unsaved-N.json, or else is printed, and the exit code is 1.
+- `--new` never replaces a mapping, and keeps samples that are already in the folder.
