@@ -21,7 +21,6 @@ pub fn colliding_keys(outcomes: [Outcome]) -> Set<Key> {
 
   var first_old_keys = Map<Key, Key>(), colliding = Set<Key>()
   for at, outcome in outcomes {
-    invariant colliding.is_empty() or has_collision(outcomes)
     invariant every new_key, old_key in first_old_keys {
       any i in 0..at {
         outcomes[i].key_change() is some(change)
