@@ -111,6 +111,7 @@ pub fn read_samples(folder: Path) -> List<Text> {
 pub fn create(folder: Path, starter: Starter) {
   (mapping_bytes, samples_bytes) = starter.files()
   {
+    if io.exists("{folder}/mapping.json") { fail io.error("{folder}/mapping.json", :exists) }
     io.make_folders(folder)
     if not io.exists("{folder}/samples.txt") { io.save_new("{folder}/samples.txt", samples_bytes) }
     io.save_new("{folder}/mapping.json", mapping_bytes)

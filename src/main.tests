@@ -111,6 +111,14 @@ test "starting anew never replaces a mapping or its samples" with scenarios {
   })
 }
 
+test "starting anew doesn't put the starter's samples beside another mapping" with scenarios {
+  with_folder(() => {
+    write_file("work/other/mapping.json", small_mapping)
+    expect run_command("work/other --new branches").exit_code == 1
+    expect read_file("work/other/samples.txt") is none
+  })
+}
+
 test "it says how to start if there's no mapping" with scenarios {
   with_folder(() => {
     ended = run_command("elsewhere")
