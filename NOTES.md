@@ -1,14 +1,7 @@
 # Notes
 
 ## Open questions
-- **Does the new system count a field's width in bytes or in characters?** An Arabic letter takes
-  two bytes of UTF-8, so it matters. Each new field says which, and bytes is the default.
-- **What do the old positions count?** Taken to be Unicode code points, one for each byte of an old
-  single-byte code page. Samples have to be turned into UTF-8 first.
-- **Does the new system ignore case in keys?** Taken not to. If it does, add the capitals step to
-  each key field, and any clash will show.
-- **May a mapping be approved while it rejects records?** Taken to be yes, since the export lists
-  "every remaining problem".
+None.
 
 ## Rules that must always hold
 1. Every sample record is counted once, as converted or as rejected.
@@ -20,6 +13,10 @@
 7. My edits are never lost in silence, and never overwrite a colleague's.
 
 ## Other rules
+- A new field's width counts bytes of UTF-8, unless the field says characters.
+- Old positions count Unicode code points, so samples have to be turned into UTF-8 first.
+- Keys are case-sensitive.
+- Rejected records don't block approval.
 - A line that isn't exactly as long as the old layout is rejected, even a blank one. So is one in
   which an old field ends between a letter and its marks. Samples that aren't UTF-8 aren't opened.
 - Widths are from 1 to 9,999, and amounts have up to 18 places. `chars` counts code points.
