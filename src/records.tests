@@ -1,3 +1,4 @@
+import ./amounts { AmountRule }
 import ./codes { CodeTable }
 import ./examples { towns }
 import ./room { Room }
@@ -60,4 +61,18 @@ test "an unknown code is refused even in an optional field" {
   }
 
   expect fill(field, "X ") == :refused(Refused { reason: :unknown_code, at: "X" })
+}
+
+fn padded_amount(old_value: Str, width: room.Width) -> Cell {
+  amount = AmountRule { old_places: 2, new_places: 2 }
+  field = NewField { name: "limit", room: Room { width }, chain: [:amount(amount), :pad_zeros] }
+  fill(field, old_value)
+}
+
+test "a padded amount keeps its sign in front" {
+  expect padded_amount("-001250", 9) == filled("-00012.50")
+  expect padded_amount("0001250", 9) == filled("000012.50")
+  expect padded_amount("-000000", 9) == filled("000000.00")
+  expect padded_amount("-001250", 6) == filled("-12.50")
+  expect padded_amount("-001250", 5) == :refused(Refused { reason: :too_long, at: "-12.50" })
 }

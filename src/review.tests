@@ -16,6 +16,16 @@ test "a collision blocks approval, however few records it's in" {
   expect review.approval is none
 }
 
+test "signed keys that differ only in their zeros collide once they're padded" {
+  var plan = towns()
+  plan.old_fields[0].width = 4
+  plan.new_fields[0].room.width = 5
+  plan.new_fields[0].chain = [:trim, :pad_zeros]
+  var review = review_of(plan, [" -12Rabat   ", "-012Safi    "])
+  expect review.trial.colliding_keys.keys() == [["-0012"]] and review.counts().colliding == 2
+  expect review.approve("Salma", Moment.epoch()) fails :collision
+}
+
 test "keys that were never tried block approval" {
   var no_old_key = towns(), no_new_key = towns(), no_source = towns()
   no_old_key.old_fields[0].is_key = false

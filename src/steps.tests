@@ -17,6 +17,26 @@ test "zeros" {
   expect after([:pad_zeros], "   ").text == ""
 }
 
+test "zeros are padded after a sign, which counts towards the width" {
+  expect after([:trim, :pad_zeros], " -125", 8).text == "-0000125"
+  expect after([:trim, :pad_zeros], " +125", 8).text == "+0000125"
+  expect after([:pad_zeros], "-1A  ").text == "-0001A"
+}
+
+test "zeros are stripped from after a sign" {
+  expect after([:strip_zeros], "-0125").text == "-125"
+  expect after([:strip_zeros], "+0125").text == "+125"
+  expect after([:strip_zeros], "-0000").text == "-0"
+  expect after([:strip_zeros], "-00.5").text == "-0.5"
+}
+
+test "a - or + is a sign only at the very start, and directly before a digit" {
+  expect after([:trim, :pad_zeros], "  -AB", 8).text == "00000-AB"
+  text = each("-", "+", "-.5", "--01", "- 01", " -01", "1-02")
+  expect after([:pad_zeros], text).text == text.pad_start(6, '0')
+  expect after([:strip_zeros], text).text == text
+}
+
 test "removing accents is a loss, and leaves Arabic alone" {
   expect after([:remove_accents], each("Fès", "Fe\u{300}s"))
     == Value { text: "Fes", losses: [:accents_removed] }
