@@ -2,6 +2,7 @@ import ./amounts { AmountRule }
 import ./codes { CodeTable }
 import ./examples { towns }
 import ./room { Room }
+import ./steps { Step }
 
 fn filled(text: Str) -> Cell { :filled(Value { text }) }
 
@@ -75,4 +76,41 @@ test "a padded amount keeps its sign in front" {
   expect padded_amount("-000000", 9) == filled("000000.00")
   expect padded_amount("-001250", 6) == filled("-12.50")
   expect padded_amount("-001250", 5) == :refused(Refused { reason: :too_long, at: "-12.50" })
+}
+
+table Sign | text: Str {
+  unsigned | ""
+  minus    | "-"
+  plus     | "+"
+}
+
+table Harmless   | step: Step {
+  trim           | :trim
+  capitals       | :capitals
+  remove_accents | :remove_accents
+  strip_zeros    | :strip_zeros
+  pad_zeros      | :pad_zeros
+}
+
+type Few = Int where 0 <= it <= 4
+
+data Number { sign: Sign, zeros: Few, whole: u16, fraction: u8?, spaces: Few }
+
+// The library's parser says what each text is worth.
+test "steps that report no loss leave a number the same number" (
+  number: Number,
+  chain: List<Harmless>,
+  spare_width: Few,
+  unit: room.Unit,
+) {
+  fraction = if number.fraction is some(digits) { ".{digits}" } else { "" }
+  text = "{number.sign.text}{"0".repeat(number.zeros)}{number.whole}{fraction}"
+  field = NewField {
+    name: "limit",
+    room: Room { width: text.size + spare_width, unit },
+    chain: chain.map(each => each.step),
+  }
+
+  :filled(value) = fill(field, text + " ".repeat(number.spaces)) else panic("it fits")
+  expect value.text.to_float() == (text.to_float() else panic("it's a number"))
 }

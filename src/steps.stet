@@ -3,6 +3,7 @@ import unicode
 import ./amounts { AmountRule }
 import ./codes { CodeTable }
 import ./dates { DateRule }
+import ./numbers { are_same_number, is_number }
 import ./room { Room, is_blank, without_padding }
 import ./values { Loss, Refused, Value }
 
@@ -50,6 +51,11 @@ fn Step.apply(self, text: Str, room: Room) -> (Text, Loss?) {
   // An unknown code is refused, unless its table has a default.
   claim if self is :replace(lookup) and not lookup.codes.has(without_padding(text)) {
     if lookup.default is none { fails } else { succeeds and result.1 == :defaulted }
+  }
+
+  // Padding with zeros or stripping them leaves a number the same number.
+  claim if self is :pad_zeros | :strip_zeros and is_number(without_padding(text)) {
+    succeeds and are_same_number(without_padding(text), without_padding(result.0))
   }
 
   match self {

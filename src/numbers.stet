@@ -1,0 +1,26 @@
+// What it means for a text to be a number. Only claims use this.
+
+spec fn sign_size(text: [u8]) -> Int {
+  if text.size > 0 and text[0] is '-' | '+' { 1 } else { 0 }
+}
+
+// A sign if any, a digit, and then digits with at most one point, as in 7, +007 or -12.50.
+pub spec fn is_number(text: [u8]) -> Bool {
+  start = sign_size(text)
+  start < text.size and text[start].is_digit() and every i in start..text.size {
+    text[i].is_digit() or (text[i] == '.' and every j in start..i { text[j] != '.' })
+  }
+}
+
+// The digit or point that is `place` places before the last. Before the first, they are all 0.
+spec fn from_end(text: [u8], place: Int) -> u8 {
+  if 0 <= place < text.size - sign_size(text) { text[text.size - 1 - place] } else { '0' }
+}
+
+// Both are numbers with the same sign, and the same digit or point in each place.
+pub spec fn are_same_number(a: [u8], b: [u8]) -> Bool {
+  is_number(a)
+    and is_number(b)
+    and a[..sign_size(a)] == b[..sign_size(b)]
+    and every place in 0..max(a.size, b.size) { from_end(a, place) == from_end(b, place) }
+}
