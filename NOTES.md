@@ -1,7 +1,9 @@
 # Notes
 
 ## Open questions
-None.
+- **Is `-.5` a number, or ` 42` with a space in front?** Taken not to be, since a sign counts only
+  at the very start and directly before a digit. So padding gives `000-.5` and `000 42`, and lists
+  no problem. A trim step first mends the second, and an amount step refuses the first.
 
 ## Rules that must always hold
 1. Every sample record is counted once, as converted or as rejected.
@@ -11,6 +13,8 @@ None.
 5. The counts and the approval are for the mapping as it is now, never for an earlier one.
 6. What I export is the approved mapping, with examples of every problem that remains.
 7. My edits are never lost in silence, and never overwrite a colleague's.
+8. Padding with zeros or stripping them never changes what number a value is, and a number stays a
+   number.
 
 ## Other rules
 - A new field's width counts bytes of UTF-8, unless the field says characters.
@@ -24,6 +28,9 @@ None.
   long is rejected, unless a step shortens it.
 - A key or a required field can't be blank. A blank stays blank through a date, an amount or zero
   padding, but in a table of codes it's a code like any other. Codes match exactly, case included.
+- A `-` or `+` at the start of a value, with a digit from 0 to 9 directly after it, stays in front
+  and counts towards the width. Zeros are padded or stripped after it. A zero is stripped only if a
+  digit follows it, so `-0000` gives `-0`.
 - A new field with no source rejects every record.
 - A two-digit year needs the analyst to say where its hundred years begin. Spare decimals are cut
   off, not rounded, and are reported unless they're zeros. Removing accents leaves Arabic marks.

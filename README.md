@@ -50,12 +50,15 @@ and join Arabic letters, so check Arabic in the export.
   refused, and no later step can hide that.
 - Shortening keeps the start of the text, never cuts inside a Unicode code point, and leaves text
   that fits alone.
+- Padding with zeros or stripping them leaves a number the same number. A number here is digits
+  with at most one point after the first, and may have `-` or `+` in front and spaces behind.
 - If two records have different old keys and the same new key, the mapping can't be approved, even
   by a file that was edited by hand. A collision is never reported otherwise.
 - The export writes nothing unless the mapping is approved.
 
 ## What's only tested
 - That shortening keeps a letter with its accents or vowel marks, and keeps as much as fits.
+- How many zeros are padded or stripped, and what those steps do to other text.
 - Splitting the samples into records and fields, picking out a record's keys, and the other steps.
 - The counts of shortened and merged values, and that every problem is listed and exported.
 - The screens and keys, including that a default comes only from the analyst's choice, and that an

@@ -93,16 +93,24 @@ fn remove_accents(text: Str) -> (Text, Loss?) {
   if plain == parts { (text, none) } else { (unicode.nfc(plain), :accents_removed) }
 }
 
-// A zero goes only if a digit follows it, so 000 is 0, and 00.5 is 0.5.
-fn strip_zeros(text: Str) -> Str {
-  var rest = text
+// Returns the sign, which may be empty, and the rest. A - or + counts only if a digit follows it.
+fn split_sign(text: Str) -> (Str, Str) {
+  has_sign = text.get(0) is some('-' | '+') and text.get(1) is some('0'..='9')
+  if has_sign { (text[..1], text[1..]) } else { ("", text) }
+}
+
+// A zero goes only if a digit follows it, so 000 is 0, and -00.5 is -0.5.
+fn strip_zeros(text: Str) -> Text {
+  (sign, unsigned) = split_sign(text)
+  var rest = unsigned
   while rest.strip_prefix("0") is some(after) and after.get(0) is some('0'..='9') { rest = after }
-  rest
+  sign + rest
 }
 
 // A blank stays blank, since a row of zeros would be a value that nobody entered.
 fn pad_zeros(text: Str, room: Room) -> Text {
   value = without_padding(text)
   if is_blank(value) { return value }
-  "0".repeat(max(room.width - room.measure(value), 0)) + value
+  (sign, unsigned) = split_sign(value)
+  sign + "0".repeat(max(room.width - room.measure(value), 0)) + unsigned
 }
