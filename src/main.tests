@@ -2,7 +2,8 @@
 import json
 import extra/tui
 import server/scenarios {
-  HostProcess, becomes_true, main_host, read_file, run_command, start_command, write_file,
+  HostProcess, becomes_true, main_host, read_file, remove_file, run_command, start_command,
+  write_file,
 }
 
 const small_mapping = `
@@ -261,6 +262,104 @@ test "new samples are rerun, and a collision among them takes the approval away"
     write_file("work/samples.txt", " 1 Rabat   \n1  Safi    \n")
     press(program, "r", "Blocked: different keys become equal")
     press(program, "x", "Only an approved mapping can be exported.")
+  })
+}
+
+const samples_file = "bank/samples.txt"
+
+// Starts from the branches, and makes `region` part of the key.
+fn open_branches() -> HostProcess {
+  program = open("bank --new branches")
+  press(program, down + "e\x1b[A\x1b[D\r", "Ready to approve")
+  program
+}
+
+fn approved_branches() -> HostProcess {
+  program = open_branches()
+  press(program, "aSalma\r", "Approved by Salma")
+  program
+}
+
+fn branch_samples() -> Text {
+  read_file(samples_file) else panic("the samples are missing")
+}
+
+fn branch_export() -> Text? { read_file("bank/agreed-mapping.html") }
+
+// Adds a copy of the first record, under another old key.
+fn add_branch(key: Str) {
+  samples = branch_samples()
+  write_file(samples_file, samples + samples.lines()[0].replace("060101", key) + "\n")
+}
+
+// The line of counts, without how much each has changed.
+fn counts(program: HostProcess) -> Text {
+  screen(program).lines()[1].words().filter(word => not word.starts_with("(")).join(" ")
+}
+
+test "an export finds that the samples have changed, and shows their collision" with scenarios {
+  has_exported = each(false, true)
+  with_folder(() => {
+    program = approved_branches()
+    if has_exported { press(program, "x", "Exported") }
+    earlier = branch_export()
+    add_branch("06 101")
+    press(program, "x", "Not exported: the samples have changed. Look again before approving.")
+    expect branch_export() == earlier
+    expect counts(program) == "27 records: 20 converted 7 rejected 13 shortened 2 keys collide"
+    expect screen(program).contains("Blocked: different keys become equal")
+    expect quit(program) == 0 and read_file("bank/mapping.json")?.contains("Salma") == false
+  })
+}
+
+test "samples that change while a name is typed have to be approved again" with scenarios {
+  with_folder(() => {
+    program = open_branches()
+    press(program, "aSalma", "Salma")
+    add_branch("060199")
+    press(program, "\r", "Not approved: the samples have changed. Look again before approving.")
+    expect counts(program) == "27 records: 20 converted 7 rejected 13 shortened 0 keys collide"
+    expect screen(program).contains("Ready to approve")
+    press(program, "aSalma\rx", "Exported")
+    expect branch_export()?.contains("Sample records: 27.") == true
+  })
+}
+
+test "the same records with other line endings haven't changed" with scenarios {
+  with_folder(() => {
+    program = approved_branches()
+    write_file(samples_file, branch_samples().replace("\n", "\r\n"))
+    press(program, "x", "Exported")
+    expect branch_export()?.contains("Sample records: 26.") == true
+    expect screen(program).contains("Approved by Salma")
+  })
+}
+
+test "nothing is exported while the samples are missing" with scenarios {
+  with_folder(() => {
+    program = approved_branches()
+    samples = branch_samples()
+    remove_file(samples_file)
+    press(program, "x", "Not exported: the samples can't be read")
+    expect screen(program).contains("no such file") and branch_export() is none
+    expect counts(program) == "26 records: 19 converted 7 rejected 12 shortened 0 keys collide"
+    write_file(samples_file, samples)
+    press(program, "x", "Exported")
+  })
+}
+
+test "nothing is approved while the samples can't be read" with scenarios {
+  with_folder(() => {
+    program = open_branches()
+    press(program, "aSalma", "Salma")
+    write_file(samples_file, [u8(0xff)])
+    press(
+      program,
+      "\r",
+      "Not approved: the samples can't be read: line 1 of samples.txt isn't UTF-8",
+    )
+    expect screen(program).contains("Ready to approve")
+    expect counts(program) == "26 records: 19 converted 7 rejected 12 shortened 0 keys collide"
   })
 }
 
