@@ -8,6 +8,8 @@ import system
 import terminal
 import extra/term_ui as ui
 import ./folder { Failure }
+import ./report
+import ./review { Review }
 import ./screen/view
 import ./starters { Starter }
 import ./workspace { Workspace }
@@ -19,6 +21,15 @@ data Options {
 }
 
 Options is cli.Cli { folder as "FOLDER", starter as "--new" }
+
+// The samples were read in this very pass, and were the records that the review counted.
+spec fn is_current(review: Review) -> Bool {
+  last folder.read_samples(_) returned samples and samples == review.samples.value
+}
+
+// What's approved or exported is for the records that are in samples.txt at that moment.
+claim before Review.approve(review, _, _) inside Workspace.sync { is_current(review) }
+claim before report.page(review, _) inside Workspace.sync { is_current(review) }
 
 // How long the program has to finish after a signal such as SIGTERM.
 const time_to_stop = 5s

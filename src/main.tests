@@ -363,6 +363,67 @@ test "nothing is approved while the samples can't be read" with scenarios {
   })
 }
 
+table Town | record: Str {
+  rabat    | "001Rabat   "
+  safi     | "002Safi    "
+  taza     | "002Taza    "
+  blank    | ""
+}
+
+table LineEnd | text: Str {
+  unix        | "\n"
+  windows     | "\r\n"
+}
+
+type FileChange = insert(at: u8, Town) | remove(at: u8) | swap(u8, u8)
+
+const first_towns: List<Town> = [:rabat, :safi, :taza]
+
+fn write_towns(towns: [Town], line_end: LineEnd) {
+  write_file("work/samples.txt", towns.map(town => town.record + line_end.text).join(""))
+}
+
+test "an approval or an export goes ahead just if the records are the same, in the same order" (
+  changes: (FileChange?, FileChange?),
+  line_end: LineEnd,
+  is_export: Bool,
+) with scenarios {
+  var towns = copy first_towns
+  for change in [changes.0, changes.1] {
+    match change {
+      some(:insert(at, town)) => towns.insert(at % (towns.size + 1), town)
+      some(:remove(at)) => _ = towns.remove(at % towns.size)
+      some(:swap(a, b)) => towns.swap(a % towns.size, b % towns.size)
+      none => {}
+    }
+  }
+
+  with_folder(() => {
+    write_towns(first_towns, :unix)
+    program = open()
+    if is_export {
+      press(program, "aSalma\r", "Approved by")
+    } else {
+      press(program, "aSalma", "Salma")
+    }
+
+    write_towns(towns, line_end)
+    is_same = towns == first_towns
+    outcome = if not is_same {
+      "have changed"
+    } else if is_export {
+      "Exported"
+    } else {
+      "Approved by"
+    }
+
+    press(program, if is_export { "x" } else { "\r" }, outcome)
+    expect counts(program).starts_with("{towns.size} record") and quit(program) == 0
+    expect read_file("work/mapping.json")?.contains("Salma") == is_same
+    expect (read_file(exported) is not none) == (is_same and is_export)
+  })
+}
+
 test "whatever fails, the file is whole, and a clean exit means that the edit is in it"
     with scenarios {
   with_folder(() => {
