@@ -15,6 +15,7 @@
 7. My edits are never lost in silence, and never overwrite a colleague's.
 8. Padding with zeros or stripping them never changes what number a value is, and a number stays a
    number.
+9. What I approve and export is always for the records that are in samples.txt at that moment.
 
 ## Other rules
 - A new field's width counts bytes of UTF-8, unless the field says characters.
@@ -44,6 +45,12 @@
 - Approval also needs a key in both layouts, a source for every new field, and one converted record.
 - An approval has a name, which nothing verifies, and a time in UTC. Any change to the mapping or
   the samples withdraws it, and undoing an edit brings it back. Undo lasts until the program ends.
+- samples.txt is read again when I accept my name, and when I export an approved mapping. It isn't
+  watched at other times. If its records or their order differ, nothing is approved or exported: the
+  samples are reloaded as by `r`, and the screen tells me to look again. If it can't be read,
+  nothing is approved or exported, the screen says why, and the counts and any approval stay.
+- A record ends with LF or CR LF, and the last needs neither. Changing those, or a byte order mark
+  at the start of the file, doesn't change the samples.
 - An export stays in the folder until the next replaces it, even if its approval is withdrawn.
 - If a save fails, or someone else has changed mapping.json, the screen says so. If that's still so
   at the end, the mapping goes to unsaved-N.json, or else is printed, and the exit code is 1.

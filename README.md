@@ -35,6 +35,9 @@ To try it, on the branches:
    `PAUSED` and press Enter. Two more records convert.
 4. Press `a`, type your name and press Enter. Then `x` exports, and `q` quits.
 
+Approving and exporting both read samples.txt again. If its records have changed, they stop and
+show the new counts, for you to look at and approve.
+
 The bottom line lists the keys that work now. `1` to `4` change the page, `n` adds, `d` deletes,
 `J` and `K` move a row, and `u` undoes. Enter opens a field's steps, or a step's settings or codes,
 and Esc goes back. The steps are: trim, capitals, remove accents, strip zeros, pad with zeros,
@@ -55,6 +58,8 @@ and join Arabic letters, so check Arabic in the export.
 - If two records have different old keys and the same new key, the mapping can't be approved, even
   by a file that was edited by hand. A collision is never reported otherwise.
 - The export writes nothing unless the mapping is approved.
+- An approval is given, or an export is made, only for the records that have just been read from
+  samples.txt, in the same order.
 
 ## What's only tested
 - That shortening keeps a letter with its accents or vowel marks, and keeps as much as fits.
@@ -63,6 +68,7 @@ and join Arabic letters, so check Arabic in the export.
 - The counts of shortened and merged values, and that every problem is listed and exported.
 - The screens and keys, including that a default comes only from the analyst's choice, and that an
   edit withdraws the approval.
+- That changed samples make you look again before approving, and that unchanged ones don't.
 - Saving, with crashes, a failing disk and two analysts at once.
 
 That a value fits its new field is checked on every conversion.

@@ -3,8 +3,8 @@ import ./code_list { CodeRow }
 import ./codes { CodeTable }
 import ./field_forms
 import ./form { Form, Input, Invalid, Slot }
-import ./mapping { Mapping, NewField }
-import ./review { Blocker, Counts, Document, Review }
+import ./mapping { Mapping, Name, NewField }
+import ./review { Counts, Document, Review }
 import ./step_forms
 import ./steps { Step }
 
@@ -26,7 +26,7 @@ pub data Cursor {
 pub data Earlier { document: Document, cursor: Cursor }
 
 // Work that needs files, which the workspace does once the view has run.
-pub type Request = export | reload_samples
+pub type Request = approve(by: Name, at: Moment) | export | reload_samples
 
 pub data App {
   review: Review,
@@ -150,9 +150,7 @@ fn App.accept(edit self, submitted: Form, now: Moment) {
       @cursor.code = @code_rows.find_where(row => row.code == code) else panic("it's in the table")
     }
     :default => @revise_codes((edit lookup) => code_list.put_default(edit lookup, inputs))
-    :approval => @review.approve(inputs[0].name(), now) catch Blocker(blocker) {
-      fail Invalid { message: "It can't be approved: {blocker.text}." }
-    }
+    :approval => @request = :approve(inputs[0].name(), now)
   }
 }
 

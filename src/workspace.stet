@@ -2,7 +2,8 @@
 import extra/term_ui as ui
 import ./app { App }
 import ./folder { Failure, KnownVersions }
-import ./review { Document, Review }
+import ./mapping { Name }
+import ./review { Blocker, Document, Review }
 
 const save_interval = 200ms
 
@@ -24,6 +25,9 @@ pub fn Workspace.open(path: Path) -> Workspace {
 // Call this in each pass of the view. A save that fails is shown, and tried again.
 pub fn Workspace.sync(edit self, path: Path) {
   match @app.request.take() {
+    some(:approve(by, at)) => @approve(path, by, at) catch e {
+      @app.notice = "Not approved: {e.message}"
+    }
     some(:export) => @app.notice = @export(path) catch e { "Not exported: {e.message}" }
     some(:reload_samples) => @app.replace_samples(folder.read_samples(path)) catch e {
       @app.notice = "The samples weren't reloaded: {e.message}"
@@ -50,10 +54,30 @@ pub fn Workspace.close(edit self, path: Path) {
   }
 }
 
+// Fails unless samples.txt holds the records that were counted. If it holds others, it's reloaded.
+fn Workspace.check_samples(edit self, path: Path) {
+  samples = folder.read_samples(path) catch e {
+    fail Failure { message: "the samples can't be read: {e.message}" }
+  }
+
+  if samples == @app.review.samples.value { return }
+  @app.replace_samples(samples)
+  fail Failure { message: "the samples have changed. Look again before approving." }
+}
+
+fn Workspace.approve(edit self, path: Path, by: Name, at: Moment) {
+  @check_samples(path)
+  @app.review.approve(by, at) catch Blocker(blocker) { fail Failure { message: blocker.text } }
+}
+
 // Returns what to tell the user. The mapping is saved first even if it hasn't changed, since that
 // fails if a colleague has changed the file, and this mapping may no longer be the agreed one.
 fn Workspace.export(edit self, path: Path) -> Text {
-  if @app.review.approval is not none { @save(path) }
+  if @app.review.approval is not none {
+    @check_samples(path)
+    @save(path)
+  }
+
   if not folder.save_report(path, @app.review) {
     return "Only an approved mapping can be exported."
   }

@@ -29,6 +29,9 @@ fn main() {
   user.press("2" + down, "Examples")
   user.press("3\x1b[F", "Record 100000")
   user.press("aSalma\rx", "Exported")
+  io.save("work/samples.txt", samples + record(11, 0))
+  user.press("x", "the samples have changed")
+  user.press("", "100,001 records")
   user.quit()
 
   if not io.read_text("work/agreed-mapping.html").contains("Agence n° 10-9999 du Boulevard") {

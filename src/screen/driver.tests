@@ -31,6 +31,13 @@ pub fn Driver.press(edit self, keys: Str = "") -> Text {
   @session.send_keys(keys)
   frame = @session.render((edit provider) => with ui.View = edit provider {
     view.show(edit @state, Moment.epoch())
+
+    // This stands in for the workspace, whose samples never change here.
+    if @state.request.take() is some(:approve(by, at)) {
+      @state.review.approve(by, at) catch blocker {
+        panic("it asked for a name, but {blocker.text}")
+      }
+    }
   })
 
   frame.text()
