@@ -33,6 +33,12 @@ pub fn Room.shorten(self, text: Str) -> Str {
   claim text.starts_with(result) and text.is_boundary(result.size)
   claim if @holds(text) { result == text }
   claim if @unit is :bytes { result.size <= @width }
+  claim if @unit is :chars { result.char_count() <= @width }
+
+  // What's cut off never begins with an accent or a vowel mark, unless nothing is kept.
+  claim if result.size > 0 and text.decode_char(result.size) is some((next, _)) {
+    unicode.category(next) is not :nonspacing_mark
+  }
 
   if @holds(text) { return text }
   limit = match @unit {
@@ -40,7 +46,15 @@ pub fn Room.shorten(self, text: Str) -> Str {
     :chars => text.first_chars(@width).size
   }
 
-  text[..unicode.grapheme_start(text, limit)]
+  // The library's claims say nothing of marks, so the one above rests on this loop. It runs only
+  // for a stray mark after a control character, which Unicode counts as a grapheme of its own.
+  var end = unicode.grapheme_start(text, limit)
+  while end > 0 and has_mark_at(text, end) { end = unicode.grapheme_start(text, end - 1) }
+  text[..end]
+}
+
+fn has_mark_at(text: Str, at: Size) -> Bool {
+  text.decode_char(at) is some((char, _)) and unicode.category(char) is :nonspacing_mark
 }
 
 pub fn is_blank(text: Str) -> Bool { unicode.trim(text).is_empty() }
