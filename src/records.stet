@@ -34,9 +34,32 @@ pub fn Outcome.key_change(self) -> read KeyChange? {
   if self is :read(record) { record.key_change } else { none }
 }
 
+// The values are the whole line, cut at the old fields' widths.
+spec fn is_split(mapping: Mapping, line: [u8], values: [Text]) -> Bool {
+  values.size == mapping.old_fields.size
+    and values.flat_map(value => value.bytes) == line
+    and every i, field in mapping.old_fields { values[i].char_count() == field.width }
+}
+
 // Every field is tried, even after one is refused, so that one problem doesn't hide another.
 pub fn convert(mapping: Mapping, line: Str) -> Outcome {
   claim if result is :read(record) { record.cells.size == mapping.new_fields.size }
+  claim if result is :read(record) { is_split(mapping, line, record.old_values) }
+
+  // A plain line of the right length is always read.
+  claim if line.char_count() == mapping.old_length() and line.bytes.all(byte => byte is ' '..='~') {
+    result is :read(_)
+  }
+
+  // Each cell is made by its own field, from the old field that has its source's name.
+  claim if result is :read(record) {
+    every i, field in mapping.new_fields {
+      (field.source is not none or record.cells[i] is :refused(_))
+        and every j, source in mapping.old_fields {
+          if field.source == source.name { record.cells[i] == fill(field, record.old_values[j]) }
+        }
+    }
+  }
 
   old_values = split(mapping, line) catch misfit { return :unreadable(misfit) }
   cells = mapping.new_fields.map(field => match mapping.source_index(field) {
@@ -68,24 +91,63 @@ fn find_key_change(mapping: Mapping, old_values: [Text], cells: [Cell]) -> KeyCh
 }
 
 fn split(mapping: Mapping, line: Str) -> List<Text> {
+  claim if succeeds { is_split(mapping, line, result) }
+
   length = line.char_count()
   if length != mapping.old_length() { fail Misfit.wrong_length(length) }
 
   var old_values = List<Text>(), start = 0
-  for field in mapping.old_fields {
+  for at, field in mapping.old_fields {
+    invariant old_values.size == at and 0 <= start <= line.size and line.is_boundary(start)
+    invariant old_values.flat_map(value => value.bytes) == line.bytes[..start]
+    invariant line.bytes[start..].char_count() == mapping.old_fields[at..].sum(each => each.width)
+    invariant every i in 0..at { old_values[i].char_count() == mapping.old_fields[i].width }
+
     text = line[start..].first_chars(field.width)
+    proof char_count_join(text, line.bytes[start + text.size..])
+    prove line.bytes[start..] == text.bytes + line.bytes[start + text.size..]
+    prove mapping.old_fields[at..].sum(each => each.width)
+      == field.width + mapping.old_fields[at + 1..].sum(each => each.width)
+    prove mapping.old_fields[at + 1..].sum(each => each.width) >= 0
+    prove text.char_count() == field.width
     start += text.size
     if unicode.grapheme_start(line, start) != start { fail Misfit.split_character(field.name) }
     old_values.push(text)
   }
 
+  proof no_chars_is_empty(line[start..])
+  prove start == line.size
   old_values
+}
+
+proof fn no_chars_is_empty(text: Str) {
+  claim if text.char_count() == 0 { text.size == 0 }
+
+  utf8_chars_size(text)
+}
+
+proof fn char_count_join(a: [u8], b: [u8]) {
+  claim (a + b).char_count() == a.char_count() + b.char_count()
 }
 
 pub fn fill(field: NewField, old_value: Str) -> Cell {
   // Nothing is cut to make it fit: a value that's too long is refused.
   claim if result is :filled(value) { field.room.holds(value.text) }
   claim if result is :filled(_) { steps.run_chain never failed }
+
+  // The value is what the field's own steps made, and a good one is never refused.
+  claim if steps.run_chain(field.chain, old_value, field.room) returns made {
+    text = without_padding(made.text)
+    if field.room.holds(text) and (field.role is :optional or not is_blank(text)) {
+      result is :filled(value) and value.text == text and value.losses == made.losses
+    } else {
+      result is :refused(_)
+    }
+  }
+
+  claim if steps.run_chain(field.chain, old_value, field.room) fails refused {
+    result == :refused(refused)
+  }
 
   made = steps.run_chain(field.chain, old_value, field.room) catch refused {
     return :refused(refused)
