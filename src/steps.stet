@@ -32,12 +32,58 @@ pub fn Step.description(self) -> Text {
   }
 }
 
+// The text that the first `count` steps make, or none if one of them refuses it.
+pub spec fn text_after(chain: [Step], count: Int, old_value: Str, room: Room) -> Text? {
+  require 0 <= count <= chain.size, old_value.size <= Size.max_items()
+  decreases count
+  claim if result is some(text) { text.size <= Size.max_items() }
+
+  if count == 0 { return old_value }
+  text = try text_after(chain, count - 1, old_value, room)
+  (try chain[count - 1].attempt(text, room)).0
+}
+
+// What the step at this position loses of the text that reaches it.
+pub spec fn loss_at(chain: [Step], at: Int, old_value: Str, room: Room) -> Loss? {
+  require 0 <= at < chain.size, old_value.size <= Size.max_items()
+
+  (try chain[at].attempt(try text_after(chain, at, old_value, room), room)).1
+}
+
+// Only claims call this. A recursive spec function can't use code that may fail.
+pub fn Step.attempt(self, text: Str, room: Room) -> (Text, Loss?)? {
+  @apply(text, room) catch _ { none }
+}
+
 // Fails with a Refused at the first step that can't take the value.
 pub fn run_chain(chain: [Step], old_value: Str, room: Room) -> Value {
   claim if succeeds { Step.apply never failed }
 
+  // Each step works on what the one before it made, and the losses are just those of the steps.
+  claim if succeeds {
+    result.text == text_after(chain, chain.size, old_value, room)
+  }
+
+  claim if fails { text_after(chain, chain.size, old_value, room) is none }
+  claim if succeeds {
+    every at in 0..chain.size { text_after(chain, at, old_value, room) is not none }
+  }
+
+  claim if succeeds {
+    every loss: Loss {
+      result.losses.has(loss)
+        == any at in 0..chain.size { loss_at(chain, at, old_value, room) == loss }
+    }
+  }
+
   var value = Value { text: old_value }
-  for step in chain {
+  for at, step in chain {
+    invariant value.text == text_after(chain, at, old_value, room)
+    invariant every i in 0..at { text_after(chain, i, old_value, room) is not none }
+    invariant every loss: Loss {
+      value.losses.has(loss) == any i in 0..at { loss_at(chain, i, old_value, room) == loss }
+    }
+
     (text, loss) = step.apply(value.text, room)
     value.text = text
     if loss is some(lost) { value.losses.push_unique(lost) }
@@ -51,6 +97,25 @@ fn Step.apply(self, text: Str, room: Room) -> (Text, Loss?) {
   // An unknown code is refused, unless its table has a default.
   claim if self is :replace(lookup) and not lookup.codes.has(without_padding(text)) {
     if lookup.default is none { fails } else { succeeds and result.1 == :defaulted }
+  }
+
+  // A code gets its own replacement or else the default, and nothing else counts as a default.
+  claim if succeeds and self is :replace(lookup) {
+    listed = lookup.codes.get(without_padding(text))
+    if listed is none {
+      result.0 == lookup.default
+    } else {
+      result.0 == listed and result.1 is none
+    }
+  }
+
+  claim if succeeds and result.1 == :defaulted { self is :replace(_) }
+
+  // The shorten step is `Room.shorten`, and says so just if it cuts off more than padding.
+  claim if self is :shorten {
+    succeeds
+      and result.0 == room.shorten(text)
+      and (result.1 == :shortened) == (without_padding(result.0) != without_padding(text))
   }
 
   // Padding with zeros or stripping them leaves a number the same number.
