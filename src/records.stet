@@ -1,5 +1,6 @@
 // Converts one record.
 import unicode
+import ./key_rules { is_key_change, is_new_key, is_old_key, new_key_places, old_key_places }
 import ./mapping { Mapping, NewField }
 import ./room { is_blank, without_padding }
 import ./steps
@@ -61,6 +62,9 @@ pub fn convert(mapping: Mapping, line: Str) -> Outcome {
     }
   }
 
+  // A record has keys just if both layouts do, and no part of its new key was refused.
+  claim key_rules.has_right_keys(mapping, result)
+
   old_values = split(mapping, line) catch misfit { return :unreadable(misfit) }
   cells = mapping.new_fields.map(field => match mapping.source_index(field) {
     some(index) => fill(field, old_values[index])
@@ -75,13 +79,29 @@ pub fn convert(mapping: Mapping, line: Str) -> Outcome {
 // any character does. New keys are compared in one normal form, since é is the same letter to a
 // person, and to many databases, however it's stored.
 fn find_key_change(mapping: Mapping, old_values: [Text], cells: [Cell]) -> KeyChange? {
+  proved require old_values.size == mapping.old_fields.size, cells.size == mapping.new_fields.size
+  claim is_key_change(mapping, old_values, cells, result)
+
   if not mapping.has_keys() { return none }
   var change = KeyChange { old_key: [], new_key: [] }
   for index, field in mapping.old_fields {
+    invariant change.new_key.is_empty()
+    invariant is_old_key(change.old_key, old_key_places(mapping, index), old_values)
+
     if mapping.is_in_old_key(field) { change.old_key.push(old_values[index]) }
   }
 
   for index, field in mapping.new_fields {
+    invariant is_old_key(
+      change.old_key,
+      old_key_places(mapping, mapping.old_fields.size),
+      old_values,
+    )
+    invariant is_new_key(change.new_key, new_key_places(mapping, index), cells)
+    invariant every i in 0..index {
+      mapping.new_fields[i].role is not :key or cells[i] is :filled(_)
+    }
+
     if field.role is not :key { continue }
     :filled(value) = cells[index] else return none
     change.new_key.push(unicode.nfc(value.text))

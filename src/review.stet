@@ -3,6 +3,7 @@
 import codec
 import json
 import sha256
+import ./key_rules
 import ./keys
 import ./mapping { Mapping, Name }
 import ./problems { Problem }
@@ -33,8 +34,12 @@ pub type Review {
   // The trial is of this mapping, on these samples.
   claim @trial.outcomes.size == @samples.size
   claim every i in 0..@samples.size { @trial.outcomes[i] == records.convert(@mapping, @samples[i]) }
+  claim every outcome in @trial.outcomes { key_rules.has_right_keys(@mapping, outcome) }
   // An approved mapping never makes two different keys equal.
   claim @approval is none or not keys.has_collision(@trial.outcomes)
+  // Its keys were really tried.
+  claim @approval is none or (@mapping.has_keys() and @trial.converted > 0)
+  claim @approval is none or every field in @mapping.new_fields { field.source is not none }
 
 pub fn Review.new(take plan: Mapping, take samples: Frozen<List<Text>>) -> Review {
   claim identical(result.mapping, plan) and result.samples == samples and result.approval is none

@@ -1,4 +1,5 @@
 // One run of a mapping over all of the sample records.
+import ./key_rules
 import ./keys
 import ./mapping { Mapping }
 import ./records { Key, Outcome }
@@ -17,6 +18,7 @@ pub fn Trial.new(mapping: Mapping, samples: [Text]) -> Trial {
   // Every sample record is counted once, by its own outcome.
   claim result.converted + result.rejected == samples.size
   claim every i in 0..samples.size { result.outcomes[i] == records.convert(mapping, samples[i]) }
+  claim every outcome in result.outcomes { key_rules.has_right_keys(mapping, outcome) }
 
   outcomes = samples.map(line => records.convert(mapping, line))
   converted = outcomes.count(outcome => outcome.is_converted())
