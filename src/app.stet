@@ -48,6 +48,11 @@ pub data App {
 
 // Every edit goes through here, and runs the samples again. If `change` fails, nothing changes.
 pub fn App.revise<E>(edit self, change: fn(edit Mapping) fails E) {
+  // An edit that changes the mapping withdraws the approval.
+  claim identical(@review, old @review) or @review.approval is none
+  claim @review.samples == old @review.samples
+  claim if fails { identical(self, old self) }
+
   var plan = copy @review.mapping
   change(edit plan)
   if plan == @review.mapping { return }
@@ -56,6 +61,14 @@ pub fn App.revise<E>(edit self, change: fn(edit Mapping) fails E) {
 }
 
 pub fn App.undo(edit self) {
+  // It brings back the earlier mapping, and no approval but the one that it had then.
+  claim if (old @earlier).last() is some(last) {
+    identical(@review.mapping, last.document.mapping)
+      and (@review.approval is none or @review.approval == last.document.approval)
+  }
+
+  claim @review.samples == old @review.samples
+
   earlier = @earlier.pop() else return
   @cursor = earlier.cursor
   @show(Review.open(earlier.document, @review.samples))
@@ -63,6 +76,9 @@ pub fn App.undo(edit self) {
 
 // An approval lasts only if the samples are the same as before.
 pub fn App.replace_samples(edit self, take samples: List<Text>) {
+  claim identical(@review.mapping, old @review.mapping) and @review.samples.value == old samples
+  claim @review.approval is none or @review.approval == old @review.approval
+
   if @cursor.record >= samples.size { @cursor.record = 0 }
   @notice = "Read {samples.size.with_noun("record", "records")}."
   @show(Review.open(@review.document(), Frozen.of(samples)))

@@ -40,6 +40,13 @@ pub type Review {
   // Its keys were really tried.
   claim @approval is none or (@mapping.has_keys() and @trial.converted > 0)
   claim @approval is none or every field in @mapping.new_fields { field.source is not none }
+  // An approval has the fingerprint of this mapping and these samples.
+  claim if @approval is some(given) {
+    given.fingerprint == fingerprint_of(@mapping, @samples.value)
+  }
+  claim every method {
+    identical(@mapping, old @mapping) and @samples == old @samples
+  }
 
 pub fn Review.new(take plan: Mapping, take samples: Frozen<List<Text>>) -> Review {
   claim identical(result.mapping, plan) and result.samples == samples and result.approval is none
@@ -50,6 +57,17 @@ pub fn Review.new(take plan: Mapping, take samples: Frozen<List<Text>>) -> Revie
 }
 
 pub fn Review.open(document: Document, take samples: Frozen<List<Text>>) -> Review {
+  claim identical(result.mapping, document.mapping) and result.samples == samples
+
+  // A saved approval is taken up just if it has the right fingerprint, and nothing blocks it.
+  claim if document.approval is some(saved)
+      and saved.fingerprint == fingerprint_of(document.mapping, samples.value)
+      and result.blocker() is none {
+    result.approval == saved
+  } else {
+    result.approval is none
+  }
+
   var review = Review(document.mapping, samples)
   if document.approval is some(approval) { review.restore(approval) }
   review
@@ -86,7 +104,11 @@ pub fn Review.blocker(self) -> Blocker? {
 
 pub fn Review.approve(edit self, by: Name, at: Moment) {
   claim fails == ((old self).blocker() is not none)
-  claim if succeeds { @approval is not none }
+  claim if succeeds {
+    @approval is some(given) and given.by == by and given.at == at
+  }
+
+  claim if fails { @approval == old @approval }
 
   if @blocker() is some(blocker) { fail blocker }
   @approval = Approval { by, at, fingerprint: @fingerprint() }
@@ -97,6 +119,18 @@ fn Review.restore(edit self, approval: Approval) {
   if @blocker() is none and approval.fingerprint == @fingerprint() { @approval = approval }
 }
 
-fn Review.fingerprint(self) -> Text {
-  codec.hex(sha256.sha256(json.encode(@mapping) + json.encode(@samples.value)))
+fn Review.fingerprint(self) -> Text { fingerprint_of(@mapping, @samples.value) }
+
+// Saved approvals hold one of these, so a change here would withdraw them all.
+pub fn fingerprint_of(plan: Mapping, samples: List<Text>) -> Text {
+  // What's hashed has the whole mapping and every sample, since both can be read back from it.
+  claim any plan_json: Text {
+    any samples_json: Text {
+      json.spells(plan_json, plan)
+        and json.spells(samples_json, samples)
+        and result == codec.hex(sha256.sha256_of(plan_json + samples_json))
+    }
+  }
+
+  codec.hex(sha256.sha256(json.encode(plan) + json.encode(samples)))
 }

@@ -52,6 +52,18 @@ test "an approval holds only for the same mapping and samples" {
   expect not is_restored(towns(), good[..1])
 }
 
+test "an approval doesn't hold for the same records in another order, or cut up differently" {
+  expect not is_restored(towns(), good.reversed())
+  expect not is_restored(towns(), [good[0], "002", "Tanger  "])
+  expect not is_restored(towns(), [good[0], good[1], ""])
+}
+
+// The digest was worked out by another program, from the JSON of the mapping and the samples.
+test "the fingerprint stays the same from one version to the next" {
+  expect review_of(towns(), good).fingerprint()
+    == "a58473ca0000da38a05eb0782044cd16796db17746c01e1e8d17263e80ab05a9"
+}
+
 test "a made-up approval with the right fingerprint doesn't get past a collision" {
   var plan = towns()
   plan.new_fields[0].chain = [:trim]

@@ -11,6 +11,15 @@ const save_interval = 200ms
 pub type Workspace { pub app: App, saved: Document, known: KnownVersions }
 
 pub fn Workspace.open(path: Path) -> Workspace {
+  // It starts from what the two files held, so any approval has their fingerprint.
+  claim if succeeds {
+    opened = result.app.review
+    (last folder.read_samples(_) returned samples and samples == opened.samples.value)
+      and last folder.read_document(_) returned (document, _)
+      and identical(document.mapping, opened.mapping)
+      and (opened.approval is none or opened.approval == document.approval)
+  }
+
   (document, known) = folder.read_document(path)
   review = Review.open(document, Frozen.of(folder.read_samples(path)))
   notice: Text? = if document.approval is some(approval) and review.approval is none {
