@@ -34,6 +34,9 @@ fn has_sources(old_fields: [OldField], new_fields: [NewField]) -> Bool {
 
 // Returns the position of the old field that this one is filled from.
 pub fn Mapping.source_index(self, field: NewField) -> Size? {
+  claim every at, each in @old_fields { (result == at) == (field.source == each.name) }
+  claim if result is some(at) { at < @old_fields.size }
+
   @old_fields.find_where(each => each.name == field.source)
 }
 

@@ -1,6 +1,7 @@
 // Says what a trial refused, cut off, merged or lost, with an example for each different value.
 import unicode
 import ./mapping { Mapping }
+import ./problem_rules { are_merged, befell, lists, new_text, old_text }
 import ./records { Cell, Key, Misfit, Outcome }
 import ./room { is_blank, without_padding }
 import ./trial { Trial }
@@ -66,21 +67,61 @@ pub fn Kind.effect(self) -> Effect {
 // The records in which each change happened, in the order that the changes were first seen.
 type Changes = Map<Change, List<Size>>
 
+spec fn is_noted(changes: Changes, before: [u8], at: Int) -> Bool {
+  any change, records in changes {
+    change.before == before and any each in records { each == at }
+  }
+}
+
+spec fn is_noted_as(by_kind: Map<Kind, Changes>, kind: Kind, before: [u8], at: Int) -> Bool {
+  by_kind.get(kind) is some(changes) and is_noted(changes, before, at)
+}
+
 // Returns the problems, the worst first.
 pub fn find(plan: Mapping, samples: [Text], trial: Trial) -> List<Problem> {
+  claim problem_rules.lists_all(result, plan, samples, trial.outcomes)
+
   var found = List<Problem>()
   add_key_problems(edit found, trial)
   add_unreadable(edit found, plan, samples, trial.outcomes)
   for index in 0..plan.new_fields.size {
+    invariant problem_rules.lists_unreadable(found, samples, trial.outcomes)
+    invariant every i in 0..index { problem_rules.lists_field(found, plan, i, trial.outcomes) }
+
+    spec before = found
     add_field_problems(edit found, plan, index, trial.outcomes)
+    proof problem_rules.still_listed(before, found, plan, samples, trial.outcomes)
   }
 
-  for index in 0..plan.old_fields.size { add_left_behind(edit found, plan, index, trial.outcomes) }
+  for index in 0..plan.old_fields.size {
+    invariant problem_rules.lists_unreadable(found, samples, trial.outcomes)
+    invariant every i in 0..plan.new_fields.size {
+      problem_rules.lists_field(found, plan, i, trial.outcomes)
+    }
+
+    invariant every i in 0..index {
+      problem_rules.lists_left_behind(found, plan, i, trial.outcomes)
+    }
+
+    spec before = found
+    add_left_behind(edit found, plan, index, trial.outcomes)
+    proof problem_rules.still_listed(before, found, plan, samples, trial.outcomes)
+  }
+
+  spec unsorted = found
   found.sort_by(problem => Int(problem.kind.effect()))
+  proof problem_rules.still_listed(unsorted, found, plan, samples, trial.outcomes)
   found
 }
 
 fn add(edit found: List<Problem>, subject: Subject, kind: Kind, take changes: Changes) {
+  claim (old found).is_prefix_of(found)
+  claim every before: Text {
+    every at: Size {
+      if is_noted(old changes, before, at) { lists(found, subject, kind, before, at) }
+    }
+  }
+
   if changes.is_empty() { return }
   var examples = changes.map((change, records) => Example { change, records })
 
@@ -121,8 +162,15 @@ pub fn explain(misfit: Misfit, plan: Mapping) -> Text {
 }
 
 fn add_unreadable(edit found: List<Problem>, plan: Mapping, samples: [Text], outcomes: [Outcome]) {
+  claim (old found).is_prefix_of(found)
+  claim problem_rules.lists_unreadable(found, samples, outcomes)
+
   var changes = Changes()
   for at, outcome in outcomes {
+    invariant every i in 0..at {
+      if outcomes[i] is :unreadable(_) { i < samples.size and is_noted(changes, samples[i], i) }
+    }
+
     :unreadable(misfit) = outcome else continue
     changes.get_or_insert(Change { before: samples[at], note: explain(misfit, plan) }, []).push(at)
   }
@@ -130,25 +178,49 @@ fn add_unreadable(edit found: List<Problem>, plan: Mapping, samples: [Text], out
   add(edit found, :record, :unreadable, changes)
 }
 
+fn note(edit by_kind: Map<Kind, Changes>, kind: Kind, take change: Change, at: Size) {
+  claim is_noted_as(by_kind, kind, old change.before, at)
+  claim every other: Kind {
+    every before: Text {
+      every i: Size {
+        if is_noted_as(old by_kind, other, before, i) { is_noted_as(by_kind, other, before, i) }
+      }
+    }
+  }
+
+  by_kind.get_or_insert(kind, Changes()).get_or_insert(change, []).push(at)
+}
+
 fn add_field_problems(edit found: List<Problem>, plan: Mapping, index: Size, outcomes: [Outcome]) {
+  claim (old found).is_prefix_of(found)
+  claim problem_rules.lists_field(found, plan, index, outcomes)
+
   field = plan.new_fields[index]
   source = plan.source_index(field)
   var by_kind = Map<Kind, Changes>(), first_sources = Map<Str, Str>(), merged = Set<Str>()
   for at, outcome in outcomes {
+    invariant are_noted(by_kind, outcomes, at, index, source)
+    invariant every i in 0..at {
+      if new_text(outcomes[i], index) is some(text) {
+        first_sources.has(text)
+          and (merged.has(text)
+            or first_sources.get(text) == unicode.trim(old_text(outcomes[i], source)))
+      }
+    }
+
     :read(record) = outcome else continue
     before = without_padding(record.old_value(source))
     match record.cells[index] {
       :refused(refused) => {
         change = Change { before, note: refused.note(before, field.room) }
-        by_kind
-          .get_or_insert(:refused(refused.reason), Changes())
-          .get_or_insert(change, [])
-          .push(at)
+        note(edit by_kind, :refused(refused.reason), change, at)
       }
       :filled(value) => {
-        for loss in value.losses {
-          change = Change { before, after: value.text }
-          by_kind.get_or_insert(:lost(loss), Changes()).get_or_insert(change, []).push(at)
+        for done, loss in value.losses {
+          invariant are_noted(by_kind, outcomes, at, index, source)
+          invariant every i in 0..done { is_noted_as(by_kind, :lost(value.losses[i]), before, at) }
+
+          note(edit by_kind, :lost(loss), Change { before, after: value.text }, at)
         }
 
         // Values that differ only in the spaces around them aren't counted as different.
@@ -159,22 +231,69 @@ fn add_field_problems(edit found: List<Problem>, plan: Mapping, index: Size, out
   }
 
   for at, outcome in outcomes {
+    invariant are_noted(by_kind, outcomes, outcomes.size, index, source)
+    invariant every i in 0..at {
+      if new_text(outcomes[i], index) is some(text) and merged.has(text) {
+        is_noted_as(by_kind, :merged, old_text(outcomes[i], source), i)
+      }
+    }
+
     if outcome is :read(record)
         and record.cells[index] is :filled(value)
         and merged.has(value.text) {
       change = Change { before: without_padding(record.old_value(source)), after: value.text }
-      by_kind.get_or_insert(:merged, Changes()).get_or_insert(change, []).push(at)
+      note(edit by_kind, :merged, change, at)
     }
   }
 
-  for kind, changes in take by_kind { add(edit found, :new_field(field.name), kind, changes) }
+  add_each(edit found, :new_field(field.name), by_kind)
+}
+
+spec fn are_noted(
+  by_kind: Map<Kind, Changes>,
+  outcomes: [Outcome],
+  count: Int,
+  index: Int,
+  source: Int?,
+) -> Bool {
+  every at, outcome in outcomes {
+    every kind: Kind {
+      if at < count and befell(kind, outcome, index) {
+        is_noted_as(by_kind, kind, old_text(outcome, source), at)
+      }
+    }
+  }
+}
+
+fn add_each(edit found: List<Problem>, subject: Subject, take by_kind: Map<Kind, Changes>) {
+  claim (old found).is_prefix_of(found)
+  claim every kind: Kind {
+    every before: Text {
+      every at: Size {
+        if is_noted_as(old by_kind, kind, before, at) { lists(found, subject, kind, before, at) }
+      }
+    }
+  }
+
+  for kind, changes in take by_kind { add(edit found, subject, kind, changes) }
 }
 
 fn add_left_behind(edit found: List<Problem>, plan: Mapping, index: Size, outcomes: [Outcome]) {
+  claim (old found).is_prefix_of(found)
+  claim problem_rules.lists_left_behind(found, plan, index, outcomes)
+
   name = plan.old_fields[index].name
   if plan.new_fields.any(field => field.source == name) { return }
   var changes = Changes()
   for at, outcome in outcomes {
+    invariant every i in 0..at {
+      if outcomes[i] is :read(record)
+          and record.old_values.get(index) is some(text)
+          and not is_blank(text) {
+        is_noted(changes, without_padding(text), i)
+      }
+    }
+
     if outcome is :read(record) and not is_blank(record.old_values[index]) {
       changes.get_or_insert(Change { before: without_padding(record.old_values[index]) }, [])
         .push(at)

@@ -6,6 +6,7 @@ import sha256
 import ./key_rules
 import ./keys
 import ./mapping { Mapping, Name }
+import ./problem_rules
 import ./problems { Problem }
 import ./records
 import ./trial { Trial }
@@ -35,6 +36,8 @@ pub type Review {
   claim @trial.outcomes.size == @samples.size
   claim every i in 0..@samples.size { @trial.outcomes[i] == records.convert(@mapping, @samples[i]) }
   claim every outcome in @trial.outcomes { key_rules.has_right_keys(@mapping, outcome) }
+  // No problem of theirs is left out.
+  claim problem_rules.lists_all(@problems.value, @mapping, @samples.value, @trial.outcomes)
   // An approved mapping never makes two different keys equal.
   claim @approval is none or not keys.has_collision(@trial.outcomes)
   // Its keys were really tried.

@@ -1,0 +1,128 @@
+// What it means for a list of problems to leave nothing out. Only proofs are here.
+import unicode
+import ./mapping { Mapping }
+import ./problems { Example, Kind, Problem, Subject }
+import ./records { Outcome }
+import ./room { is_blank, without_padding }
+
+// Every problem of every record is among those found, with an example of that record's old value.
+pub spec fn lists_all(
+  found: [Problem],
+  plan: Mapping,
+  samples: [Text],
+  outcomes: [Outcome],
+) -> Bool {
+  lists_unreadable(found, samples, outcomes)
+    and (every index in 0..plan.new_fields.size { lists_field(found, plan, index, outcomes) })
+    and (every index in 0..plan.old_fields.size { lists_left_behind(found, plan, index, outcomes) })
+}
+
+pub spec fn has_example(examples: [Example], before: [u8], at: Int) -> Bool {
+  any example in examples {
+    example.change.before == before and any each in example.records { each == at }
+  }
+}
+
+// A problem of this kind has an example of this old value, in the record at `at`.
+pub spec fn lists(found: [Problem], subject: Subject, kind: Kind, before: [u8], at: Int) -> Bool {
+  any problem in found {
+    problem.subject == subject
+      and problem.kind == kind
+      and has_example(problem.examples, before, at)
+  }
+}
+
+pub spec fn lists_unreadable(found: [Problem], samples: [Text], outcomes: [Outcome]) -> Bool {
+  every at, outcome in outcomes {
+    if outcome is :unreadable(_) {
+      at < samples.size and lists(found, :record, :unreadable, samples[at], at)
+    }
+  }
+}
+
+// The old field at `index` of a record, without its padding. It's blank if there's no such field.
+pub spec fn old_text(outcome: Outcome, index: Int?) -> Str {
+  if outcome is :read(record) and index is some(at) and record.old_values.get(at) is some(text) {
+    without_padding(text)
+  } else {
+    ""
+  }
+}
+
+pub spec fn new_text(outcome: Outcome, index: Int) -> Text? {
+  if outcome is :read(record) and record.cells.get(index) is some(:filled(value)) {
+    value.text
+  } else {
+    none
+  }
+}
+
+// This is what happened to the record's new field at `index`.
+pub spec fn befell(kind: Kind, outcome: Outcome, index: Int) -> Bool {
+  outcome is :read(record) and match record.cells.get(index) {
+    some(:refused(refused)) => kind == :refused(refused.reason)
+    some(:filled(value)) => kind is :lost(loss) and value.losses.has(loss)
+    none => false
+  }
+}
+
+// Two records have different old values, not counting spaces around them, and the same new one.
+pub spec fn are_merged(a: Outcome, b: Outcome, index: Int, source: Int?) -> Bool {
+  new_text(a, index) is not none
+    and new_text(a, index) == new_text(b, index)
+    and unicode.trim(old_text(a, source)) != unicode.trim(old_text(b, source))
+}
+
+pub spec fn lists_field(found: [Problem], plan: Mapping, index: Int, outcomes: [Outcome]) -> Bool {
+  field = plan.new_fields.get(index) else return true
+  source = plan.source_index(field)
+  every at, outcome in outcomes {
+    every kind: Kind {
+      if befell(kind, outcome, index)
+          or (kind is :merged
+            and any other in outcomes { are_merged(outcome, other, index, source) }) {
+        lists(found, :new_field(field.name), kind, old_text(outcome, source), at)
+      }
+    }
+  }
+}
+
+pub spec fn lists_left_behind(
+  found: [Problem],
+  plan: Mapping,
+  index: Int,
+  outcomes: [Outcome],
+) -> Bool {
+  name = plan.old_fields.get(index)?.name else return true
+  (any field in plan.new_fields { field.source == name }) or every at, outcome in outcomes {
+    if outcome is :read(record)
+        and record.old_values.get(index) is some(text)
+        and not is_blank(text) {
+      lists(found, :old_field(name), :left_behind, without_padding(text), at)
+    }
+  }
+}
+
+// Adding problems, or putting them in another order, loses none.
+pub proof fn still_listed(
+  some_found: [Problem],
+  found: [Problem],
+  plan: Mapping,
+  samples: [Text],
+  outcomes: [Outcome],
+) {
+  require every problem in some_found { found.has(problem) }
+  claim if lists_unreadable(some_found, samples, outcomes) {
+    lists_unreadable(found, samples, outcomes)
+  }
+
+  claim every index in 0..plan.new_fields.size {
+    if lists_field(some_found, plan, index, outcomes) { lists_field(found, plan, index, outcomes) }
+  }
+
+  claim every index in 0..plan.old_fields.size {
+    if lists_left_behind(some_found, plan, index, outcomes) {
+      lists_left_behind(found, plan, index, outcomes)
+    }
+  }
+}
