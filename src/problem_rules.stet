@@ -1,8 +1,9 @@
 // What it means for a list of problems to leave nothing out. Only proofs are here.
 import unicode
+import ./key_rules { old_key_places }
 import ./mapping { Mapping }
 import ./problems { Example, Kind, Problem, Subject }
-import ./records { Outcome }
+import ./records { Outcome, Record }
 import ./room { is_blank, without_padding }
 
 // Every problem of every record is among those found, with an example of that record's old value.
@@ -13,6 +14,7 @@ pub spec fn lists_all(
   outcomes: [Outcome],
 ) -> Bool {
   lists_unreadable(found, samples, outcomes)
+    and lists_repeats(found, plan, outcomes)
     and (every index in 0..plan.new_fields.size { lists_field(found, plan, index, outcomes) })
     and (every index in 0..plan.old_fields.size { lists_left_behind(found, plan, index, outcomes) })
 }
@@ -36,6 +38,28 @@ pub spec fn lists_unreadable(found: [Problem], samples: [Text], outcomes: [Outco
   every at, outcome in outcomes {
     if outcome is :unreadable(_) {
       at < samples.size and lists(found, :record, :unreadable, samples[at], at)
+    }
+  }
+}
+
+pub spec fn old_key_of(plan: Mapping, record: Record) -> [Text] {
+  old_key_places(plan, plan.old_fields.size).map(at => record.old_values.get(at) else "")
+}
+
+pub spec fn old_key_text(plan: Mapping, record: Record) -> [u8] {
+  old_key_of(plan, record).join("|")
+}
+
+// A record that has the same old key as another is listed, whatever became of its new key.
+pub spec fn lists_repeats(found: [Problem], plan: Mapping, outcomes: [Outcome]) -> Bool {
+  (every field in plan.old_fields { not field.is_key }) or every at, outcome in outcomes {
+    every other_at, other in outcomes {
+      if at != other_at
+          and outcome is :read(a)
+          and other is :read(b)
+          and old_key_of(plan, a) == old_key_of(plan, b) {
+        lists(found, :key, :repeated_key, old_key_text(plan, a), at)
+      }
     }
   }
 }
@@ -112,6 +136,7 @@ pub proof fn still_listed(
   outcomes: [Outcome],
 ) {
   require every problem in some_found { found.has(problem) }
+  claim if lists_repeats(some_found, plan, outcomes) { lists_repeats(found, plan, outcomes) }
   claim if lists_unreadable(some_found, samples, outcomes) {
     lists_unreadable(found, samples, outcomes)
   }

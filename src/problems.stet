@@ -1,5 +1,6 @@
 // Says what a trial refused, cut off, merged or lost, with an example for each different value.
 import unicode
+import ./key_rules
 import ./mapping { Mapping }
 import ./problem_rules { are_merged, befell, lists, new_text, old_text }
 import ./records { Cell, Key, Misfit, Outcome }
@@ -82,9 +83,13 @@ pub fn find(plan: Mapping, samples: [Text], trial: Trial) -> List<Problem> {
   claim problem_rules.lists_all(result, plan, samples, trial.outcomes)
 
   var found = List<Problem>()
-  add_key_problems(edit found, trial)
+  add_collisions(edit found, trial)
+  add_repeated_keys(edit found, plan, trial.outcomes)
+  spec of_keys = found
   add_unreadable(edit found, plan, samples, trial.outcomes)
+  proof problem_rules.still_listed(of_keys, found, plan, samples, trial.outcomes)
   for index in 0..plan.new_fields.size {
+    invariant problem_rules.lists_repeats(found, plan, trial.outcomes)
     invariant problem_rules.lists_unreadable(found, samples, trial.outcomes)
     invariant every i in 0..index { problem_rules.lists_field(found, plan, i, trial.outcomes) }
 
@@ -94,6 +99,7 @@ pub fn find(plan: Mapping, samples: [Text], trial: Trial) -> List<Problem> {
   }
 
   for index in 0..plan.old_fields.size {
+    invariant problem_rules.lists_repeats(found, plan, trial.outcomes)
     invariant problem_rules.lists_unreadable(found, samples, trial.outcomes)
     invariant every i in 0..plan.new_fields.size {
       problem_rules.lists_field(found, plan, i, trial.outcomes)
@@ -133,24 +139,58 @@ fn add(edit found: List<Problem>, subject: Subject, kind: Kind, take changes: Ch
 
 fn key_text(key: Key) -> Text { key.join("|") }
 
-fn add_key_problems(edit found: List<Problem>, trial: Trial) {
-  var collisions = Changes(), uses = Map<Key, List<Size>>()
+fn add_collisions(edit found: List<Problem>, trial: Trial) {
+  var collisions = Changes()
   for at, outcome in trial.outcomes {
-    keys = outcome.key_change() else continue
-    uses.get_or_insert(keys.old_key, []).push(at)
-    if trial.colliding_keys.has(keys.new_key) {
+    if outcome.key_change() is some(keys) and trial.colliding_keys.has(keys.new_key) {
       change = Change { before: key_text(keys.old_key), after: key_text(keys.new_key) }
       collisions.get_or_insert(change, []).push(at)
     }
   }
 
-  var repeats = Changes()
-  for old_key, positions in uses {
-    if positions.size > 1 { repeats[Change { before: key_text(old_key) }] = positions }
+  add(edit found, :key, :collision, collisions)
+}
+
+// This reads the old values, since a record whose new key is refused has no `key_change`.
+fn add_repeated_keys(edit found: List<Problem>, plan: Mapping, outcomes: [Outcome]) {
+  claim problem_rules.lists_repeats(found, plan, outcomes)
+
+  if not plan.old_fields.any(field => field.is_key) { return }
+  places = old_key_places(plan)
+  var uses = Changes()
+  for at, outcome in outcomes {
+    invariant every i in 0..at {
+      if outcomes[i] is :read(record) {
+        any change, records in uses {
+          change.before == problem_rules.old_key_text(plan, record)
+            and change.after is none
+            and change.note == ""
+            and any each in records { each == i }
+        }
+      }
+    }
+
+    :read(record) = outcome else continue
+    old_key: Key = places.map(place => record.old_values[place])
+    prove old_key == problem_rules.old_key_of(plan, record)
+    uses.get_or_insert(Change { before: key_text(old_key) }, []).push(at)
   }
 
-  add(edit found, :key, :collision, collisions)
-  add(edit found, :key, :repeated_key, repeats)
+  uses.retain((_, records) => records.size > 1)
+  add(edit found, :key, :repeated_key, uses)
+}
+
+fn old_key_places(plan: Mapping) -> List<Int> {
+  claim result == key_rules.old_key_places(plan, plan.old_fields.size)
+
+  var places = List<Int>()
+  for at, field in plan.old_fields {
+    invariant places == key_rules.old_key_places(plan, at)
+
+    if plan.is_in_old_key(field) { places.push(at) }
+  }
+
+  places
 }
 
 pub fn explain(misfit: Misfit, plan: Mapping) -> Text {

@@ -42,6 +42,15 @@ test "a collision comes first, with each old key that's in it" {
   ]
 }
 
+test "an old key is reported as repeated even if its new key is refused" {
+  var plan = towns()
+  plan.new_fields[0].room.width = 2
+  expect listed(plan, ["001Rabat   ", "2  Safi    ", "001Taza    ", "003Fès     "]) == [
+    "id too long: 001>needs 3 bytes [0, 2], 003>needs 3 bytes [3]",
+    "(key) old key is repeated: 001> [0, 2]",
+  ]
+}
+
 test "an old field that nothing uses is lost, where it isn't blank" {
   var plan = towns()
   plan.new_fields.truncate(1)
