@@ -86,6 +86,13 @@ pub fn save_report(folder: Path, review: Review) -> Bool {
     review.approval is not none and not keys.has_collision(review.trial.outcomes)
   }
 
+  // What it writes is this review's page, and it says that it wrote it only if it did.
+  claim before io.save(_, bytes) {
+    last report.page(shown, _) returned page and identical(shown, review) and bytes == page.text()
+  }
+
+  claim if succeeds and result { io.save returned _ }
+
   approval = review.approval else return false
   io.save("{folder}/{report_name}", report.page(review, approval).text()) catch e {
     fail Failure { message: "{e}" }

@@ -3,13 +3,52 @@
 import markup
 import ./codes { CodeTable }
 import ./mapping { Mapping }
-import ./problems { Problem }
+import ./problems { Example, Problem }
 import ./review { Approval, Review }
 import ./wording { quoted, record_numbers, visible }
 
 const style: Html = embed "report_style.html"
 
+spec fn shows(whole: Html, piece: Html) -> Bool { has_text(whole, piece.text()) }
+
+spec fn has_text(whole: Html, text: [u8]) -> Bool {
+  opaque
+  whole.text().contains(text)
+}
+
+proof fn shows_all_of(whole: Html, piece: Html, text: [u8]) {
+  about has_text(whole, piece.text()), has_text(piece, text)
+  claim if shows(whole, piece) and has_text(piece, text) { has_text(whole, text) }
+}
+
 pub fn page(review: Review, approval: Approval) -> Html {
+  proved require review.approval == approval
+  claim every problem in review.problems { shows(result, problem_section(problem)) }
+  claim every problem in review.problems {
+    every example in problem.examples {
+      has_text(result, visible(quoted(example.change.before)).html_escaped())
+    }
+  }
+
+  claim shows(result, old_fields(review.mapping)) and shows(result, new_fields(review.mapping))
+  claim every section in code_tables(review.mapping) { shows(result, section) }
+
+  plan = review.mapping
+  joined([
+    summary(review, approval),
+    "\n<h2>Old fields</h2>\n",
+    old_fields(plan),
+    "\n<h2>New fields</h2>\n",
+    new_fields(plan),
+    "\n",
+    joined(code_tables(plan)),
+    "\n<h2>Remaining problems: {review.problems.size}</h2>\n",
+    joined(review.problems.map(problem => problem_section(problem))),
+    "\n</html>\n",
+  ])
+}
+
+fn summary(review: Review, approval: Approval) -> Html {
   plan = review.mapping
   counts = review.counts()
   """
@@ -23,26 +62,34 @@ pub fn page(review: Review, approval: Approval) -> Html {
     <p>Sample records: {review.samples.size}. Converted: {counts.converted}.
     Rejected: {counts.rejected}. Values shortened: {counts.shortened}.
     Keys that collide: {counts.colliding}.</p>
-    <h2>Old fields</h2>
-    {old_fields(plan)}
-    <h2>New fields</h2>
-    {new_fields(plan)}
-    {code_tables(plan)}
-    <h2>Remaining problems: {review.problems.size}</h2>
-    {review.problems.map(problem => problem_section(problem))}
-    </html>
-
     """
 }
 
 fn grid(headings: [Str], rows: [List<Text>]) -> Html {
-  head: List<Html> = headings.map(heading => "<th>{heading}</th>")
-  body: List<Html> = rows.map(row => {
-    cells: List<Html> = row.map(cell => "<td><bdi>{visible(cell)}</bdi></td>")
-    "<tr>{cells}</tr>\n"
-  })
+  claim every cells in rows { shows(result, grid_row(cells)) }
 
-  "<table>\n<tr>{head}</tr>\n{body}</table>\n"
+  head: List<Html> = headings.map(heading => "<th>{heading}</th>")
+  body = joined(rows.map(cells => grid_row(cells)))
+  joined(["<table>\n<tr>{head}</tr>\n", body, "</table>\n"])
+}
+
+fn grid_row(cells: [Text]) -> Html {
+  claim every cell in cells { has_text(result, visible(cell).html_escaped()) }
+
+  body = joined(cells.map(cell => grid_cell(cell)))
+  joined(["<tr>", body, "</tr>\n"])
+}
+
+fn grid_cell(text: Str) -> Html {
+  claim has_text(result, visible(text).html_escaped())
+
+  "<td><bdi>{visible(text)}</bdi></td>"
+}
+
+fn joined(pieces: [Html]) -> Html {
+  claim every piece in pieces { shows(result, piece) }
+
+  Html.join(pieces)
 }
 
 fn old_fields(plan: Mapping) -> Html {
@@ -89,16 +136,31 @@ fn code_table(lookup: CodeTable) -> Html {
   grid(["Old code", "New code"], rows)
 }
 
-fn problem_section(problem: Problem) -> Html {
-  rows: List<List<Text>> = problem.examples.map(example => [
+fn example_cells(example: Example) -> List<Text> {
+  claim result.size == 3 and result[0] == quoted(example.change.before)
+
+  [
     quoted(example.change.before),
     if example.change.after is some(after) { quoted(after) } else { example.change.note },
     record_numbers(example.records, 10),
-  ])
+  ]
+}
 
-  """
-    <h3>{problem.subject.label()}: {problem.kind.label()}</h3>
-    <p>In {problem.record_count.with_noun("record", "records")}. It {problem.kind.effect().text}.</p>
-    {grid(["Old value", "Result", "Records"], rows)}
-    """
+fn problem_section(problem: Problem) -> Html {
+  claim has_text(result, problem.subject.label().html_escaped())
+  claim has_text(result, problem.kind.label().html_escaped())
+  claim every example in problem.examples { shows(result, grid_row(example_cells(example))) }
+  claim every example in problem.examples {
+    has_text(result, visible(quoted(example.change.before)).html_escaped())
+  }
+
+  rows = problem.examples.map(example => example_cells(example))
+  heading: Html = "<h3>{problem.subject.label()}: {problem.kind.label()}</h3>\n"
+  prove has_text(heading, problem.subject.label().html_escaped())
+  prove has_text(heading, problem.kind.label().html_escaped())
+  joined([
+    heading,
+    "<p>In {problem.record_count.with_noun("record", "records")}. It {problem.kind.effect().text}.</p>\n",
+    grid(["Old value", "Result", "Records"], rows),
+  ])
 }
