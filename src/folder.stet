@@ -44,6 +44,24 @@ pub fn read_document(folder: Path) -> (Document, KnownVersions) {
 
 // Fails, and leaves the file alone, if someone else has changed it.
 pub fn save_document(folder: Path, document: Document, edit known: KnownVersions) {
+  claim never uses files except [files.read, file_changes.Snapshot.replace_if_unchanged]
+
+  // It writes this document, and only over bytes that this program read or wrote itself.
+  claim before file_changes.Snapshot.replace_if_unchanged(seen, _, bytes, _) {
+    (old known).versions.any(version => version == seen.bytes) and bytes == encode(document).bytes
+  }
+
+  claim if succeeds { file_changes.Snapshot.replace_if_unchanged returned _ }
+
+  // A colleague's version never becomes a known one.
+  claim every version in known.versions {
+    (old known).versions.has(version) or version == encode(document).bytes
+  }
+
+  claim if succeeds {
+    known.versions.size == 1 and known.versions[0] == encode(document).bytes
+  }
+
   bytes = encode(document).into_bytes()
   {
     seen = file_changes.snapshot("{folder}/mapping.json")
@@ -66,6 +84,11 @@ pub fn save_document(folder: Path, document: Document, edit known: KnownVersions
 
 // Saves the document beside mapping.json, under a name that's free, and returns that name.
 pub fn save_spare_copy(folder: Path, document: Document) -> Text {
+  claim never uses files except [io.save_new]
+  claim if succeeds {
+    last io.save_new(_, bytes) returned _ and bytes == encode(document).bytes
+  }
+
   var number = 0
   loop {
     number += 1
@@ -82,6 +105,7 @@ pub const report_name = "agreed-mapping.html"
 
 // Returns false, and writes nothing, unless the mapping is approved.
 pub fn save_report(folder: Path, review: Review) -> Bool {
+  claim never uses files except [io.save]
   claim before io.save(_, _) {
     review.approval is not none and not keys.has_collision(review.trial.outcomes)
   }
@@ -116,6 +140,8 @@ pub fn read_samples(folder: Path) -> List<Text> {
 // Samples that are already there are kept. The mapping is written last, so that this can be run
 // again if it's cut short.
 pub fn create(folder: Path, starter: Starter) {
+  claim never uses files except [files.read, io.make_folders, io.save_new]
+
   (mapping_bytes, samples_bytes) = starter.files()
   {
     if io.exists("{folder}/mapping.json") { fail io.error("{folder}/mapping.json", :exists) }

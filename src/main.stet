@@ -31,10 +31,27 @@ spec fn is_current(review: Review) -> Bool {
 claim before Review.approve(review, _, _) inside Workspace.sync { is_current(review) }
 claim before report.page(review, _) inside Workspace.sync { is_current(review) }
 
+// What's exported has just been saved, which would have failed after a colleague's change.
+claim before report.page(review, _) inside Workspace.sync {
+  last folder.save_document(_, document, _) returned _ and document == review.document()
+}
+
+// Nothing else writes a file, so the claims of these four cover the whole program.
+claim never uses files except [
+  files.read,
+  folder.create,
+  folder.save_document,
+  folder.save_report,
+  folder.save_spare_copy,
+]
+
 // How long the program has to finish after a signal such as SIGTERM.
 const time_to_stop = 5s
 
 fn run(path: Path, starter: Starter?) -> ui.Ending {
+  // However it ends, edits that are still unsaved are dealt with.
+  claim after Workspace.open(_) returned _ { Workspace.close called }
+
   if starter is some(chosen) { folder.create(path, chosen) }
   var work = Workspace.open(path)
   (ending, received) = terminal.full_screen(time_to_stop, screen => with ScreenIo = screen.io() {

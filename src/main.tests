@@ -236,6 +236,16 @@ test "only an approved mapping is exported" with scenarios {
   })
 }
 
+test "an export that can't be written says so" with scenarios {
+  with_folder(() => {
+    program = open()
+    press(program, "aSalma\r", "Approved by Salma")
+    write_file("{exported}/in the way", "")
+    press(program, "x", "Not exported")
+    expect screen(program).contains("agreed-mapping.html") and quit(program) == 0
+  })
+}
+
 test "a mapping that a colleague has since changed isn't exported" with scenarios {
   with_folder(() => {
     first = open()

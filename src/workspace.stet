@@ -33,6 +33,10 @@ pub fn Workspace.open(path: Path) -> Workspace {
 
 // Call this in each pass of the view. A save that fails is shown, and tried again.
 pub fn Workspace.sync(edit self, path: Path) {
+  // A document counts as saved only once it has been.
+  claim @saved == old @saved
+    or any folder.save_document(_, document, _) returned _ { document == @saved }
+
   match @app.request.take() {
     some(:approve(by, at)) => @approve(path, by, at) catch e {
       @app.notice = "Not approved: {e.message}"
@@ -51,6 +55,15 @@ pub fn Workspace.sync(edit self, path: Path) {
 
 // Edits that can't be saved are kept somewhere else, and the failure says where.
 pub fn Workspace.close(edit self, path: Path) {
+  spec latest = (old @app).review.document()
+  claim if succeeds {
+    latest == old @saved
+      or (last folder.save_document(_, document, _) returned _ and document == latest)
+  } else {
+    (last folder.save_spare_copy(_, document) returned _ and document == latest)
+      or any Console.print(text) returned _ { text == folder.encode(latest) }
+  }
+
   if not @needs_save() { return }
   @save(path) catch e {
     document = @app.review.document()

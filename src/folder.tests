@@ -1,0 +1,72 @@
+import system { FakeDisk }
+import ./amounts { AmountRule }
+import ./codes { CodeTable }
+import ./dates { DateRule }
+import ./examples { review_of, towns }
+import ./mapping { Name, NewField, Role }
+import ./room { Room }
+import ./steps { Step }
+
+with Fs, Disk, FileInfo, FileControl = FakeDisk.new()
+
+// Saves the review as the program would, and opens it again.
+fn reopened(review: Review) -> Review {
+  create("work", :blank)
+  var known = read_document("work").1
+  save_document("work", review.document(), edit known)
+  Review.open(read_document("work").0, review.samples)
+}
+
+test "an approved mapping comes back as it was saved, with its approval" (
+  title: Text,
+  by: Name,
+  room: Room,
+  role: Role,
+  lookup: CodeTable,
+  amount: AmountRule,
+) {
+  var plan = towns()
+  plan.title = title
+  date = DateRule { from: "DD/MM/YY", to: "YYYYMMDD", first_year: 1950 }
+  chain: List<Step> = [
+    :amount(amount),
+    :date(date),
+    :replace(CodeTable { codes: with_blank(lookup.codes), default: lookup.default }),
+    :trim,
+    :capitals,
+    :remove_accents,
+    :strip_zeros,
+    :pad_zeros,
+    :replace(CodeTable { default: "1" }),
+    :shorten,
+  ]
+
+  plan.new_fields[1] = NewField { name: "name", room, role, source: "NAME", chain }
+  var review = review_of(plan, ["001        "])
+  review.approve(by, Clock.now())
+  expect reopened(review).document() == review.document()
+}
+
+// The sample's name is blank, and has to convert for the mapping to be approved.
+fn with_blank(take codes: Map<Text, Text>) -> Map<Text, Text> {
+  codes[""] = "none"
+  codes
+}
+
+test "a blank default isn't the same as none, once it's saved" {
+  default: Text? = each(none, some(""))
+  var plan = towns()
+  plan.new_fields[1].role = :optional
+  plan.new_fields[1].chain = [:replace(CodeTable { default })]
+  review = reopened(review_of(plan, ["001Rabat   "]))
+  expect review.mapping == plan and review.trial.rejected == if default is none { 1 } else { 0 }
+}
+
+test "a spare copy never replaces an earlier one" {
+  (first, second) = (Document { mapping: towns() }, Document { mapping: Mapping { title: "T" } })
+  io.make_folders("work")
+  expect save_spare_copy("work", first) == "unsaved-1.json"
+  expect save_spare_copy("work", second) == "unsaved-2.json"
+  expect io.read_text("work/unsaved-1.json") == encode(first)
+  expect io.read_text("work/unsaved-2.json") == encode(second)
+}
