@@ -49,6 +49,8 @@ pub fn code_form(row: CodeRow?) -> Form {
 
 // `edited` is the code that the form was opened for. Returns the code that was entered.
 pub fn put_code(edit lookup: CodeTable, edited: Text?, inputs: [Input]) -> Text {
+  claim lookup.default == old lookup.default
+
   [old_code, new_code] = inputs else panic("those are the form's inputs")
   code = without_padding(old_code.text)
   if code != edited {
@@ -64,10 +66,15 @@ pub fn put_code(edit lookup: CodeTable, edited: Text?, inputs: [Input]) -> Text 
 }
 
 pub fn remove_code(edit lookup: CodeTable, code: Str) {
+  claim lookup.default == old lookup.default
+
   lookup.codes.retain((each, _) => each != code)
 }
 
 pub fn default_form(lookup: CodeTable) -> Form {
+  // Accepting the form as it opens doesn't choose a default.
+  claim if lookup.default is none { result.inputs.size > 0 and result.inputs[0].chosen == 0 }
+
   Form {
     title: "Codes that aren't in the table",
     purpose: :default,
@@ -84,6 +91,19 @@ pub fn default_form(lookup: CodeTable) -> Form {
 
 // An empty input isn't a choice, so a default has to be asked for. Then it may be blank.
 pub fn put_default(edit lookup: CodeTable, inputs: [Input]) {
+  claim if succeeds {
+    inputs.size == 2
+      and if inputs[0].chosen == 0 {
+        lookup.default is none
+      } else {
+        lookup.default == without_padding(inputs[1].text)
+      }
+  } else {
+    lookup.default == old lookup.default
+  }
+
+  claim identical(lookup.codes, old lookup.codes)
+
   [policy, default] = inputs else panic("those are the form's inputs")
   if policy.chosen == 0 and lookup.default is none and not default.text.is_empty() {
     fail Invalid { message: "To use that default, choose \"{policy.choices[1]}\"." }

@@ -53,15 +53,23 @@ fn check_record(review: Review, at: Size, outcome: Outcome) -> Bool {
 }
 
 // Typing reaches what single keys seldom do: a form that's filled in, and an approval.
-table Phrase  | keys: Str {
-  number      | "\x153\t"
-  pattern     | "\x15DDMMYYYY\t"
-  next_choice | "\x1b[C"
-  enter       | "\r"
-  escape      | "\x1b"
-  approve     | "aSalma\r"
-  widen_key   | "1\x1b[He\t\t\x158\r"
-  add_region  | "1\x1b[H\x1b[Be\t\t\t\t\x1b[D\r"
+table Phrase   | keys: Str {
+  number       | "\x153\t"
+  pattern      | "\x15DDMMYYYY\t"
+  next_choice  | "\x1b[C"
+  enter        | "\r"
+  escape       | "\x1b"
+  approve      | "aSalma\r"
+  widen_key    | "1\x1b[He\t\t\x158\r"
+  add_region   | "1\x1b[H\x1b[Be\t\t\t\t\x1b[D\r"
+  new_table    | "1\x1b[H\rnr"
+  default_form | "f"
+}
+
+fn has_default(review: Review) -> Bool {
+  review.mapping.new_fields.any(
+    field => field.chain.any(step => step is :replace(lookup) and lookup.default is not none)
+  )
 }
 
 type Action = listened_for(u8) | typed(Phrase)
@@ -74,7 +82,15 @@ test "the rules hold whatever is pressed, and undo leads back to the start" (
   var user = open(starter)
   first = copy user.state.review.mapping
   _ = user.press()
+  var may_have_chosen = false
   for action in actions.first_items(40) {
+    // The keys of `add_region` move a choice and accept it, if that form happens to be open.
+    if user.state.form is some(open_form)
+        and open_form.purpose is :default
+        and (open_form.inputs[0].chosen == 1 or action is :typed(:add_region)) {
+      may_have_chosen = true
+    }
+
     match action {
       :typed(phrase) => user.session.send_keys(phrase.keys)
       :listened_for(choice) => {
@@ -85,6 +101,7 @@ test "the rules hold whatever is pressed, and undo leads back to the start" (
 
     _ = user.press()
     check_rules(user.state.review)
+    expect may_have_chosen or not has_default(user.state.review)
   }
 
   while not user.state.earlier.is_empty() { user.state.undo() }
