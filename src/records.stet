@@ -28,6 +28,8 @@ pub fn Record.old_value(self, source: Size?) -> Str {
 pub type Outcome = unreadable(Misfit) | read(Record)
 
 pub fn Outcome.is_converted(self) -> Bool {
+  claim result == (self is :read(record) and not any cell in record.cells { cell is :refused(_) })
+
   self is :read(record) and record.cells.all(cell => cell is :filled(_))
 }
 

@@ -82,6 +82,10 @@ pub fn Review.document(self) -> Document { Document { mapping: @mapping, approva
 pub data Counts { converted: Int, rejected: Int, shortened: Int, colliding: Int }
 
 pub fn Review.counts(self) -> Counts {
+  // These are the counts that the screen and the export show.
+  claim result.converted == @trial.outcomes.count(outcome => outcome.is_converted())
+  claim result.converted + result.rejected == @samples.size
+
   Counts {
     converted: @trial.converted,
     rejected: @trial.rejected,

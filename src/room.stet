@@ -22,10 +22,20 @@ pub fn Room.measure(self, text: Str) -> Int {
   }
 }
 
-pub fn Room.holds(self, text: Str) -> Bool { @measure(text) <= @width }
+pub fn Room.holds(self, text: Str) -> Bool {
+  claim if @unit is :bytes { result == (text.size <= @width) }
+  claim if @unit is :chars { result == (utf8_chars(text).size <= @width) }
+
+  @measure(text) <= @width
+}
 
 // Spaces at the end of a fixed-width field aren't part of its value.
-pub fn without_padding(text: Str) -> Str { text.trim_end_chars(" ") }
+pub fn without_padding(text: Str) -> Str {
+  claim text.starts_with(result) and every at in result.size..text.size { text[at] == ' ' }
+  claim result.size == 0 or result[result.size - 1] != ' '
+
+  text.trim_end_chars(" ")
+}
 
 // Returns as much of the text as fits. It's cut between the characters that a person sees, so a
 // letter keeps its accents or its vowel marks, or goes with them.
@@ -57,4 +67,9 @@ fn has_mark_at(text: Str, at: Size) -> Bool {
   text.decode_char(at) is some((char, _)) and unicode.category(char) is :nonspacing_mark
 }
 
-pub fn is_blank(text: Str) -> Bool { unicode.trim(text).is_empty() }
+pub fn is_blank(text: Str) -> Bool {
+  claim if text.bytes.all(byte => byte == ' ') { result }
+  claim if text.bytes.any(byte => byte is '!'..='~') { not result }
+
+  unicode.trim(text).is_empty()
+}
