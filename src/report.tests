@@ -1,4 +1,5 @@
 import ./examples { review_of, towns }
+import ./mapping { OldField }
 
 fn exported(plan: Mapping, lines: [Str]) -> Text {
   var review = review_of(plan, lines)
@@ -38,6 +39,36 @@ test "a rare problem isn't crowded out by a common one" {
   expect html.count("needs 8 bytes") == 500
   expect html.contains("name: blank") and html.contains(row([`""`, "", "#502"]))
   expect html.contains("old key is repeated") and html.contains("#501 #503")
+}
+
+// The claims say that each example has a row. These are what the rows say, under which heading.
+test "every kind of problem that can remain is under its own heading" {
+  var plan = towns()
+  plan.old_fields.push(OldField { name: "NOTE", width: 1 })
+  plan.new_fields[1].chain = [:shorten]
+  lines = ["001Tanger  x", "002Tange    ", "002         ", "00e\u{301}Rabat   "]
+  sections = plain(exported(plan, lines)).split_text("<h3>").list()
+  expected: List<(Text, List<Text>)> = [
+    (
+      "(record): doesn&#39;t fit the old layout",
+      [row(["\"{lines[3]}\"", "CODE ends inside a character", "#4"])],
+    ),
+    ("name: blank", [row([`""`, "", "#3"])]),
+    ("name: shortened", [row([`"Tanger"`, `"Tange"`, "#1"])]),
+    (
+      "name: different values merged",
+      [row([`"Tanger"`, `"Tange"`, "#1"]), row([`"Tange"`, `"Tange"`, "#2"])],
+    ),
+    ("NOTE: not carried over", [row([`"x"`, "", "#1"])]),
+    ("(key): old key is repeated", [row([`"002"`, "", "#2 #3"])]),
+  ]
+
+  expect sections.size == expected.size + 1
+  for at, (heading, rows) in expected {
+    section = sections[at + 1]
+    expect section.starts_with("{heading}</h3>") and section.count("<tr><td>") == rows.size
+    expect rows.all(each => section.contains(each))
+  }
 }
 
 test "a sample can't put markup in the page" {
