@@ -89,29 +89,20 @@ pub fn find(plan: Mapping, samples: [Text], trial: Trial) -> List<Problem> {
   add_unreadable(edit found, plan, samples, trial.outcomes)
   proof problem_rules.still_listed(of_keys, found, plan, samples, trial.outcomes)
   for index in 0..plan.new_fields.size {
-    invariant problem_rules.lists_repeats(found, plan, trial.outcomes)
-    invariant problem_rules.lists_unreadable(found, samples, trial.outcomes)
     invariant every i in 0..index { problem_rules.lists_field(found, plan, i, trial.outcomes) }
 
-    spec before = found
     add_field_problems(edit found, plan, index, trial.outcomes)
-    proof problem_rules.still_listed(before, found, plan, samples, trial.outcomes)
   }
 
   for index in 0..plan.old_fields.size {
     invariant problem_rules.lists_repeats(found, plan, trial.outcomes)
     invariant problem_rules.lists_unreadable(found, samples, trial.outcomes)
-    invariant every i in 0..plan.new_fields.size {
-      problem_rules.lists_field(found, plan, i, trial.outcomes)
-    }
 
     invariant every i in 0..index {
       problem_rules.lists_left_behind(found, plan, i, trial.outcomes)
     }
 
-    spec before = found
     add_left_behind(edit found, plan, index, trial.outcomes)
-    proof problem_rules.still_listed(before, found, plan, samples, trial.outcomes)
   }
 
   spec unsorted = found

@@ -27,13 +27,11 @@ pub proof fn unknown_code(mapping: Mapping, line: Str, target: Size, source: Siz
   if convert(mapping, line) is :read(record) and is_fed(mapping, target, source) {
     field = mapping.new_fields[target]
     old_value = record.old_values[source]
-    prove record.cells[target] == records.fill(field, old_value)
     if field.chain.get(at) is some(:replace(lookup))
         and text_after(field.chain, at, old_value, field.room) is some(code)
         and not lookup.codes.has(without_padding(code))
         and record.cells[target] is :filled(value) {
       prove text_after(field.chain, at + 1, old_value, field.room) is not none
-      prove field.chain[at].attempt(code, field.room) is not none
       prove steps.loss_at(field.chain, at, old_value, field.room) == :defaulted
     }
   }

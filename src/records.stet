@@ -87,22 +87,13 @@ fn find_key_change(mapping: Mapping, old_values: [Text], cells: [Cell]) -> KeyCh
   if not mapping.has_keys() { return none }
   var change = KeyChange { old_key: [], new_key: [] }
   for index, field in mapping.old_fields {
-    invariant change.new_key.is_empty()
     invariant is_old_key(change.old_key, old_key_places(mapping, index), old_values)
 
     if mapping.is_in_old_key(field) { change.old_key.push(old_values[index]) }
   }
 
   for index, field in mapping.new_fields {
-    invariant is_old_key(
-      change.old_key,
-      old_key_places(mapping, mapping.old_fields.size),
-      old_values,
-    )
     invariant is_new_key(change.new_key, new_key_places(mapping, index), cells)
-    invariant every i in 0..index {
-      mapping.new_fields[i].role is not :key or cells[i] is :filled(_)
-    }
 
     if field.role is not :key { continue }
     :filled(value) = cells[index] else return none
@@ -144,8 +135,6 @@ fn split(mapping: Mapping, line: Str) -> List<Text> {
 
 proof fn no_chars_is_empty(text: Str) {
   claim if text.char_count() == 0 { text.size == 0 }
-
-  utf8_chars_size(text)
 }
 
 proof fn char_count_join(a: [u8], b: [u8]) {

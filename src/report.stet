@@ -156,8 +156,6 @@ fn problem_section(problem: Problem) -> Html {
 
   rows = problem.examples.map(example => example_cells(example))
   heading: Html = "<h3>{problem.subject.label()}: {problem.kind.label()}</h3>\n"
-  prove has_text(heading, problem.subject.label().html_escaped())
-  prove has_text(heading, problem.kind.label().html_escaped())
   joined([
     heading,
     "<p>In {problem.record_count.with_noun("record", "records")}. It {problem.kind.effect().text}.</p>\n",
