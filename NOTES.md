@@ -27,6 +27,8 @@
 - Widths are from 1 to 9,999, and amounts have up to 18 places. `chars` counts code points.
 - Spaces at the end of a value are padding, so losing them isn't a loss. Any other value that's too
   long is rejected, unless a step shortens it.
+- A mark that follows a control character, such as U+200F, belongs to no letter. Shortening keeps
+  both or neither, and may keep the letter before them.
 - A key or a required field can't be blank. A blank stays blank through a date, an amount or zero
   padding, but in a table of codes it's a code like any other. Codes match exactly, case included.
 - A `-` or `+` at the start of a value, with a digit from 0 to 9 directly after it, stays in front
@@ -40,8 +42,8 @@
   accent is stored.
 - A record that's rejected for another field still counts in collisions and losses. One whose new
   key is refused, or that doesn't fit the old layout, has no new key to collide.
-- The same old key twice is reported, but doesn't block approval. Nor do merged values outside the
-  key, or old fields that aren't carried over.
+- The same old key twice is reported, even if there's no new key or it's refused, but doesn't block
+  approval. Nor do merged values outside the key, or old fields that aren't carried over.
 - Approval also needs a key in both layouts, a source for every new field, and one converted record.
 - An approval has a name, which nothing verifies, and a time in UTC. Any change to the mapping or
   the samples withdraws it, and undoing an edit brings it back. Undo lasts until the program ends.

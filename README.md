@@ -47,28 +47,54 @@ With 100,000 records, an edit takes about a second and 500 MB. Terminals differ 
 and join Arabic letters, so check Arabic in the export.
 
 ## What's proved
-- Every sample record is counted once, as converted or as rejected, and those results are for the
-  mapping and samples that they're kept with.
-- A code that isn't in its table gets the table's default if there is one. Otherwise the field is
-  refused, and no later step can hide that.
-- Shortening keeps the start of the text, never cuts inside a Unicode code point, and leaves text
-  that fits alone.
-- Padding with zeros or stripping them leaves a number the same number. A number here is digits
-  with at most one point after the first, and may have `-` or `+` in front and spaces behind.
-- If two records have different old keys and the same new key, the mapping can't be approved, even
-  by a file that was edited by hand. A collision is never reported otherwise.
-- The export writes nothing unless the mapping is approved.
-- An approval is given, or an export is made, only for the records that have just been read from
-  samples.txt, in the same order.
+Each point says where its proof stops. The proofs are about calls that return, so they don't rule
+out a panic or running out of memory. They take the library's Unicode tables and SHA-256 as given.
 
-## What's only tested
-- That shortening keeps a letter with its accents or vowel marks, and keeps as much as fits.
-- How many zeros are padded or stripped, and what those steps do to other text.
-- Splitting the samples into records and fields, picking out a record's keys, and the other steps.
-- The counts of shortened and merged values, and that every problem is listed and exported.
-- The screens and keys, including that a default comes only from the analyst's choice, and that an
-  edit withdraws the approval.
-- That changed samples make you look again before approving, and that unchanged ones don't.
-- Saving, with crashes, a failing disk and two analysts at once.
+- **Counts.** Every sample record is counted once, as converted or as rejected, and those counts are
+  for the mapping and samples that they're kept with. A record is converted just if it fits the old
+  layout and none of its fields is refused. The other counts, and drawing them, are only tested.
+- **Records.** A record's old values are its whole line, cut at the old fields' widths. Each new
+  field is made from its own source by its own steps, in order, and reports what those steps lost.
+  A line of printable ASCII with the right length always fits the layout. Which other lines do is
+  only tested.
+- **Codes.** A code that's in its table gets its replacement. One that isn't rejects its record,
+  unless the table has a default, and then a field that's filled says that it was given the default.
+  The form for defaults sets one just if it's chosen, and editing codes leaves it alone. That no
+  other key makes a default is only tested.
+- **Shortening** keeps the start of the text, leaves text that fits alone, and gives text that fits,
+  in bytes or in characters. It never cuts inside a code point, or between what it keeps and an
+  accent or vowel mark (any nonspacing mark) that comes directly after. The shorten step does just
+  this, and reports it if more than padding is cut off. That it keeps as much as fits, and keeps
+  flags and joined emoji whole, is only tested.
+- **Zeros.** Padding with zeros or stripping them leaves a number the same number. A number here is
+  digits with at most one point after the first, and may have `-` or `+` in front and spaces behind.
+  How many zeros, and what those steps do to other text, is only tested.
+- **Keys.** If two records differ in an old key field, and every new key field has the same text in
+  both, the mapping can't be approved, even by a file that was edited by hand. Approval is never
+  blocked for a collision otherwise. It also needs a key in both layouts, a source for every new
+  field and one converted record. Which colliding keys the screen lists is only tested.
+- **Approval.** An edit that changes the mapping withdraws the approval. Any approval that the
+  program holds, whether it's new, undone to or read from mapping.json, has the fingerprint of the
+  mapping and samples that it's held with. That's a SHA-256 of JSON that has all of both. It shows a
+  change, but isn't a signature: someone who edits the file could work out a new one.
+- **Current samples.** An approval is given, or an export is made, only for the records that have
+  just been read from samples.txt, in the same order. Splitting that file into lines, the reload
+  after a change, and that unchanged samples go through, are only tested.
+- **Problems.** Each line that doesn't fit, refusal, loss, merged value, repeated old key and value
+  that isn't carried over is listed, with an example that has its record and its old value. That
+  nothing else is listed, and what an example gives as the result, are only tested.
+- **The export** writes nothing unless the mapping is approved and has just been saved. What it
+  writes has a section for every listed problem, with a row for each example that has its old value,
+  and has the tables of both layouts and of the codes. What those tables say, the rest of each row,
+  and how invisible characters are spelled out, are only tested.
+- **Saving** replaces mapping.json only if it has just been found to hold what this program read or
+  wrote. At the end, a mapping that has changed is saved, or else goes to a new file or is printed.
+  Files are written only by saving, exporting and `--new`, which replaces none. That each edit is
+  saved promptly and reads back the same, and saving with crashes, a failing disk and two analysts
+  at once, are only tested.
 
-That a value fits its new field is checked on every conversion.
+## What else is only tested
+- The other steps: trim, capitals, remove accents, date and amount.
+- The screens and keys.
+
+That a value fits its new field, and isn't blank unless it may be, is checked on every conversion.
