@@ -1,5 +1,6 @@
 // These tests run the real main on a simulated machine.
 import json
+import tasks
 import extra/tui
 import server/scenarios {
   HostProcess, becomes_true, main_host, read_file, remove_file, run_command, start_command,
@@ -158,6 +159,18 @@ test "an edit is saved without being asked, and is there the next time" with sce
     expect becomes_true(1s, () => saved_fields() == ["id"])
     program.signal(:kill)
     expect screen(open()).contains("3 converted")
+  })
+}
+
+test "an edit is in the file by the time that the screen shows it" with scenarios {
+  with_folder(() => {
+    program = open()
+    program.type_text(down + "d")
+
+    // `press` looks only every 0.4 s, in which a late save could catch up.
+    while not screen(program).contains("3 converted") { _ = tasks.sleep(1ms) }
+    program.signal(:kill)
+    expect saved_fields() == ["id"]
   })
 }
 
