@@ -37,6 +37,9 @@ pub fn Workspace.sync(edit self, path: Path) {
   claim @saved == old @saved
     or any folder.save_document(_, document, _) returned _ { document == @saved }
 
+  // Nothing is left for later: the document is saved, or else the screen says why it isn't.
+  claim @app.review.document() == @saved or @app.save_failure is not none
+
   match @app.request.take() {
     some(:approve(by, at)) => @approve(path, by, at) catch e {
       @app.notice = "Not approved: {e.message}"
