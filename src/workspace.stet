@@ -1,11 +1,12 @@
 // Keeps the interface's state and the folder's files in step.
+import tasks
 import extra/term_ui as ui
 import ./app { App }
 import ./folder { Failure, KnownVersions }
 import ./mapping { Name }
 import ./review { Blocker, Document, Review }
 
-const save_interval = 200ms
+const retry_interval = 200ms
 
 // `saved` is the document as it was when it was last opened or saved.
 pub type Workspace { pub app: App, saved: Document, known: KnownVersions }
@@ -51,8 +52,21 @@ pub fn Workspace.sync(edit self, path: Path) {
     none => {}
   }
 
-  if @needs_save() and ui.every("save", save_interval) {
-    @save(path) catch e { @app.save_failure = e.message }
+  // Only a retry waits for the timer, which keys that are typed ahead can hold up for any time.
+  if @needs_save() and (@app.save_failure is none or ui.every("save", retry_interval)) {
+    @save_edit(path)
+  }
+}
+
+// This saves in a task of its own, since a panic in the view's would undo the edit too.
+fn Workspace.save_edit(edit self, path: Path) {
+  self = tasks.isolated(() => {
+    var after = copy self
+    after.save(path) catch e { after.app.save_failure = e.message }
+    after
+  }) catch stop {
+    @app.save_failure = "{stop}"
+    return
   }
 }
 
