@@ -32,10 +32,22 @@ pub fn Keyboard.press(edit self, keys: Str, expected: Str) {
 }
 
 pub fn Keyboard.quit(edit self) {
+  @press("q", "")
+  if not @wait_for_end() is :exited(0) { panic("it didn't end cleanly") }
+}
+
+// Types the keys, and sends SIGTERM once the program has had time to begin on them.
+pub fn Keyboard.stop_during(edit self, keys: Str) {
+  @press(keys, "")
+  _ = tasks.sleep(1s)
+  if Exec.signal(@child, :term, false) is not :done { panic("it couldn't be signaled") }
+  if @wait_for_end() is not :killed(_) { panic("it didn't end by the signal") }
+}
+
+fn Keyboard.wait_for_end(self) -> exec.StopResult {
   terminal = Exec.stream(@child, :input) else panic("it has no terminal")
-  terminal.add("q".bytes)
 
   // Read to the end, since it can't end while the terminal's buffer is full.
   while tasks.limit_waits(60s, () => terminal.next()) is not none {}
-  if not exec.wait_for_end(@child) is :exited(0) { panic("it didn't end cleanly") }
+  exec.wait_for_end(@child)
 }
