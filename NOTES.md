@@ -56,4 +56,5 @@
 - An export stays in the folder until the next replaces it, even if its approval is withdrawn.
 - If a save fails, or someone else has changed mapping.json, the screen says so. If that's still so
   at the end, the mapping goes to unsaved-N.json, or else is printed, and the exit code is 1.
+- After a signal, or if the terminal is closed, keys that are still waiting are dropped.
 - `--new` never replaces a mapping, and keeps samples that are already in the folder.

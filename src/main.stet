@@ -5,6 +5,7 @@ import cli
 import io
 import screen_io { ScreenIo }
 import system
+import tasks
 import terminal
 import extra/term_ui as ui
 import ./folder { Failure }
@@ -58,6 +59,9 @@ fn run(path: Path, starter: Starter?) -> ui.Ending {
     ui.run(edit work, (edit draft, edit provider) => with ui.View = edit provider {
       view.show(edit draft.app, Clock.now())
       draft.sync(path)
+
+      // After a signal, keys that were typed ahead would use up the time that `close` needs.
+      if tasks.is_canceled() { ui.quit() }
     })
   }) catch e {
     work.close(path)
