@@ -81,6 +81,15 @@ test "a file that isn't a mapping is left alone" with scenarios {
   })
 }
 
+test "a file can't list a code with its padding, which no record would match" with scenarios {
+  chain = `"chain": [{"replace": {"codes": {"Safi    ": "SAF"}, "default": "OTHER"}}]`
+  with_folder(() => {
+    write_file("work/mapping.json", small_mapping.replace(`"NAME"}`, "\"NAME\", {chain}}"))
+    ended = run_command("work")
+    expect ended.exit_code == 1 and ended.stderr.contains("can't end with a space")
+  })
+}
+
 test "samples that aren't UTF-8 are refused, not guessed at" with scenarios {
   with_folder(() => {
     write_file("work/samples.txt", concat(["001Rabat   \n002F", [u8(0xe8)], "s     \n"]))
