@@ -1,5 +1,5 @@
 // A table of codes as the analyst edits it, beside the codes that the samples really have.
-import ./codes { CodeTable }
+import ./codes { CodeTable, are_matchable }
 import ./form { Form, Input, Invalid }
 import ./mapping { NewField }
 import ./review { Review }
@@ -50,6 +50,7 @@ pub fn code_form(row: CodeRow?) -> Form {
 // `edited` is the code that the form was opened for. Returns the code that was entered.
 pub fn put_code(edit lookup: CodeTable, edited: Text?, inputs: [Input]) -> Text {
   claim lookup.default == old lookup.default
+  claim if are_matchable(old lookup) { are_matchable(lookup) }
 
   [old_code, new_code] = inputs else panic("those are the form's inputs")
   code = without_padding(old_code.text)

@@ -1,7 +1,13 @@
 // A table of replacement codes.
+import ./room { without_padding }
 import ./values { Loss, Refused }
 
 pub data CodeTable { codes: Map<Text, Text> = Map(), default: Text? = none }
+
+// A value loses its padding before it's looked up, so it could never match a code that had some.
+pub spec fn are_matchable(lookup: CodeTable) -> Bool {
+  every code, _ in lookup.codes { without_padding(code) == code }
+}
 
 // A blank is a code like any other, so it's unknown unless the table lists it.
 pub fn CodeTable.replace(self, code: Str) -> (Text, Loss?) {

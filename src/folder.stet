@@ -3,6 +3,7 @@ import file_changes
 import format { Flat }
 import io
 import json { Json }
+import ./codes { are_matchable }
 import ./keys
 import ./mapping { Mapping }
 import ./report
@@ -26,6 +27,14 @@ pub fn encode(document: Document) -> Text {
 }
 
 pub fn read_document(folder: Path) -> (Document, KnownVersions) {
+  claim if succeeds {
+    every field in result.0.mapping.new_fields {
+      every step in field.chain {
+        if step is :replace(lookup) { are_matchable(lookup) }
+      }
+    }
+  }
+
   bytes = io.read("{folder}/mapping.json") catch e {
     if e.reason is :missing {
       fail Failure { message: "{e}. To start one, add --new branches." }
