@@ -31,6 +31,8 @@
   both or neither, and may keep the letter before them.
 - A key or a required field can't be blank. A blank stays blank through a date, an amount or zero
   padding, but in a table of codes it's a code like any other. Codes match exactly, case included.
+- Old codes are listed without their padding. A mapping.json in which one ends with a space isn't
+  opened, and the message names it.
 - A `-` or `+` at the start of a value, with a digit from 0 to 9 directly after it, stays in front
   and counts towards the width. Zeros are padded or stripped after it. A zero is stripped only if a
   digit follows it, so `-0000` gives `-0`.

@@ -9,6 +9,16 @@ pub spec fn are_matchable(lookup: CodeTable) -> Bool {
   every code, _ in lookup.codes { without_padding(code) == code }
 }
 
+pub fn CodeTable.padded_code(self) -> Text? {
+  claim (result is none) == are_matchable(self)
+
+  for code, _ in @codes {
+    if code.ends_with(" ") { return code }
+  }
+
+  none
+}
+
 // A blank is a code like any other, so it's unknown unless the table lists it.
 pub fn CodeTable.replace(self, code: Str) -> (Text, Loss?) {
   claim fails == (not @codes.has(code) and @default is none)

@@ -9,6 +9,7 @@ import ./mapping { Mapping }
 import ./report
 import ./review { Approval, Document, Review }
 import ./starters { Starter }
+import ./wording { quoted }
 
 pub data Failure { message: Text }
 
@@ -45,6 +46,17 @@ pub fn read_document(folder: Path) -> (Document, KnownVersions) {
 
   contents = json.decode_saved<Contents>(bytes) catch e {
     fail Failure { message: "mapping.json isn't a valid mapping: {e}" }
+  }
+
+  for field in contents.mapping.value.new_fields {
+    for step in field.chain {
+      if step is :replace(lookup) and lookup.padded_code() is some(code) {
+        fail Failure {
+          message: "mapping.json isn't a valid mapping: {field.name} lists {quoted(code)}, "
+            + "but an old code can't end with a space",
+        }
+      }
+    }
   }
 
   document = Document { mapping: contents.mapping.value, approval: contents.approval }

@@ -4,7 +4,7 @@ import ./codes { CodeTable }
 import ./dates { DateRule }
 import ./examples { review_of, towns }
 import ./mapping { Name, NewField, Role }
-import ./room { Room }
+import ./room { Room, without_padding }
 import ./steps { Step }
 
 with Fs, Disk, FileInfo, FileControl = FakeDisk.new()
@@ -31,7 +31,7 @@ test "an approved mapping comes back as it was saved, with its approval" (
   chain: List<Step> = [
     :amount(amount),
     :date(date),
-    :replace(CodeTable { codes: with_blank(lookup.codes), default: lookup.default }),
+    :replace(CodeTable { codes: with_blank(as_typed(lookup.codes)), default: lookup.default }),
     :trim,
     :capitals,
     :remove_accents,
@@ -45,6 +45,13 @@ test "an approved mapping comes back as it was saved, with its approval" (
   var review = review_of(plan, ["001        "])
   review.approve(by, Clock.now())
   expect reopened(review).document() == review.document()
+}
+
+// The form takes a code's padding off.
+fn as_typed(drawn: Map<Text, Text>) -> Map<Text, Text> {
+  var typed = Map<Text, Text>()
+  for code, replacement in drawn { typed[without_padding(code)] = replacement }
+  typed
 }
 
 // The sample's name is blank, and has to convert for the mapping to be approved.
