@@ -42,3 +42,14 @@ test "a new table opens with the codes that reach it, and replaces none of them"
   expect shown.contains(`"0101" unknown 1`) and shown.contains("0 converted (-19)")
   expect user.state.code_rows.any(row => row.code == "417")
 }
+
+test "Enter alone doesn't turn an unknown code into a blank, but a space does" {
+  var user = open_statuses()
+  expect user.words(down + down + "\r\r").contains("Type the new code, or a space for a blank.")
+  expect not user.state.code_table().codes.has("T")
+  expect user.words(" \r").contains(`"T" "" 2`)
+
+  // The form for a code that's already blank can be accepted as it is.
+  _ = user.press("\r\r")
+  expect user.state.form is none and user.state.earlier.size == 1
+}
