@@ -52,6 +52,14 @@ pub fn put_code(edit lookup: CodeTable, edited: Text?, inputs: [Input]) -> Text 
   claim lookup.default == old lookup.default
   claim if are_matchable(old lookup) { are_matchable(lookup) }
 
+  // An unknown code stays unknown until something has been typed for it.
+  claim every code, replacement in lookup.codes {
+    (old lookup).codes.has(code)
+      or (inputs.size == 2
+        and not inputs[1].text.is_empty()
+        and replacement == without_padding(inputs[1].text))
+  }
+
   [old_code, new_code] = inputs else panic("those are the form's inputs")
   code = without_padding(old_code.text)
   if code != edited {
