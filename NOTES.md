@@ -33,6 +33,8 @@
   padding, but in a table of codes it's a code like any other. Codes match exactly, case included.
 - Old codes are listed without their padding. A mapping.json in which one ends with a space isn't
   opened, and the message names it.
+- A code is added to a table only once its new code has been typed. A space stands for a blank,
+  which isn't listed as a loss.
 - A `-` or `+` at the start of a value, with a digit from 0 to 9 directly after it, stays in front
   and counts towards the width. Zeros are padded or stripped after it. A zero is stripped only if a
   digit follows it, so `-0000` gives `-0`.

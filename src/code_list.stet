@@ -62,6 +62,10 @@ pub fn put_code(edit lookup: CodeTable, edited: Text?, inputs: [Input]) -> Text 
 
   [old_code, new_code] = inputs else panic("those are the form's inputs")
   code = without_padding(old_code.text)
+  if new_code.text.is_empty() and not lookup.codes.has(code) {
+    fail Invalid { message: "Type the new code, or a space for a blank." }
+  }
+
   if code != edited {
     if lookup.codes.has(code) {
       fail Invalid { message: "{quoted(code)} is already in the table." }
