@@ -42,3 +42,11 @@ test "undo goes back to where the edit was made, even past the field's creation"
   expect user.words("u").contains("Steps from no source to id")
   expect user.words("u").contains("New field") and user.state.review.mapping.new_fields.is_empty()
 }
+
+test "padding a number that has a space in front is a problem that's shown" {
+  var user = open(:branches)
+  shown = user.words("\rd")
+  expect user.state.field().chain == [:pad_zeros]
+  expect shown.contains("1 record: zeros before a space or sign")
+  expect shown.contains(`#15 " 417" → "0 417"`)
+}
