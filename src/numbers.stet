@@ -12,6 +12,14 @@ pub spec fn is_number(text: [u8]) -> Bool {
   }
 }
 
+// What a person might take for a number, such as "  42" or -.5: any spaces, a sign if any, and then
+// digits and points, with at least one digit.
+pub spec fn looks_like_number(text: [u8]) -> Bool {
+  (any byte in text { byte.is_digit() }) and every i, byte in text {
+    byte is '0'..='9' | '.' or (byte is ' ' | '-' | '+' and every j in 0..i { text[j] == ' ' })
+  }
+}
+
 // The digit or point that is `place` places before the last. Before the first, they are all 0.
 spec fn from_end(text: [u8], place: Int) -> u8 {
   if 0 <= place < text.size - sign_size(text) { text[text.size - 1 - place] } else { '0' }

@@ -3,7 +3,7 @@ import unicode
 import ./amounts { AmountRule }
 import ./codes { CodeTable }
 import ./dates { DateRule }
-import ./numbers { are_same_number, is_number }
+import ./numbers { are_same_number, is_number, looks_like_number }
 import ./room { Room, is_blank, without_padding }
 import ./values { Loss, Refused, Value }
 
@@ -121,6 +121,11 @@ fn Step.apply(self, text: Str, room: Room) -> (Text, Loss?) {
   // Padding with zeros or stripping them leaves a number the same number.
   claim if self is :pad_zeros | :strip_zeros and is_number(without_padding(text)) {
     succeeds and are_same_number(without_padding(text), without_padding(result.0))
+  }
+
+  // Padding never spoils what looks like a number without saying so.
+  claim if self is :pad_zeros and looks_like_number(without_padding(text)) {
+    succeeds and (result.1 is not none or looks_like_number(result.0))
   }
 
   match self {
