@@ -1,9 +1,10 @@
 # Notes
 
 ## Open questions
-- **Is `-.5` a number, or ` 42` with a space in front?** Taken not to be, since a sign counts only
-  at the very start and directly before a digit. So padding gives `000-.5` and `000 42`, and lists
-  no problem. A trim step first mends the second, and an amount step refuses the first.
+- **What should padding do with ` 42` or `-.5`?** Rule 8 says that a number stays a number. But the
+  rule on signs says that these are padded as any other text, which gives `000 42` and `000-.5`.
+  Today they're padded so, and listed as a problem that doesn't reject the record. They could be
+  rejected instead, or give `000042` and `-000.5`, which would also make ` 417` collide with `0417`.
 
 ## Rules that must always hold
 1. Every sample record is counted once, as converted or as rejected.
@@ -38,6 +39,8 @@
 - A `-` or `+` at the start of a value, with a digit from 0 to 9 directly after it, stays in front
   and counts towards the width. Zeros are padded or stripped after it. A zero is stripped only if a
   digit follows it, so `-0000` gives `-0`.
+- If padding puts zeros directly before a space, a `-` or a `+`, in a value that has a digit, that's
+  listed as a loss.
 - A new field with no source rejects every record.
 - A two-digit year needs the analyst to say where its hundred years begin. Spare decimals are cut
   off, not rounded, and are reported unless they're zeros. Removing accents leaves Arabic marks.

@@ -133,7 +133,7 @@ fn Step.apply(self, text: Str, room: Room) -> (Text, Loss?) {
     :capitals => (unicode.upper(text), none)
     :remove_accents => remove_accents(text)
     :strip_zeros => (strip_zeros(text), none)
-    :pad_zeros => (pad_zeros(text, room), none)
+    :pad_zeros => pad_zeros(text, room)
     :shorten => {
       kept = room.shorten(text)
       (kept, if without_padding(kept) == without_padding(text) { none } else { :shortened })
@@ -178,9 +178,17 @@ fn strip_zeros(text: Str) -> Text {
 }
 
 // A blank stays blank, since a row of zeros would be a value that nobody entered.
-fn pad_zeros(text: Str, room: Room) -> Text {
+fn pad_zeros(text: Str, room: Room) -> (Text, Loss?) {
   value = without_padding(text)
-  if is_blank(value) { return value }
+  if is_blank(value) { return (value, none) }
   (sign, unsigned) = split_sign(value)
-  sign + "0".repeat(max(room.width - room.measure(value), 0)) + unsigned
+  zeros = "0".repeat(max(room.width - room.measure(value), 0))
+  is_spoiled = not zeros.is_empty() and is_spoiled_by_zeros(unsigned)
+  (sign + zeros + unsigned, if is_spoiled { :zeros_misplaced } else { none })
+}
+
+// Such as " 42" and -.5, which become "000 42" and 000-.5.
+fn is_spoiled_by_zeros(text: Str) -> Bool {
+  (first, _) = text.decode_char(0) else return false
+  (first.is_space() or first is '-' | '+') and text.bytes.any(byte => byte.is_digit())
 }

@@ -4,7 +4,7 @@ fn after(chain: [Step], text: Str, width: room.Width = 6) -> Value {
 
 test "steps run in order" {
   expect after([:trim, :pad_zeros], " 42 ") == Value { text: "000042" }
-  expect after([:pad_zeros, :trim], " 42 ") == Value { text: "000 42" }
+  expect after([:pad_zeros, :trim], " 42 ") == Value { text: "000 42", losses: [:zeros_misplaced] }
   expect after([:trim, :capitals], "\u{a0}Fès ") == Value { text: "FÈS" }
 }
 
@@ -35,6 +35,13 @@ test "a - or + is a sign only at the very start, and directly before a digit" {
   text = each("-", "+", "-.5", "--01", "- 01", " -01", "1-02")
   expect after([:pad_zeros], text).text == text.pad_start(6, '0')
   expect after([:strip_zeros], text).text == text
+}
+
+test "zeros before a number's space or sign are reported, and no others are" {
+  expect after([:pad_zeros], each(" 42", " -125", "-.5", "+ 12", "\u{a0}7")).losses
+    == [:zeros_misplaced]
+  expect after([:pad_zeros], each("42 ", "-12", ".5", "-AB", "1-2", "    42", "  ")).losses
+    .is_empty()
 }
 
 test "removing accents is a loss, and leaves Arabic alone" {

@@ -16,6 +16,7 @@ pub table Loss    | text: Str {
   shortened       | "shortened"
   accents_removed | "accents removed"
   decimals_cut    | "decimals cut off"
+  zeros_misplaced | "zeros before a space or sign"
   defaulted       | "given the default"
 }
 
