@@ -80,8 +80,8 @@ out a panic or running out of memory. They take the library's Unicode tables and
   mapping and samples that it's held with. That's a SHA-256 of JSON that has all of both. It shows a
   change, but isn't a signature: someone who edits the file could work out a new one.
 - **Current samples.** An approval is given, or an export is made, only for the records that have
-  just been read from samples.txt, in the same order. Splitting that file into lines, the reload
-  after a change, and that unchanged samples go through, are only tested.
+  just been read from samples.txt, in the same order, with a record for each of its lines. The
+  reload after a change, and that unchanged samples go through, are only tested.
 - **Problems.** Each line that doesn't fit, refusal, loss, merged value, repeated old key and value
   that isn't carried over is listed, with an example that has its record and its old value. That
   nothing else is listed, and what an example gives as the result, are only tested.

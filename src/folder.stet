@@ -28,6 +28,14 @@ pub fn encode(document: Document) -> Text {
 }
 
 pub fn read_document(folder: Path) -> (Document, KnownVersions) {
+  // The only known version is the one that was opened, and never a colleague's later one.
+  claim io.read.calls.size <= 1
+  claim if succeeds {
+    last io.read(_, _) returned bytes
+      and result.1.versions.size == 1
+      and result.1.versions[0] == bytes
+  }
+
   claim if succeeds {
     every field in result.0.mapping.new_fields {
       every step in field.chain {
@@ -148,6 +156,13 @@ pub fn save_report(folder: Path, review: Review) -> Bool {
 
 // Each line is a record, even a blank one.
 pub fn read_samples(folder: Path) -> List<Text> {
+  claim if succeeds {
+    last io.read(_, _) returned bytes
+      and bytes.utf8() is some(text)
+      and result.size == text.lines().size
+      and every at, line in text.lines() { result[at] == line }
+  }
+
   bytes = io.read("{folder}/samples.txt") catch e { fail Failure { message: "{e}" } }
   text = bytes.utf8() else {
     index = bytes.split('\n').list().find_where(line => line.utf8() is none)
