@@ -87,8 +87,9 @@ out a panic or running out of memory. They take the library's Unicode tables and
   nothing else is listed, and what an example gives as the result, are only tested.
 - **The export** writes nothing unless the mapping is approved and has just been saved. What it
   writes has a section for every listed problem, with a row for each example that has its old value,
-  and has the tables of both layouts and of the codes. What those tables say, the rest of each row,
-  and how invisible characters are spelled out, are only tested.
+  and a row for every code of every table, with its replacement. A value with no invisible
+  characters is written as it is. The tables of the layouts, the defaults, the rest of an example's
+  row, and which characters are spelled out and how, are only tested.
 - **Saving** replaces mapping.json only if it has just been found to hold what this program read or
   wrote. At the end, a mapping that has changed is saved, or else goes to a new file or is printed.
   Files are written only by saving, exporting and `--new`, which replaces none. That each edit is

@@ -32,6 +32,11 @@ pub fn page(review: Review, approval: Approval) -> Html {
 
   claim shows(result, old_fields(review.mapping)) and shows(result, new_fields(review.mapping))
   claim every section in code_tables(review.mapping) { shows(result, section) }
+  claim every field in review.mapping.new_fields {
+    every step in field.chain {
+      if step is :replace(lookup) { shows(result, code_table(lookup)) }
+    }
+  }
 
   plan = review.mapping
   joined([
@@ -116,11 +121,20 @@ fn new_fields(plan: Mapping) -> Html {
 }
 
 fn code_tables(plan: Mapping) -> List<Html> {
+  claim every field in plan.new_fields {
+    every step in field.chain {
+      if step is :replace(lookup) {
+        any section in result { shows(section, code_table(lookup)) }
+      }
+    }
+  }
+
   var sections = List<Html>()
   for field in plan.new_fields {
     for index, step in field.chain {
       :replace(lookup) = step else continue
-      sections.push("<h3>Codes for {field.name}, step {index + 1}</h3>\n{code_table(lookup)}")
+      heading: Html = "<h3>Codes for {field.name}, step {index + 1}</h3>\n"
+      sections.push(joined([heading, code_table(lookup)]))
     }
   }
 
@@ -128,6 +142,10 @@ fn code_tables(plan: Mapping) -> List<Html> {
 }
 
 fn code_table(lookup: CodeTable) -> Html {
+  claim every code, replacement in lookup.codes {
+    shows(result, grid_row([quoted(code), quoted(replacement)]))
+  }
+
   var rows: List<List<Text>> =
     lookup.codes.map((code, replacement) => [quoted(code), quoted(replacement)])
   rows.sort()

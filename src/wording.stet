@@ -3,12 +3,13 @@ import unicode
 
 // Spells out whatever couldn't be seen, or could disturb the text around it.
 pub fn visible(text: Str) -> Text {
+  claim if is_all_visible(text) { result == text }
+
   var shown = ""
   for char in text.chars {
-    is_hidden = char.is_unsafe_to_print()
-      or unicode.is_default_ignorable(char)
-      or (char.is_space() and char != ' ')
-    if is_hidden {
+    invariant if is_all_visible(text) { is_all_visible(_rest) and shown + _rest == text }
+
+    if is_hidden(char) {
       shown.add("‹U+{Int(char).hex(4).upper_ascii()}›")
     } else {
       shown.push_char(char)
@@ -18,7 +19,21 @@ pub fn visible(text: Str) -> Text {
   shown
 }
 
-pub fn quoted(text: Str) -> Text { "\"{visible(text)}\"" }
+spec fn is_all_visible(text: Str) -> Bool {
+  every char in text.chars { not is_hidden(char) }
+}
+
+fn is_hidden(char: Char) -> Bool {
+  char.is_unsafe_to_print()
+    or unicode.is_default_ignorable(char)
+    or (char.is_space() and char != ' ')
+}
+
+pub fn quoted(text: Str) -> Text {
+  claim result == "\"" + visible(text) + "\""
+
+  "\"{visible(text)}\""
+}
 
 // Records are numbered as the lines of samples.txt are.
 pub fn record_numbers(positions: [Size], at_most: Size) -> Text {
