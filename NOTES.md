@@ -5,6 +5,15 @@
   rule on signs says that these are padded as any other text, which gives `000 42` and `000-.5`.
   Today they're padded so, and listed as a problem that doesn't reject the record. They could be
   rejected instead, or give `000042` and `-000.5`, which would also make ` 417` collide with `0417`.
+- **Is a value blank if nothing in it can be seen?** Today only white space is. So a key or a
+  required field that holds just a direction mark (U+200F), or is filled with NULs, converts with no
+  problem listed. It could be rejected as blank.
+- **Should the Lose column count records?** Today it counts losses, so a label that loses its
+  accents and is shortened counts twice: the products show 14 for 12 records. Fail and Merge count
+  records.
+- **Does an approval have to resist someone who edits mapping.json?** Today it doesn't. Its name and
+  time can be changed by hand, and its fingerprint worked out again, though never past a collision.
+  Stopping that would need a signing key for each analyst.
 
 ## Rules that must always hold
 1. Every sample record is counted once, as converted or as rejected.

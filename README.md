@@ -59,8 +59,9 @@ out a panic or running out of memory. They take the library's Unicode tables and
   only tested.
 - **Codes.** A code that's in its table gets its replacement. One that isn't rejects its record,
   unless the table has a default, and then a field that's filled says that it was given the default.
-  The form for defaults sets one just if it's chosen, and editing codes leaves it alone. That no
-  other key makes a default is only tested.
+  The form for defaults sets one just if it's chosen, and editing codes leaves it alone. The form
+  for a code adds one only with what was typed for it. Neither that form nor mapping.json lets in a
+  code that has padding. That no other key makes a default is only tested.
 - **Shortening** keeps the start of the text, leaves text that fits alone, and gives text that fits,
   in bytes or in characters. It never cuts inside a code point, or between what it keeps and an
   accent or vowel mark (any nonspacing mark) that comes directly after. The shorten step does just
@@ -91,10 +92,11 @@ out a panic or running out of memory. They take the library's Unicode tables and
   characters is written as it is. The tables of the layouts, the defaults, the rest of an example's
   row, and which characters are spelled out and how, are only tested.
 - **Saving** replaces mapping.json only if it has just been found to hold what this program read or
-  wrote. At the end, a mapping that has changed is saved, or else goes to a new file or is printed.
-  Files are written only by saving, exporting and `--new`, which replaces none. That each edit is
-  saved promptly and reads back the same, and saving with crashes, a failing disk and two analysts
-  at once, are only tested.
+  wrote. After each key the mapping is saved, or else is marked as not saved. At the end, a mapping
+  that has changed is saved, or else goes to a new file or is printed. Files are written only by
+  saving, exporting and `--new`, which replaces none. Which file each of those writes, that a
+  mapping reads back the same, that a signal leaves time to save, and saving with crashes, a failing
+  disk and two analysts at once, are only tested.
 
 ## What else is only tested
 - The other steps: trim, capitals, remove accents, date and amount.
