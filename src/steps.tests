@@ -30,6 +30,27 @@ test "zeros are stripped from after a sign" {
   expect after([:strip_zeros], "-00.5").text == "-0.5"
 }
 
+test "padding drops the spaces in front of a number, and keeps its sign in front" {
+  expect after([:pad_zeros], " 42") == Value { text: "000042" }
+  expect after([:pad_zeros], "  -125") == Value { text: "-00125" }
+  expect after([:pad_zeros], "-.5") == Value { text: "-000.5" }
+  expect after([:pad_zeros], " +.5") == Value { text: "+000.5" }
+  expect after([:pad_zeros], ".5") == Value { text: "0000.5" }
+  expect after([:pad_zeros], " 5. ") == Value { text: "00005." }
+  expect after([:pad_zeros], "    42", 3) == Value { text: "042" }
+  expect after([:pad_zeros], " 1234", 3) == Value { text: "1234" }
+  expect after([:pad_zeros], "- 42") == Value { text: "00- 42", losses: [:zeros_misplaced] }
+  expect after([:pad_zeros], " 12A") == Value { text: "00 12A", losses: [:zeros_misplaced] }
+}
+
+test "stripping drops the spaces in front of a number, and of nothing else" {
+  expect after([:strip_zeros], "  0042", 8) == Value { text: "42" }
+  expect after([:strip_zeros], " -00.5", 8) == Value { text: "-0.5" }
+  expect after([:strip_zeros], " 42", 8) == Value { text: "42" }
+  text = each("-.5", " 00A", " 00.1.2", " 00 1", "\u{a0}007", " .")
+  expect after([:strip_zeros], text, 8) == Value { text }
+}
+
 test "a - or + is a sign only at the very start, and directly before a digit" {
   expect after([:trim, :pad_zeros], "  -AB", 8).text == "00000-AB"
   text = each("-", "+", "-.5", "--01", "- 01", " -01", "1-02")

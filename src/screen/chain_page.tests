@@ -50,3 +50,13 @@ test "padding a number that has a space in front is a problem that's shown" {
   expect shown.contains("1 record: zeros before a space or sign")
   expect shown.contains(`#15 " 417" → "0 417"`)
 }
+
+test "without trim, a key that's set to the right still collides" {
+  var user = open(:branches)
+  shown = user.words("\rd")
+  expect user.state.field().chain == [:pad_zeros]
+  expect shown.contains("19 converted 7 rejected 12 shortened 2 keys collide")
+  refused = user.words("a")
+  expect refused.contains("It can't be approved: different keys become equal.")
+  expect refused.contains(`#9 "04|0417" → "00417"`) and refused.contains(`#15 "07| 417" → "00417"`)
+}
