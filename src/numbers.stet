@@ -4,16 +4,17 @@ spec fn sign_size(text: [u8]) -> Int {
   if text.size > 0 and text[0] is '-' | '+' { 1 } else { 0 }
 }
 
-// A sign if any, a digit, and then digits with at most one point, as in 7, +007 or -12.50.
+// A sign if any, and then digits with at most one point and at least one digit, as in 7, +007,
+// -12.50 or -.5. Any spaces around it have been taken off.
 pub spec fn is_number(text: [u8]) -> Bool {
   start = sign_size(text)
-  start < text.size and text[start].is_digit() and every i in start..text.size {
+  (any byte in text { byte.is_digit() }) and every i in start..text.size {
     text[i].is_digit() or (text[i] == '.' and every j in start..i { text[j] != '.' })
   }
 }
 
-// What a person might take for a number, such as "  42" or -.5: any spaces, a sign if any, and then
-// digits and points, with at least one digit.
+// What a person might take for a number, such as "  42" or 1.2.3: any spaces, a sign if any, and
+// then digits and points, with at least one digit.
 pub spec fn looks_like_number(text: [u8]) -> Bool {
   (any byte in text { byte.is_digit() }) and every i, byte in text {
     byte is '0'..='9' | '.' or (byte is ' ' | '-' | '+' and every j in 0..i { text[j] == ' ' })

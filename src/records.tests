@@ -94,7 +94,9 @@ table Harmless   | step: Step {
 
 type Few = Int where 0 <= it <= 4
 
-data Number { sign: Sign, zeros: Few, whole: u16, fraction: u8?, spaces: Few }
+type Digits = whole(u16) | with_point(u16) | mixed(u16, u8) | fraction(u8)
+
+data Number { indent: Few, sign: Sign, zeros: Few, digits: Digits, spaces: Few }
 
 // The library's parser says what each text is worth.
 test "steps that report no loss leave a number the same number" (
@@ -103,14 +105,23 @@ test "steps that report no loss leave a number the same number" (
   spare_width: Few,
   unit: room.Unit,
 ) {
-  fraction = if number.fraction is some(digits) { ".{digits}" } else { "" }
-  text = "{number.sign.text}{"0".repeat(number.zeros)}{number.whole}{fraction}"
+  digits = match number.digits {
+    :whole(whole) => "{whole}"
+    :with_point(whole) => "{whole}."
+    :mixed(whole, fraction) => "{whole}.{fraction}"
+    :fraction(fraction) => ".{fraction}"
+  }
+
+  text = "{number.sign.text}{"0".repeat(number.zeros)}{digits}"
   field = NewField {
     name: "limit",
-    room: Room { width: text.size + spare_width, unit },
+    room: Room { width: number.indent + text.size + spare_width, unit },
     chain: chain.map(each => each.step),
   }
 
-  :filled(value) = fill(field, text + " ".repeat(number.spaces)) else panic("it fits")
-  expect value.text.to_float() == (text.to_float() else panic("it's a number"))
+  old_value = " ".repeat(number.indent) + text + " ".repeat(number.spaces)
+  :filled(value) = fill(field, old_value) else panic("it fits")
+  expect value.text.trim().to_float() == (text.to_float() else panic("it's a number"))
+  expect value.losses.is_empty()
+  expect not value.text.starts_with(" ") or chain.all(each => each is :capitals | :remove_accents)
 }

@@ -118,9 +118,12 @@ fn Step.apply(self, text: Str, room: Room) -> (Text, Loss?) {
       and (result.1 == :shortened) == (without_padding(result.0) != without_padding(text))
   }
 
-  // Padding with zeros or stripping them leaves a number the same number.
-  claim if self is :pad_zeros | :strip_zeros and is_number(without_padding(text)) {
-    succeeds and are_same_number(without_padding(text), without_padding(result.0))
+  // Padding with zeros or stripping them leaves a number the same number, with no spaces in front
+  // and no loss.
+  claim if self is :pad_zeros | :strip_zeros and is_number(text.trim_chars(" ")) {
+    succeeds
+      and are_same_number(text.trim_chars(" "), without_padding(result.0))
+      and result.1 is none
   }
 
   // Padding never spoils what looks like a number without saying so.
