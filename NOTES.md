@@ -1,10 +1,6 @@
 # Notes
 
 ## Open questions
-- **What should padding do with ` 42` or `-.5`?** Rule 8 says that a number stays a number. But the
-  rule on signs says that these are padded as any other text, which gives `000 42` and `000-.5`.
-  Today they're padded so, and listed as a problem that doesn't reject the record. They could be
-  rejected instead, or give `000042` and `-000.5`, which would also make ` 417` collide with `0417`.
 - **Is a value blank if nothing in it can be seen?** Today only white space is. So a key or a
   required field that holds just a direction mark (U+200F), or is filled with NULs, converts with no
   problem listed. It could be rejected as blank.
@@ -24,7 +20,7 @@
 6. What I export is the approved mapping, with examples of every problem that remains.
 7. My edits are never lost in silence, and never overwrite a colleague's.
 8. Padding with zeros or stripping them never changes what number a value is, and a number stays a
-   number.
+   number, spaces in front or not.
 9. What I approve and export is always for the records that are in samples.txt at that moment.
 
 ## Other rules
@@ -45,9 +41,12 @@
   opened, and the message names it.
 - A code is added to a table only once its new code has been typed. A space stands for a blank,
   which isn't listed as a loss.
-- A `-` or `+` at the start of a value, with a digit from 0 to 9 directly after it, stays in front
-  and counts towards the width. Zeros are padded or stripped after it. A zero is stripped only if a
-  digit follows it, so `-0000` gives `-0`.
+- A number is any spaces (U+0020), a `-` or `+` if any, digits from 0 to 9 with at most one point
+  and at least one digit, and any spaces. Padding with zeros and stripping them both drop the spaces
+  in front of a number, which isn't a loss.
+- A number's sign stays in front and counts towards the width. So does a `-` or `+` at the very
+  start of other text, if a digit comes directly after it. Zeros are padded or stripped after the
+  sign. A zero is stripped only if a digit follows it, so `-0000` gives `-0`.
 - If padding puts zeros directly before a space, a `-` or a `+`, in a value that has a digit, that's
   listed as a loss.
 - A new field with no source rejects every record.

@@ -67,11 +67,9 @@ out a panic or running out of memory. They take the library's Unicode tables and
   accent or vowel mark (any nonspacing mark) that comes directly after. The shorten step does just
   this, and reports it if more than padding is cut off. That it keeps as much as fits, and keeps
   flags and joined emoji whole, is only tested.
-- **Zeros.** Padding with zeros or stripping them leaves a number the same number. A number here is
-  digits with at most one point after the first, and may have `-` or `+` in front and spaces behind.
-  Padding one that has spaces in front, or begins with its point, gives what still looks like a
-  number or else reports a loss. How many zeros, and what those steps do to other text, is only
-  tested.
+- **Zeros.** Padding with zeros or stripping them leaves a number the same number, with no spaces in
+  front and no loss. A number is digits with at most one point, and may have `-` or `+` in front and
+  spaces around it. How many zeros, and what those steps do to other text, is only tested.
 - **Keys.** If two records differ in an old key field, and every new key field has the same text in
   both, the mapping can't be approved, even by a file that was edited by hand. Approval is never
   blocked for a collision otherwise. It also needs a key in both layouts, a source for every new

@@ -1,6 +1,6 @@
-// What it means for a text to be a number. Only claims use this.
+// What it means for a text to be a number. Only claims and proofs use this.
 
-spec fn sign_size(text: [u8]) -> Int {
+pub spec fn sign_size(text: [u8]) -> Int {
   if text.size > 0 and text[0] is '-' | '+' { 1 } else { 0 }
 }
 
@@ -32,4 +32,12 @@ pub spec fn are_same_number(a: [u8], b: [u8]) -> Bool {
     and is_number(b)
     and a[..sign_size(a)] == b[..sign_size(b)]
     and every place in 0..max(a.size, b.size) { from_end(a, place) == from_end(b, place) }
+}
+
+// Zeros after the sign don't change a number.
+pub proof fn zeros_change_nothing(sign: [u8], zeros: [u8], digits: [u8]) {
+  require sign.size == sign_size(sign + digits), is_number(sign + digits)
+  require every byte in zeros { byte == '0' }
+  claim are_same_number(sign + digits, sign + zeros + digits)
+  claim are_same_number(sign + zeros + digits, sign + digits)
 }

@@ -166,32 +166,86 @@ fn remove_accents(text: Str) -> (Text, Loss?) {
   if plain == parts { (text, none) } else { (unicode.nfc(plain), :accents_removed) }
 }
 
-// Returns the sign, which may be empty, and the rest. A - or + counts only if a digit follows it.
+fn is_numeric(text: Str) -> Bool {
+  claim result == is_number(text.trim_chars(" "))
+
+  number = text.trim_chars(" ")
+  unsigned = if number.get(0) is some('-' | '+') { number[1..] } else { number }
+  (whole, fraction) = unsigned.cut('.')
+  are_digits(whole) and are_digits(fraction else "") and has_digit(number)
+}
+
+fn are_digits(text: Str) -> Bool { text.bytes.all(byte => byte.is_digit()) }
+
+fn has_digit(text: Str) -> Bool { text.bytes.any(byte => byte.is_digit()) }
+
+// Returns the sign, which may be empty, and the rest. A number loses the spaces in front of it. In
+// other text, a - or + counts only at the very start, and if a digit follows it.
 fn split_sign(text: Str) -> (Str, Str) {
-  has_sign = text.get(0) is some('-' | '+') and text.get(1) is some('0'..='9')
-  if has_sign { (text[..1], text[1..]) } else { ("", text) }
+  numeric = is_numeric(text)
+  value = if numeric { text.trim_start_chars(" ") } else { text }
+  has_sign = value.get(0) is some('-' | '+') and (numeric or value.get(1) is some('0'..='9'))
+  if has_sign { (value[..1], value[1..]) } else { ("", value) }
 }
 
 // A zero goes only if a digit follows it, so 000 is 0, and -00.5 is -0.5.
 fn strip_zeros(text: Str) -> Text {
+  claim if is_number(text.trim_chars(" ")) {
+    are_same_number(text.trim_chars(" "), without_padding(result))
+  }
+
   (sign, unsigned) = split_sign(text)
   var rest = unsigned
-  while rest.strip_prefix("0") is some(after) and after.get(0) is some('0'..='9') { rest = after }
-  sign + rest
+  while rest.strip_prefix("0") is some(after) and after.get(0) is some('0'..='9') {
+    invariant rest.size <= unsigned.size
+      and rest.bytes == unsigned.bytes[unsigned.size - rest.size..]
+    invariant rest.size == unsigned.size or (rest.size > 0 and rest[0].is_digit())
+
+    rest = after
+  }
+
+  spec dropped = unsigned.size - rest.size
+  spec number = text.trim_chars(" ")
+  stripped = sign + rest
+  prove if is_number(number) { are_same_number(number, without_padding(stripped)) } by {
+    prove sign.size == numbers.sign_size(number)
+    prove number == sign.bytes + without_padding(unsigned).bytes
+    numbers.zeros_change_nothing(sign, unsigned[..dropped], without_padding(rest))
+  }
+
+  stripped
 }
 
 // A blank stays blank, since a row of zeros would be a value that nobody entered.
 fn pad_zeros(text: Str, room: Room) -> (Text, Loss?) {
+  claim if is_number(text.trim_chars(" ")) {
+    are_same_number(text.trim_chars(" "), without_padding(result.0)) and result.1 is none
+  }
+
+  claim if looks_like_number(without_padding(text)) {
+    result.1 is not none or looks_like_number(result.0)
+  }
+
   value = without_padding(text)
   if is_blank(value) { return (value, none) }
   (sign, unsigned) = split_sign(value)
-  zeros = "0".repeat(max(room.width - room.measure(value), 0))
+  zeros = "0".repeat(max(room.width - sign.size - room.measure(unsigned), 0))
   is_spoiled = not zeros.is_empty() and is_spoiled_by_zeros(unsigned)
-  (sign + zeros + unsigned, if is_spoiled { :zeros_misplaced } else { none })
+  spec number = text.trim_chars(" ")
+  padded = sign + zeros + unsigned
+  prove if is_number(number) { are_same_number(number, without_padding(padded)) } by {
+    prove value.trim_chars(" ") == number
+    prove number == sign.bytes + unsigned.bytes
+    prove sign.size == numbers.sign_size(number)
+    prove without_padding(padded) == padded
+    numbers.zeros_change_nothing(sign, zeros, unsigned)
+  }
+
+  (padded, if is_spoiled { :zeros_misplaced } else { none })
 }
 
-// Such as " 42" and -.5, which become "000 42" and 000-.5.
+// Such as " 12A" and "- 42", which become "00 12A" and "00- 42".
 fn is_spoiled_by_zeros(text: Str) -> Bool {
   (first, _) = text.decode_char(0) else return false
-  (first.is_space() or first is '-' | '+') and text.bytes.any(byte => byte.is_digit())
+  (first.is_space() or first is '-' | '+') and has_digit(text)
 }

@@ -3,8 +3,8 @@ fn after(chain: [Step], text: Str, width: room.Width = 6) -> Value {
 }
 
 test "steps run in order" {
-  expect after([:trim, :pad_zeros], " 42 ") == Value { text: "000042" }
-  expect after([:pad_zeros, :trim], " 42 ") == Value { text: "000 42", losses: [:zeros_misplaced] }
+  expect after([:trim, :pad_zeros], " 4A ") == Value { text: "00004A" }
+  expect after([:pad_zeros, :trim], " 4A ") == Value { text: "000 4A", losses: [:zeros_misplaced] }
   expect after([:trim, :capitals], "\u{a0}Fès ") == Value { text: "FÈS" }
 }
 
@@ -51,15 +51,15 @@ test "stripping drops the spaces in front of a number, and of nothing else" {
   expect after([:strip_zeros], text, 8) == Value { text }
 }
 
-test "a - or + is a sign only at the very start, and directly before a digit" {
+test "outside a number, a - or + is a sign only at the very start, and directly before a digit" {
   expect after([:trim, :pad_zeros], "  -AB", 8).text == "00000-AB"
-  text = each("-", "+", "-.5", "--01", "- 01", " -01", "1-02")
+  text = each("-", "+", "-.", "-.5A", "--01", "- 01", " -01A", "1-02")
   expect after([:pad_zeros], text).text == text.pad_start(6, '0')
   expect after([:strip_zeros], text).text == text
 }
 
-test "zeros before a number's space or sign are reported, and no others are" {
-  expect after([:pad_zeros], each(" 42", " -125", "-.5", "+ 12", "\u{a0}7")).losses
+test "zeros before a space or sign in text with a digit are reported, and no others are" {
+  expect after([:pad_zeros], each(" 4 2", " -12A", "-.5.", "+ 12", "\u{a0}7")).losses
     == [:zeros_misplaced]
   expect after([:pad_zeros], each("42 ", "-12", ".5", "-AB", "1-2", "    42", "  ")).losses
     .is_empty()

@@ -43,12 +43,13 @@ test "undo goes back to where the edit was made, even past the field's creation"
   expect user.words("u").contains("New field") and user.state.review.mapping.new_fields.is_empty()
 }
 
-test "padding a number that has a space in front is a problem that's shown" {
+test "zeros before a space, in text that isn't a number, are a problem that's shown" {
   var user = open(:branches)
+  user.state.replace_samples(user.state.review.samples.map(line => line.replace(" 417", " 41A")))
   shown = user.words("\rd")
   expect user.state.field().chain == [:pad_zeros]
   expect shown.contains("1 record: zeros before a space or sign")
-  expect shown.contains(`#15 " 417" → "0 417"`)
+  expect shown.contains(`#15 " 41A" → "0 41A"`)
 }
 
 test "without trim, a key that's set to the right still collides" {
