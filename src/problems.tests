@@ -1,3 +1,5 @@
+import ./codes { CodeTable }
+import ./dates { DateRule }
 import ./examples { towns }
 
 // Describes each problem in a line.
@@ -55,4 +57,43 @@ test "an old field that nothing uses is lost, where it isn't blank" {
   var plan = towns()
   plan.new_fields.truncate(1)
   expect listed(plan, ["001Rabat   ", "002        "]) == ["NAME not carried over: Rabat> [0]"]
+}
+
+test "an optional date that's filled with NULs is blank, and no problem" {
+  var plan = towns()
+  plan.old_fields[1].width = 6
+  plan.new_fields[1].room.width = 10
+  plan.new_fields[1].role = :optional
+  plan.new_fields[1].chain = [
+    :date(DateRule { from: "DDMMYY", to: "YYYY-MM-DD", first_year: 1950 }),
+  ]
+  lines = ["001\0\0\0\0\0\0", "002      ", "003150362"]
+  expect listed(plan, lines).is_empty()
+  for at, date in ["", "", "1962-03-15"] {
+    :read(record) = records.convert(plan, lines[at]) else panic("it's readable")
+    expect record.cells[1] == :filled(values.Value { text: date })
+  }
+}
+
+test "two blanks aren't merged, but a blank and a value are" {
+  var plan = towns()
+  plan.old_fields[1].width = 1
+  codes: Map<Text, Text> = Map.of_pairs([("", "NONE"), ("\0", "NONE"), ("N", "NONE")])
+  plan.new_fields[1].chain = [:replace(CodeTable { codes })]
+  expect listed(plan, ["001 ", "002\0"]).is_empty()
+  expect listed(plan, ["001\0", "002N"])
+    == ["name different values merged: \0>NONE [0], N>NONE [1]"]
+}
+
+test "two blank old keys still differ" {
+  var plan = towns()
+  plan.new_fields[0].chain = [:replace(CodeTable { codes: Map.of_pairs([("", "0"), ("\0", "0")]) })]
+  expect listed(plan, ["   Rabat   ", "\0  Safi    "])
+    == ["(key) different keys become equal:    >0 [0], \0  >0 [1]"]
+}
+
+test "an old field with nothing to see isn't lost" {
+  var plan = towns()
+  plan.new_fields.truncate(1)
+  expect listed(plan, ["001\0\0\0\0\0\0\0\0", "002\u{feff}       "]).is_empty()
 }

@@ -36,6 +36,35 @@ test "only an optional field may be blank" {
   expect fill(NewField { ..field, role: :optional }, "  ") == filled("")
 }
 
+test "a key or a required field with nothing to see is refused as blank" {
+  key = NewField { name: "id", room: Room { width: 5 }, role: :key, chain: [:trim] }
+  expect fill(key, each("\0\0\0\0", "\u{200f}   ")) is :refused(Refused { reason: :blank, .. })
+  expect fill(key, "0417") == filled("0417") and fill(key, "41\0\0") == filled("41\0\0")
+  padded = NewField { ..key, role: :required, chain: [:pad_zeros] }
+  expect fill(padded, "\0\0\0\0") is :refused(Refused { reason: :blank, .. })
+}
+
+test "an optional field with nothing to see comes out empty, with no loss" {
+  field = NewField { name: "note", room: Room { width: 3 }, role: :optional }
+  expect fill(field, "\0".repeat(6)) == filled("")
+  expect fill(NewField { ..field, chain: [:shorten] }, "\0".repeat(6)) == filled("")
+
+  // This mark is among the accents, but can't be seen.
+  expect fill(NewField { ..field, chain: [:remove_accents] }, "\u{34f}") == filled("")
+}
+
+test "shortening a value until nothing can be seen is still a loss" {
+  field = NewField { name: "note", room: Room { width: 3 }, role: :optional, chain: [:shorten] }
+  expect fill(field, "\u{200f}فاس") == :filled(Value { text: "", losses: [:shortened] })
+}
+
+test "the blank code matches a space, but not a NUL" {
+  lookup = CodeTable { codes: Map.of_pairs([("", "NONE")]) }
+  field = NewField { name: "kind", room: Room { width: 5 }, chain: [:replace(lookup)] }
+  expect fill(field, " ") == filled("NONE")
+  expect fill(field, "\0") == :refused(Refused { reason: :unknown_code, at: "\0" })
+}
+
 test "a field with no source is refused, and the others are still tried" {
   var unfinished = towns()
   unfinished.new_fields[0].source = none

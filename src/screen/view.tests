@@ -55,6 +55,13 @@ test "an approval needs a name, and says what remains" {
   expect user.words("Salma\r").contains("Approved by Salma on 1970-01-01")
 }
 
+test "a name with nothing to see can't approve" {
+  var user = open(:branches)
+  name = each("\u{200b}", "\u{3164}", "\u{ad}")
+  shown = user.words(down + "e" + down.repeat(4) + left + "\ra{name}\r")
+  expect shown.contains("Your name can't be blank.")
+}
+
 test "any edit withdraws the approval, and undoing it brings that back" {
   var user = approved_branches()
   shown = user.words(each("J", "\rnt", "\r\rd", "4ex\r"))
