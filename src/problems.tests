@@ -1,6 +1,10 @@
+import ./amounts { AmountRule }
 import ./codes { CodeTable }
 import ./dates { DateRule }
 import ./examples { towns }
+import ./mapping { OldField, Role }
+import ./room { Room }
+import ./steps { Step }
 
 // Describes each problem in a line.
 fn listed(plan: Mapping, lines: [Str]) -> List<Text> {
@@ -96,4 +100,56 @@ test "an old field with nothing to see isn't lost" {
   var plan = towns()
   plan.new_fields.truncate(1)
   expect listed(plan, ["001\0\0\0\0\0\0\0\0", "002\u{feff}       "]).is_empty()
+}
+
+table Unseen     | text: Str {
+  space          | " "
+  tab            | "\t"
+  no_break_space | "\u{a0}"
+  nul            | "\0"
+  delete         | "\x7f"
+  high_control   | "\u{9f}"
+  soft_hyphen    | "\u{ad}"
+  joiner         | "\u{34f}"
+  right_to_left  | "\u{200f}"
+  hangul_filler  | "\u{3164}"
+  byte_order     | "\u{feff}"
+  tag            | "\u{e0001}"
+}
+
+table Plain      | step: Step {
+  trim           | :trim
+  capitals       | :capitals
+  remove_accents | :remove_accents
+  strip_zeros    | :strip_zeros
+  pad_zeros      | :pad_zeros
+  shorten        | :shorten
+  date           | :date(DateRule { from: "YYYYMMDD", to: "DD/MM/YYYY" })
+  amount         | :amount(AmountRule { old_places: 2, new_places: 1 })
+}
+
+type SmallWidth = Int where 1 <= it <= 12
+
+test "without a table of codes, any blanks have just the problems that spaces have" (
+  blanks: ([Unseen; 4], [Unseen; 4]),
+  chain: List<Plain>,
+  role: Role,
+  width: SmallWidth,
+  unit: room.Unit,
+) {
+  var plan = towns()
+  plan.old_fields[1].width = 5
+  plan.old_fields.push(OldField { name: "UNUSED", width: 5 })
+  plan.new_fields[1].role = role
+  plan.new_fields[1].room = Room { width, unit }
+  plan.new_fields[1].chain = chain.map(each => each.step)
+
+  // Each value begins with a space, since a field can't begin with a mark.
+  samples: List<Text> = [("001", blanks.0), ("002", blanks.1)].map(((key, chars)) => {
+    key + " {chars.map(char => char.text).join("")}".repeat(2)
+  })
+
+  found = find(plan, samples, Trial(plan, samples))
+  expect found.map(problem => (problem.kind, problem.record_count))
+    == if role is :optional { [] } else { [(:refused(:blank), 2)] }
 }

@@ -1,5 +1,6 @@
 // Converts one record.
 import unicode
+import ./blank_rules { can_be_seen }
 import ./key_rules { is_key_change, is_new_key, is_old_key, new_key_places, old_key_places }
 import ./mapping { Mapping, NewField }
 import ./room { is_blank, without_padding }
@@ -145,6 +146,11 @@ pub fn fill(field: NewField, old_value: Str) -> Cell {
   // Nothing is cut to make it fit: a value that's too long is refused.
   claim if result is :filled(value) { field.room.holds(value.text) }
   claim if result is :filled(_) { steps.run_chain never failed }
+
+  // A field never holds what can't be seen, and only an optional one is left empty.
+  claim if result is :filled(value) {
+    can_be_seen(value.text) or (field.role is :optional and value.text.is_empty())
+  }
 
   // The value is what the field's own steps made, and a good one is never refused.
   claim if steps.run_chain(field.chain, old_value, field.room) returns made {

@@ -1,6 +1,7 @@
 // The steps that a value can be put through.
 import unicode
 import ./amounts { AmountRule }
+import ./blank_rules { can_be_seen }
 import ./codes { CodeTable }
 import ./dates { DateRule }
 import ./numbers { are_same_number, is_number, looks_like_number }
@@ -117,6 +118,9 @@ fn Step.apply(self, text: Str, room: Room) -> (Text, Loss?) {
       and result.0 == room.shorten(text)
       and (result.1 == :shortened) == (without_padding(result.0) != without_padding(text))
   }
+
+  // Only a table of codes refuses a blank, or reports a loss for it.
+  claim if self is not :replace(_) and not can_be_seen(text) { succeeds and result.1 is none }
 
   // Padding with zeros or stripping them leaves a number the same number, with no spaces in front
   // and no loss.
