@@ -1,9 +1,6 @@
 # Notes
 
 ## Open questions
-- **Is a value blank if nothing in it can be seen?** Today only white space is. So a key or a
-  required field that holds just a direction mark (U+200F), or is filled with NULs, converts with no
-  problem listed. It could be rejected as blank.
 - **Should the Lose column count records?** Today it counts losses, so a label that loses its
   accents and is shortened counts twice: the products show 14 for 12 records. Fail and Merge count
   records.
@@ -22,6 +19,7 @@
 8. Padding with zeros or stripping them never changes what number a value is, and a number stays a
    number, spaces in front or not.
 9. What I approve and export is always for the records that are in samples.txt at that moment.
+10. A key or a required field never converts with nothing visible in it.
 
 ## Other rules
 - A new field's width counts bytes of UTF-8, unless the field says characters.
@@ -35,8 +33,16 @@
   long is rejected, unless a step shortens it.
 - A mark that follows a control character, such as U+200F, belongs to no letter. Shortening keeps
   both or neither, and may keep the letter before them.
-- A key or a required field can't be blank. A blank stays blank through a date, an amount or zero
-  padding, but in a table of codes it's a code like any other. Codes match exactly, case included.
+- A value is blank if it has only white space, control characters such as NUL, and characters that
+  Unicode says to ignore when showing text, such as U+200F and U+FEFF. A name that's typed in a form
+  can't be blank in this sense either.
+- A key or a required field can't be blank. An optional field that ends up blank comes out empty,
+  which isn't a loss, though any visible text that a step cut off on the way still is.
+- A blank stays blank through a date, an amount or zero padding, and shortening it or removing its
+  accents loses nothing. Two blanks aren't different values that were merged, and an old field
+  that isn't carried over is listed only where it isn't blank.
+- In a table of codes, a blank is a code like any other. Codes match exactly, case included, so the
+  blank code matches spaces but not a NUL.
 - Old codes are listed without their padding. A mapping.json in which one ends with a space isn't
   opened, and the message names it.
 - A code is added to a table only once its new code has been typed. A space stands for a blank,

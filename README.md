@@ -65,8 +65,12 @@ out a panic or running out of memory. They take the library's Unicode tables and
 - **Shortening** keeps the start of the text, leaves text that fits alone, and gives text that fits,
   in bytes or in characters. It never cuts inside a code point, or between what it keeps and an
   accent or vowel mark (any nonspacing mark) that comes directly after. The shorten step does just
-  this, and reports it if more than padding is cut off. That it keeps as much as fits, and keeps
-  flags and joined emoji whole, is only tested.
+  this, and reports it if more than padding is cut off a value that isn't blank. That it keeps as
+  much as fits, and keeps flags and joined emoji whole, is only tested.
+- **Blanks.** A key or a required field is never filled with only white space, control characters
+  and characters that Unicode says to ignore. An optional field whose steps leave only those comes
+  out empty. No step but a table of codes refuses a blank, or reports a loss for it. That a blank
+  stays blank through the steps, and that two blanks aren't listed as merged, are only tested.
 - **Zeros.** Padding with zeros or stripping them leaves a number the same number, with no spaces in
   front and no loss. A number is digits with at most one point, and may have `-` or `+` in front and
   spaces around it. How many zeros, and what those steps do to other text, is only tested.
@@ -100,4 +104,5 @@ out a panic or running out of memory. They take the library's Unicode tables and
 - The other steps: trim, capitals, remove accents, date and amount.
 - The screens and keys.
 
-That a value fits its new field, and isn't blank unless it may be, is checked on every conversion.
+That a value fits its new field, and isn't blank unless it may be, is checked on every conversion,
+and the record is rejected if not.

@@ -1,5 +1,6 @@
 // A few questions that are answered together, in a dialog.
 import unicode
+import ./room { is_blank }
 
 pub data Invalid { message: Text }
 
@@ -38,7 +39,7 @@ pub data Form {
 
 pub fn Input.name(self) -> Text {
   name = unicode.trim(@text)
-  if name.is_empty() { fail Invalid { message: "{@label} can't be blank." } }
+  if is_blank(name) { fail Invalid { message: "{@label} can't be blank." } }
   name
 }
 

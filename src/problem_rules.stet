@@ -91,10 +91,12 @@ pub spec fn befell(kind: Kind, outcome: Outcome, index: Int) -> Bool {
 }
 
 // Two records have different old values, not counting spaces around them, and the same new one.
+// Two blanks aren't different.
 pub spec fn are_merged(a: Outcome, b: Outcome, index: Int, source: Int?) -> Bool {
   new_text(a, index) is not none
     and new_text(a, index) == new_text(b, index)
     and unicode.trim(old_text(a, source)) != unicode.trim(old_text(b, source))
+    and not (is_blank(old_text(a, source)) and is_blank(old_text(b, source)))
 }
 
 pub spec fn lists_field(found: [Problem], plan: Mapping, index: Int, outcomes: [Outcome]) -> Bool {

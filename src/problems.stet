@@ -222,20 +222,26 @@ fn note(edit by_kind: Map<Kind, Changes>, kind: Kind, take change: Change, at: S
   by_kind.get_or_insert(kind, Changes()).get_or_insert(change, []).push(at)
 }
 
+// Two blanks aren't counted as different values, and nor are two that differ only in the spaces
+// around them.
+fn gist_of(value: Str) -> Str? {
+  if is_blank(value) { none } else { unicode.trim(value) }
+}
+
 fn add_field_problems(edit found: List<Problem>, plan: Mapping, index: Size, outcomes: [Outcome]) {
   claim (old found).is_prefix_of(found)
   claim problem_rules.lists_field(found, plan, index, outcomes)
 
   field = plan.new_fields[index]
   source = plan.source_index(field)
-  var by_kind = Map<Kind, Changes>(), first_sources = Map<Str, Str>(), merged = Set<Str>()
+  var by_kind = Map<Kind, Changes>(), first_sources = Map<Str, Str?>(), merged = Set<Str>()
   for at, outcome in outcomes {
     invariant are_noted(by_kind, outcomes, at, index, source)
     invariant every i in 0..at {
       if new_text(outcomes[i], index) is some(text) {
         first_sources.has(text)
           and (merged.has(text)
-            or first_sources.get(text) == unicode.trim(old_text(outcomes[i], source)))
+            or first_sources.get(text) == some(gist_of(old_text(outcomes[i], source))))
       }
     }
 
@@ -254,9 +260,8 @@ fn add_field_problems(edit found: List<Problem>, plan: Mapping, index: Size, out
           note(edit by_kind, :lost(loss), Change { before, after: value.text }, at)
         }
 
-        // Values that differ only in the spaces around them aren't counted as different.
-        trimmed = unicode.trim(before)
-        if first_sources.get_or_insert(value.text, trimmed) != trimmed { merged.add(value.text) }
+        gist = gist_of(before)
+        if first_sources.get_or_insert(value.text, gist) != gist { merged.add(value.text) }
       }
     }
   }

@@ -1,4 +1,5 @@
 // The rules on codes and shortening, for a whole record. Only proofs are here.
+import ./blank_rules { can_be_seen }
 import ./mapping { Mapping }
 import ./records { convert }
 import ./room { without_padding }
@@ -48,7 +49,7 @@ pub proof fn no_other_default(mapping: Mapping, line: Str, target: Size) {
   }
 }
 
-// A field whose last step shortens has what `Room.shorten` keeps, and is never too long.
+// A field whose last step shortens has what `Room.shorten` keeps, or is empty if that's blank.
 pub proof fn shortened_last(mapping: Mapping, line: Str, target: Size, source: Size) {
   claim if convert(mapping, line) is :read(record) and is_fed(mapping, target, source) {
     field = mapping.new_fields[target]
@@ -56,8 +57,9 @@ pub proof fn shortened_last(mapping: Mapping, line: Str, target: Size, source: S
         and text_after(field.chain, field.chain.size - 1, record.old_values[source], field.room)
           is some(long)
         and record.cells[target] is :filled(value) {
-      value.text == without_padding(field.room.shorten(long))
-        and (value.text == without_padding(long) or value.losses.has(:shortened))
+      kept = without_padding(field.room.shorten(long))
+      value.text == (if can_be_seen(kept) { kept } else { "" })
+        and (kept == without_padding(long) or not can_be_seen(long) or value.losses.has(:shortened))
     }
   }
 }

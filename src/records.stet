@@ -152,11 +152,14 @@ pub fn fill(field: NewField, old_value: Str) -> Cell {
     can_be_seen(value.text) or (field.role is :optional and value.text.is_empty())
   }
 
-  // The value is what the field's own steps made, and a good one is never refused.
+  // The value is what the field's own steps made, or empty if that's blank. A good one is never
+  // refused.
   claim if steps.run_chain(field.chain, old_value, field.room) returns made {
     text = without_padding(made.text)
-    if field.room.holds(text) and (field.role is :optional or not is_blank(text)) {
+    if can_be_seen(text) and field.room.holds(text) {
       result is :filled(value) and value.text == text and value.losses == made.losses
+    } else if not can_be_seen(text) and field.role is :optional {
+      result is :filled(value) and value.text == "" and value.losses == made.losses
     } else {
       result is :refused(_)
     }
@@ -171,7 +174,8 @@ pub fn fill(field: NewField, old_value: Str) -> Cell {
   }
 
   text = without_padding(made.text)
-  if field.role is not :optional and is_blank(text) {
+  if is_blank(text) {
+    if field.role is :optional { return :filled(Value { text: "", losses: made.losses }) }
     return :refused(Refused { reason: :blank, at: text })
   }
 

@@ -1,6 +1,7 @@
 // How much text a field has room for.
 import json { Json }
 import unicode
+import ./blank_rules { can_be_seen }
 
 pub const max_width = 9999
 
@@ -67,9 +68,13 @@ fn has_mark_at(text: Str, at: Size) -> Bool {
   text.decode_char(at) is some((char, _)) and unicode.category(char) is :nonspacing_mark
 }
 
+// A blank has nothing to see. Old systems fill unset fields with NULs as well as with spaces.
 pub fn is_blank(text: Str) -> Bool {
+  claim result == not can_be_seen(text)
   claim if text.bytes.all(byte => byte == ' ') { result }
   claim if text.bytes.any(byte => byte is '!'..='~') { not result }
 
-  unicode.trim(text).is_empty()
+  text.chars.all(char => char.is_space() or is_control(char) or unicode.is_default_ignorable(char))
 }
+
+fn is_control(char: Char) -> Bool { char < ' ' or '\x7f' <= char <= '\u{9f}' }

@@ -112,11 +112,13 @@ fn Step.apply(self, text: Str, room: Room) -> (Text, Loss?) {
 
   claim if succeeds and result.1 == :defaulted { self is :replace(_) }
 
-  // The shorten step is `Room.shorten`, and says so just if it cuts off more than padding.
+  // The shorten step is `Room.shorten`, and says so just if it cuts more than padding off a value
+  // that isn't blank.
   claim if self is :shorten {
     succeeds
       and result.0 == room.shorten(text)
-      and (result.1 == :shortened) == (without_padding(result.0) != without_padding(text))
+      and (result.1 == :shortened)
+        == (can_be_seen(text) and without_padding(result.0) != without_padding(text))
   }
 
   // Only a table of codes refuses a blank, or reports a loss for it.
@@ -143,7 +145,8 @@ fn Step.apply(self, text: Str, room: Room) -> (Text, Loss?) {
     :pad_zeros => pad_zeros(text, room)
     :shorten => {
       kept = room.shorten(text)
-      (kept, if without_padding(kept) == without_padding(text) { none } else { :shortened })
+      is_whole = without_padding(kept) == without_padding(text) or is_blank(text)
+      (kept, if is_whole { none } else { :shortened })
     }
     :replace(lookup) => lookup.replace(without_padding(text))
     // A blank isn't a wrong date or amount. The field's role says whether it may be blank.
@@ -167,7 +170,10 @@ fn remove_accents(text: Str) -> (Text, Loss?) {
     if not is_accent(char) { plain.push_char(char) }
   }
 
-  if plain == parts { (text, none) } else { (unicode.nfc(plain), :accents_removed) }
+  if plain == parts { return (text, none) }
+
+  // A blank has nothing to lose, though U+034F, which can't be seen, is among the accents.
+  (unicode.nfc(plain), if is_blank(text) { none } else { :accents_removed })
 }
 
 fn is_numeric(text: Str) -> Bool {
@@ -231,7 +237,7 @@ fn pad_zeros(text: Str, room: Room) -> (Text, Loss?) {
   }
 
   value = without_padding(text)
-  if is_blank(value) { return (value, none) }
+  if is_blank(text) { return (value, none) }
   (sign, unsigned) = split_sign(value)
   zeros = "0".repeat(max(room.width - sign.size - room.measure(unsigned), 0))
   is_spoiled = not zeros.is_empty() and is_spoiled_by_zeros(unsigned)
