@@ -56,3 +56,19 @@ test "accepting a form as it is isn't an edit" {
   _ = user.press(down.repeat(each(0..7)) + "e\r")
   expect user.state.form is none and user.state.earlier.is_empty()
 }
+
+// Returns what the screen shows under Fail, Lose and Merge.
+fn tallies(shown: Str, name: Str) -> List<Text> {
+  row = shown.lines().first_where(line => line.starts_with("│{name} ")) else panic("it has no row")
+  row.replace("│", " ").words().list().last_items(3).map(word => word.replace("·", "0"))
+}
+
+test "a record that loses two things counts once under Lose, and under each of its problems" {
+  var user = open(:products)
+  shown = user.words()
+  expect ["label", "product_id", "rate"].map(name => copy tallies(shown, name)[1])
+    == ["12", "2", "2"]
+  listed = user.words("2" + down.repeat(9))
+  expect listed.contains("label accents removed loses detail 12")
+  expect listed.contains("label shortened loses detail 2")
+}
