@@ -1,4 +1,7 @@
+import ../amounts { AmountRule }
+import ../codes { CodeTable }
 import ../room { Room }
+import ../steps { Step }
 import ./driver { down, erase, escape, left, open, right }
 
 test "deleting a field reruns the samples and shows the difference, and u brings it back" {
@@ -71,4 +74,42 @@ test "a record that loses two things counts once under Lose, and under each of i
   listed = user.words("2" + down.repeat(9))
   expect listed.contains("label accents removed loses detail 12")
   expect listed.contains("label shortened loses detail 2")
+}
+
+table Lossy      | step: Step {
+  remove_accents | :remove_accents
+  pad_zeros      | :pad_zeros
+  shorten        | :shorten
+  amount         | :amount(AmountRule { old_places: 4, new_places: 1 })
+  default        | :replace(CodeTable { default: "Inconnu à ce jour" })
+}
+
+type SmallWidth = Int where 1 <= it <= 30
+
+test "Fail, Lose and Merge each count the records that are listed, once" (
+  field: u8,
+  chain: List<Lossy>,
+  width: SmallWidth,
+) {
+  var user = open(:products)
+  at = field % user.state.review.mapping.new_fields.size
+  user.state.revise((edit plan) => {
+    plan.new_fields[at].room.width = width
+    plan.new_fields[at].chain = chain.map(each => each.step)
+  })
+
+  name = copy user.state.review.mapping.new_fields[at].name
+  var failing = Set<Size>(), losing = Set<Size>(), merged = Set<Size>()
+  for problem in user.state.review.problems.value {
+    if problem.subject != :new_field(name) { continue }
+    for example in problem.examples {
+      match problem.kind {
+        :refused(_) => failing.extend(example.records)
+        :lost(_) => losing.extend(example.records)
+        else => merged.extend(example.records)
+      }
+    }
+  }
+
+  expect tallies(user.words(), name) == ["{failing.size}", "{losing.size}", "{merged.size}"]
 }
