@@ -1,9 +1,6 @@
 # Notes
 
 ## Open questions
-- **Should the Lose column count records?** Today it counts losses, so a label that loses its
-  accents and is shortened counts twice: the products show 14 for 12 records. Fail and Merge count
-  records.
 - **Does an approval have to resist someone who edits mapping.json?** Today it doesn't. Its name and
   time can be changed by hand, and its fingerprint worked out again, though never past a collision.
   Stopping that would need a signing key for each analyst.
@@ -63,6 +60,8 @@
   accent is stored.
 - A record that's rejected for another field still counts in collisions and losses. One whose new
   key is refused, or that doesn't fit the old layout, has no new key to collide.
+- Fail, Lose and Merge each count a record once for a field. The Problems page and the export list
+  each kind of loss with its own count.
 - The same old key twice is reported, even if there's no new key or it's refused, but doesn't block
   approval. Nor do merged values outside the key, or old fields that aren't carried over.
 - Approval also needs a key in both layouts, a source for every new field, and one converted record.

@@ -34,6 +34,10 @@ pub fn Outcome.is_converted(self) -> Bool {
   self is :read(record) and record.cells.all(cell => cell is :filled(_))
 }
 
+pub fn Outcome.has_loss(self, field: Size) -> Bool {
+  self is :read(record) and record.cells[field] is :filled(value) and not value.losses.is_empty()
+}
+
 pub fn Outcome.key_change(self) -> read KeyChange? {
   if self is :read(record) { record.key_change } else { none }
 }

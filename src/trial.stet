@@ -8,6 +8,8 @@ pub type Trial {
   pub readonly outcomes: List<Outcome>,
   pub readonly converted: Size,
   pub readonly rejected: Size,
+  // For each new field, how many records lose anything in it.
+  pub readonly losing: List<Int>,
   pub readonly colliding_keys: Set<Key>,
 }
   claim @converted == @outcomes.count(outcome => outcome.is_converted())
@@ -23,6 +25,10 @@ pub fn Trial.new(mapping: Mapping, samples: [Text]) -> Trial {
   outcomes = samples.map(line => records.convert(mapping, line))
   converted = outcomes.count(outcome => outcome.is_converted())
   rejected = outcomes.count(outcome => not outcome.is_converted())
+  losing = List.filled_by(mapping.new_fields.size, field => {
+    outcomes.count(outcome => outcome.has_loss(field))
+  })
+
   colliding_keys = keys.colliding_keys(outcomes)
-  Trial { outcomes, converted, rejected, colliding_keys }
+  Trial { outcomes, converted, rejected, losing, colliding_keys }
 }

@@ -29,9 +29,7 @@ pub fn show(edit state: App) {
       columns,
       count,
       state.cursor.field,
-      (row, column) => {
-        cell(state.review, state.review.mapping.new_fields[row], column)
-      },
+      (row, column) => cell(state.review, row, column),
     )
   })
 
@@ -62,7 +60,8 @@ fn field_keys(edit state: App, at: Size) {
   }
 }
 
-fn cell(review: Review, field: NewField, column: Size) {
+fn cell(review: Review, row: Size, column: Size) {
+  field = review.mapping.new_fields[row]
   match column {
     0 => ui.label(if field.role is :key { "{field.name} (key)" } else { field.name })
     1 => ui.label("{field.room}", align: :right)
@@ -72,21 +71,24 @@ fn cell(review: Review, field: NewField, column: Size) {
       ui.label("none", style: styles.bad)
     }
     3 => ui.label(field.chain.map(step => step.description()).join(" › "))
-    4 => tally(review, field, styles.bad, kind => kind is :refused(_))
-    5 => tally(review, field, styles.lossy, kind => kind is :lost(_))
-    else => tally(review, field, styles.lossy, kind => kind is :merged)
+    4 => tally(count_records(review, field, kind => kind is :refused(_)), styles.bad)
+    5 => tally(review.trial.losing[row], styles.lossy)
+    else => tally(count_records(review, field, kind => kind is :merged), styles.lossy)
   }
 }
 
-fn tally(review: Review, field: NewField, style: Style, is_counted: fn(Kind) -> Bool) {
-  count = review.problems.sum(problem => {
+// This is only for kinds that no record has two of. It can have several losses in one field.
+fn count_records(review: Review, field: NewField, is_counted: fn(Kind) -> Bool) -> Int {
+  review.problems.sum(problem => {
     if problem.subject == :new_field(field.name) and is_counted(problem.kind) {
       problem.record_count
     } else {
       0
     }
   })
+}
 
+fn tally(count: Int, style: Style) {
   if count == 0 { return ui.label("·", style: styles.muted, align: :right) }
   ui.label("{count}", style: style, align: :right)
 }
