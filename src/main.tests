@@ -318,6 +318,38 @@ fn branch_samples() -> Text {
 
 fn branch_export() -> Text? { read_file("bank/agreed-mapping.html") }
 
+test "an approval holds the next time, and its mapping is exported" with scenarios {
+  with_folder(() => {
+    expect quit(approved_branches()) == 0
+    program = open("bank")
+    expect screen(program).contains("Approved by Salma")
+    expect not screen(program).contains("no longer holds")
+    press(program, "x", "Exported")
+  })
+}
+
+// What the program saved for these branches when a fingerprint didn't cover the results.
+const earlier_fingerprint = "659aaaa32acfc341ebec32134b53719f7abe733cc51e7e3574e6b6b8a4f52417"
+
+test "an approval that doesn't say which results it was for no longer holds" with scenarios {
+  with_folder(() => {
+    expect quit(approved_branches()) == 0
+    saved = read_file("bank/mapping.json") else panic("the mapping is missing")
+    fingerprint = copy json.parse(saved).at("approval").at("fingerprint").text()
+    write_file("bank/mapping.json", saved.replace(fingerprint, earlier_fingerprint))
+
+    program = open("bank")
+    shown = screen(program)
+    expect shown.contains("Ready to approve") and shown.contains("region (key)")
+    expect shown.contains("An earlier approval no longer holds.")
+    press(program, "x", "Only an approved mapping can be exported.")
+    expect branch_export() is none
+    press(program, "aKarim\rx", "Exported")
+    expect branch_export()?.contains("Approved by Karim") == true and quit(program) == 0
+    expect screen(open("bank")).contains("Approved by Karim")
+  })
+}
+
 // Adds a copy of the first record, under another old key.
 fn add_branch(key: Str) {
   samples = branch_samples()
