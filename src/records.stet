@@ -1,4 +1,5 @@
 // Converts one record.
+import json { Json }
 import unicode
 import ./blank_rules { can_be_seen }
 import ./key_rules { is_key_change, is_new_key, is_old_key, new_key_places, old_key_places }
@@ -27,6 +28,8 @@ pub fn Record.old_value(self, source: Size?) -> Str {
 }
 
 pub type Outcome = unreadable(Misfit) | read(Record)
+
+pub Outcome is Json
 
 pub fn Outcome.is_converted(self) -> Bool {
   claim result == (self is :read(record) and not any cell in record.cells { cell is :refused(_) })

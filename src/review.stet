@@ -8,7 +8,7 @@ import ./keys
 import ./mapping { Mapping, Name }
 import ./problem_rules
 import ./problems { Problem }
-import ./records
+import ./records { Outcome }
 import ./trial { Trial }
 
 // The fingerprint says which mapping and samples were approved, since files can be edited by hand.
@@ -47,9 +47,33 @@ pub type Review {
   claim if @approval is some(given) {
     given.fingerprint == fingerprint_of(@mapping, @samples.value)
   }
+  // It's also for what this program makes of them, whichever program it was given in.
+  claim if @approval is some(given) {
+    is_digest_of(given.fingerprint, @mapping, @samples.value, @trial.outcomes)
+  }
   claim every method {
     identical(@mapping, old @mapping) and @samples == old @samples
   }
+
+// What was hashed has the whole mapping, every sample and every outcome, since all three can be
+// read back from it.
+spec fn is_digest_of(
+  digest: Text,
+  plan: Mapping,
+  samples: List<Text>,
+  outcomes: List<Outcome>,
+) -> Bool {
+  any plan_json: Text {
+    any samples_json: Text {
+      any outcomes_json: Text {
+        json.spells(plan_json, plan)
+          and json.spells(samples_json, samples)
+          and json.spells(outcomes_json, outcomes)
+          and digest == codec.hex(sha256.sha256_of(plan_json + samples_json + outcomes_json))
+      }
+    }
+  }
+}
 
 pub fn Review.new(take plan: Mapping, take samples: Frozen<List<Text>>) -> Review {
   claim identical(result.mapping, plan) and result.samples == samples and result.approval is none
