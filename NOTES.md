@@ -1,10 +1,5 @@
 # Notes
 
-## Open questions
-- **Does an approval have to resist someone who edits mapping.json?** Today it doesn't. Its name and
-  time can be changed by hand, and its fingerprint worked out again, though never past a collision.
-  Stopping that would need a signing key for each analyst.
-
 ## Rules that must always hold
 1. Every sample record is counted once, as converted or as rejected.
 2. An unknown code never gets a default unless I chose one.
@@ -17,6 +12,7 @@
    number, spaces in front or not.
 9. What I approve and export is always for the records that are in samples.txt at that moment.
 10. A key or a required field never converts with nothing visible in it.
+11. An approval never stands for results other than those that were approved.
 
 ## Other rules
 - A new field's width counts bytes of UTF-8, unless the field says characters.
@@ -67,6 +63,10 @@
 - Approval also needs a key in both layouts, a source for every new field, and one converted record.
 - An approval has a name, which nothing verifies, and a time in UTC. Any change to the mapping or
   the samples withdraws it, and undoing an edit brings it back. Undo lasts until the program ends.
+- When a folder is opened, its approval holds only if each sample's new values, refusals and losses
+  are what they were when it was approved. Their wording on the screen doesn't count. Otherwise the
+  mapping opens whole but not approved, and the screen says that an earlier approval no longer
+  holds. So it does for any approval that was saved before results were covered.
 - samples.txt is read again when I accept my name, and when I export an approved mapping. It isn't
   watched at other times. If its records or their order differ, nothing is approved or exported: the
   samples are reloaded as by `r`, and the screen tells me to look again. If it can't be read,

@@ -43,7 +43,7 @@ The bottom line lists the keys that work now. `1` to `4` change the page, `n` ad
 and Esc goes back. The steps are: trim, capitals, remove accents, strip zeros, pad with zeros,
 shorten, date, amount and replace codes.
 
-With 100,000 records, an edit takes about a second and 500 MB. Terminals differ in how they order
+With 100,000 records, an edit takes about a second and 600 MB. Terminals differ in how they order
 and join Arabic letters, so check Arabic in the export.
 
 ## What's proved
@@ -80,8 +80,10 @@ out a panic or running out of memory. They take the library's Unicode tables and
   field and one converted record. Which colliding keys the screen lists is only tested.
 - **Approval.** An edit that changes the mapping withdraws the approval. Any approval that the
   program holds, whether it's new, undone to or read from mapping.json, has the fingerprint of the
-  mapping and samples that it's held with. That's a SHA-256 of JSON that has all of both. It shows a
-  change, but isn't a signature: someone who edits the file could work out a new one.
+  mapping and samples that it's held with, and of each sample's new values, refusals and losses as
+  this program works them out. That's a SHA-256 of JSON that has all of those. It shows a change,
+  but isn't a signature: someone who edits the file could change the name or the time, or work out a
+  new fingerprint. That it leaves out the screen's wording is only tested.
 - **Current samples.** An approval is given, or an export is made, only for the records that have
   just been read from samples.txt, in the same order, with a record for each of its lines. The
   reload after a change, and that unchanged samples go through, are only tested.

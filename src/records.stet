@@ -29,6 +29,7 @@ pub fn Record.old_value(self, source: Size?) -> Str {
 
 pub type Outcome = unreadable(Misfit) | read(Record)
 
+// An approval's fingerprint has this JSON, so renaming a field or a case in it withdraws approvals.
 pub Outcome is Json
 
 pub fn Outcome.is_converted(self) -> Bool {

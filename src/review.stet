@@ -11,7 +11,8 @@ import ./problems { Problem }
 import ./records { Outcome }
 import ./trial { Trial }
 
-// The fingerprint says which mapping and samples were approved, since files can be edited by hand.
+// The fingerprint says which mapping, samples and results were approved, since files can be edited
+// by hand, and another version of the program may make something else of them.
 pub data Approval { by: Name, at: Moment, fingerprint: Text }
 
 // What an analyst has decided. Everything else in a Review can be worked out again from this.
@@ -45,7 +46,7 @@ pub type Review {
   claim @approval is none or every field in @mapping.new_fields { field.source is not none }
   // An approval has the fingerprint of this mapping and these samples.
   claim if @approval is some(given) {
-    given.fingerprint == fingerprint_of(@mapping, @samples.value)
+    given.fingerprint == fingerprint_of(@mapping, @samples.value, @trial.outcomes)
   }
   // It's also for what this program makes of them, whichever program it was given in.
   claim if @approval is some(given) {
@@ -88,7 +89,8 @@ pub fn Review.open(document: Document, take samples: Frozen<List<Text>>) -> Revi
 
   // A saved approval is taken up just if it has the right fingerprint, and nothing blocks it.
   claim if document.approval is some(saved)
-      and saved.fingerprint == fingerprint_of(document.mapping, samples.value)
+      and saved.fingerprint
+        == fingerprint_of(document.mapping, samples.value, result.trial.outcomes)
       and result.blocker() is none {
     result.approval == saved
   } else {
@@ -145,23 +147,17 @@ pub fn Review.approve(edit self, by: Name, at: Moment) {
   @approval = Approval { by, at, fingerprint: @fingerprint() }
 }
 
-// Takes up an earlier approval, if it was for just this mapping and these samples.
+// Takes up an earlier approval, if it was for just this mapping, these samples and these results.
 fn Review.restore(edit self, approval: Approval) {
   if @blocker() is none and approval.fingerprint == @fingerprint() { @approval = approval }
 }
 
-fn Review.fingerprint(self) -> Text { fingerprint_of(@mapping, @samples.value) }
+fn Review.fingerprint(self) -> Text { fingerprint_of(@mapping, @samples.value, @trial.outcomes) }
 
-// Saved approvals hold one of these, so a change here would withdraw them all.
-pub fn fingerprint_of(plan: Mapping, samples: List<Text>) -> Text {
-  // What's hashed has the whole mapping and every sample, since both can be read back from it.
-  claim any plan_json: Text {
-    any samples_json: Text {
-      json.spells(plan_json, plan)
-        and json.spells(samples_json, samples)
-        and result == codec.hex(sha256.sha256_of(plan_json + samples_json))
-    }
-  }
+// Saved approvals hold one of these, so a change here would withdraw them all. Refusals and losses
+// go in by the names of their cases, and not by their wording.
+pub fn fingerprint_of(plan: Mapping, samples: List<Text>, outcomes: List<Outcome>) -> Text {
+  claim is_digest_of(result, plan, samples, outcomes)
 
-  codec.hex(sha256.sha256(json.encode(plan) + json.encode(samples)))
+  codec.hex(sha256.sha256(json.encode(plan) + json.encode(samples) + json.encode(outcomes)))
 }

@@ -1,4 +1,6 @@
 import ./examples { review_of, towns }
+import ./records { Cell }
+import ./values { Refused, Value }
 
 const good = ["001Rabat   ", "002Tanger  "]
 
@@ -58,10 +60,34 @@ test "an approval doesn't hold for the same records in another order, or cut up 
   expect not is_restored(towns(), [good[0], good[1], ""])
 }
 
-// The digest was worked out by another program, from the JSON of the mapping and the samples.
+// The digest was worked out by another program, from the JSON of the mapping, the samples and their
+// outcomes. That has too_long and accents_removed, and none of the screen's wording.
 test "the fingerprint stays the same from one version to the next" {
-  expect review_of(towns(), good).fingerprint()
-    == "a58473ca0000da38a05eb0782044cd16796db17746c01e1e8d17263e80ab05a9"
+  var plan = towns()
+  plan.new_fields[1].chain = [:remove_accents]
+  expect review_of(plan, ["001Rabat   ", "002Fès     ", "003Tanger  ", "4"]).fingerprint()
+    == "e0e5de61e9626c95aa0a21f03eb98dd2b8591b8ff02a014714acb557ef5048e4"
+}
+
+test "an approval from a program that made anything else of a sample doesn't hold" {
+  review = review_of(towns(), good)
+  (at, cell): (Size, Cell) = each(
+    (0, :filled(Value { text: "Rabat" })),
+    (0, :filled(Value { text: "RABAT" })),
+    (0, :filled(Value { text: "Rabat", losses: [:shortened] })),
+    (0, :refused(Refused { reason: :blank, at: "Rabat" })),
+    (1, :refused(Refused { reason: :too_long, at: "Tanger" })),
+    (1, :refused(Refused { reason: :bad_date, at: "Tanger" })),
+    (1, :filled(Value { text: "Tange" })),
+  )
+
+  var outcomes = copy review.trial.outcomes
+  if edit outcomes[at] is :read(record) { record.cells[1] = cell }
+  fingerprint = fingerprint_of(towns(), review.samples.value, outcomes)
+  approval = Approval { by: "Salma", at: Moment.epoch(), fingerprint }
+  opened = Review.open(Document { mapping: towns(), approval }, review.samples)
+  expect opened.mapping == towns()
+  expect (opened.approval is not none) == (outcomes == review.trial.outcomes)
 }
 
 test "a made-up approval with the right fingerprint doesn't get past a collision" {

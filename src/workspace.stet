@@ -24,7 +24,8 @@ pub fn Workspace.open(path: Path) -> Workspace {
   (document, known) = folder.read_document(path)
   review = Review.open(document, Frozen.of(folder.read_samples(path)))
   notice: Text? = if document.approval is some(approval) and review.approval is none {
-    "The files have changed since {approval.by} approved them, so that approval no longer holds."
+    "An earlier approval no longer holds.\n"
+      + "The files or this program have changed since {approval.by} approved."
   } else {
     none
   }
