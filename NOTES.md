@@ -30,7 +30,7 @@
   Unicode says to ignore when showing text, such as U+200F and U+FEFF. A name that's typed in a form
   can't be blank in this sense either.
 - A key or a required field can't be blank. An optional field that ends up blank comes out empty,
-  which isn't a loss, though any visible text that a step cut off on the way still is.
+  which isn't a loss, though cutting off visible text or giving a default on the way still is.
 - A blank stays blank through a date, an amount or zero padding, and shortening it or removing its
   accents loses nothing. Two blanks aren't different values that were merged, and an old field
   that isn't carried over is listed only where it isn't blank.

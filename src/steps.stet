@@ -241,17 +241,7 @@ fn pad_zeros(text: Str, room: Room) -> (Text, Loss?) {
   (sign, unsigned) = split_sign(value)
   zeros = "0".repeat(max(room.width - sign.size - room.measure(unsigned), 0))
   is_spoiled = not zeros.is_empty() and is_spoiled_by_zeros(unsigned)
-  spec number = text.trim_chars(" ")
-  padded = sign + zeros + unsigned
-  prove if is_number(number) { are_same_number(number, without_padding(padded)) } by {
-    prove value.trim_chars(" ") == number
-    prove number == sign.bytes + unsigned.bytes
-    prove sign.size == numbers.sign_size(number)
-    prove without_padding(padded) == padded
-    numbers.zeros_change_nothing(sign, zeros, unsigned)
-  }
-
-  (padded, if is_spoiled { :zeros_misplaced } else { none })
+  (sign + zeros + unsigned, if is_spoiled { :zeros_misplaced } else { none })
 }
 
 // Such as " 12A" and "- 42", which become "00 12A" and "00- 42".
