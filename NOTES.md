@@ -4,7 +4,8 @@
 1. Every sample record is counted once, as converted or as rejected.
 2. An unknown code never gets a default unless I chose one.
 3. Shortening never breaks a character.
-4. If two different keys become equal, I can't approve the mapping.
+4. If two different keys become equal, even by joining or by taking a part, I can't approve the
+   mapping.
 5. The counts and the approval are for the mapping as it is now, never for an earlier one.
 6. What I export is the approved mapping, with examples of every problem that remains.
 7. My edits are never lost in silence, and never overwrite a colleague's.
@@ -13,6 +14,8 @@
 9. What I approve and export is always for the records that are in samples.txt at that moment.
 10. A key or a required field never converts with nothing visible in it.
 11. An approval never stands for results other than those that were approved.
+12. Whatever can be seen in a sample that fits the layout is either read by a new field or listed as
+    not carried over.
 
 ## Other rules
 - A new field's width counts bytes of UTF-8, unless the field says characters.
@@ -48,12 +51,34 @@
   sign. A zero is stripped only if a digit follows it, so `-0000` gives `-0`.
 - If padding puts zeros directly before a space, a `-` or a `+`, in a value that has a digit, that's
   listed as a loss.
-- A new field with no source rejects every record.
+- A source is one or more pieces, in order. Each is an old field, a part of one, or fixed text. A
+  part's first and last positions count from 1 within its field, and both are included. Parts may
+  overlap. Fixed text is kept exactly, and may be empty.
+- A piece that reads an old field has its own steps. Its width is in its new field's unit, and only
+  its own padding and shortening use it. Unless I give one, it's the number of characters it reads.
+- The pieces go through their steps and are joined, and then the field's steps and checks apply. A
+  lone piece is passed on as it is. Among several, one that reads an old field loses its padding,
+  and adds nothing if it ends up blank. If all of those end up blank, the joined value is empty,
+  fixed text and all. A source of only fixed text gives that text in every record.
+- A part that begins or ends between a letter and its marks is refused, as "cuts a character".
+- A refused piece refuses its field, with the first such piece's reason. A piece's losses are its
+  field's, and each kind counts once for a record.
+- A part can't be backwards or outside its field. An old field can't be narrowed so that one is, and
+  a mapping.json with a part beyond its field's end isn't opened. Both messages name the new field.
+- Pieces follow an old field that's renamed or moved. If it's deleted, they stay, with no source.
+- A new field has no source if it has no pieces, or any piece has none. It then rejects every record
+  for that reason, whatever its other pieces give. Those still count as reading their old fields.
+- Choosing another source in a new field's form replaces all of its pieces.
+- Values are merged if two records get the same result though some piece read different values. An
+  example shows what each piece read, without its padding, and with `|` between. Fixed text reads
+  nothing, so it isn't shown there.
+- Where only some of an old field is read, each unbroken stretch that no new field reads is listed
+  as not carried over, with its positions in that field, in the records where it isn't blank.
 - A two-digit year needs the analyst to say where its hundred years begin. Spare decimals are cut
   off, not rounded, and are reported unless they're zeros. Removing accents leaves Arabic marks.
-- The old key is the old fields that are marked as the key, and any that feed the new key. Old keys
-  differ if any character does. New keys are equal if they differ only in padding, or in how an
-  accent is stored.
+- The old key is the old fields that are marked as the key, and the whole of any that feeds the new
+  key, even in part. Old keys differ if any character does. New keys are equal if they differ only
+  in padding, or in how an accent is stored.
 - A record that's rejected for another field still counts in collisions and losses. One whose new
   key is refused, or that doesn't fit the old layout, has no new key to collide.
 - Fail, Lose and Merge each count a record once for a field. The Problems page and the export list
