@@ -328,6 +328,58 @@ test "an approval holds the next time, and its mapping is exported" with scenari
   })
 }
 
+// What the program saved for these branches before a source could have pieces, with fewer spaces.
+const approved_before_pieces = `
+  {
+    "title": "Branches",
+    "old_fields": [
+      {"name": "REGION", "width": 2, "is_key": true},
+      {"name": "AGENCE", "width": 4, "is_key": true},
+      {"name": "NOM", "width": 32, "is_key": false},
+      {"name": "NOM_AR", "width": 24, "is_key": false},
+      {"name": "OUVERTURE", "width": 6, "is_key": false},
+      {"name": "ETAT", "width": 1, "is_key": false},
+      {"name": "TEL", "width": 10, "is_key": false},
+      {"name": "TELEX", "width": 5, "is_key": false}
+    ],
+    "new_fields": [
+      {"name": "branch_id", "room": {"width": 5, "unit": "bytes"}, "role": "key",
+       "source": "AGENCE", "chain": ["trim", "pad_zeros"]},
+      {"name": "region", "room": {"width": 3, "unit": "bytes"}, "role": "key",
+       "source": "REGION", "chain": [{"replace": {"codes": {
+         "01": "TTA", "02": "ORI", "03": "FME", "04": "RSK", "05": "BMK",
+         "06": "CAS", "07": "MSA", "08": "DTA", "09": "SMA"}}}]},
+      {"name": "name", "room": {"width": 24, "unit": "bytes"}, "role": "required",
+       "source": "NOM", "chain": ["trim", "shorten"]},
+      {"name": "name_ar", "room": {"width": 31, "unit": "bytes"}, "role": "optional",
+       "source": "NOM_AR", "chain": ["trim", "shorten"]},
+      {"name": "opened_on", "room": {"width": 10, "unit": "bytes"}, "role": "required",
+       "source": "OUVERTURE",
+       "chain": [{"date": {"from": "DDMMYY", "to": "YYYY-MM-DD", "first_year": 1950}}]},
+      {"name": "status", "room": {"width": 6, "unit": "bytes"}, "role": "required",
+       "source": "ETAT", "chain": [{"replace": {"codes": {"A": "OPEN", "F": "CLOSED"}}}]},
+      {"name": "phone", "room": {"width": 10, "unit": "bytes"}, "role": "optional",
+       "source": "TEL", "chain": ["trim"]}
+    ],
+    "approval": {
+      "by": "Salma",
+      "at": "2027-01-07T15:06:28.483134Z",
+      "fingerprint": "9f0be8a42d8fb973e041f0e18ee51fe818de6ca8825c302ea82d7c5fe91f2b1b"
+    }
+  }
+  `
+
+test "a folder that was approved before there were pieces is still approved" with scenarios {
+  with_folder(() => {
+    write_file("bank/mapping.json", approved_before_pieces)
+    write_file(samples_file, Starter.branches.files().1)
+    program = open("bank")
+    expect screen(program).contains("Approved by Salma on 2027-01-07")
+    expect counts(program) == "26 records: 19 converted 7 rejected 12 shortened 0 keys collide"
+    press(program, "x", "Exported agreed-mapping.html, with 10 problems.")
+  })
+}
+
 // What the program saved for these branches when a fingerprint didn't cover the results.
 const earlier_fingerprint = "659aaaa32acfc341ebec32134b53719f7abe733cc51e7e3574e6b6b8a4f52417"
 
