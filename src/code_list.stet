@@ -1,6 +1,7 @@
 // A table of codes as the analyst edits it, beside the codes that the samples really have.
 import ./codes { CodeTable, are_matchable }
 import ./form { Form, Input, Invalid }
+import ./joining
 import ./mapping { NewField }
 import ./review { Review }
 import ./room { without_padding }
@@ -19,15 +20,11 @@ pub fn table_at(field: NewField, step: Size) -> read CodeTable {
 pub fn rows(review: Review, field: NewField, step: Size) -> List<CodeRow> {
   lookup = table_at(field, step)
   var uses = Map.of(lookup.codes.keys(), code => (code, 0))
-  if review.mapping.source_index(field) is some(source) {
-    for outcome in review.trial.outcomes {
-      :read(record) = outcome else continue
-      value = steps.run_chain(field.chain[..step], record.old_values[source], field.room) catch _ {
-        continue
-      }
-
-      uses.increment(without_padding(value.text))
-    }
+  for outcome in review.trial.outcomes {
+    :read(record) = outcome else continue
+    joined = joining.join(review.mapping, field, record.old_values) catch _ { continue }
+    value = steps.run_chain(field.chain[..step], joined.text, field.room) catch _ { continue }
+    uses.increment(without_padding(value.text))
   }
 
   uses

@@ -1,7 +1,8 @@
 // Small mappings that several tests share.
-import ./mapping { Mapping, NewField, OldField }
+import ./mapping { Mapping, NewField, OldField, Role }
+import ./pieces { Piece }
 import ./review { Review }
-import ./room { Room }
+import ./room { Room, Width }
 
 // An old record is a code of three characters and a name of eight.
 pub fn towns() -> Mapping {
@@ -12,9 +13,21 @@ pub fn towns() -> Mapping {
       OldField { name: "NAME", width: 8 },
     ],
     new_fields: [
-      NewField { name: "id", room: Room { width: 3 }, role: :key, source: "CODE" },
-      NewField { name: "name", room: Room { width: 5 }, source: "NAME" },
+      NewField { name: "id", room: Room { width: 3 }, role: :key, pieces: [Piece.plain("CODE")] },
+      NewField { name: "name", room: Room { width: 5 }, pieces: [Piece.plain("NAME")] },
     ],
+  }
+}
+
+// Has old fields of these widths, called A, B and so on, which are all in the key. They fill one
+// new field.
+pub fn joined_from(widths: [Width], take pieces: List<Piece>, role: Role = :key) -> Mapping {
+  Mapping {
+    title: "Joined",
+    old_fields: List.filled_by(widths.size, at => {
+      OldField { name: "ABC"[at..at + 1], width: widths[at], is_key: true }
+    }),
+    new_fields: [NewField { name: "id", room: Room { width: 10 }, role, pieces }],
   }
 }
 

@@ -1,21 +1,17 @@
 // The forms that describe the mapping and its fields.
 import ./form { Form, Input, Invalid, Slot }
 import ./mapping { Mapping, NewField, OldField, Role }
+import ./pieces { Piece }
 import ./room { Room, Unit, max_width }
 
 pub fn for_new_field(plan: Mapping, slot: Slot) -> Form {
   field = slot.current(plan.new_fields)
-  source = if field is some(each) { plan.source_index(each) } else { none }
   Form {
     title: "New field",
     purpose: :new_field(slot),
     inputs: [
       Input { label: "Name", text: field?.name else "" },
-      Input {
-        label: "Source",
-        choices: ["(none)"] + plan.old_fields.map(each => each.name),
-        chosen: source.map(index => index + 1) else 0,
-      },
+      source_input(plan, field),
       Input { label: "Width", text: field.map(each => "{each.room.width}") else "" },
       Input {
         label: "Counted in",
@@ -31,14 +27,45 @@ pub fn for_new_field(plan: Mapping, slot: Slot) -> Form {
   }
 }
 
+// A source that isn't one plain old field is an extra choice, so that it can be kept.
+fn source_input(plan: Mapping, field: NewField?) -> Input {
+  var input = old_field_input(plan, "Source", field?.plain_source())
+  if field is some(each)
+      and each.plain_source() is none
+      and each.pieces != []
+      and each.pieces != [Piece.plain(none)] {
+    input.chosen = input.choices.size
+    input.choices.push("its pieces: {each.source_description()}")
+  }
+
+  input
+}
+
+pub fn old_field_input(plan: Mapping, label: Str, name: Text?) -> Input {
+  Input {
+    label,
+    choices: ["(none)"] + plan.old_fields.map(each => each.name),
+    chosen: plan.old_fields.find_where(each => each.name == name).map(at => at + 1) else 0,
+  }
+}
+
 pub fn put_new_field(edit plan: Mapping, slot: Slot, inputs: [Input]) {
   [name, source, width, unit, role] = inputs else panic("those are the form's inputs")
+  current = slot.current(plan.new_fields)
+  pieces: List<Piece> = if source.chosen == source_input(plan, current).chosen {
+    current?.pieces else []
+  } else if source.chosen == 0 {
+    []
+  } else {
+    [Piece.plain(source.choices[source.chosen])]
+  }
+
   field = NewField {
     name: free_name(name, plan.new_fields.map(each => each.name), slot),
     room: Room { width: width.number(1, max_width), unit: Unit.all[unit.chosen] },
     role: Role.all[role.chosen],
-    source: if source.chosen == 0 { none } else { source.choices[source.chosen] },
-    chain: slot.current(plan.new_fields)?.chain else [],
+    pieces,
+    chain: current?.chain else [],
   }
 
   slot.put(edit plan.new_fields, field)

@@ -4,6 +4,7 @@ import ./codes { CodeTable }
 import ./dates { DateRule }
 import ./examples { review_of, towns }
 import ./mapping { Name, NewField, Role }
+import ./pieces { Piece }
 import ./room { Room, without_padding }
 import ./steps { Step }
 
@@ -41,7 +42,7 @@ test "an approved mapping comes back as it was saved, with its approval" (
     :shorten,
   ]
 
-  plan.new_fields[1] = NewField { name: "name", room, role, source: "NAME", chain }
+  plan.new_fields[1] = NewField { name: "name", room, role, pieces: [Piece.plain("NAME")], chain }
   var review = review_of(plan, ["001        "])
   review.approve(by, Clock.now())
   expect reopened(review).document() == review.document()

@@ -6,11 +6,14 @@ import ./mapping { Mapping }
 import ./records { Cell, KeyChange, Outcome }
 import ./review { Review }
 
-// The old field at this position is marked as a key, or a new key field is filled from it.
+// The old field at this position is marked as a key, or a piece of a new key field reads it.
 spec fn is_old_key_at(mapping: Mapping, at: Int) -> Bool {
   mapping.old_fields.get(at) is some(source)
-    and (source.is_key
-      or any field in mapping.new_fields { field.role is :key and field.source == source.name })
+    and (source.is_key or any field in mapping.new_fields {
+      field.role is :key and any piece in field.pieces {
+        piece is :reads(reading) and reading.old_field == source.name
+      }
+    })
 }
 
 spec fn is_new_key_at(mapping: Mapping, at: Int) -> Bool {

@@ -1,5 +1,6 @@
 // The old layout, the new layout, and where each new field gets its value.
 import json { Json }
+import ./pieces { Piece, Reading }
 import ./room { Room, Width }
 import ./steps { Step }
 
@@ -15,8 +16,57 @@ pub data NewField {
   name: Name,
   room: Room,
   role: Role = :required,
-  source: Text? = none,
+  pieces: List<Piece> = [],
   chain: List<Step> = [],
+}
+
+// A plain source is written as just its name, as it was before there were pieces. An approval's
+// fingerprint has this JSON, so writing it another way would withdraw approvals.
+pub data SavedField {
+  name: Name,
+  room: Room,
+  role: Role = :required,
+  source: Text? = none,
+  pieces: List<Piece>? = none,
+  chain: List<Step> = [],
+}
+
+pub NewField is StandIn {
+  is_lossless = true
+  rejection = "can't have both a source and pieces"
+
+  fn stand_in(self) -> SavedField {
+    source = @plain_source()
+    pieces: List<Piece>? = if source is none and not @pieces.is_empty() { @pieces } else { none }
+    SavedField { name: @name, room: @room, role: @role, source, pieces, chain: @chain }
+  }
+
+  fn from_stand_in(take saved: SavedField) -> NewField? {
+    SavedField { name, room, role, source, pieces, chain } = take saved
+    if source is none {
+      return NewField { name, room, role, pieces: pieces else [], chain }
+    }
+
+    if pieces is not none { return none }
+    NewField { name, room, role, pieces: [Piece.plain(source)], chain }
+  }
+}
+
+// Returns the old field's name, if the source is just all of that field, as it is.
+pub fn NewField.plain_source(self) -> Text? {
+  if @pieces is [lone] and lone == Piece.plain(lone.old_field()) { lone.old_field() } else { none }
+}
+
+pub fn NewField.has_source(self) -> Bool {
+  not @pieces.is_empty() and @pieces.all(piece => piece.has_source())
+}
+
+pub fn NewField.reads(self, old_field: Str) -> Bool {
+  @pieces.any(piece => piece.old_field() == old_field)
+}
+
+pub fn NewField.source_description(self) -> Text {
+  if @pieces.is_empty() { "none" } else { @pieces.map(piece => piece.description()).join(" + ") }
 }
 
 pub data Mapping { title: Text, old_fields: List<OldField> = [], new_fields: List<NewField> = [] }
@@ -29,15 +79,17 @@ pub Mapping is Json
 fn are_distinct(names: [Text]) -> Bool { Set.of(names).size == names.size }
 
 fn has_sources(old_fields: [OldField], new_fields: [NewField]) -> Bool {
-  new_fields.all(field => field.source is none or old_fields.any(each => each.name == field.source))
+  new_fields.all(field => field.pieces.all(piece => {
+    piece.old_field() is none or old_fields.any(each => each.name == piece.old_field())
+  }))
 }
 
-// Returns the position of the old field that this one is filled from.
-pub fn Mapping.source_index(self, field: NewField) -> Size? {
-  claim every at, each in @old_fields { (result == at) == (field.source == each.name) }
+// Returns the position of the old field that a piece reads.
+pub fn Mapping.source_index(self, reading: Reading) -> Size? {
+  claim every at, each in @old_fields { (result == at) == (reading.old_field == each.name) }
   claim if result is some(at) { at < @old_fields.size }
 
-  @old_fields.find_where(each => each.name == field.source)
+  @old_fields.find_where(each => each.name == reading.old_field)
 }
 
 pub fn Mapping.has_keys(self) -> Bool {
@@ -49,14 +101,18 @@ pub fn Mapping.old_length(self) -> Int { @old_fields.sum(field => field.width) }
 // Whatever feeds the new key counts as part of the old one, so that a field that was marked wrongly
 // can't hide a collision.
 pub fn Mapping.is_in_old_key(self, field: OldField) -> Bool {
-  field.is_key or @new_fields.any(each => each.role is :key and each.source == field.name)
+  field.is_key or @new_fields.any(each => each.role is :key and each.reads(field.name))
 }
 
-// Changes or removes an old field. What it fed follows it, or is left with no source.
+// Changes or removes an old field. The pieces that read it follow it, or are left with no source.
 pub fn Mapping.replace_old_field(edit self, at: Size, replacement: OldField?) {
   var old_fields = copy @old_fields, new_fields = copy @new_fields
   for edit field in new_fields {
-    if field.source == @old_fields[at].name { field.source = replacement?.name }
+    for edit piece in field.pieces {
+      if edit piece is :reads(reading) and reading.old_field == @old_fields[at].name {
+        reading.old_field = replacement?.name
+      }
+    }
   }
 
   if replacement is some(field) { old_fields[at] = field } else { _ = old_fields.remove(at) }

@@ -1,7 +1,8 @@
 // What it means for a list of problems to leave nothing out. Only proofs are here.
 import unicode
+import ./joining
 import ./key_rules { old_key_places }
-import ./mapping { Mapping }
+import ./mapping { Mapping, NewField }
 import ./problems { Example, Kind, Problem, Subject }
 import ./records { Outcome, Record }
 import ./room { is_blank, without_padding }
@@ -64,13 +65,13 @@ pub spec fn lists_repeats(found: [Problem], plan: Mapping, outcomes: [Outcome]) 
   }
 }
 
-// The old field at `index` of a record, without its padding. It's blank if there's no such field.
-pub spec fn old_text(outcome: Outcome, index: Int?) -> Str {
-  if outcome is :read(record) and index is some(at) and record.old_values.get(at) is some(text) {
-    without_padding(text)
-  } else {
-    ""
-  }
+// What each of the field's pieces reads in a record, without its padding.
+pub spec fn old_texts(outcome: Outcome, plan: Mapping, field: NewField) -> [Str] {
+  if outcome is :read(record) { joining.texts_read(plan, field, record.old_values) } else { [] }
+}
+
+pub spec fn old_text(outcome: Outcome, plan: Mapping, field: NewField) -> [u8] {
+  old_texts(outcome, plan, field).join("|")
 }
 
 pub spec fn new_text(outcome: Outcome, index: Int) -> Text? {
@@ -90,24 +91,28 @@ pub spec fn befell(kind: Kind, outcome: Outcome, index: Int) -> Bool {
   }
 }
 
-// Two records have different old values, not counting spaces around them, and the same new one.
-// Two blanks aren't different.
-pub spec fn are_merged(a: Outcome, b: Outcome, index: Int, source: Int?) -> Bool {
+// Spaces around a value don't count, and two blanks aren't different.
+spec fn are_different(a: Str, b: Str) -> Bool {
+  unicode.trim(a) != unicode.trim(b) and not (is_blank(a) and is_blank(b))
+}
+
+// Two records have the same new value, though some piece read different old ones.
+pub spec fn are_merged(a: Outcome, b: Outcome, index: Int, plan: Mapping, field: NewField) -> Bool {
   new_text(a, index) is not none
     and new_text(a, index) == new_text(b, index)
-    and unicode.trim(old_text(a, source)) != unicode.trim(old_text(b, source))
-    and not (is_blank(old_text(a, source)) and is_blank(old_text(b, source)))
+    and any at, mine in old_texts(a, plan, field) {
+      old_texts(b, plan, field).get(at) is some(theirs) and are_different(mine, theirs)
+    }
 }
 
 pub spec fn lists_field(found: [Problem], plan: Mapping, index: Int, outcomes: [Outcome]) -> Bool {
   field = plan.new_fields.get(index) else return true
-  source = plan.source_index(field)
   every at, outcome in outcomes {
     every kind: Kind {
       if befell(kind, outcome, index)
           or (kind is :merged
-            and any other in outcomes { are_merged(outcome, other, index, source) }) {
-        lists(found, :new_field(field.name), kind, old_text(outcome, source), at)
+            and any other in outcomes { are_merged(outcome, other, index, plan, field) }) {
+        lists(found, :new_field(field.name), kind, old_text(outcome, plan, field), at)
       }
     }
   }
@@ -120,7 +125,7 @@ pub spec fn lists_left_behind(
   outcomes: [Outcome],
 ) -> Bool {
   name = plan.old_fields.get(index)?.name else return true
-  (any field in plan.new_fields { field.source == name }) or every at, outcome in outcomes {
+  (any field in plan.new_fields { field.reads(name) }) or every at, outcome in outcomes {
     if outcome is :read(record)
         and record.old_values.get(index) is some(text)
         and not is_blank(text) {

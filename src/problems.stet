@@ -1,8 +1,9 @@
 // Says what a trial refused, cut off, merged or lost, with an example for each different value.
 import unicode
+import ./joining
 import ./key_rules
-import ./mapping { Mapping }
-import ./problem_rules { are_merged, befell, lists, new_text, old_text }
+import ./mapping { Mapping, NewField }
+import ./problem_rules { befell, lists, new_text, old_text, old_texts }
 import ./records { Cell, Key, Misfit, Outcome }
 import ./room { is_blank, without_padding }
 import ./trial { Trial }
@@ -228,57 +229,62 @@ fn gist_of(value: Str) -> Str? {
   if is_blank(value) { none } else { unicode.trim(value) }
 }
 
+fn gists_of(values: [Str]) -> List<Str?> { values.map(value => gist_of(value)) }
+
 fn add_field_problems(edit found: List<Problem>, plan: Mapping, index: Size, outcomes: [Outcome]) {
   claim (old found).is_prefix_of(found)
   claim problem_rules.lists_field(found, plan, index, outcomes)
 
   field = plan.new_fields[index]
-  source = plan.source_index(field)
-  var by_kind = Map<Kind, Changes>(), first_sources = Map<Str, Str?>(), merged = Set<Str>()
+  var by_kind = Map<Kind, Changes>(), first_gists = Map<Str, List<Str?>>(), merged = Set<Str>()
   for at, outcome in outcomes {
-    invariant are_noted(by_kind, outcomes, at, index, source)
+    invariant are_noted(by_kind, outcomes, at, index, plan, field)
     invariant every i in 0..at {
       if new_text(outcomes[i], index) is some(text) {
-        first_sources.has(text)
+        first_gists.has(text)
           and (merged.has(text)
-            or first_sources.get(text) == some(gist_of(old_text(outcomes[i], source))))
+            or first_gists.get(text) == gists_of(old_texts(outcomes[i], plan, field)))
       }
     }
 
     :read(record) = outcome else continue
-    before = without_padding(record.old_value(source))
     match record.cells[index] {
       :refused(refused) => {
+        before = joining.old_value(plan, field, record.old_values)
         change = Change { before, note: refused.note(before, field.room) }
         note(edit by_kind, :refused(refused.reason), change, at)
       }
       :filled(value) => {
         for done, loss in value.losses {
-          invariant are_noted(by_kind, outcomes, at, index, source)
-          invariant every i in 0..done { is_noted_as(by_kind, :lost(value.losses[i]), before, at) }
+          invariant are_noted(by_kind, outcomes, at, index, plan, field)
+          invariant every i in 0..done {
+            is_noted_as(by_kind, :lost(value.losses[i]), old_text(outcome, plan, field), at)
+          }
 
+          before = joining.old_value(plan, field, record.old_values)
           note(edit by_kind, :lost(loss), Change { before, after: value.text }, at)
         }
 
-        gist = gist_of(before)
-        if first_sources.get_or_insert(value.text, gist) != gist { merged.add(value.text) }
+        // The pieces are compared one by one, since a value can have a | of its own.
+        gists = gists_of(joining.texts_read(plan, field, record.old_values))
+        if first_gists.get_or_insert(value.text, gists) != gists { merged.add(value.text) }
       }
     }
   }
 
   for at, outcome in outcomes {
-    invariant are_noted(by_kind, outcomes, outcomes.size, index, source)
+    invariant are_noted(by_kind, outcomes, outcomes.size, index, plan, field)
     invariant every i in 0..at {
       if new_text(outcomes[i], index) is some(text) and merged.has(text) {
-        is_noted_as(by_kind, :merged, old_text(outcomes[i], source), i)
+        is_noted_as(by_kind, :merged, old_text(outcomes[i], plan, field), i)
       }
     }
 
     if outcome is :read(record)
         and record.cells[index] is :filled(value)
         and merged.has(value.text) {
-      change = Change { before: without_padding(record.old_value(source)), after: value.text }
-      note(edit by_kind, :merged, change, at)
+      before = joining.old_value(plan, field, record.old_values)
+      note(edit by_kind, :merged, Change { before, after: value.text }, at)
     }
   }
 
@@ -290,12 +296,13 @@ spec fn are_noted(
   outcomes: [Outcome],
   count: Int,
   index: Int,
-  source: Int?,
+  plan: Mapping,
+  field: NewField,
 ) -> Bool {
   every at, outcome in outcomes {
     every kind: Kind {
       if at < count and befell(kind, outcome, index) {
-        is_noted_as(by_kind, kind, old_text(outcome, source), at)
+        is_noted_as(by_kind, kind, old_text(outcome, plan, field), at)
       }
     }
   }
@@ -319,7 +326,7 @@ fn add_left_behind(edit found: List<Problem>, plan: Mapping, index: Size, outcom
   claim problem_rules.lists_left_behind(found, plan, index, outcomes)
 
   name = plan.old_fields[index].name
-  if plan.new_fields.any(field => field.source == name) { return }
+  if plan.new_fields.any(field => field.reads(name)) { return }
   var changes = Changes()
   for at, outcome in outcomes {
     invariant every i in 0..at {

@@ -1,8 +1,9 @@
 import ./amounts { AmountRule }
 import ./codes { CodeTable }
 import ./dates { DateRule }
-import ./examples { towns }
+import ./examples { joined_from, towns }
 import ./mapping { OldField, Role }
+import ./pieces { Piece }
 import ./room { Room }
 import ./steps { Step }
 
@@ -87,6 +88,14 @@ test "two blanks aren't merged, but a blank and a value are" {
   expect listed(plan, ["001 ", "002\0"]).is_empty()
   expect listed(plan, ["001\0", "002N"])
     == ["name different values merged: \0>NONE [0], N>NONE [1]"]
+}
+
+test "joining can merge values, and an example shows what each piece read" {
+  plan = joined_from([3, 3], [Piece.plain("A"), :fixed(""), Piece.plain("B")], :optional)
+  expect listed(plan, ["1  23 ", "12 3  "])
+    == ["id different values merged: 1|23>123 [0], 12|3>123 [1]"]
+  expect listed(plan, ["1     ", "1  \0  "]).is_empty()
+  expect listed(plan, ["1|    ", "1  |  "]) == ["id different values merged: 1||>1| [0, 1]"]
 }
 
 test "two blank old keys still differ" {

@@ -5,11 +5,11 @@ import ./records { convert }
 import ./room { without_padding }
 import ./steps { text_after }
 
-// The new field at `target` is filled from the old one at `source`.
+// The new field at `target` is filled from just the old one at `source`.
 spec fn is_fed(mapping: Mapping, target: Size, source: Size) -> Bool {
   target < mapping.new_fields.size
     and source < mapping.old_fields.size
-    and mapping.new_fields[target].source == mapping.old_fields[source].name
+    and mapping.new_fields[target].plain_source() == mapping.old_fields[source].name
 }
 
 // A record in which an unknown code reaches a table is rejected, unless that table has a default.

@@ -2,6 +2,7 @@
 import json { Json }
 import unicode
 import ./blank_rules { can_be_seen }
+import ./joining
 import ./key_rules { is_key_change, is_new_key, is_old_key, new_key_places, old_key_places }
 import ./mapping { Mapping, NewField }
 import ./room { is_blank, without_padding }
@@ -21,11 +22,6 @@ pub data KeyChange { old_key: Key, new_key: Key }
 
 // There's an old value for each old field, and a cell for each new field.
 pub data Record { old_values: List<Text>, cells: List<Cell>, key_change: KeyChange? }
-
-// A new field that has no source reads as a blank.
-pub fn Record.old_value(self, source: Size?) -> Str {
-  if source is some(index) { @old_values[index] } else { "" }
-}
 
 pub type Outcome = unreadable(Misfit) | read(Record)
 
@@ -63,13 +59,10 @@ pub fn convert(mapping: Mapping, line: Str) -> Outcome {
     result is :read(_)
   }
 
-  // Each cell is made by its own field, from the old field that has its source's name.
+  // Each cell is made by its own field, from this record's old values.
   claim if result is :read(record) {
     every i, field in mapping.new_fields {
-      (field.source is not none or record.cells[i] is :refused(_))
-        and every j, source in mapping.old_fields {
-          if field.source == source.name { record.cells[i] == fill(field, record.old_values[j]) }
-        }
+      record.cells[i] == make_cell(mapping, field, record.old_values)
     }
   }
 
@@ -77,11 +70,7 @@ pub fn convert(mapping: Mapping, line: Str) -> Outcome {
   claim key_rules.has_right_keys(mapping, result)
 
   old_values = split(mapping, line) catch misfit { return :unreadable(misfit) }
-  cells = mapping.new_fields.map(field => match mapping.source_index(field) {
-    some(index) => fill(field, old_values[index])
-    none => Cell.refused(Refused { reason: :no_source, at: "" })
-  })
-
+  cells = mapping.new_fields.map(field => make_cell(mapping, field, old_values))
   key_change = find_key_change(mapping, old_values, cells)
   :read(Record { old_values, cells, key_change })
 }
@@ -148,6 +137,11 @@ proof fn no_chars_is_empty(text: Str) {
 
 proof fn char_count_join(a: [u8], b: [u8]) {
   claim (a + b).char_count() == a.char_count() + b.char_count()
+}
+
+pub fn make_cell(mapping: Mapping, field: NewField, old_values: [Text]) -> Cell {
+  joined = joining.join(mapping, field, old_values) catch refused { return :refused(refused) }
+  fill(field, joined.text)
 }
 
 pub fn fill(field: NewField, old_value: Str) -> Cell {

@@ -67,7 +67,7 @@ test "the blank code matches a space, but not a NUL" {
 
 test "a field with no source is refused, and the others are still tried" {
   var unfinished = towns()
-  unfinished.new_fields[0].source = none
+  unfinished.new_fields[0].pieces = []
   :read(record) = convert(unfinished, "001Rabat   ") else panic("it's readable")
   expect record.cells == [Cell.refused(Refused { reason: :no_source, at: "" }), filled("Rabat")]
 }

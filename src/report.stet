@@ -113,7 +113,7 @@ fn new_fields(plan: Mapping) -> Html {
     field.name,
     "{field.room}",
     field.role.name,
-    field.source else "",
+    field.source_description(),
     field.chain.map(step => step.description()).join(" › "),
   ])
 

@@ -43,7 +43,7 @@ pub type Review {
   claim @approval is none or not keys.has_collision(@trial.outcomes)
   // Its keys were really tried.
   claim @approval is none or (@mapping.has_keys() and @trial.converted > 0)
-  claim @approval is none or every field in @mapping.new_fields { field.source is not none }
+  claim @approval is none or every field in @mapping.new_fields { field.has_source() }
   // An approval has the fingerprint of this mapping and these samples.
   claim if @approval is some(given) {
     given.fingerprint == fingerprint_of(@mapping, @samples.value, @trial.outcomes)
@@ -130,7 +130,7 @@ pub fn Review.blocker(self) -> Blocker? {
 
   if not @trial.colliding_keys.is_empty() { return :collision }
   if not @mapping.has_keys() { return :no_keys }
-  if @mapping.new_fields.any(field => field.source is none) { return :no_source }
+  if @mapping.new_fields.any(field => not field.has_source()) { return :no_source }
   if @trial.converted == 0 { return :nothing_converted }
   none
 }

@@ -1,4 +1,5 @@
-import ./examples { review_of, towns }
+import ./examples { joined_from, review_of, towns }
+import ./pieces { Piece }
 import ./records { Cell }
 import ./values { Refused, Value }
 
@@ -28,11 +29,25 @@ test "signed keys that differ only in their zeros collide once they're padded" {
   expect review.approve("Salma", Moment.epoch()) fails :collision
 }
 
+test "keys that run together when they're joined block approval, until text keeps them apart" {
+  var plan = joined_from([2, 2], [Piece.plain("A"), Piece.plain("B")])
+  plan.new_fields[0].room.width = 5
+  var review = review_of(plan, ["1 23", "123 "])
+  expect review.trial.colliding_keys.keys() == [["123"]] and review.counts().colliding == 2
+  expect review.approve("Salma", Moment.epoch()) fails :collision
+
+  plan.new_fields[0].pieces.insert(1, :fixed("-"))
+  review = review_of(plan, ["1 23", "123 "])
+  expect review.trial.outcomes.map(each => each.key_change()?.new_key else [])
+    == [["1-23"], ["12-3"]]
+  review.approve("Salma", Moment.epoch())
+}
+
 test "keys that were never tried block approval" {
   var no_old_key = towns(), no_new_key = towns(), no_source = towns()
   no_old_key.old_fields[0].is_key = false
   no_new_key.new_fields[0].role = :required
-  no_source.new_fields[1].source = none
+  no_source.new_fields[1].pieces = []
   expect review_of(each(no_old_key, no_new_key), good).blocker() == :no_keys
   expect review_of(no_source, good).blocker() == :no_source
   expect review_of(towns(), []).blocker() == :nothing_converted

@@ -3,6 +3,7 @@ import extra/term_ui as ui
 import ../app { App }
 import ../codes { CodeTable }
 import ../form { Slot }
+import ../joining
 import ../mapping { NewField }
 import ../step_forms
 import ../steps
@@ -31,32 +32,23 @@ const columns = [
 pub fn show(edit state: App) {
   field = copy state.field()
   sample = sample_value(state, field)
-  ui.panel(
-    "Steps from {field.source else "no source"} to {field.name} ({field.room})",
-    height: :fill,
-    () => {
-      if sample is some(text) {
-        ui.label("Record {state.cursor.record + 1} has {quoted(text)}")
-      } else {
-        ui.label("Record {state.cursor.record + 1} has no value to try.", style: styles.muted)
+  source = if field.has_source() { field.source_description() } else { "no source" }
+  ui.panel("Steps from {source} to {field.name} ({field.room})", height: :fill, () => {
+    if sample is some(text) {
+      ui.label("Record {state.cursor.record + 1} has {quoted(text)}")
+    } else {
+      ui.label("Record {state.cursor.record + 1} has no value to try.", style: styles.muted)
+    }
+
+    count = field.chain.size
+    state.cursor.step = ui.table_list("steps", columns, count, state.cursor.step, (row, column) => {
+      if column == 0 {
+        return ui.label("{row + 1}. {field.chain[row].description()} ")
       }
 
-      count = field.chain.size
-      state.cursor.step = ui.table_list(
-        "steps",
-        columns,
-        count,
-        state.cursor.step,
-        (row, column) => {
-          if column == 0 {
-            return ui.label("{row + 1}. {field.chain[row].description()} ")
-          }
-
-          if sample is some(text) { value_after(field, row, text) }
-        },
-      )
-    },
-  )
+      if sample is some(text) { value_after(field, row, text) }
+    })
+  })
 
   problems_page.field_panel(state.review, field)
   keys(edit state, field.chain.size)
@@ -67,7 +59,8 @@ pub fn show(edit state: App) {
 
 fn sample_value(state: App, field: NewField) -> Text? {
   :read(record) = try state.review.trial.outcomes.get(state.cursor.record) else return none
-  record.old_values[try state.review.mapping.source_index(field)]
+  joined = joining.join(state.review.mapping, field, record.old_values) catch _ { return none }
+  joined.text
 }
 
 fn value_after(field: NewField, step: Size, old_value: Str) {

@@ -14,7 +14,7 @@ import ./styles
 const columns = [
   ui.TableColumn { title: "New field", width: :at_most(18) },
   ui.TableColumn { title: "Room", width: :fit },
-  ui.TableColumn { title: "Source", width: :at_most(14) },
+  ui.TableColumn { title: "Source", width: :at_most(22) },
   ui.TableColumn { title: "Steps" },
   ui.TableColumn { title: "Fail", width: :fit, align: :right },
   ui.TableColumn { title: "Lose", width: :fit, align: :right },
@@ -65,11 +65,10 @@ fn cell(review: Review, row: Size, column: Size) {
   match column {
     0 => ui.label(if field.role is :key { "{field.name} (key)" } else { field.name })
     1 => ui.label("{field.room}", align: :right)
-    2 => if field.source is some(name) {
-      ui.label(name)
-    } else {
-      ui.label("none", style: styles.bad)
-    }
+    2 => ui.label(
+      field.source_description(),
+      style: if field.has_source() { styles.plain } else { styles.bad },
+    )
     3 => ui.label(field.chain.map(step => step.description()).join(" › "))
     4 => tally(count_records(review, field, kind => kind is :refused(_)), styles.bad)
     5 => tally(review.trial.losing[row], styles.lossy)

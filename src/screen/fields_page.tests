@@ -1,5 +1,6 @@
 import ../amounts { AmountRule }
 import ../codes { CodeTable }
+import ../pieces { Piece }
 import ../room { Room }
 import ../steps { Step }
 import ./driver { down, erase, escape, left, open, right }
@@ -41,8 +42,12 @@ test "a new field goes below the selected one" {
   var user = open(:branches)
   shown = user.words("ntelex\t" + left + "\t5\t\t" + right + "\r")
   expect shown.contains("What happens to telex") and shown.contains("19 converted")
-  expect user.state.review.mapping.new_fields[1]
-    == NewField { name: "telex", room: Room { width: 5 }, role: :optional, source: "TELEX" }
+  expect user.state.review.mapping.new_fields[1] == NewField {
+    name: "telex",
+    room: Room { width: 5 },
+    role: :optional,
+    pieces: [Piece.plain("TELEX")],
+  }
 }
 
 test "a wrong answer keeps the form open, and changes nothing" {
@@ -58,6 +63,14 @@ test "accepting a form as it is isn't an edit" {
   var user = open(:products)
   _ = user.press(down.repeat(each(0..7)) + "e\r")
   expect user.state.form is none and user.state.earlier.is_empty()
+}
+
+test "a field's form keeps its pieces, unless another source is chosen" {
+  var user = open(:branches)
+  user.state.revise((edit plan) => plan.new_fields[0].pieces.insert(0, :fixed("B")))
+  expect user.words("e").contains(`its pieces: "B" + AGENCE`)
+  expect user.words("2\r").contains(`branch_id2 (key) 5 bytes "B" + AGENCE trim`)
+  expect user.words("e\t" + right + right + "\r").contains("5 bytes REGION trim")
 }
 
 // Returns what the screen shows under Fail, Lose and Merge.

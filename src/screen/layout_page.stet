@@ -44,7 +44,7 @@ fn cell(plan: Mapping, line: Str, row: Size, column: Size) {
     0 => ui.label(if field.is_key { "{field.name} (key)" } else { field.name })
     1 => ui.label("{start + 1}–{start + field.width}")
     2 => {
-      users = plan.new_fields.filter(each => each.source == field.name)
+      users = plan.new_fields.filter(each => each.reads(field.name))
       if users.is_empty() { return ui.label("nowhere", style: styles.lossy) }
       ui.label(users.map(each => each.name).join(", "))
     }

@@ -11,7 +11,7 @@ test "each old field shows its place, its use and its value" {
 test "a renamed field is still the source of what it fed" {
   var user = open(:branches)
   expect user.words("4e2\r").contains("19 converted 7 rejected")
-  expect user.state.review.mapping.new_fields[1].source == "REGION2"
+  expect user.state.review.mapping.new_fields[1].plain_source() == "REGION2"
   expect user.words("e" + erase + "NOM\r").contains("already a field called NOM")
 }
 
@@ -27,5 +27,5 @@ test "a whole mapping can be entered from nothing" {
   _ = user.press("1nid\t" + left + "\t3\t\t" + left + "\r")
   plan = user.state.review.mapping
   expect plan.title == "Towns" and plan.old_fields.map(field => field.name) == ["NAME", "CODE"]
-  expect plan.new_fields[0].source == "CODE" and plan.has_keys()
+  expect plan.new_fields[0].plain_source() == "CODE" and plan.has_keys()
 }

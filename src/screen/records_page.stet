@@ -1,10 +1,10 @@
 // Every sample record, and what becomes of each field of the one that's selected.
 import extra/term_ui as ui
 import ../app { App }
+import ../joining
 import ../problems
 import ../records { Cell }
 import ../review { Review }
-import ../room { without_padding }
 import ../wording { quoted, visible }
 import ./styles
 
@@ -55,7 +55,7 @@ fn fields(review: Review, at: Size) {
       ui.text("It doesn't fit the old layout: {reason}.", style: styles.bad)
     }
     :read(record) => for index, field in review.mapping.new_fields {
-      before = without_padding(record.old_value(review.mapping.source_index(field)))
+      before = joining.old_value(review.mapping, field, record.old_values)
       ui.row(gap: 1, () => {
         ui.label(field.name, style: styles.strong, width: :fixed(14))
         cell_text(before, record.cells[index])

@@ -1,0 +1,59 @@
+// Reads a new field's pieces from a record's old values, and joins them.
+import ./mapping { Mapping, NewField }
+import ./pieces { Piece, Reading }
+import ./room { is_blank, without_padding }
+import ./values { Refused, Value }
+
+// Returns what the piece gives. Fails with a Refused.
+pub fn run_piece(plan: Mapping, piece: Piece, old_values: [Text]) -> Value {
+  match piece {
+    :fixed(text) => Value { text }
+    :reads(reading) => {
+      at = plan.source_index(reading) else fail Refused { reason: :no_source, at: "" }
+      Value { text: old_values[at] }
+    }
+  }
+}
+
+// Returns the value that the field's own steps start from. Fails with a Refused.
+pub fn join(plan: Mapping, field: NewField, old_values: [Text]) -> Value {
+  if not field.has_source() { fail Refused { reason: :no_source, at: "" } }
+  if field.pieces is [lone] { return run_piece(plan, lone, old_values) }
+
+  var joined = Value { text: "" }, has_read = false, has_seen = false
+  for piece in field.pieces {
+    given = run_piece(plan, piece, old_values)
+    if piece is :fixed(_) {
+      joined.text.add(given.text)
+      continue
+    }
+
+    has_read = true
+    if not is_blank(given.text) {
+      has_seen = true
+      joined.text.add(without_padding(given.text))
+    }
+  }
+
+  // Fixed text around nothing would be a value that nobody entered.
+  if has_read and not has_seen { joined.text = "" }
+  joined
+}
+
+// Returns what each piece reads, without its padding. Fixed text reads nothing, and is left out.
+pub fn texts_read(plan: Mapping, field: NewField, old_values: [Text]) -> List<Str> {
+  field.pieces.filter_map(piece => {
+    :reads(reading) = piece else return none
+    without_padding(text_read(plan, reading, old_values))
+  })
+}
+
+// A piece that has no source reads as a blank.
+pub fn text_read(plan: Mapping, reading: Reading, old_values: [Text]) -> Str {
+  if plan.source_index(reading) is some(at) { old_values[at] } else { "" }
+}
+
+// What an example shows as the field's old value.
+pub fn old_value(plan: Mapping, field: NewField, old_values: [Text]) -> Text {
+  texts_read(plan, field, old_values).join("|")
+}
