@@ -1,6 +1,6 @@
 // Small mappings that several tests share.
 import ./mapping { Mapping, NewField, OldField, Role }
-import ./pieces { Piece }
+import ./pieces { Part, Piece, Reading }
 import ./review { Review }
 import ./room { Room, Width }
 
@@ -29,6 +29,10 @@ pub fn joined_from(widths: [Width], take pieces: List<Piece>, role: Role = :key)
     }),
     new_fields: [NewField { name: "id", room: Room { width: 10 }, role, pieces }],
   }
+}
+
+pub fn part_of(old_field: Str, first: Width, last: Width) -> Piece {
+  :reads(Reading { old_field, part: Part { first, last } })
 }
 
 pub fn review_of(plan: Mapping, lines: [Str]) -> Review {

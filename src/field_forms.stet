@@ -100,6 +100,8 @@ pub fn put_old_field(edit plan: Mapping, slot: Slot, inputs: [Input]) {
     :insert(at) => plan.old_fields.insert(at, field)
     :replace(at) => plan.replace_old_field(at, field)
   }
+
+  if plan.stray_part() is some(stray) { fail Invalid { message: "{stray.explanation()}." } }
 }
 
 pub fn for_title(plan: Mapping) -> Form {

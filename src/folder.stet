@@ -56,6 +56,10 @@ pub fn read_document(folder: Path) -> (Document, KnownVersions) {
     fail Failure { message: "mapping.json isn't a valid mapping: {e}" }
   }
 
+  if contents.mapping.value.stray_part() is some(stray) {
+    fail Failure { message: "mapping.json isn't a valid mapping: {stray.explanation()}" }
+  }
+
   for field in contents.mapping.value.new_fields {
     for step in field.chain {
       if step is :replace(lookup) and lookup.padded_code() is some(code) {

@@ -10,9 +10,18 @@ pub fn run_piece(plan: Mapping, piece: Piece, old_values: [Text]) -> Value {
     :fixed(text) => Value { text }
     :reads(reading) => {
       at = plan.source_index(reading) else fail Refused { reason: :no_source, at: "" }
-      Value { text: old_values[at] }
+      Value { text: read_whole_characters(reading, old_values[at]) }
     }
   }
+}
+
+pub fn read_whole_characters(reading: Reading, old_value: Str) -> Str {
+  text = reading.text_in(old_value)
+  if reading.part is some(part) and part.cuts_character(old_value) {
+    fail Refused { reason: :cuts_character, at: text }
+  }
+
+  text
 }
 
 // Returns the value that the field's own steps start from. Fails with a Refused.
@@ -50,7 +59,7 @@ pub fn texts_read(plan: Mapping, field: NewField, old_values: [Text]) -> List<St
 
 // A piece that has no source reads as a blank.
 pub fn text_read(plan: Mapping, reading: Reading, old_values: [Text]) -> Str {
-  if plan.source_index(reading) is some(at) { old_values[at] } else { "" }
+  if plan.source_index(reading) is some(at) { reading.text_in(old_values[at]) } else { "" }
 }
 
 // What an example shows as the field's old value.

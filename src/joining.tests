@@ -1,5 +1,5 @@
 import ./dates { DateRule }
-import ./examples { joined_from }
+import ./examples { joined_from, part_of }
 import ./records { Cell }
 
 fn cell(plan: Mapping, line: Str) -> Cell {
@@ -50,4 +50,19 @@ test "a date can be joined from its day, month and year" {
   expect cell(plan, "150362") == filled("1962-03-15")
   expect cell(plan, "15  62") == :refused(Refused { reason: :bad_date, at: "1562" })
   expect cell(plan, "  \0\0  ") == filled("")
+}
+
+test "a part counts characters from 1, has both its ends, and may overlap another" {
+  plan = joined_from([1, 4], [part_of("B", 2, 4), part_of("B", 1, 2)])
+  expect cell(plan, "xفès!") == filled("ès!فè")
+}
+
+test "a part can't begin or end between a letter and its marks" {
+  line = "e\u{301}x"
+  expect cell(joined_from([3], [part_of("A", 1, 2)]), line) == filled("e\u{301}")
+  expect cell(joined_from([3], [part_of("A", 3, 3)]), line) == filled("x")
+  expect cell(joined_from([3], [part_of("A", 1, 1)]), line)
+    == :refused(Refused { reason: :cuts_character, at: "e" })
+  expect cell(joined_from([3], [part_of("A", 2, 3)]), line)
+    == :refused(Refused { reason: :cuts_character, at: "\u{301}x" })
 }

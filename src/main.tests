@@ -90,6 +90,16 @@ test "a file can't list a code with its padding, which no record would match" wi
   })
 }
 
+test "a file with a part outside its old field isn't opened" with scenarios {
+  pieces = `"pieces": [{"reads": {"old_field": "NAME", "part": {"first": 8, "last": 9}}}]`
+  with_folder(() => {
+    write_file("work/mapping.json", small_mapping.replace(`"source": "NAME"`, pieces))
+    ended = run_command("work")
+    expect ended.exit_code == 1
+    expect ended.stderr.contains("name reads NAME 8–9, which doesn't fit in a width of 8")
+  })
+}
+
 test "samples that aren't UTF-8 are refused, not guessed at" with scenarios {
   with_folder(() => {
     write_file("work/samples.txt", concat(["001Rabat   \n002F", [u8(0xe8)], "s     \n"]))

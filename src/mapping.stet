@@ -1,6 +1,6 @@
 // The old layout, the new layout, and where each new field gets its value.
 import json { Json }
-import ./pieces { Piece, Reading }
+import ./pieces { Part, Piece, Reading }
 import ./room { Room, Width }
 import ./steps { Step }
 
@@ -92,14 +92,57 @@ pub fn Mapping.source_index(self, reading: Reading) -> Size? {
   @old_fields.find_where(each => each.name == reading.old_field)
 }
 
+// Returns a part that goes past the end of its old field, if there is one.
+pub fn Mapping.stray_part(self) -> StrayPart? {
+  for field in @new_fields {
+    for piece in field.pieces {
+      if piece is :reads(reading)
+          and reading.part is some(part)
+          and @source_index(reading) is some(at)
+          and part.last > @old_fields[at].width {
+        return StrayPart { new_field: field.name, old_field: @old_fields[at], part }
+      }
+    }
+  }
+
+  none
+}
+
+pub data StrayPart { new_field: Text, old_field: OldField, part: Part }
+
+pub fn StrayPart.explanation(self) -> Text {
+  "{@new_field} reads {@old_field.name} {@part}, which doesn't fit in a width of {@old_field.width}"
+}
+
+// Returns each unbroken stretch of the old field that no new field reads, in order.
+pub fn Mapping.unread_parts(self, field: OldField) -> List<Part> {
+  var parts = List<Part>()
+  for position in 1..=field.width {
+    if @is_read(field.name, position) { continue }
+    if edit parts.last() is some(part) and part.last == position - 1 {
+      part.last = position
+    } else {
+      parts.push(Part { first: position, last: position })
+    }
+  }
+
+  parts
+}
+
+fn Mapping.is_read(self, old_field: Str, position: Int) -> Bool {
+  @new_fields.any(field => field.pieces.any(piece => {
+    piece is :reads(reading) and reading.old_field == old_field and reading.covers(position)
+  }))
+}
+
 pub fn Mapping.has_keys(self) -> Bool {
   @old_fields.any(field => field.is_key) and @new_fields.any(field => field.role is :key)
 }
 
 pub fn Mapping.old_length(self) -> Int { @old_fields.sum(field => field.width) }
 
-// Whatever feeds the new key counts as part of the old one, so that a field that was marked wrongly
-// can't hide a collision.
+// Whatever feeds the new key counts as part of the old one, whole, so that a field that was marked
+// wrongly can't hide a collision.
 pub fn Mapping.is_in_old_key(self, field: OldField) -> Bool {
   field.is_key or @new_fields.any(each => each.role is :key and each.reads(field.name))
 }

@@ -1,8 +1,40 @@
 // The pieces that a new field's source is made of.
+import json { Json }
+import unicode
+import ./room { Width }
 import ./wording { quoted }
 
-// What a piece reads. It has no old field if that has been deleted.
-pub data Reading { old_field: Text? = none }
+// Positions count code points from 1, within one old field. Both ends are included.
+pub data Part is Json { first: Width, last: Width } where first <= last, "a part can't be backwards"
+
+pub Part is Shown {
+  fn text(self) -> Text { "{@first}–{@last}" }
+}
+
+pub fn Part.text_in(self, old_value: Str) -> Str {
+  old_value.first_chars(@last)[old_value.first_chars(@first - 1).size..]
+}
+
+pub fn Part.cuts_character(self, old_value: Str) -> Bool {
+  is_inside_character(old_value, @first - 1) or is_inside_character(old_value, @last)
+}
+
+// Whether the place after this many code points is between a letter and its marks.
+fn is_inside_character(text: Str, count: Int) -> Bool {
+  at = text.first_chars(count).size
+  unicode.grapheme_start(text, at) != at
+}
+
+// What a piece reads. It has no old field if that has been deleted, and no part if it reads it all.
+pub data Reading { old_field: Text? = none, part: Part? = none }
+
+pub fn Reading.text_in(self, old_value: Str) -> Str {
+  if @part is some(part) { part.text_in(old_value) } else { old_value }
+}
+
+pub fn Reading.covers(self, position: Int) -> Bool {
+  if @part is some(part) { part.first <= position <= part.last } else { true }
+}
 
 pub type Piece = reads(Reading) | fixed(Text)
 
@@ -17,7 +49,10 @@ pub fn Piece.has_source(self) -> Bool { self is :fixed(_) or @old_field() is not
 
 pub fn Piece.description(self) -> Text {
   match self {
-    :reads(reading) => reading.old_field else "none"
+    :reads(reading) => {
+      name = reading.old_field else "none"
+      if reading.part is some(part) { "{name} {part}" } else { name }
+    }
     :fixed(text) => quoted(text)
   }
 }

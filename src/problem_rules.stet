@@ -124,12 +124,20 @@ pub spec fn lists_left_behind(
   index: Int,
   outcomes: [Outcome],
 ) -> Bool {
-  name = plan.old_fields.get(index)?.name else return true
-  (any field in plan.new_fields { field.reads(name) }) or every at, outcome in outcomes {
-    if outcome is :read(record)
-        and record.old_values.get(index) is some(text)
-        and not is_blank(text) {
-      lists(found, :old_field(name), :left_behind, without_padding(text), at)
+  field = plan.old_fields.get(index) else return true
+  every part in plan.unread_parts(field) {
+    every at, outcome in outcomes {
+      if outcome is :read(record)
+          and record.old_values.get(index) is some(text)
+          and not is_blank(part.text_in(text)) {
+        lists(
+          found,
+          problems.subject_of(field, part),
+          :left_behind,
+          without_padding(part.text_in(text)),
+          at,
+        )
+      }
     }
   }
 }

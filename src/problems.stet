@@ -2,14 +2,15 @@
 import unicode
 import ./joining
 import ./key_rules
-import ./mapping { Mapping, NewField }
+import ./mapping { Mapping, NewField, OldField }
+import ./pieces { Part }
 import ./problem_rules { befell, lists, new_text, old_text, old_texts }
 import ./records { Cell, Key, Misfit, Outcome }
 import ./room { is_blank, without_padding }
 import ./trial { Trial }
 import ./values { Loss, Refusal }
 
-pub type Subject = key | record | new_field(Text) | old_field(Text)
+pub type Subject = key | record | new_field(Text) | old_field(Text) | old_part(Text, Part)
 
 pub type Kind =
   | collision
@@ -42,6 +43,7 @@ pub fn Subject.label(self) -> Text {
     :key => "(key)"
     :record => "(record)"
     :new_field(name) | :old_field(name) => name
+    :old_part(name, part) => "{name} {part}"
   }
 }
 
@@ -325,23 +327,36 @@ fn add_left_behind(edit found: List<Problem>, plan: Mapping, index: Size, outcom
   claim (old found).is_prefix_of(found)
   claim problem_rules.lists_left_behind(found, plan, index, outcomes)
 
-  name = plan.old_fields[index].name
-  if plan.new_fields.any(field => field.reads(name)) { return }
+  field = plan.old_fields[index]
+  for part in plan.unread_parts(field) {
+    add(edit found, subject_of(field, part), :left_behind, texts_in(part, index, outcomes))
+  }
+}
+
+// A part that's the whole field goes by the field's name alone.
+pub fn subject_of(field: OldField, part: Part) -> Subject {
+  is_whole = part.first == 1 and part.last == field.width
+  if is_whole { :old_field(field.name) } else { :old_part(field.name, part) }
+}
+
+// What this part of the old field at `index` holds, where it isn't blank.
+fn texts_in(part: Part, index: Size, outcomes: [Outcome]) -> Changes {
   var changes = Changes()
   for at, outcome in outcomes {
     invariant every i in 0..at {
       if outcomes[i] is :read(record)
           and record.old_values.get(index) is some(text)
-          and not is_blank(text) {
-        is_noted(changes, without_padding(text), i)
+          and not is_blank(part.text_in(text)) {
+        is_noted(changes, without_padding(part.text_in(text)), i)
       }
     }
 
-    if outcome is :read(record) and not is_blank(record.old_values[index]) {
-      changes.get_or_insert(Change { before: without_padding(record.old_values[index]) }, [])
-        .push(at)
+    :read(record) = outcome else continue
+    text = part.text_in(record.old_values[index])
+    if not is_blank(text) {
+      changes.get_or_insert(Change { before: without_padding(text) }, []).push(at)
     }
   }
 
-  add(edit found, :old_field(name), :left_behind, changes)
+  changes
 }

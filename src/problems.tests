@@ -1,7 +1,7 @@
 import ./amounts { AmountRule }
 import ./codes { CodeTable }
 import ./dates { DateRule }
-import ./examples { joined_from, towns }
+import ./examples { joined_from, part_of, towns }
 import ./mapping { OldField, Role }
 import ./pieces { Piece }
 import ./room { Room }
@@ -62,6 +62,32 @@ test "an old field that nothing uses is lost, where it isn't blank" {
   var plan = towns()
   plan.new_fields.truncate(1)
   expect listed(plan, ["001Rabat   ", "002        "]) == ["NAME not carried over: Rabat> [0]"]
+}
+
+test "each stretch that no new field reads is lost, where it isn't blank" {
+  var plan = towns()
+  plan.new_fields[1].pieces = [part_of("NAME", 2, 3), part_of("NAME", 3, 4), part_of("NAME", 7, 7)]
+  expect listed(plan, ["001Rabat   ", "002 Safi  x", "003\0Taz\0 a "]) == [
+    "NAME 1–1 not carried over: R> [0]",
+    "NAME 5–6 not carried over: t> [0], i> [1]",
+    "NAME 8–8 not carried over: x> [1]",
+  ]
+}
+
+test "what's beside an accented letter is lost, and cutting the letter rejects the record" {
+  expect listed(joined_from([3], [part_of("A", 1, 2)]), ["e\u{301}x"])
+    == ["A 3–3 not carried over: x> [0]"]
+  expect listed(joined_from([3], [part_of("A", 2, 3)]), ["e\u{301}x"])
+    == ["id cuts a character: \u{301}x> [0]", "A 1–1 not carried over: e> [0]"]
+}
+
+test "an old field that feeds the new key in part is wholly in the old key" {
+  var plan = towns()
+  plan.new_fields[0].pieces = [part_of("CODE", 1, 2), part_of("NAME", 1, 1)]
+  expect listed(plan, ["001Rabat   ", "001Rif     "]) == [
+    "(key) different keys become equal: 001|Rabat   >00R [0], 001|Rif     >00R [1]",
+    "CODE 3–3 not carried over: 1> [0, 1]",
+  ]
 }
 
 test "an optional date that's filled with NULs is blank, and no problem" {

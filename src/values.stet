@@ -9,6 +9,7 @@ pub table Refusal | text: Str {
   bad_date        | "not a date"
   bad_amount      | "not an amount"
   unknown_code    | "unknown code"
+  cuts_character  | "cuts a character"
 }
 
 // What a value can lose, and still be accepted.

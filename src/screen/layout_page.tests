@@ -1,3 +1,4 @@
+import ../examples { part_of }
 import ./driver { down, erase, left, open, right }
 
 test "each old field shows its place, its use and its value" {
@@ -19,6 +20,17 @@ test "deleting an old field leaves what it fed with no source" {
   var user = open(:branches)
   expect user.words("4" + down + down + "d").contains("0 converted (-19)")
   expect user.words("1").contains("name 24 bytes none")
+}
+
+test "an old field can't be narrowed so that a part falls outside it, even as it's renamed" {
+  var user = open(:branches)
+  user.state.revise((edit plan) => plan.new_fields[2].pieces = [part_of("AGENCE", 1, 2)])
+  before = copy user.state.review.mapping
+  name = each("AGENCE", "GUICHET")
+  expect user.words("4" + down + "e" + erase + name + "\t" + erase + "1\r")
+    .contains("name reads {name} 1–2, which doesn't fit")
+  expect user.state.review.mapping == before
+  expect user.words(erase + "2\r").contains("{name} (key) 3–4")
 }
 
 test "a whole mapping can be entered from nothing" {

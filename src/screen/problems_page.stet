@@ -10,7 +10,7 @@ import ../wording { quoted, record_numbers, visible }
 import ./styles
 
 const columns = [
-  ui.TableColumn { title: "Field", width: :at_most(18) },
+  ui.TableColumn { title: "Field", width: :at_most(22) },
   ui.TableColumn { title: "Problem" },
   ui.TableColumn { title: "Effect", width: :fit },
   ui.TableColumn { title: "Records", width: :fit, align: :right },
