@@ -3,6 +3,7 @@ import ./mapping { Mapping, NewField, OldField, Role }
 import ./pieces { Part, Piece, Reading }
 import ./review { Review }
 import ./room { Room, Width }
+import ./steps { Step }
 
 // An old record is a code of three characters and a name of eight.
 pub fn towns() -> Mapping {
@@ -33,6 +34,10 @@ pub fn joined_from(widths: [Width], take pieces: List<Piece>, role: Role = :key)
 
 pub fn part_of(old_field: Str, first: Width, last: Width) -> Piece {
   :reads(Reading { old_field, part: Part { first, last } })
+}
+
+pub fn with_steps(old_field: Str, chain: [Step], width: Width? = none) -> Piece {
+  :reads(Reading { old_field, width, chain })
 }
 
 pub fn review_of(plan: Mapping, lines: [Str]) -> Review {

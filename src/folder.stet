@@ -38,7 +38,7 @@ pub fn read_document(folder: Path) -> (Document, KnownVersions) {
 
   claim if succeeds {
     every field in result.0.mapping.new_fields {
-      every step in field.chain {
+      every step in field.all_steps() {
         if step is :replace(lookup) { are_matchable(lookup) }
       }
     }
@@ -61,7 +61,7 @@ pub fn read_document(folder: Path) -> (Document, KnownVersions) {
   }
 
   for field in contents.mapping.value.new_fields {
-    for step in field.chain {
+    for step in field.all_steps() {
       if step is :replace(lookup) and lookup.padded_code() is some(code) {
         fail Failure {
           message: "mapping.json isn't a valid mapping: {field.name} lists {quoted(code)}, "

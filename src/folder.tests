@@ -4,7 +4,7 @@ import ./codes { CodeTable }
 import ./dates { DateRule }
 import ./examples { review_of, towns }
 import ./mapping { Name, NewField, Role }
-import ./pieces { Piece }
+import ./pieces { Piece, Reading }
 import ./room { Room, without_padding }
 import ./steps { Step }
 
@@ -46,6 +46,23 @@ test "an approved mapping comes back as it was saved, with its approval" (
   var review = review_of(plan, ["001        "])
   review.approve(by, Clock.now())
   expect reopened(review).document() == review.document()
+}
+
+test "any pieces come back as they were saved" (drawn: List<Piece>) {
+  var plan = towns()
+  plan.old_fields[1].width = room.max_width
+  plan.new_fields[1].chain = [:date(DateRule { from: "DD/MM/YYYY", to: "YYYYMMDD" })]
+  plan.new_fields[1].pieces = drawn.map(piece => {
+    :reads(reading) = piece else return piece
+    chain = reading.chain.map(step => match step {
+      :replace(lookup) => Step.replace(CodeTable { ..lookup, codes: as_typed(lookup.codes) })
+      else => step
+    })
+
+    :reads(Reading { ..reading, old_field: reading.old_field.map(_ => "NAME"), chain })
+  })
+
+  expect reopened(review_of(plan, [])).mapping == plan
 }
 
 // The form takes a code's padding off.

@@ -2,15 +2,17 @@
 import ./mapping { Mapping, NewField }
 import ./pieces { Piece, Reading }
 import ./room { is_blank, without_padding }
+import ./steps
 import ./values { Refused, Value }
 
-// Returns what the piece gives. Fails with a Refused.
-pub fn run_piece(plan: Mapping, piece: Piece, old_values: [Text]) -> Value {
+// Returns what one of this field's pieces gives. Fails with a Refused.
+pub fn run_piece(plan: Mapping, field: NewField, piece: Piece, old_values: [Text]) -> Value {
   match piece {
     :fixed(text) => Value { text }
     :reads(reading) => {
       at = plan.source_index(reading) else fail Refused { reason: :no_source, at: "" }
-      Value { text: read_whole_characters(reading, old_values[at]) }
+      text = read_whole_characters(reading, old_values[at])
+      steps.run_chain(reading.chain, text, reading.room(plan.old_fields[at].width, field.room.unit))
     }
   }
 }
@@ -27,11 +29,12 @@ pub fn read_whole_characters(reading: Reading, old_value: Str) -> Str {
 // Returns the value that the field's own steps start from. Fails with a Refused.
 pub fn join(plan: Mapping, field: NewField, old_values: [Text]) -> Value {
   if not field.has_source() { fail Refused { reason: :no_source, at: "" } }
-  if field.pieces is [lone] { return run_piece(plan, lone, old_values) }
+  if field.pieces is [lone] { return run_piece(plan, field, lone, old_values) }
 
   var joined = Value { text: "" }, has_read = false, has_seen = false
   for piece in field.pieces {
-    given = run_piece(plan, piece, old_values)
+    given = run_piece(plan, field, piece, old_values)
+    for loss in given.losses { joined.losses.push_unique(loss) }
     if piece is :fixed(_) {
       joined.text.add(given.text)
       continue

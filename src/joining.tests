@@ -1,5 +1,7 @@
+import ./codes { CodeTable }
 import ./dates { DateRule }
-import ./examples { joined_from, part_of }
+import ./examples { joined_from, part_of, with_steps }
+import ./pieces { Part }
 import ./records { Cell }
 
 fn cell(plan: Mapping, line: Str) -> Cell {
@@ -65,4 +67,56 @@ test "a part can't begin or end between a letter and its marks" {
     == :refused(Refused { reason: :cuts_character, at: "e" })
   expect cell(joined_from([3], [part_of("A", 2, 3)]), line)
     == :refused(Refused { reason: :cuts_character, at: "\u{301}x" })
+}
+
+test "a piece is padded to its own width, or else to the number of characters that it reads" {
+  expect cell(joined_from([2, 4], [a, with_steps("B", [:pad_zeros])]), "07 417") == filled("070417")
+  expect cell(joined_from([2, 4], [a, with_steps("B", [:pad_zeros], 6)]), "07 417")
+    == filled("07000417")
+  part = Reading { old_field: "A", part: Part { first: 2, last: 4 }, chain: [:pad_zeros] }
+  expect cell(joined_from([5], [:reads(part)]), "9  79") == filled("007")
+}
+
+test "a piece's width is in its field's unit, and only its own steps use it" {
+  var plan = joined_from([3], [with_steps("A", [:shorten])])
+  expect cell(plan, "فاس") == :filled(Value { text: "ف", losses: [:shortened] })
+  plan.new_fields[0].room.unit = :chars
+  expect cell(plan, "فاس") == filled("فاس")
+  expect cell(joined_from([3], [with_steps("A", [:trim], 1)]), "123") == filled("123")
+}
+
+test "the first piece that's refused gives its reason, even in an optional field" {
+  (unknown, cut) = (with_steps("A", [:replace(CodeTable {})]), part_of("B", 1, 1))
+  expect cell(joined_from([1, 2], [unknown, cut], :optional), " e\u{301}")
+    == :refused(Refused { reason: :unknown_code, at: "" })
+  expect cell(joined_from([1, 2], [cut, unknown], :optional), " e\u{301}")
+    == :refused(Refused { reason: :cuts_character, at: "e" })
+  expect cell(joined_from([1, 2], [unknown, Piece.plain(none)]), "123")
+    == :refused(Refused { reason: :no_source, at: "" })
+}
+
+test "a piece's losses are its field's, and each kind is there once" {
+  var plan = joined_from(
+    [3, 3],
+    [with_steps("A", [:shorten], 2), with_steps("B", [:remove_accents, :shorten], 2)],
+  )
+  plan.new_fields[0].room.width = 3
+  plan.new_fields[0].chain = [:shorten]
+  expect cell(plan, "123été")
+    == :filled(Value { text: "12e", losses: [:shortened, :accents_removed] })
+}
+
+test "a piece that ends up blank still reports what it lost" {
+  plan = joined_from(
+    [1],
+    [:fixed("+"), with_steps("A", [:replace(CodeTable { default: "" })])],
+    :optional,
+  )
+  expect cell(plan, "1") == :filled(Value { text: "", losses: [:defaulted] })
+}
+
+test "a piece's table can give a blank something to show" {
+  lookup = CodeTable { codes: Map.of_pairs([("", "0")]) }
+  expect cell(joined_from([1], [:fixed("+"), with_steps("A", [:replace(lookup)])]), " ")
+    == filled("+0")
 }

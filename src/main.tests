@@ -90,6 +90,16 @@ test "a file can't list a code with its padding, which no record would match" wi
   })
 }
 
+test "nor can it list one in a piece's table" with scenarios {
+  chain = `"chain": [{"replace": {"codes": {"Safi ": "SAF"}}}]`
+  pieces = `"pieces": [{"reads": {"old_field": "NAME", ` + chain + "}}]"
+  with_folder(() => {
+    write_file("work/mapping.json", small_mapping.replace(`"source": "NAME"`, pieces))
+    ended = run_command("work")
+    expect ended.exit_code == 1 and ended.stderr.contains(`name lists "Safi "`)
+  })
+}
+
 test "a file with a part outside its old field isn't opened" with scenarios {
   pieces = `"pieces": [{"reads": {"old_field": "NAME", "part": {"first": 8, "last": 9}}}]`
   with_folder(() => {

@@ -65,6 +65,9 @@ pub fn NewField.reads(self, old_field: Str) -> Bool {
   @pieces.any(piece => piece.old_field() == old_field)
 }
 
+// Its pieces' steps, and then its own.
+pub fn NewField.all_steps(self) -> List<Step> { @pieces.flat_map(piece => piece.chain()) + @chain }
+
 pub fn NewField.source_description(self) -> Text {
   if @pieces.is_empty() { "none" } else { @pieces.map(piece => piece.description()).join(" + ") }
 }

@@ -1,7 +1,8 @@
 // The pieces that a new field's source is made of.
 import json { Json }
 import unicode
-import ./room { Width }
+import ./room { Room, Unit, Width }
+import ./steps { Step }
 import ./wording { quoted }
 
 // Positions count code points from 1, within one old field. Both ends are included.
@@ -25,8 +26,20 @@ fn is_inside_character(text: Str, count: Int) -> Bool {
   unicode.grapheme_start(text, at) != at
 }
 
-// What a piece reads. It has no old field if that has been deleted, and no part if it reads it all.
-pub data Reading { old_field: Text? = none, part: Part? = none }
+// A piece that reads an old field. It has none if that has been deleted, and no part if it reads it
+// all.
+pub data Reading {
+  old_field: Text? = none,
+  part: Part? = none,
+  width: Width? = none,
+  chain: List<Step> = [],
+}
+
+// The room that its own steps pad and shorten to. Nothing is refused for not fitting in it.
+pub fn Reading.room(self, old_width: Width, unit: Unit) -> Room {
+  length: Width = if @part is some(part) { part.last - part.first + 1 } else { old_width }
+  Room { width: @width else length, unit }
+}
 
 pub fn Reading.text_in(self, old_value: Str) -> Str {
   if @part is some(part) { part.text_in(old_value) } else { old_value }
@@ -43,6 +56,10 @@ pub fn Piece.plain(old_field: Text?) -> Piece { :reads(Reading { old_field }) }
 
 pub fn Piece.old_field(self) -> read Text? {
   if self is :reads(reading) { reading.old_field } else { none }
+}
+
+pub fn Piece.chain(self) -> [Step] {
+  if self is :reads(reading) { reading.chain } else { [] }
 }
 
 pub fn Piece.has_source(self) -> Bool { self is :fixed(_) or @old_field() is not none }

@@ -38,14 +38,13 @@ pub proof fn unknown_code(mapping: Mapping, line: Str, target: Size, source: Siz
   }
 }
 
-// A field says that it was given a default only if one of its own tables has one.
+// A field says that it was given a default only if one of its or its pieces' tables has one.
 pub proof fn no_other_default(mapping: Mapping, line: Str, target: Size) {
   claim if convert(mapping, line) is :read(record)
       and record.cells.get(target) is some(:filled(value))
       and value.losses.has(:defaulted) {
-    mapping.new_fields[target].chain.any(
-      step => step is :replace(lookup) and lookup.default is not none
-    )
+    mapping.new_fields[target].all_steps()
+      .any(step => step is :replace(lookup) and lookup.default is not none)
   }
 }
 

@@ -141,7 +141,12 @@ proof fn char_count_join(a: [u8], b: [u8]) {
 
 pub fn make_cell(mapping: Mapping, field: NewField, old_values: [Text]) -> Cell {
   joined = joining.join(mapping, field, old_values) catch refused { return :refused(refused) }
-  fill(field, joined.text)
+  var cell = fill(field, joined.text)
+  if edit cell is :filled(value) {
+    for loss in joined.losses { value.losses.push_unique(loss) }
+  }
+
+  cell
 }
 
 pub fn fill(field: NewField, old_value: Str) -> Cell {
