@@ -4,17 +4,20 @@ import ./codes { CodeTable }
 import ./field_forms
 import ./form { Form, Input, Invalid, Slot }
 import ./mapping { Mapping, Name, NewField }
+import ./piece_forms
+import ./pieces { Piece }
 import ./review { Counts, Document, Review }
 import ./step_forms
 import ./steps { Step }
 
-pub type Page = mapping | chain | codes | problems | records | layout
+pub type Page = mapping | pieces | chain | codes | problems | records | layout
 
-// The page that's shown, and the selected row of each list. On the chain page, there is a selected
-// field, and on the codes page its selected step replaces codes.
+// The page that's shown, and the selected row of each list. On the pieces and chain pages, there is
+// a selected field, and on the codes page its selected step replaces codes.
 pub data Cursor {
   page: Page = :mapping,
   field: Size = 0,
+  piece: Size = 0,
   step: Size = 0,
   code: Size = 0,
   problem: Size = 0,
@@ -96,6 +99,16 @@ fn App.show(edit self, take review: Review) {
 
 pub fn App.field(self) -> read NewField { @review.mapping.new_fields[@cursor.field] }
 
+pub fn App.revise_pieces<E>(edit self, change: fn(edit List<Piece>) fails E) {
+  field = @cursor.field
+  @revise((edit plan) => change(edit plan.new_fields[field].pieces))
+}
+
+fn App.put_piece(edit self, slot: Slot, piece: Piece) {
+  @revise_pieces((edit pieces) => slot.put(edit pieces, piece))
+  @cursor.piece = slot.position()
+}
+
 pub fn App.revise_chain<E>(edit self, change: fn(edit List<Step>) fails E) {
   field = @cursor.field
   @revise((edit plan) => change(edit plan.new_fields[field].chain))
@@ -158,6 +171,11 @@ fn App.accept(edit self, submitted: Form, now: Moment) {
       @revise((edit plan) => field_forms.put_old_field(edit plan, slot, inputs))
       @cursor.old_field = slot.position()
     }
+    :reading(slot) => {
+      piece = piece_forms.read_reading(@review.mapping, slot.current(@field().pieces), inputs)
+      @put_piece(slot, piece)
+    }
+    :fixed_text(slot) => @put_piece(slot, :fixed(inputs[0].text))
     :date(slot) => @put_step(slot, step_forms.read_date(inputs))
     :amount(slot) => @put_step(slot, step_forms.read_amount(inputs))
     :code(edited) => {
@@ -168,6 +186,12 @@ fn App.accept(edit self, submitted: Form, now: Moment) {
     :default => @revise_codes((edit lookup) => code_list.put_default(edit lookup, inputs))
     :approval => @request = :approve(inputs[0].name(), now)
   }
+}
+
+// Returns none if there's no such record, or it doesn't fit the old layout.
+pub fn App.old_values(self) -> read List<Text>? {
+  :read(record) = try @review.trial.outcomes.get(@cursor.record) else return none
+  record.old_values
 }
 
 pub fn App.select_record_by(edit self, distance: Int) {

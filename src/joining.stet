@@ -5,14 +5,17 @@ import ./room { is_blank, without_padding }
 import ./steps
 import ./values { Refused, Value }
 
-// Returns what one of this field's pieces gives. Fails with a Refused.
+// Returns what one of this field's pieces adds to the joined value. Fails with a Refused.
 pub fn run_piece(plan: Mapping, field: NewField, piece: Piece, old_values: [Text]) -> Value {
   match piece {
     :fixed(text) => Value { text }
     :reads(reading) => {
       at = plan.source_index(reading) else fail Refused { reason: :no_source, at: "" }
       text = read_whole_characters(reading, old_values[at])
-      steps.run_chain(reading.chain, text, reading.room(plan.old_fields[at].width, field.room.unit))
+      room = reading.room(plan.old_fields[at].width, field.room.unit)
+      made = steps.run_chain(reading.chain, text, room)
+      if field.pieces.size == 1 { return made }
+      Value { ..made, text: if is_blank(made.text) { "" } else { without_padding(made.text) } }
     }
   }
 }
@@ -34,16 +37,11 @@ pub fn join(plan: Mapping, field: NewField, old_values: [Text]) -> Value {
   var joined = Value { text: "" }, has_read = false, has_seen = false
   for piece in field.pieces {
     given = run_piece(plan, field, piece, old_values)
+    joined.text.add(given.text)
     for loss in given.losses { joined.losses.push_unique(loss) }
-    if piece is :fixed(_) {
-      joined.text.add(given.text)
-      continue
-    }
-
-    has_read = true
-    if not is_blank(given.text) {
-      has_seen = true
-      joined.text.add(without_padding(given.text))
+    if piece is :reads(_) {
+      has_read = true
+      if not given.text.is_empty() { has_seen = true }
     }
   }
 

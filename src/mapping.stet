@@ -95,6 +95,11 @@ pub fn Mapping.source_index(self, reading: Reading) -> Size? {
   @old_fields.find_where(each => each.name == reading.old_field)
 }
 
+// Returns none if the piece has no source.
+pub fn Mapping.piece_room(self, field: NewField, reading: Reading) -> Room? {
+  reading.room(@old_fields[try @source_index(reading)].width, field.room.unit)
+}
+
 // Returns a part that goes past the end of its old field, if there is one.
 pub fn Mapping.stray_part(self) -> StrayPart? {
   for field in @new_fields {

@@ -58,8 +58,7 @@ pub fn show(edit state: App) {
 }
 
 fn sample_value(state: App, field: NewField) -> Text? {
-  :read(record) = try state.review.trial.outcomes.get(state.cursor.record) else return none
-  joined = joining.join(state.review.mapping, field, record.old_values) catch _ { return none }
+  joined = joining.join(state.review.mapping, field, try state.old_values()) catch _ { return none }
   joined.text
 }
 

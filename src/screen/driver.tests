@@ -43,6 +43,11 @@ pub fn Driver.press(edit self, keys: Str = "") -> Text {
   frame.text()
 }
 
+// The keys that add a piece on the pieces page, which reads the old field with this number.
+pub fn new_piece(old_field: Size, first: Str = "", last: Str = "", width: Str = "") -> Text {
+  "n{right.repeat(old_field)}\t{first}\t{last}\t{width}\r"
+}
+
 // Like `press`, but with each run of spaces as one, so that a test doesn't depend on column widths.
 pub fn Driver.words(edit self, keys: Str = "") -> Text {
   @press(keys).lines().map(line => line.words().list().join(" ")).join("\n")

@@ -76,7 +76,8 @@ test "a field's form keeps its pieces, unless another source is chosen" {
 // Returns what the screen shows under Fail, Lose and Merge.
 fn tallies(shown: Str, name: Str) -> List<Text> {
   row = shown.lines().first_where(line => line.starts_with("│{name} ")) else panic("it has no row")
-  row.replace("│", " ").words().list().last_items(3).map(word => word.replace("·", "0"))
+  cells = row.replace("│", " ").replace("┃", " ")
+  cells.words().list().last_items(3).map(word => word.replace("·", "0"))
 }
 
 test "a record that loses two things counts once under Lose, and under each of its problems" {
@@ -124,5 +125,6 @@ test "Fail, Lose and Merge each count the records that are listed, once" (
     }
   }
 
-  expect tallies(user.words(), name) == ["{failing.size}", "{losing.size}", "{merged.size}"]
+  expect tallies(user.words(down.repeat(at)), name)
+    == ["{failing.size}", "{losing.size}", "{merged.size}"]
 }

@@ -9,6 +9,7 @@ import ./codes_page
 import ./fields_page
 import ./form_dialog
 import ./layout_page
+import ./pieces_page
 import ./problems_page
 import ./records_page
 import ./styles
@@ -21,10 +22,10 @@ table Tab  | key: Char | title: Str   | page: Page {
 }
 
 table tab_of(page: Page) -> Tab {
-  :mapping or :chain or :codes => :mapping
-  :problems                    => :problems
-  :records                     => :records
-  :layout                      => :layout
+  :mapping or :pieces or :chain or :codes => :mapping
+  :problems                               => :problems
+  :records                                => :records
+  :layout                                 => :layout
 }
 
 // This runs again after every key, so change the state only inside a handler.
@@ -39,6 +40,7 @@ pub fn show(edit state: App, now: Moment) {
   tab_line(edit state)
   match state.cursor.page {
     :mapping => fields_page.show(edit state)
+    :pieces => pieces_page.show(edit state)
     :chain => chain_page.show(edit state)
     :codes => codes_page.show(edit state)
     :problems => problems_page.show(edit state)

@@ -1,0 +1,89 @@
+// One new field's pieces, with what each reads and gives in a sample record.
+import extra/term_ui as ui
+import ../app { App }
+import ../form { Slot }
+import ../joining
+import ../mapping { Mapping, NewField }
+import ../piece_forms
+import ../pieces { Piece, Reading }
+import ../room { without_padding }
+import ../values { Refused, Value }
+import ../wording { quoted }
+import ./list_keys
+import ./problems_page
+import ./styles
+
+pub fn show(edit state: App) {
+  plan = copy state.review.mapping
+  field = copy state.field()
+  old_values = copy state.old_values()
+  ui.panel("Pieces of {field.name} ({field.room})", height: :fill, () => {
+    record = "Record {state.cursor.record + 1}"
+    if old_values is some(values) {
+      result_line("{record}, joined: ", () => joining.join(plan, field, values))
+    } else {
+      ui.label("{record} has no value to try.", style: styles.muted)
+    }
+
+    state.cursor.piece = ui.list("pieces", field.pieces.size, state.cursor.piece, row => {
+      piece = field.pieces[row]
+      style = if piece.has_source() { styles.plain } else { styles.bad }
+      ui.text("{row + 1}. {piece.description()}{settings(plan, field, piece)}", style: style)
+      if piece is :reads(reading) and old_values is some(values) {
+        before = quoted(without_padding(joining.text_read(plan, reading, values)))
+        result_line("   {before} → ", () => joining.run_piece(plan, field, piece, values))
+      }
+    })
+  })
+
+  problems_page.field_panel(state.review, field)
+  keys(edit state, field.pieces)
+}
+
+// The width is left out where it's neither chosen nor used.
+fn settings(plan: Mapping, field: NewField, piece: Piece) -> Text {
+  :reads(reading) = piece else return ""
+  if reading.chain.is_empty() and reading.width is none { return "" }
+  room = plan.piece_room(field, reading).map(each => " ({each})") else ""
+  room + reading.chain.map(step => " › {step.description()}").join("")
+}
+
+fn result_line(start: Str, make: fn() -> Value fails Refused) {
+  value = make() catch refused {
+    return ui.text("{start}{refused.reason.text}", style: styles.bad)
+  }
+
+  if value.losses.is_empty() { return ui.text("{start}{quoted(value.text)}") }
+  losses = value.losses.map(loss => loss.text).join(", ")
+  ui.text("{start}{quoted(value.text)} {losses}", style: styles.lossy)
+}
+
+fn keys(edit state: App, pieces: [Piece]) {
+  at = state.cursor.piece
+  below = Slot.below(at, pieces.size)
+  if ui.is_pressed(:escape, help: "back") { state.cursor.page = :mapping }
+  if ui.is_pressed(:char('n'), help: "new") {
+    state.form = piece_forms.for_reading(state.review.mapping, below, Reading {})
+  }
+
+  if ui.is_pressed(:char('t'), help: "text") { state.form = piece_forms.for_fixed_text(below, "") }
+  if ui.is_pressed(:left) { state.select_record_by(-1) }
+  if ui.is_pressed(:right, help: "record") { state.select_record_by(1) }
+
+  piece = pieces.get(at) else return
+  if ui.is_pressed(:char('e'), help: "edit") {
+    state.form = match piece {
+      :reads(reading) => piece_forms.for_reading(state.review.mapping, :replace(at), reading)
+      :fixed(text) => piece_forms.for_fixed_text(:replace(at), text)
+    }
+  }
+
+  if list_keys.move_target(at, pieces.size) is some(target) {
+    state.revise_pieces((edit draft) => draft.swap(at, target))
+    state.cursor.piece = target
+  }
+
+  if ui.is_pressed(:char('d'), help: "delete") {
+    state.revise_pieces((edit draft) => { _ = draft.remove(at) })
+  }
+}
