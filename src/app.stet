@@ -18,6 +18,8 @@ pub data Cursor {
   page: Page = :mapping,
   field: Size = 0,
   piece: Size = 0,
+  // The piece whose steps the chain and codes pages show. If it's none, they show the field's own.
+  open_piece: Size? = none,
   step: Size = 0,
   code: Size = 0,
   problem: Size = 0,
@@ -109,9 +111,24 @@ fn App.put_piece(edit self, slot: Slot, piece: Piece) {
   @cursor.piece = slot.position()
 }
 
+pub fn App.open_chain(edit self, piece: Size?) {
+  (@cursor.page, @cursor.open_piece, @cursor.step) = (:chain, piece, 0)
+}
+
+pub fn App.chain(self) -> [Step] { @field().chain_of(@cursor.open_piece) }
+
+// Says whose steps are open.
+pub fn App.chain_name(self) -> Text {
+  if @cursor.open_piece is some(at) { "piece {at + 1} of {@field().name}" } else { @field().name }
+}
+
 pub fn App.revise_chain<E>(edit self, change: fn(edit List<Step>) fails E) {
-  field = @cursor.field
-  @revise((edit plan) => change(edit plan.new_fields[field].chain))
+  (field, piece) = (@cursor.field, @cursor.open_piece)
+  @revise((edit plan) => {
+    at = piece else return change(edit plan.new_fields[field].chain)
+    :reads(reading) = edit plan.new_fields[field].pieces[at] else panic("fixed text has no steps")
+    change(edit reading.chain)
+  })
 }
 
 pub fn App.put_step(edit self, slot: Slot, step: Step) {
@@ -121,10 +138,10 @@ pub fn App.put_step(edit self, slot: Slot, step: Step) {
 
 pub fn App.open_codes(edit self) {
   @cursor.page = :codes
-  @code_rows = Frozen.of(code_list.rows(@review, @field(), @cursor.step))
+  @code_rows = Frozen.of(code_list.rows(@review, @field(), @cursor.open_piece, @cursor.step))
 }
 
-pub fn App.code_table(self) -> read CodeTable { code_list.table_at(@field(), @cursor.step) }
+pub fn App.code_table(self) -> read CodeTable { code_list.table_at(@chain(), @cursor.step) }
 
 pub fn App.revise_codes<E>(edit self, change: fn(edit CodeTable) fails E) {
   var lookup = copy @code_table()

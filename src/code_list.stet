@@ -5,25 +5,30 @@ import ./joining
 import ./mapping { NewField }
 import ./review { Review }
 import ./room { without_padding }
-import ./steps
+import ./steps { Step }
 import ./wording { quoted }
 
 // A code with no replacement is in the samples, but not in the table.
 pub data CodeRow { code: Text, replacement: Text?, records: Int }
 
-pub fn table_at(field: NewField, step: Size) -> read CodeTable {
-  :replace(lookup) = field.chain[step] else panic("that step replaces codes")
+pub fn table_at(chain: [Step], step: Size) -> read CodeTable {
+  :replace(lookup) = chain[step] else panic("that step replaces codes")
   lookup
 }
 
-// Returns a row for each code that's in the table or gets as far as it, sorted by code.
-pub fn rows(review: Review, field: NewField, step: Size) -> List<CodeRow> {
-  lookup = table_at(field, step)
+// Returns a row for each code that's in the table or gets as far as it, sorted by code. The
+// table is among this piece's steps, or else the field's own.
+pub fn rows(review: Review, field: NewField, piece: Size?, step: Size) -> List<CodeRow> {
+  chain = field.chain_of(piece)
+  lookup = table_at(chain, step)
   var uses = Map.of(lookup.codes.keys(), code => (code, 0))
   for outcome in review.trial.outcomes {
     :read(record) = outcome else continue
-    joined = joining.join(review.mapping, field, record.old_values) catch _ { continue }
-    value = steps.run_chain(field.chain[..step], joined.text, field.room) catch _ { continue }
+    (text, room) = joining.chain_input(review.mapping, field, piece, record.old_values) catch _ {
+      continue
+    }
+
+    value = steps.run_chain(chain[..step], text, room) catch _ { continue }
     uses.increment(without_padding(value.text))
   }
 

@@ -16,8 +16,8 @@ pub data Input {
 // Where an item goes in its list.
 pub type Slot = insert(Size) | replace(Size)
 
-// What the answers are for. A piece or a step is the selected field's, and a code is the selected
-// step's.
+// What the answers are for. A piece is the selected field's, a step is the open chain's, and a code
+// is the selected step's.
 pub type Purpose =
   | title
   | new_field(Slot)

@@ -1,7 +1,7 @@
 // Reads a new field's pieces from a record's old values, and joins them.
 import ./mapping { Mapping, NewField }
 import ./pieces { Piece, Reading }
-import ./room { is_blank, without_padding }
+import ./room { Room, is_blank, without_padding }
 import ./steps
 import ./values { Refused, Value }
 
@@ -10,9 +10,7 @@ pub fn run_piece(plan: Mapping, field: NewField, piece: Piece, old_values: [Text
   match piece {
     :fixed(text) => Value { text }
     :reads(reading) => {
-      at = plan.source_index(reading) else fail Refused { reason: :no_source, at: "" }
-      text = read_whole_characters(reading, old_values[at])
-      room = reading.room(plan.old_fields[at].width, field.room.unit)
+      (text, room) = read_piece(plan, field, reading, old_values)
       made = steps.run_chain(reading.chain, text, room)
       if field.pieces.size == 1 { return made }
       Value { ..made, text: if is_blank(made.text) { "" } else { without_padding(made.text) } }
@@ -20,13 +18,15 @@ pub fn run_piece(plan: Mapping, field: NewField, piece: Piece, old_values: [Text
   }
 }
 
-pub fn read_whole_characters(reading: Reading, old_value: Str) -> Str {
-  text = reading.text_in(old_value)
-  if reading.part is some(part) and part.cuts_character(old_value) {
+// Returns the text that a piece's steps start from, and their room. Fails with a Refused.
+fn read_piece(plan: Mapping, field: NewField, reading: Reading, old_values: [Text]) -> (Str, Room) {
+  at = plan.source_index(reading) else fail Refused { reason: :no_source, at: "" }
+  text = reading.text_in(old_values[at])
+  if reading.part is some(part) and part.cuts_character(old_values[at]) {
     fail Refused { reason: :cuts_character, at: text }
   }
 
-  text
+  (text, reading.room(plan.old_fields[at].width, field.room.unit))
 }
 
 // Returns the value that the field's own steps start from. Fails with a Refused.
@@ -48,6 +48,19 @@ pub fn join(plan: Mapping, field: NewField, old_values: [Text]) -> Value {
   // Fixed text around nothing would be a value that nobody entered.
   if has_read and not has_seen { joined.text = "" }
   joined
+}
+
+// Returns the text and the room that `field.chain_of(piece)` works with. Fails with a Refused.
+pub fn chain_input(
+  plan: Mapping,
+  field: NewField,
+  piece: Size?,
+  old_values: [Text],
+) -> (Text, Room) {
+  at = piece else return (join(plan, field, old_values).text, field.room)
+  :reads(reading) = field.pieces[at] else panic("fixed text has no steps")
+  (text, room) = read_piece(plan, field, reading, old_values)
+  (text, room)
 }
 
 // Returns what each piece reads, without its padding. Fixed text reads nothing, and is left out.

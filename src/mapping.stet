@@ -65,6 +65,11 @@ pub fn NewField.reads(self, old_field: Str) -> Bool {
   @pieces.any(piece => piece.old_field() == old_field)
 }
 
+// The steps of the piece at this position, or else its own.
+pub fn NewField.chain_of(self, piece: Size?) -> [Step] {
+  if piece is some(at) { @pieces[at].chain() } else { @chain }
+}
+
 // Its pieces' steps, and then its own.
 pub fn NewField.all_steps(self) -> List<Step> { @pieces.flat_map(piece => piece.chain()) + @chain }
 

@@ -4,9 +4,9 @@ import ../app { App }
 import ../codes { CodeTable }
 import ../form { Slot }
 import ../joining
-import ../mapping { NewField }
+import ../room { Room }
 import ../step_forms
-import ../steps
+import ../steps { Step }
 import ../wording { quoted }
 import ./list_keys
 import ./problems_page
@@ -30,41 +30,60 @@ const columns = [
 ]
 
 pub fn show(edit state: App) {
-  field = copy state.field()
-  sample = sample_value(state, field)
-  source = if field.has_source() { field.source_description() } else { "no source" }
-  ui.panel("Steps from {source} to {field.name} ({field.room})", height: :fill, () => {
-    if sample is some(text) {
+  chain = copy state.chain()
+  sample = sample_input(state)
+  ui.panel(title(state), height: :fill, () => {
+    if sample is some((text, _)) {
       ui.label("Record {state.cursor.record + 1} has {quoted(text)}")
     } else {
       ui.label("Record {state.cursor.record + 1} has no value to try.", style: styles.muted)
     }
 
-    count = field.chain.size
-    state.cursor.step = ui.table_list("steps", columns, count, state.cursor.step, (row, column) => {
-      if column == 0 {
-        return ui.label("{row + 1}. {field.chain[row].description()} ")
-      }
-
-      if sample is some(text) { value_after(field, row, text) }
-    })
+    state.cursor.step = ui.table_list(
+      "steps",
+      columns,
+      chain.size,
+      state.cursor.step,
+      (row, column) => {
+        if column == 0 { return ui.label("{row + 1}. {chain[row].description()} ") }
+        if sample is some((text, room)) { value_after(chain, row, text, room) }
+      },
+    )
   })
 
-  problems_page.field_panel(state.review, field)
-  keys(edit state, field.chain.size)
+  problems_page.field_panel(state.review, state.field())
+  keys(edit state, chain.size)
   if state.is_adding_step {
-    step_menu(edit state, Slot.below(state.cursor.step, field.chain.size))
+    step_menu(edit state, Slot.below(state.cursor.step, chain.size))
   }
 }
 
-fn sample_value(state: App, field: NewField) -> Text? {
-  joined = joining.join(state.review.mapping, field, try state.old_values()) catch _ { return none }
-  joined.text
+fn title(state: App) -> Text {
+  field = state.field()
+  if state.cursor.open_piece is some(at) and field.pieces[at] is :reads(reading) {
+    room = state.review.mapping.piece_room(field, reading).map(each => " ({each})") else ""
+    return "Steps from {field.pieces[at].description()} to {state.chain_name()}{room}"
+  }
+
+  source = if field.has_source() { field.source_description() } else { "no source" }
+  "Steps from {source} to {field.name} ({field.room})"
 }
 
-fn value_after(field: NewField, step: Size, old_value: Str) {
-  before = steps.run_chain(field.chain[..step], old_value, field.room) catch _ { return }
-  value = steps.run_chain(field.chain[step..step + 1], before.text, field.room) catch refused {
+fn sample_input(state: App) -> (Text, Room)? {
+  old_values = try state.old_values()
+  joining.chain_input(
+    state.review.mapping,
+    state.field(),
+    state.cursor.open_piece,
+    old_values,
+  ) catch _ {
+    none
+  }
+}
+
+fn value_after(chain: [Step], step: Size, old_value: Str, room: Room) {
+  before = steps.run_chain(chain[..step], old_value, room) catch _ { return }
+  value = steps.run_chain(chain[step..step + 1], before.text, room) catch refused {
     return ui.label(refused.reason.text, style: styles.bad)
   }
 
@@ -73,13 +92,16 @@ fn value_after(field: NewField, step: Size, old_value: Str) {
 }
 
 fn keys(edit state: App, count: Size) {
-  if ui.is_pressed(:escape, help: "back") { state.cursor.page = :mapping }
+  if ui.is_pressed(:escape, help: "back") {
+    state.cursor.page = if state.cursor.open_piece is none { :mapping } else { :pieces }
+  }
+
   if ui.is_pressed(:char('n'), help: "new") { state.is_adding_step = true }
   if ui.is_pressed(:left) { state.select_record_by(-1) }
   if ui.is_pressed(:right, help: "record") { state.select_record_by(1) }
 
   at = state.cursor.step
-  step = copy state.field().chain.get(at) else return
+  step = copy state.chain().get(at) else return
   if step is :date(rule) and ui.is_pressed(:enter, help: "edit") {
     state.form = step_forms.for_date(:replace(at), rule)
   }

@@ -16,7 +16,7 @@ pub fn show(edit state: App) {
   rows = copy state.code_rows
   default = copy state.code_table().default
   policy = if default is some(text) { "become {quoted(text)}" } else { "are rejected" }
-  ui.panel("Codes for {state.field().name}: unknown ones {policy}", height: :fill, () => {
+  ui.panel("Codes for {state.chain_name()}: unknown ones {policy}", height: :fill, () => {
     state.cursor.code = ui.table_list(
       "codes",
       columns,

@@ -45,7 +45,7 @@ pub fn show(edit state: App) {
 }
 
 fn field_keys(edit state: App, at: Size) {
-  if ui.is_pressed(:enter, help: "steps") { (state.cursor.page, state.cursor.step) = (:chain, 0) }
+  if ui.is_pressed(:enter, help: "steps") { state.open_chain(none) }
   if ui.is_pressed(:char('p'), help: "pieces") {
     (state.cursor.page, state.cursor.piece) = (:pieces, 0)
   }

@@ -71,6 +71,7 @@ fn keys(edit state: App, pieces: [Piece]) {
   if ui.is_pressed(:right, help: "record") { state.select_record_by(1) }
 
   piece = pieces.get(at) else return
+  if piece is :reads(_) and ui.is_pressed(:enter, help: "steps") { state.open_chain(at) }
   if ui.is_pressed(:char('e'), help: "edit") {
     state.form = match piece {
       :reads(reading) => piece_forms.for_reading(state.review.mapping, :replace(at), reading)

@@ -87,3 +87,44 @@ test "a piece whose old field was deleted keeps its part, and can be given anoth
   expect user.words(down + "e" + right + "\r").contains("Last position has to be")
   expect user.words(right + right + "\r").contains("2. NOM 2–10")
 }
+
+test "a piece has its own steps, which work to its own width" {
+  var user = open(:branches)
+  shown = user.words("p\rnp" + left.repeat(12))
+  expect shown.contains("Steps from AGENCE to piece 1 of branch_id (4 bytes)")
+  expect shown.contains(`Record 15 has " 417"`) and shown.contains(`1. pad with zeros "0417"`)
+  _ = user.press("nzKncd")
+  expect user.state.field().pieces[0].chain() == [:strip_zeros, :pad_zeros]
+  expect user.state.field().chain == [:trim, :pad_zeros]
+
+  expect user.words(escape).contains("1. AGENCE (4 bytes) › strip zeros › pad with zeros")
+  expect user.words("e\t\t\t5\r").contains(`" 417" → "00417"`)
+  expect user.words("uu").contains("Steps from AGENCE to piece 1 of branch_id (4 bytes)")
+  expect user.words("1\r").contains("Steps from AGENCE to branch_id (5 bytes)")
+}
+
+test "a piece's table lists the codes that reach it, and has its own default" {
+  var user = with_phone()
+  _ = user.press(new_piece(1, "1", "1"))
+  shown = user.words("\rnr")
+  expect shown.contains("Codes for piece 2 of phone: unknown ones are rejected")
+  expect shown.contains(`"0" unknown 24`) and shown.contains(`"9" unknown 1`)
+  expect user.words("\r \r").contains("19 converted (+19)")
+  expect user.words("f" + right + "\t \r").contains("1 record: given the default")
+  _ = user.press(escape)
+  expect user.words(escape).contains(`2. REGION 1–1 (1 bytes) › 1 code, default ""`)
+  expect user.state.field().chain == [:trim]
+}
+
+test "two shortened pieces count once for their record" {
+  var user = open(:branches)
+  _ = user.press(down + down + "pe\t\t\t10\r\rns")
+  _ = user.press(escape)
+  _ = user.press("t / \r" + new_piece(4, width: "10") + "\rns")
+  shown = user.words(escape)
+  expect shown.contains(`Record 1, joined: "Casablanca / الدار" shortened`)
+  expect shown.contains(`"Casablanca Maârif" → "Casablanca" shortened`)
+  expect shown.contains(`"الدار البيضاء المعاريف" → "الدار" shortened`)
+  expect user.state.review.counts().shortened == 29
+  expect user.words(escape).contains(`name 24 bytes NOM + " / " + NOM_AR trim › shorten · 24`)
+}

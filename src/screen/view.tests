@@ -64,7 +64,7 @@ test "a name with nothing to see can't approve" {
 
 test "any edit withdraws the approval, and undoing it brings that back" {
   var user = approved_branches()
-  shown = user.words(each("J", "\rnt", "\r\rd", "4ex\r", "ptx\r", "pd", "pe\t1\t1\r"))
+  shown = user.words(each("J", "\rnt", "\r\rd", "4ex\r", "ptx\r", "pd", "p\rnt", "pe\t1\t1\r"))
   expect shown.contains("That change withdrew the approval.") and not shown.contains("Approved by")
   expect user.words("u").contains("Approved by Salma")
 }
