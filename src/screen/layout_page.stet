@@ -3,7 +3,7 @@ import extra/term_ui as ui
 import ../app { App }
 import ../field_forms
 import ../form { Slot }
-import ../mapping { Mapping }
+import ../mapping { Mapping, OldField }
 import ../wording { quoted }
 import ./list_keys
 import ./styles
@@ -24,6 +24,8 @@ pub fn show(edit state: App) {
     state.cursor.old_field = ui.table_list("layout", columns, count, selected, (row, column) => {
       cell(plan, sample else "", row, column)
     })
+
+    if plan.old_fields.get(state.cursor.old_field) is some(field) { uses_line(plan, field) }
   })
 
   keys(edit state, plan, state.cursor.old_field)
@@ -36,6 +38,16 @@ fn length_line(plan: Mapping, record: Size, sample: Str?) {
   ui.label("{expected}, and record {record + 1} has {line.char_count()}.", style: style)
 }
 
+// The table's column has room for only a name or two.
+fn uses_line(plan: Mapping, field: OldField) {
+  users = users_of(plan, field)
+  if not users.is_empty() { ui.text("{field.name} goes to {users.join(", ")}.") }
+}
+
+fn users_of(plan: Mapping, field: OldField) -> List<Text> {
+  plan.new_fields.filter(each => each.reads(field.name)).map(each => copy each.name)
+}
+
 // The record is cut up even if it's the wrong length, which helps while a layout is being entered.
 fn cell(plan: Mapping, line: Str, row: Size, column: Size) {
   field = plan.old_fields[row]
@@ -44,9 +56,9 @@ fn cell(plan: Mapping, line: Str, row: Size, column: Size) {
     0 => ui.label(if field.is_key { "{field.name} (key)" } else { field.name })
     1 => ui.label("{start + 1}–{start + field.width}")
     2 => {
-      users = plan.new_fields.filter(each => each.reads(field.name))
+      users = users_of(plan, field)
       if users.is_empty() { return ui.label("nowhere", style: styles.lossy) }
-      ui.label(users.map(each => each.name).join(", "))
+      ui.label(users.join(", "))
     }
     else => ui.label(quoted(line[line.first_chars(start).size..].first_chars(field.width)))
   }

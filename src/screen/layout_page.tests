@@ -1,5 +1,5 @@
 import ../examples { part_of }
-import ./driver { down, erase, left, open, right }
+import ./driver { down, erase, left, new_piece, open, right }
 
 test "each old field shows its place, its use and its value" {
   var user = open(:branches)
@@ -7,6 +7,19 @@ test "each old field shows its place, its use and its value" {
   expect shown.contains(`AGENCE (key) 3–6 branch_id "0101"`)
   expect shown.contains(`TELEX 80–84 nowhere "21001"`)
   expect user.words(left).contains("84 characters, and record 26 has 12.")
+}
+
+test "an old field shows every new field that it goes to, each once" {
+  var user = open(:branches)
+  _ = user.press("p" + new_piece(1) + new_piece(1, "1", "1"))
+  _ = user.press("1" + down.repeat(4) + "p" + new_piece(1, "2", "2"))
+  expect user.words("4").contains("REGION goes to branch_id, region, opened_on.")
+}
+
+test "pieces follow an old field that's moved" {
+  var user = open(:branches)
+  _ = user.press("p" + new_piece(1, "2", "2"))
+  expect user.words("4J1p").contains(`2. REGION 2–2`) and user.words().contains(`joined: "06011"`)
 }
 
 test "a renamed field is still the source of what it fed" {
