@@ -2,9 +2,11 @@
 // most terminals, shows Arabic properly beside French.
 import markup
 import ./codes { CodeTable }
-import ./mapping { Mapping }
+import ./mapping { Mapping, NewField }
+import ./pieces { Part }
 import ./problems { Example, Problem }
 import ./review { Approval, Review }
+import ./steps { Step }
 import ./wording { quoted, record_numbers, visible }
 
 const style: Html = embed "report_style.html"
@@ -33,7 +35,7 @@ pub fn page(review: Review, approval: Approval) -> Html {
   claim shows(result, old_fields(review.mapping)) and shows(result, new_fields(review.mapping))
   claim every section in code_tables(review.mapping) { shows(result, section) }
   claim every field in review.mapping.new_fields {
-    every step in field.chain {
+    every step in field.all_steps() {
       if step is :replace(lookup) { shows(result, code_table(lookup)) }
     }
   }
@@ -46,6 +48,7 @@ pub fn page(review: Review, approval: Approval) -> Html {
     "\n<h2>New fields</h2>\n",
     new_fields(plan),
     "\n",
+    joined(piece_tables(plan)),
     joined(code_tables(plan)),
     "\n<h2>Remaining problems: {review.problems.size}</h2>\n",
     joined(review.problems.map(problem => problem_section(problem))),
@@ -114,15 +117,70 @@ fn new_fields(plan: Mapping) -> Html {
     "{field.room}",
     field.role.name,
     field.source_description(),
-    field.chain.map(step => step.description()).join(" › "),
+    steps_text(field.chain),
   ])
 
   grid(["Name", "Room", "Role", "Source", "Steps"], rows)
 }
 
+fn steps_text(chain: [Step]) -> Text { chain.map(step => step.description()).join(" › ") }
+
+const joining_rules: Html = """
+  <h3>How pieces are joined</h3>
+  <ol>
+  <li>A piece is fixed text, or reads an old field. Its positions count Unicode code points from 1
+  within that field, and include both ends. A part that begins or ends between a letter and its
+  marks is refused.</li>
+  <li>Each piece that reads goes through its own steps. Only its own padding and shortening use its
+  width. The first piece that's refused refuses the field, and so rejects the record.</li>
+  <li>A lone piece is passed on as it is. Among several, one that reads loses the spaces at its end,
+  and adds nothing if it ends up blank. A blank has only white space, control characters and
+  characters that Unicode says to ignore.</li>
+  <li>The pieces are joined in order, with nothing between them. Fixed text is kept exactly as it is
+  between its quotes. But if there are several pieces, and some read, and all of those end up blank,
+  the joined value is empty, fixed text and all.</li>
+  <li>The new field's own steps, room and role then apply to the joined value.</li>
+  </ol>
+
+  """
+
+// The table of new fields already says all that there is to say of a plain source.
+fn piece_tables(plan: Mapping) -> List<Html> {
+  var sections = List<Html>()
+  for field in plan.new_fields {
+    if field.plain_source() is not none { continue }
+    if sections.is_empty() { sections.push(joining_rules) }
+    sections.push(piece_table(plan, field))
+  }
+
+  sections
+}
+
+fn piece_table(plan: Mapping, field: NewField) -> Html {
+  heading: Html = "<h3>Pieces of {field.name}</h3>\n"
+  rows = List.filled_by(field.pieces.size, at => piece_cells(plan, field, at))
+  joined([heading, grid(["Piece", "Source", "Positions", "Width", "Steps"], rows)])
+}
+
+fn piece_cells(plan: Mapping, field: NewField, at: Size) -> List<Text> {
+  match field.pieces[at] {
+    :fixed(text) => ["{at + 1}", "fixed text {quoted(text)}", "", "", ""]
+    :reads(reading) => {
+      source = plan.old_fields[plan.source_index(reading) else panic("it's approved")]
+      [
+        "{at + 1}",
+        source.name,
+        "{reading.part else Part { first: 1, last: source.width }}",
+        "{reading.room(source.width, field.room.unit)}",
+        steps_text(reading.chain),
+      ]
+    }
+  }
+}
+
 fn code_tables(plan: Mapping) -> List<Html> {
   claim every field in plan.new_fields {
-    every step in field.chain {
+    every step in field.all_steps() {
       if step is :replace(lookup) {
         any section in result { shows(section, code_table(lookup)) }
       }
@@ -131,11 +189,28 @@ fn code_tables(plan: Mapping) -> List<Html> {
 
   var sections = List<Html>()
   for field in plan.new_fields {
-    for index, step in field.chain {
-      :replace(lookup) = step else continue
-      heading: Html = "<h3>Codes for {field.name}, step {index + 1}</h3>\n"
-      sections.push(joined([heading, code_table(lookup)]))
+    for at, piece in field.pieces {
+      sections.append(chain_tables("{field.name}, piece {at + 1}", piece.chain()))
     }
+
+    sections.append(chain_tables(field.name, field.chain))
+  }
+
+  sections
+}
+
+fn chain_tables(owner: Str, chain: [Step]) -> List<Html> {
+  claim every step in chain {
+    if step is :replace(lookup) {
+      any section in result { shows(section, code_table(lookup)) }
+    }
+  }
+
+  var sections = List<Html>()
+  for index, step in chain {
+    :replace(lookup) = step else continue
+    heading: Html = "<h3>Codes for {owner}, step {index + 1}</h3>\n"
+    sections.push(joined([heading, code_table(lookup)]))
   }
 
   sections

@@ -1,4 +1,4 @@
-import ./examples { review_of, towns }
+import ./examples { part_of, review_of, towns, with_steps }
 import ./mapping { OldField }
 
 fn exported(plan: Mapping, lines: [Str]) -> Text {
@@ -30,6 +30,26 @@ test "it has the whole mapping, its codes and its default" {
   expect html.contains("name: given the default")
     and html.contains(row([`"Safi"`, `"OTHER"`, "#2"]))
   expect html.contains(row([`"3"`, "has 1 character, not 11", "#3"]))
+}
+
+test "it has every piece, with its positions, width, steps, codes and default" {
+  var plan = towns()
+  lookup = CodeTable { codes: Map.of_pairs([("1", "X")]), default: "Y" }
+  plan.new_fields[1].room.unit = :chars
+  plan.new_fields[1].pieces = [
+    part_of("NAME", 2, 3),
+    :fixed(" <\u{a0}"),
+    with_steps("CODE", [:strip_zeros, :replace(lookup)], 7),
+  ]
+  plan.new_fields[1].chain = [:shorten]
+  html = plain(exported(plan, ["001Rabat   "]))
+  expect html.contains("How pieces are joined") and html.count("<h3>Pieces of") == 1
+  expect html.contains(row(["1", "NAME", "2–3", "2 chars", ""]))
+  expect html.contains(row(["2", `fixed text " &lt;‹U+00A0›"`, "", "", ""]))
+  expect html.contains(row(["3", "CODE", "1–3", "7 chars", `strip zeros › 1 code, default "Y"`]))
+  expect html.contains("Codes for name, piece 3, step 2") and html.contains(row([`"1"`, `"X"`]))
+  expect html.contains(row(["any other", `"Y", by default`]))
+  expect html.contains("NAME 4–8: not carried over") and html.contains(row([`"at"`, "", "#1"]))
 }
 
 test "a rare problem isn't crowded out by a common one" {
