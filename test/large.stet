@@ -26,6 +26,9 @@ fn main() {
   user.press("", "90,000 converted  10,000 rejected  200,000 shortened  100,000")
   user.press(down + "e" + up + left + "\r", "Ready to approve")
   user.press("\r\r" + down.repeat(9) + "\rGON\r", "100,000 converted")
+
+  // The phone becomes "+212" and TEL 2–10, which is padded as a piece.
+  user.press("1\x1b[Fe\t\t\x1513\rpe\t2\t10\r\rnp1pt+212\rK", `joined: "+212500000000"`)
   user.press("2" + down, "Examples")
   user.press("3\x1b[F", "Record 100000")
   user.press("aSalma\rx", "Exported")
@@ -34,7 +37,12 @@ fn main() {
   user.press("", "100,001 records")
   user.quit()
 
-  if not io.read_text("work/agreed-mapping.html").contains("Agence n° 10-9999 du Boulevard") {
+  page = io.read_text("work/agreed-mapping.html")
+  if not page.contains("Agence n° 10-9999 du Boulevard") {
     panic("the export leaves out the last record's name")
+  }
+
+  if not page.contains("TEL 1–1: not carried over</h3>\n<p>In 100,000 records") {
+    panic("the export leaves out the digit that no piece reads")
   }
 }

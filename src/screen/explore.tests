@@ -1,4 +1,5 @@
 // Presses whatever keys the screen listens for, and checks the rules after each.
+import ../mapping { NewField }
 import ../records { Outcome }
 import ../review { Review }
 import ../starters { Starter }
@@ -42,9 +43,7 @@ fn check_record(review: Review, at: Size, outcome: Outcome) -> Bool {
       :refused(refused) => expect listed.has((:new_field(field.name), :refused(refused.reason)))
       :filled(value) => for loss in value.losses {
         expect listed.has((:new_field(field.name), :lost(loss)))
-        has_default =
-          field.chain.any(step => step is :replace(lookup) and lookup.default is not none)
-        expect loss is not :defaulted or has_default
+        expect loss is not :defaulted or has_default(field)
       }
     }
   }
@@ -64,12 +63,18 @@ table Phrase   | keys: Str {
   add_region   | "1\x1b[H\x1b[Be\t\t\t\t\x1b[D\r"
   new_table    | "1\x1b[H\rnr"
   default_form | "f"
+  add_part     | "1pn\x1b[C\t2\t2\r"
+  add_text     | "1pt-\r"
+  piece_table  | "1p\rnr"
 }
 
-fn has_default(review: Review) -> Bool {
-  review.mapping.new_fields.any(
-    field => field.chain.any(step => step is :replace(lookup) and lookup.default is not none)
-  )
+fn has_default(field: NewField) -> Bool {
+  var chain = copy field.chain
+  for piece in field.pieces {
+    if piece is :reads(reading) { chain.extend(reading.chain) }
+  }
+
+  chain.any(step => step is :replace(lookup) and lookup.default is not none)
 }
 
 type Action = listened_for(u8) | typed(Phrase)
@@ -101,7 +106,8 @@ test "the rules hold whatever is pressed, and undo leads back to the start" (
 
     _ = user.press()
     check_rules(user.state.review)
-    expect may_have_chosen or not has_default(user.state.review)
+    expect may_have_chosen or not user.state.review.mapping.new_fields.any(has_default)
+    expect user.state.review.mapping.stray_part() is none
   }
 
   while not user.state.earlier.is_empty() { user.state.undo() }
