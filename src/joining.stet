@@ -63,20 +63,19 @@ pub fn chain_input(
   (text, room)
 }
 
-// Returns what each piece reads, without its padding. Fixed text reads nothing, and is left out.
-pub fn texts_read(plan: Mapping, field: NewField, old_values: [Text]) -> List<Str> {
-  field.pieces.filter_map(piece => {
-    :reads(reading) = piece else return none
-    without_padding(text_read(plan, reading, old_values))
-  })
-}
-
-// A piece that has no source reads as a blank.
+// Returns what the piece reads, without its padding. One that has no source reads as a blank.
 pub fn text_read(plan: Mapping, reading: Reading, old_values: [Text]) -> Str {
-  if plan.source_index(reading) is some(at) { reading.text_in(old_values[at]) } else { "" }
+  at = plan.source_index(reading) else return ""
+  without_padding(reading.text_in(old_values[at]))
 }
 
-// What an example shows as the field's old value.
+// What an example shows as the field's old value. Fixed text reads nothing, so it's left out.
 pub fn old_value(plan: Mapping, field: NewField, old_values: [Text]) -> Text {
-  texts_read(plan, field, old_values).join("|")
+  if field.pieces is [:reads(lone)] { return text_read(plan, lone, old_values) }
+  field.pieces
+    .filter_map(piece => {
+      :reads(reading) = piece else return none
+      text_read(plan, reading, old_values)
+    })
+    .join("|")
 }

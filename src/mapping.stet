@@ -54,7 +54,7 @@ pub NewField is StandIn {
 
 // Returns the old field's name, if the source is just all of that field, as it is.
 pub fn NewField.plain_source(self) -> Text? {
-  if @pieces is [lone] and lone == Piece.plain(lone.old_field()) { lone.old_field() } else { none }
+  if @pieces is [:reads(lone)] and lone.is_plain() { lone.old_field } else { none }
 }
 
 pub fn NewField.has_source(self) -> Bool {

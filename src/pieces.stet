@@ -41,6 +41,8 @@ pub fn Reading.room(self, old_width: Width, unit: Unit) -> Room {
   Room { width: @width else length, unit }
 }
 
+pub fn Reading.is_plain(self) -> Bool { @part is none and @width is none and @chain.is_empty() }
+
 pub fn Reading.text_in(self, old_value: Str) -> Str {
   if @part is some(part) { part.text_in(old_value) } else { old_value }
 }

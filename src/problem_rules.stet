@@ -65,13 +65,9 @@ pub spec fn lists_repeats(found: [Problem], plan: Mapping, outcomes: [Outcome]) 
   }
 }
 
-// What each of the field's pieces reads in a record, without its padding.
-pub spec fn old_texts(outcome: Outcome, plan: Mapping, field: NewField) -> [Str] {
-  if outcome is :read(record) { joining.texts_read(plan, field, record.old_values) } else { [] }
-}
-
-pub spec fn old_text(outcome: Outcome, plan: Mapping, field: NewField) -> [u8] {
-  old_texts(outcome, plan, field).join("|")
+// What each of the field's pieces reads in a record, without its padding, and with | between.
+pub spec fn old_text(outcome: Outcome, plan: Mapping, field: NewField) -> Text {
+  if outcome is :read(record) { joining.old_value(plan, field, record.old_values) } else { "" }
 }
 
 pub spec fn new_text(outcome: Outcome, index: Int) -> Text? {
@@ -100,8 +96,14 @@ spec fn are_different(a: Str, b: Str) -> Bool {
 pub spec fn are_merged(a: Outcome, b: Outcome, index: Int, plan: Mapping, field: NewField) -> Bool {
   new_text(a, index) is not none
     and new_text(a, index) == new_text(b, index)
-    and any at, mine in old_texts(a, plan, field) {
-      old_texts(b, plan, field).get(at) is some(theirs) and are_different(mine, theirs)
+    and a is :read(mine)
+    and b is :read(theirs)
+    and any piece in field.pieces {
+      piece is :reads(reading)
+        and are_different(
+          joining.text_read(plan, reading, mine.old_values),
+          joining.text_read(plan, reading, theirs.old_values),
+        )
     }
 }
 

@@ -4,7 +4,7 @@ import ./joining
 import ./key_rules
 import ./mapping { Mapping, NewField, OldField }
 import ./pieces { Part }
-import ./problem_rules { befell, lists, new_text, old_text, old_texts }
+import ./problem_rules { befell, lists, new_text, old_text }
 import ./records { Cell, Key, Misfit, Outcome }
 import ./room { is_blank, without_padding }
 import ./trial { Trial }
@@ -231,21 +231,28 @@ fn gist_of(value: Str) -> Str? {
   if is_blank(value) { none } else { unicode.trim(value) }
 }
 
-fn gists_of(values: [Str]) -> List<Str?> { values.map(value => gist_of(value)) }
+// The pieces are compared one by one, since a value can have a | of its own.
+fn reads_the_same(plan: Mapping, field: NewField, a: [Text], b: [Text]) -> Bool {
+  field.pieces.all(piece => {
+    :reads(reading) = piece else return true
+    (mine, theirs) = (joining.text_read(plan, reading, a), joining.text_read(plan, reading, b))
+    mine == theirs or gist_of(mine) == gist_of(theirs)
+  })
+}
 
 fn add_field_problems(edit found: List<Problem>, plan: Mapping, index: Size, outcomes: [Outcome]) {
   claim (old found).is_prefix_of(found)
   claim problem_rules.lists_field(found, plan, index, outcomes)
 
   field = plan.new_fields[index]
-  var by_kind = Map<Kind, Changes>(), first_gists = Map<Str, List<Str?>>(), merged = Set<Str>()
+  var by_kind = Map<Kind, Changes>(), first_records = Map<Str, [Text]>(), merged = Set<Str>()
   for at, outcome in outcomes {
     invariant are_noted(by_kind, outcomes, at, index, plan, field)
     invariant every i in 0..at {
       if new_text(outcomes[i], index) is some(text) {
-        first_gists.has(text)
-          and (merged.has(text)
-            or first_gists.get(text) == gists_of(old_texts(outcomes[i], plan, field)))
+        first_records.get(text) is some(first)
+          and outcomes[i] is :read(record)
+          and (merged.has(text) or reads_the_same(plan, field, first, record.old_values))
       }
     }
 
@@ -267,13 +274,13 @@ fn add_field_problems(edit found: List<Problem>, plan: Mapping, index: Size, out
           note(edit by_kind, :lost(loss), Change { before, after: value.text }, at)
         }
 
-        // The pieces are compared one by one, since a value can have a | of its own.
-        gists = gists_of(joining.texts_read(plan, field, record.old_values))
-        if first_gists.get_or_insert(value.text, gists) != gists { merged.add(value.text) }
+        first = first_records.get_or_insert(value.text, record.old_values)
+        if not reads_the_same(plan, field, first, record.old_values) { merged.add(value.text) }
       }
     }
   }
 
+  if merged.is_empty() { return add_each(edit found, :new_field(field.name), by_kind) }
   for at, outcome in outcomes {
     invariant are_noted(by_kind, outcomes, outcomes.size, index, plan, field)
     invariant every i in 0..at {

@@ -140,6 +140,11 @@ proof fn char_count_join(a: [u8], b: [u8]) {
 }
 
 pub fn make_cell(mapping: Mapping, field: NewField, old_values: [Text]) -> Cell {
+  // Most sources are plain, and this saves copying their values.
+  if field.pieces is [:reads(lone)] and lone.is_plain() and mapping.source_index(lone) is some(at) {
+    return fill(field, old_values[at])
+  }
+
   joined = joining.join(mapping, field, old_values) catch refused { return :refused(refused) }
   var cell = fill(field, joined.text)
   if edit cell is :filled(value) {

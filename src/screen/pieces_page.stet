@@ -6,7 +6,6 @@ import ../joining
 import ../mapping { Mapping, NewField }
 import ../piece_forms
 import ../pieces { Piece, Reading }
-import ../room { without_padding }
 import ../values { Refused, Value }
 import ../wording { quoted }
 import ./list_keys
@@ -30,7 +29,7 @@ pub fn show(edit state: App) {
       style = if piece.has_source() { styles.plain } else { styles.bad }
       ui.text("{row + 1}. {piece.description()}{settings(plan, field, piece)}", style: style)
       if piece is :reads(reading) and old_values is some(values) {
-        before = quoted(without_padding(joining.text_read(plan, reading, values)))
+        before = quoted(joining.text_read(plan, reading, values))
         result_line("   {before} → ", () => joining.run_piece(plan, field, piece, values))
       }
     })
