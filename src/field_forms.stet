@@ -1,6 +1,7 @@
 // The forms that describe the mapping and its fields.
 import ./form { Form, Input, Invalid, Slot }
 import ./mapping { Mapping, NewField, OldField, Role }
+import ./piece_rules { are_parts_inside }
 import ./pieces { Piece }
 import ./room { Room, Unit, max_width }
 
@@ -89,6 +90,8 @@ pub fn for_old_field(plan: Mapping, slot: Slot) -> Form {
 }
 
 pub fn put_old_field(edit plan: Mapping, slot: Slot, inputs: [Input]) {
+  claim if succeeds { are_parts_inside(plan) }
+
   [name, width, is_key] = inputs else panic("those are the form's inputs")
   field = OldField {
     name: free_name(name, plan.old_fields.map(each => each.name), slot),

@@ -6,6 +6,7 @@ import json { Json }
 import ./codes { are_matchable }
 import ./keys
 import ./mapping { Mapping }
+import ./piece_rules { are_parts_inside }
 import ./report
 import ./review { Approval, Document, Review }
 import ./starters { Starter }
@@ -43,6 +44,8 @@ pub fn read_document(folder: Path) -> (Document, KnownVersions) {
       }
     }
   }
+
+  claim if succeeds { are_parts_inside(result.0.mapping) }
 
   bytes = io.read("{folder}/mapping.json") catch e {
     if e.reason is :missing {

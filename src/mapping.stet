@@ -1,5 +1,6 @@
 // The old layout, the new layout, and where each new field gets its value.
 import json { Json }
+import ./piece_rules { are_parts_inside, is_read_at, is_saved_as }
 import ./pieces { Part, Piece, Reading }
 import ./room { Room, Width }
 import ./steps { Step }
@@ -71,7 +72,27 @@ pub fn NewField.chain_of(self, piece: Size?) -> [Step] {
 }
 
 // Its pieces' steps, and then its own.
-pub fn NewField.all_steps(self) -> List<Step> { @pieces.flat_map(piece => piece.chain()) + @chain }
+pub fn NewField.all_steps(self) -> List<Step> {
+  claim every step in @chain {
+    any each in result { identical(each, step) }
+  }
+
+  claim every piece in @pieces {
+    if piece is :reads(reading) {
+      every step in reading.chain {
+        any each in result { identical(each, step) }
+      }
+    }
+  }
+
+  claim every each in result {
+    (any step in @chain { identical(each, step) }) or any piece in @pieces {
+      any step in piece.chain() { identical(each, step) }
+    }
+  }
+
+  @pieces.flat_map(piece => piece.chain()) + @chain
+}
 
 pub fn NewField.source_description(self) -> Text {
   if @pieces.is_empty() { "none" } else { @pieces.map(piece => piece.description()).join(" + ") }
@@ -83,6 +104,19 @@ pub data Mapping { title: Text, old_fields: List<OldField> = [], new_fields: Lis
     has_sources(old_fields, new_fields), "a source isn't one of the old fields"
 
 pub Mapping is Json
+
+// This has the same JSON as its Mapping. The fingerprint uses it because the library proves nothing
+// about the JSON of a stand-in that holds a Map.
+pub data SavedMapping { title: Text, old_fields: List<OldField>, new_fields: List<SavedField> }
+
+pub SavedMapping is Json
+
+pub fn Mapping.saved(self) -> SavedMapping {
+  claim is_saved_as(self, result)
+
+  new_fields = @new_fields.map(field => field.stand_in())
+  SavedMapping { title: @title, old_fields: @old_fields, new_fields }
+}
 
 fn are_distinct(names: [Text]) -> Bool { Set.of(names).size == names.size }
 
@@ -107,6 +141,8 @@ pub fn Mapping.piece_room(self, field: NewField, reading: Reading) -> Room? {
 
 // Returns a part that goes past the end of its old field, if there is one.
 pub fn Mapping.stray_part(self) -> StrayPart? {
+  claim (result is none) == are_parts_inside(self)
+
   for field in @new_fields {
     for piece in field.pieces {
       if piece is :reads(reading)
@@ -129,8 +165,22 @@ pub fn StrayPart.explanation(self) -> Text {
 
 // Returns each unbroken stretch of the old field that no new field reads, in order.
 pub fn Mapping.unread_parts(self, field: OldField) -> List<Part> {
+  claim every position in 1..field.width + 1 {
+    is_read_at(self, field.name, position)
+      != any part in result { part.first <= position <= part.last }
+  }
+
+  claim every part in result { part.last <= field.width }
+  claim every i in 1..result.size { result[i - 1].last + 1 < result[i].first }
+
   var parts = List<Part>()
-  for position in 1..=field.width {
+  for position in 1..field.width + 1 {
+    invariant every part in parts { part.last < position }
+    invariant every i in 1..parts.size { parts[i - 1].last + 1 < parts[i].first }
+    invariant every done in 1..position {
+      is_read_at(self, field.name, done) != any part in parts { part.first <= done <= part.last }
+    }
+
     if @is_read(field.name, position) { continue }
     if edit parts.last() is some(part) and part.last == position - 1 {
       part.last = position
@@ -143,6 +193,8 @@ pub fn Mapping.unread_parts(self, field: OldField) -> List<Part> {
 }
 
 fn Mapping.is_read(self, old_field: Str, position: Int) -> Bool {
+  claim result == is_read_at(self, old_field, position)
+
   @new_fields.any(field => field.pieces.any(piece => {
     piece is :reads(reading) and reading.old_field == old_field and reading.covers(position)
   }))

@@ -13,7 +13,18 @@ pub Part is Shown {
 }
 
 pub fn Part.text_in(self, old_value: Str) -> Str {
-  old_value.first_chars(@last)[old_value.first_chars(@first - 1).size..]
+  claim if @last <= old_value.char_count() {
+    utf8_chars(result) == utf8_chars(old_value)[@first - 1..@last]
+  }
+
+  through = old_value.first_chars(@last)
+  start = through.first_chars(@first - 1).size
+  proof utf8_chars_cut(old_value, through.size)
+  proof utf8_chars_cut(through, start)
+  proof utf8_chars_size(old_value)
+  proof utf8_chars_size(through)
+  proof utf8_chars_size(through[..start])
+  through[start..]
 }
 
 pub fn Part.cuts_character(self, old_value: Str) -> Bool {

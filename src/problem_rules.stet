@@ -1,11 +1,15 @@
 // What it means for a list of problems to leave nothing out. Only proofs are here.
 import unicode
+import ./blank_rules { can_be_seen }
 import ./joining
 import ./key_rules { old_key_places }
-import ./mapping { Mapping, NewField }
+import ./mapping { Mapping, NewField, OldField }
+import ./piece_rules { is_read_at }
+import ./pieces { Part }
 import ./problems { Example, Kind, Problem, Subject }
 import ./records { Outcome, Record }
-import ./room { is_blank, without_padding }
+import ./review { Review }
+import ./room { Width, is_blank, without_padding }
 
 // Every problem of every record is among those found, with an example of that record's old value.
 pub spec fn lists_all(
@@ -127,21 +131,96 @@ pub spec fn lists_left_behind(
   outcomes: [Outcome],
 ) -> Bool {
   field = plan.old_fields.get(index) else return true
-  every part in plan.unread_parts(field) {
-    every at, outcome in outcomes {
-      if outcome is :read(record)
-          and record.old_values.get(index) is some(text)
-          and not is_blank(part.text_in(text)) {
-        lists(
-          found,
-          problems.subject_of(field, part),
-          :left_behind,
-          without_padding(part.text_in(text)),
-          at,
-        )
+  every part in plan.unread_parts(field) { lists_part(found, field, part, index, outcomes) }
+}
+
+pub spec fn lists_part(
+  found: [Problem],
+  field: OldField,
+  part: Part,
+  index: Int,
+  outcomes: [Outcome],
+) -> Bool {
+  every at, outcome in outcomes {
+    if seen_in(outcome, index, part) is some(text) {
+      lists(found, problems.subject_of(field, part), :left_behind, text, at)
+    }
+  }
+}
+
+// What this part of the old field at `index` holds, without its padding, unless it's blank.
+pub spec fn seen_in(outcome: Outcome, index: Int, part: Part) -> Str? {
+  :read(record) = outcome else return none
+  text = part.text_in(try record.old_values.get(index))
+  if is_blank(text) { none } else { without_padding(text) }
+}
+
+// Whatever can be seen in a sample that fits the layout is read by a new field, or else is in an
+// example of what isn't carried over.
+pub proof fn nothing_seen_is_dropped(review: Review, at: Size, index: Size, position: Width) {
+  require at < review.samples.size, index < review.mapping.old_fields.size
+  require position <= review.mapping.old_fields[index].width
+  claim if records.convert(review.mapping, review.samples[at]) is :read(record) {
+    (field, value) = (review.mapping.old_fields[index], record.old_values[index])
+    if can_be_seen(Part { first: position, last: position }.text_in(value))
+        and not is_read_at(review.mapping, field.name, position) {
+      any part: Part {
+        part.first <= position <= part.last
+          and lists(
+            review.problems.value,
+            problems.subject_of(field, part),
+            :left_behind,
+            without_padding(part.text_in(value)),
+            at,
+          )
       }
     }
   }
+
+  if records.convert(review.mapping, review.samples[at]) is :read(record) {
+    prove every part in review.mapping.unread_parts(review.mapping.old_fields[index]) {
+      if part.first <= position <= part.last
+          and can_be_seen(
+            Part { first: position, last: position }.text_in(record.old_values[index])
+          ) {
+        can_be_seen(part.text_in(record.old_values[index]))
+      }
+    } by {
+      seen_in_part(record.old_values[index], part, position)
+    }
+  }
+}
+
+proof fn seen_in_part(value: Str, part: Part, position: Width) {
+  claim if part.first <= position <= part.last <= value.char_count()
+      and can_be_seen(Part { first: position, last: position }.text_in(value)) {
+    can_be_seen(part.text_in(value))
+  }
+
+  if part.first <= position <= part.last <= value.char_count() {
+    utf8_chars_size(value)
+    one = Part { first: position, last: position }.text_in(value)
+    prove utf8_chars(one).size == 1
+    prove utf8_chars(part.text_in(value))[position - part.first] == utf8_chars(one)[0]
+    seen_in_both(one, part.text_in(value), position - part.first)
+  }
+}
+
+proof fn seen_in_both(one: Str, whole: Str, at: Int) {
+  require utf8_chars(one).size == 1, 0 <= at < utf8_chars(whole).size
+  require utf8_chars(whole)[at] == utf8_chars(one)[0]
+  claim if can_be_seen(one) { can_be_seen(whole) }
+
+  chars_are_code_points(one)
+  chars_are_code_points(whole)
+  prove whole.chars.remaining()[at] == one.chars.remaining()[0]
+}
+
+proof fn chars_are_code_points(text: Str) {
+  claim text.chars.remaining().size == utf8_chars(text).size
+  claim every at, char in text.chars.remaining() { Int(char) == utf8_chars(text)[at] }
+
+  prove text.char_list() == text.chars.remaining()
 }
 
 // Adding problems, or putting them in another order, loses none.

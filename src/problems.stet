@@ -335,26 +335,40 @@ fn add_left_behind(edit found: List<Problem>, plan: Mapping, index: Size, outcom
   claim problem_rules.lists_left_behind(found, plan, index, outcomes)
 
   field = plan.old_fields[index]
-  for part in plan.unread_parts(field) {
+  parts = plan.unread_parts(field)
+  for at, part in parts {
+    invariant (old found).is_prefix_of(found)
+    invariant every i in 0..at {
+      problem_rules.lists_part(found, field, parts[i], index, outcomes)
+    }
+
     add(edit found, subject_of(field, part), :left_behind, texts_in(part, index, outcomes))
   }
 }
 
 // A part that's the whole field goes by the field's name alone.
 pub fn subject_of(field: OldField, part: Part) -> Subject {
+  claim if part == Part { first: 1, last: field.width } {
+    result == :old_field(field.name)
+  } else {
+    result == :old_part(field.name, part)
+  }
+
   is_whole = part.first == 1 and part.last == field.width
   if is_whole { :old_field(field.name) } else { :old_part(field.name, part) }
 }
 
 // What this part of the old field at `index` holds, where it isn't blank.
 fn texts_in(part: Part, index: Size, outcomes: [Outcome]) -> Changes {
+  claim every at, outcome in outcomes {
+    if problem_rules.seen_in(outcome, index, part) is some(text) { is_noted(result, text, at) }
+  }
+
   var changes = Changes()
   for at, outcome in outcomes {
     invariant every i in 0..at {
-      if outcomes[i] is :read(record)
-          and record.old_values.get(index) is some(text)
-          and not is_blank(part.text_in(text)) {
-        is_noted(changes, without_padding(part.text_in(text)), i)
+      if problem_rules.seen_in(outcomes[i], index, part) is some(text) {
+        is_noted(changes, text, i)
       }
     }
 

@@ -1,9 +1,12 @@
 // The rules on codes and shortening, for a whole record. Only proofs are here.
 import ./blank_rules { can_be_seen }
-import ./mapping { Mapping }
-import ./records { convert }
-import ./room { without_padding }
-import ./steps { text_after }
+import ./joining
+import ./mapping { Mapping, NewField }
+import ./piece_rules { room_of }
+import ./pieces { Piece }
+import ./records { Cell, convert }
+import ./room { Room, without_padding }
+import ./steps { Step, text_after }
 
 // The new field at `target` is filled from just the old one at `source`.
 spec fn is_fed(mapping: Mapping, target: Size, source: Size) -> Bool {
@@ -38,13 +41,135 @@ pub proof fn unknown_code(mapping: Mapping, line: Str, target: Size, source: Siz
   }
 }
 
-// A field says that it was given a default only if one of its or its pieces' tables has one.
+// The same goes for a field's own table, whatever its pieces are.
+pub proof fn unknown_code_after_joining(mapping: Mapping, line: Str, target: Size, at: Size) {
+  claim if convert(mapping, line) is :read(record)
+      and mapping.new_fields.get(target) is some(field)
+      and joining.join(mapping, field, record.old_values) returns joined
+      and is_unknown_at(field.chain, at, joined.text, field.room)
+      and record.cells[target] is :filled(value) {
+    has_default_at(field.chain, at) and value.losses.has(:defaulted)
+  }
+
+  if convert(mapping, line) is :read(record)
+      and mapping.new_fields.get(target) is some(field)
+      and joining.join(mapping, field, record.old_values) returns joined {
+    unknown_code_in_chain(field.chain, at, joined.text, field.room)
+  }
+}
+
+// And so it does for a piece's table, even if the joined value ends up empty.
+pub proof fn unknown_code_in_piece(
+  mapping: Mapping,
+  line: Str,
+  target: Size,
+  piece: Size,
+  source: Size,
+  at: Size,
+) {
+  claim if convert(mapping, line) is :read(record)
+      and mapping.new_fields.get(target) is some(field)
+      and mapping.old_fields.get(source) is some(old_field)
+      and field.pieces.get(piece) is some(:reads(reading))
+      and reading.old_field == old_field.name
+      and is_unknown_at(
+        reading.chain,
+        at,
+        reading.text_in(record.old_values[source]),
+        room_of(reading, old_field, field),
+      )
+      and record.cells[target] is :filled(value) {
+    has_default_at(reading.chain, at) and value.losses.has(:defaulted)
+  }
+
+  if convert(mapping, line) is :read(record)
+      and mapping.new_fields.get(target) is some(field)
+      and mapping.old_fields.get(source) is some(old_field)
+      and field.pieces.get(piece) is some(:reads(reading)) {
+    text = reading.text_in(record.old_values[source])
+    unknown_code_in_chain(reading.chain, at, text, room_of(reading, old_field, field))
+  }
+}
+
+// The step at this position is a table, which doesn't list the code that reaches it.
+spec fn is_unknown_at(chain: [Step], at: Int, text: Str, room: Room) -> Bool {
+  text.size <= Size.max_items()
+    and chain.get(at) is some(:replace(lookup))
+    and text_after(chain, at, text, room) is some(code)
+    and not lookup.codes.has(without_padding(code))
+}
+
+spec fn has_default_at(chain: [Step], at: Int) -> Bool {
+  chain.get(at) is some(:replace(lookup)) and lookup.default is not none
+}
+
+proof fn unknown_code_in_chain(chain: [Step], at: Size, text: Str, room: Room) {
+  claim if is_unknown_at(chain, at, text, room)
+      and steps.run_chain(chain, text, room) returns made {
+    has_default_at(chain, at) and made.losses.has(:defaulted)
+  }
+
+  if is_unknown_at(chain, at, text, room) and steps.run_chain(chain, text, room) returns _ {
+    prove text_after(chain, at + 1, text, room) is not none
+    prove steps.loss_at(chain, at, text, room) == :defaulted
+  }
+}
+
+spec fn has_default(chain: [Step]) -> Bool {
+  any step in chain { step is :replace(lookup) and lookup.default is not none }
+}
+
+// A field says that it was given a default only if a table of its own, or of one of its pieces, has
+// one.
 pub proof fn no_other_default(mapping: Mapping, line: Str, target: Size) {
   claim if convert(mapping, line) is :read(record)
       and record.cells.get(target) is some(:filled(value))
       and value.losses.has(:defaulted) {
-    mapping.new_fields[target].all_steps()
-      .any(step => step is :replace(lookup) and lookup.default is not none)
+    field = mapping.new_fields[target]
+    has_default(field.chain)
+      or any piece in field.pieces { piece is :reads(reading) and has_default(reading.chain) }
+  }
+
+  if convert(mapping, line) is :read(record) and mapping.new_fields.get(target) is some(field) {
+    default_in_cell(mapping, field, record.old_values)
+  }
+}
+
+spec fn is_defaulted(cell: Cell) -> Bool { cell is :filled(value) and value.losses.has(:defaulted) }
+
+proof fn default_in_cell(mapping: Mapping, field: NewField, old_values: [Text]) {
+  require old_values.size == mapping.old_fields.size
+  require field.plain_source() is none
+    or any source in mapping.old_fields { field.plain_source() == source.name }
+  claim if records.make_cell(mapping, field, old_values) returns cell and is_defaulted(cell) {
+    has_default(field.chain)
+      or any piece in field.pieces { piece is :reads(reading) and has_default(reading.chain) }
+  }
+
+  prove every text: Text {
+    if is_defaulted(records.fill(field, text)) { has_default(field.chain) }
+  } by {
+    default_in_fill(field, text)
+  }
+
+  prove every piece in field.pieces {
+    if joining.run_piece(mapping, field, piece, old_values) returns given
+        and given.losses.has(:defaulted) {
+      piece is :reads(reading) and has_default(reading.chain)
+    }
+  } by {
+    default_in_piece(mapping, field, piece, old_values)
+  }
+}
+
+proof fn default_in_fill(field: NewField, text: Str) {
+  claim if is_defaulted(records.fill(field, text)) { has_default(field.chain) }
+}
+
+proof fn default_in_piece(mapping: Mapping, field: NewField, piece: Piece, old_values: [Text]) {
+  claim if joining.run_piece(mapping, field, piece, old_values) returns given
+      and given.losses.has(:defaulted) {
+    piece is :reads(reading) and has_default(reading.chain)
   }
 }
 
@@ -60,5 +185,35 @@ pub proof fn shortened_last(mapping: Mapping, line: Str, target: Size, source: S
       value.text == (if can_be_seen(kept) { kept } else { "" })
         and (kept == without_padding(long) or not can_be_seen(long) or value.losses.has(:shortened))
     }
+  }
+}
+
+// So it does after joining.
+pub proof fn shortened_last_after_joining(mapping: Mapping, line: Str, target: Size) {
+  claim if convert(mapping, line) is :read(record)
+      and mapping.new_fields.get(target) is some(field)
+      and joining.join(mapping, field, record.old_values) returns joined
+      and field.chain.last() is some(:shorten)
+      and text_after(field.chain, field.chain.size - 1, joined.text, field.room) is some(long)
+      and record.cells[target] is :filled(value) {
+    kept = without_padding(field.room.shorten(long))
+    value.text == (if can_be_seen(kept) { kept } else { "" })
+      and (kept == without_padding(long) or not can_be_seen(long) or value.losses.has(:shortened))
+  }
+
+  if convert(mapping, line) is :read(record)
+      and mapping.new_fields.get(target) is some(field)
+      and joining.join(mapping, field, record.old_values) returns joined {
+    shortened_in_fill(field, joined.text)
+  }
+}
+
+proof fn shortened_in_fill(field: NewField, text: Str) {
+  claim if records.fill(field, text) is :filled(value)
+      and field.chain.last() is some(:shorten)
+      and text_after(field.chain, field.chain.size - 1, text, field.room) is some(long) {
+    kept = without_padding(field.room.shorten(long))
+    value.text == (if can_be_seen(kept) { kept } else { "" })
+      and (kept == without_padding(long) or not can_be_seen(long) or value.losses.has(:shortened))
   }
 }

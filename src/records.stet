@@ -7,7 +7,7 @@ import ./key_rules { is_key_change, is_new_key, is_old_key, new_key_places, old_
 import ./mapping { Mapping, NewField }
 import ./room { is_blank, without_padding }
 import ./steps
-import ./values { Refused, Value }
+import ./values { Loss, Refused, Value }
 
 // Why a line doesn't fit the old layout.
 pub type Misfit = wrong_length(Size) | split_character(field: Text)
@@ -62,7 +62,8 @@ pub fn convert(mapping: Mapping, line: Str) -> Outcome {
   // Each cell is made by its own field, from this record's old values.
   claim if result is :read(record) {
     every i, field in mapping.new_fields {
-      record.cells[i] == make_cell(mapping, field, record.old_values)
+      make_cell(mapping, field, record.old_values) returns _
+        and record.cells[i] == make_cell(mapping, field, record.old_values)
     }
   }
 
@@ -140,6 +141,30 @@ proof fn char_count_join(a: [u8], b: [u8]) {
 }
 
 pub fn make_cell(mapping: Mapping, field: NewField, old_values: [Text]) -> Cell {
+  claim field.has_source() or result is :refused(_)
+
+  // A plain source gives the field all of the old field that has its name.
+  claim every at, source in mapping.old_fields {
+    if field.plain_source() == source.name and at < old_values.size {
+      result == fill(field, old_values[at])
+    }
+  }
+
+  // The joined value goes through the field's own steps and checks, and keeps its pieces' losses.
+  claim if joining.join(mapping, field, old_values) returns joined {
+    match fill(field, joined.text) {
+      :filled(own) => result is :filled(value) and value.text == own.text and every loss: Loss {
+        value.losses.has(loss) == (own.losses.has(loss) or joined.losses.has(loss))
+      }
+      :refused(refused) => result == :refused(refused)
+    }
+  }
+
+  claim if joining.join(mapping, field, old_values) fails refused { result == :refused(refused) }
+  claim if result is :filled(_) and field.plain_source() is none {
+    joining.join(mapping, field, old_values) returns _
+  }
+
   // Most sources are plain, and this saves copying their values.
   if field.pieces is [:reads(lone)] and lone.is_plain() and mapping.source_index(lone) is some(at) {
     return fill(field, old_values[at])
@@ -147,9 +172,7 @@ pub fn make_cell(mapping: Mapping, field: NewField, old_values: [Text]) -> Cell 
 
   joined = joining.join(mapping, field, old_values) catch refused { return :refused(refused) }
   var cell = fill(field, joined.text)
-  if edit cell is :filled(value) {
-    for loss in joined.losses { value.losses.push_unique(loss) }
-  }
+  if edit cell is :filled(value) { value.add_losses(joined.losses) }
 
   cell
 }

@@ -33,7 +33,11 @@ pub fn page(review: Review, approval: Approval) -> Html {
   }
 
   claim shows(result, old_fields(review.mapping)) and shows(result, new_fields(review.mapping))
-  claim every section in code_tables(review.mapping) { shows(result, section) }
+  claim every field in review.mapping.new_fields {
+    if field.plain_source() is none { shows(result, piece_table(review.mapping, field)) }
+  }
+
+  claim every field in review.mapping.new_fields { shows(result, code_tables(field)) }
   claim every field in review.mapping.new_fields {
     every step in field.all_steps() {
       if step is :replace(lookup) { shows(result, code_table(lookup)) }
@@ -48,8 +52,8 @@ pub fn page(review: Review, approval: Approval) -> Html {
     "\n<h2>New fields</h2>\n",
     new_fields(plan),
     "\n",
-    joined(piece_tables(plan)),
-    joined(code_tables(plan)),
+    piece_tables(plan),
+    joined(plan.new_fields.map(field => code_tables(field))),
     "\n<h2>Remaining problems: {review.problems.size}</h2>\n",
     joined(review.problems.map(problem => problem_section(problem))),
     "\n</html>\n",
@@ -145,18 +149,19 @@ const joining_rules: Html = """
   """
 
 // The table of new fields already says all that there is to say of a plain source.
-fn piece_tables(plan: Mapping) -> List<Html> {
-  var sections = List<Html>()
-  for field in plan.new_fields {
-    if field.plain_source() is not none { continue }
-    if sections.is_empty() { sections.push(joining_rules) }
-    sections.push(piece_table(plan, field))
+fn piece_tables(plan: Mapping) -> Html {
+  claim every field in plan.new_fields {
+    if field.plain_source() is none { shows(result, piece_table(plan, field)) }
   }
 
-  sections
+  fields = plan.new_fields.filter(field => field.plain_source() is none)
+  if fields.is_empty() { return "" }
+  joined([joining_rules, joined(fields.map(field => piece_table(plan, field)))])
 }
 
 fn piece_table(plan: Mapping, field: NewField) -> Html {
+  claim every at in 0..field.pieces.size { shows(result, grid_row(piece_cells(plan, field, at))) }
+
   heading: Html = "<h3>Pieces of {field.name}</h3>\n"
   rows = List.filled_by(field.pieces.size, at => piece_cells(plan, field, at))
   joined([heading, grid(["Piece", "Source", "Positions", "Width", "Steps"], rows)])
@@ -178,33 +183,33 @@ fn piece_cells(plan: Mapping, field: NewField, at: Size) -> List<Text> {
   }
 }
 
-fn code_tables(plan: Mapping) -> List<Html> {
-  claim every field in plan.new_fields {
-    every step in field.all_steps() {
-      if step is :replace(lookup) {
-        any section in result { shows(section, code_table(lookup)) }
-      }
+spec fn have_tables(sections: [Html], chain: [Step]) -> Bool {
+  every step in chain {
+    if step is :replace(lookup) {
+      any section in sections { shows(section, code_table(lookup)) }
     }
+  }
+}
+
+fn code_tables(field: NewField) -> Html {
+  claim every step in field.all_steps() {
+    if step is :replace(lookup) { shows(result, code_table(lookup)) }
   }
 
   var sections = List<Html>()
-  for field in plan.new_fields {
-    for at, piece in field.pieces {
-      sections.append(chain_tables("{field.name}, piece {at + 1}", piece.chain()))
-    }
+  for at, piece in field.pieces {
+    invariant every i in 0..at { have_tables(sections, field.pieces[i].chain()) }
 
-    sections.append(chain_tables(field.name, field.chain))
+    sections.append(chain_tables("{field.name}, piece {at + 1}", piece.chain()))
   }
 
-  sections
+  sections.append(chain_tables(field.name, field.chain))
+  prove have_tables(sections, field.all_steps())
+  joined(sections)
 }
 
 fn chain_tables(owner: Str, chain: [Step]) -> List<Html> {
-  claim every step in chain {
-    if step is :replace(lookup) {
-      any section in result { shows(section, code_table(lookup)) }
-    }
-  }
+  claim have_tables(result, chain)
 
   var sections = List<Html>()
   for index, step in chain {

@@ -5,7 +5,9 @@ import json
 import sha256
 import ./key_rules
 import ./keys
-import ./mapping { Mapping, Name }
+import ./mapping { Mapping, Name, SavedMapping }
+import ./piece_rules { is_saved_as }
+import ./pieces { Reading }
 import ./problem_rules
 import ./problems { Problem }
 import ./records { Outcome }
@@ -43,7 +45,10 @@ pub type Review {
   claim @approval is none or not keys.has_collision(@trial.outcomes)
   // Its keys were really tried.
   claim @approval is none or (@mapping.has_keys() and @trial.converted > 0)
-  claim @approval is none or every field in @mapping.new_fields { field.has_source() }
+  claim @approval is none or every field in @mapping.new_fields {
+    field.pieces.size > 0
+      and every piece in field.pieces { piece is not :reads(Reading { old_field: none, .. }) }
+  }
   // An approval has the fingerprint of this mapping and these samples.
   claim if @approval is some(given) {
     given.fingerprint == fingerprint_of(@mapping, @samples.value, @trial.outcomes)
@@ -67,7 +72,7 @@ spec fn is_digest_of(
   any plan_json: Text {
     any samples_json: Text {
       any outcomes_json: Text {
-        json.spells(plan_json, plan)
+        (any saved: SavedMapping { is_saved_as(plan, saved) and json.spells(plan_json, saved) })
           and json.spells(samples_json, samples)
           and json.spells(outcomes_json, outcomes)
           and digest == codec.hex(sha256.sha256_of(plan_json + samples_json + outcomes_json))
@@ -159,5 +164,5 @@ fn Review.fingerprint(self) -> Text { fingerprint_of(@mapping, @samples.value, @
 pub fn fingerprint_of(plan: Mapping, samples: List<Text>, outcomes: List<Outcome>) -> Text {
   claim is_digest_of(result, plan, samples, outcomes)
 
-  codec.hex(sha256.sha256(json.encode(plan) + json.encode(samples) + json.encode(outcomes)))
+  codec.hex(sha256.sha256(json.encode(plan.saved()) + json.encode(samples) + json.encode(outcomes)))
 }

@@ -23,6 +23,16 @@ pub table Loss    | text: Str {
 
 pub data Value { text: Text, losses: List<Loss> = [] }
 
+// Each kind is there once.
+pub fn Value.add_losses(edit self, more: [Loss]) {
+  claim @text == old @text
+  claim every loss: Loss {
+    @losses.has(loss) == ((old @losses).has(loss) or more.has(loss))
+  }
+
+  for loss in more { @losses.push_unique(loss) }
+}
+
 // `at` is the value as it was when it was refused.
 pub data Refused { reason: Refusal, at: Text }
 
