@@ -176,7 +176,8 @@ pub fn Mapping.unread_parts(self, field: OldField) -> List<Part> {
   var parts = List<Part>()
   for position in 1..field.width + 1 {
     invariant every part in parts { part.last < position }
-    invariant every i in 1..parts.size { parts[i - 1].last + 1 < parts[i].first }
+
+    // Each position that's done is either read or in a part, and never both.
     invariant every done in 1..position {
       is_read_at(self, field.name, done) != any part in parts { part.first <= done <= part.last }
     }

@@ -21,9 +21,6 @@ pub fn Part.text_in(self, old_value: Str) -> Str {
   start = through.first_chars(@first - 1).size
   proof utf8_chars_cut(old_value, through.size)
   proof utf8_chars_cut(through, start)
-  proof utf8_chars_size(old_value)
-  proof utf8_chars_size(through)
-  proof utf8_chars_size(through[..start])
   through[start..]
 }
 

@@ -198,10 +198,7 @@ proof fn seen_in_part(value: Str, part: Part, position: Width) {
   }
 
   if part.first <= position <= part.last <= value.char_count() {
-    utf8_chars_size(value)
     one = Part { first: position, last: position }.text_in(value)
-    prove utf8_chars(one).size == 1
-    prove utf8_chars(part.text_in(value))[position - part.first] == utf8_chars(one)[0]
     seen_in_both(one, part.text_in(value), position - part.first)
   }
 }
@@ -211,16 +208,12 @@ proof fn seen_in_both(one: Str, whole: Str, at: Int) {
   require utf8_chars(whole)[at] == utf8_chars(one)[0]
   claim if can_be_seen(one) { can_be_seen(whole) }
 
-  chars_are_code_points(one)
   chars_are_code_points(whole)
-  prove whole.chars.remaining()[at] == one.chars.remaining()[0]
 }
 
 proof fn chars_are_code_points(text: Str) {
   claim text.chars.remaining().size == utf8_chars(text).size
   claim every at, char in text.chars.remaining() { Int(char) == utf8_chars(text)[at] }
-
-  prove text.char_list() == text.chars.remaining()
 }
 
 // Adding problems, or putting them in another order, loses none.

@@ -88,9 +88,7 @@ pub fn find(plan: Mapping, samples: [Text], trial: Trial) -> List<Problem> {
   var found = List<Problem>()
   add_collisions(edit found, trial)
   add_repeated_keys(edit found, plan, trial.outcomes)
-  spec of_keys = found
   add_unreadable(edit found, plan, samples, trial.outcomes)
-  proof problem_rules.still_listed(of_keys, found, plan, samples, trial.outcomes)
   for index in 0..plan.new_fields.size {
     invariant every i in 0..index { problem_rules.lists_field(found, plan, i, trial.outcomes) }
 
@@ -337,7 +335,6 @@ fn add_left_behind(edit found: List<Problem>, plan: Mapping, index: Size, outcom
   field = plan.old_fields[index]
   parts = plan.unread_parts(field)
   for at, part in parts {
-    invariant (old found).is_prefix_of(found)
     invariant every i in 0..at {
       problem_rules.lists_part(found, field, parts[i], index, outcomes)
     }

@@ -111,7 +111,6 @@ proof fn unknown_code_in_chain(chain: [Step], at: Size, text: Str, room: Room) {
 
   if is_unknown_at(chain, at, text, room) and steps.run_chain(chain, text, room) returns _ {
     prove text_after(chain, at + 1, text, room) is not none
-    prove steps.loss_at(chain, at, text, room) == :defaulted
   }
 }
 
@@ -148,8 +147,6 @@ proof fn default_in_cell(mapping: Mapping, field: NewField, old_values: [Text]) 
 
   prove every text: Text {
     if is_defaulted(records.fill(field, text)) { has_default(field.chain) }
-  } by {
-    default_in_fill(field, text)
   }
 
   prove every piece in field.pieces {
@@ -157,19 +154,6 @@ proof fn default_in_cell(mapping: Mapping, field: NewField, old_values: [Text]) 
         and given.losses.has(:defaulted) {
       piece is :reads(reading) and has_default(reading.chain)
     }
-  } by {
-    default_in_piece(mapping, field, piece, old_values)
-  }
-}
-
-proof fn default_in_fill(field: NewField, text: Str) {
-  claim if is_defaulted(records.fill(field, text)) { has_default(field.chain) }
-}
-
-proof fn default_in_piece(mapping: Mapping, field: NewField, piece: Piece, old_values: [Text]) {
-  claim if joining.run_piece(mapping, field, piece, old_values) returns given
-      and given.losses.has(:defaulted) {
-    piece is :reads(reading) and has_default(reading.chain)
   }
 }
 

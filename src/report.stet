@@ -204,7 +204,6 @@ fn code_tables(field: NewField) -> Html {
   }
 
   sections.append(chain_tables(field.name, field.chain))
-  prove have_tables(sections, field.all_steps())
   joined(sections)
 }
 
