@@ -12,6 +12,9 @@ import ./list_keys
 import ./problems_page
 import ./styles
 
+// A long value is cut short, so that it can't push the pieces off the screen.
+const most_rows: ui.Length = :at_most(2)
+
 pub fn show(edit state: App) {
   plan = copy state.review.mapping
   field = copy state.field()
@@ -19,7 +22,9 @@ pub fn show(edit state: App) {
   ui.panel("Pieces of {field.name} ({field.room})", height: :fill, () => {
     record = "Record {state.cursor.record + 1}"
     if old_values is some(values) {
-      result_line("{record}, joined: ", () => joining.join(plan, field, values))
+      ui.row(height: most_rows, () => {
+        result_text("{record}, joined: ", () => joining.join(plan, field, values))
+      })
     } else {
       ui.label("{record} has no value to try.", style: styles.muted)
     }
@@ -29,8 +34,10 @@ pub fn show(edit state: App) {
       style = if piece.has_source() { styles.plain } else { styles.bad }
       ui.text("{row + 1}. {piece.description()}{settings(plan, field, piece)}", style: style)
       if piece is :reads(reading) and old_values is some(values) {
-        before = quoted(joining.text_read(plan, reading, values))
-        result_line("   {before} → ", () => joining.run_piece(plan, field, piece, values))
+        ui.row(height: most_rows, () => {
+          ui.text("   {quoted(joining.text_read(plan, reading, values))}", width: :fill)
+          result_text("→ ", () => joining.run_piece(plan, field, piece, values))
+        })
       }
     })
   })
@@ -47,14 +54,14 @@ fn settings(plan: Mapping, field: NewField, piece: Piece) -> Text {
   room + reading.chain.map(step => " › {step.description()}").join("")
 }
 
-fn result_line(start: Str, make: fn() -> Value fails Refused) {
+fn result_text(start: Str, make: fn() -> Value fails Refused) {
   value = make() catch refused {
-    return ui.text("{start}{refused.reason.text}", style: styles.bad)
+    return ui.text("{start}{refused.reason.text}", style: styles.bad, width: :fill)
   }
 
-  if value.losses.is_empty() { return ui.text("{start}{quoted(value.text)}") }
+  if value.losses.is_empty() { return ui.text("{start}{quoted(value.text)}", width: :fill) }
   losses = value.losses.map(loss => loss.text).join(", ")
-  ui.text("{start}{quoted(value.text)} {losses}", style: styles.lossy)
+  ui.text("{start}{quoted(value.text)} {losses}", style: styles.lossy, width: :fill)
 }
 
 fn keys(edit state: App, pieces: [Piece]) {

@@ -128,3 +128,13 @@ test "two shortened pieces count once for their record" {
   expect user.state.review.counts().shortened == 29
   expect user.words(escape).contains(`name 24 bytes NOM + " / " + NOM_AR trim › shorten · 24`)
 }
+
+test "the widest value and a long name leave room for the pieces, and for a part's positions" {
+  var user = open(:blank)
+  user.state.replace_samples(["1" + "x".repeat(9998)])
+  _ = user.press("4nA_VERY_LONG_NAME_OF_A_FIELD\t9999\r1nid\t\t9999\rp")
+  shown = user.words(new_piece(1, "2", "9999") + "t!\r")
+  expect shown.contains(`Record 1, joined: "xxx`) and shown.contains(`→ "xxx`)
+  expect shown.contains("1. A_VERY_LONG_NAME_OF_A_FIELD 2–9999") and shown.contains(`2. "!"`)
+  expect user.words("2").contains("Examples of A_VERY_LONG_NAME_OF_A_FIELD 1–1")
+}

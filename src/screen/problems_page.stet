@@ -45,7 +45,10 @@ pub fn show(edit state: App) {
   })
 
   problem = found[state.cursor.problem]
-  ui.panel("Examples (Tab to scroll)", height: :fill, () => {
+
+  // In the table, a long name can leave no room for its positions.
+  of_part = if problem.subject is :old_part(_, _) { " of {problem.subject.label()}" } else { "" }
+  ui.panel("Examples{of_part} (Tab to scroll)", height: :fill, () => {
     ui.component("{state.cursor.problem}", () => {
       ui.scroll_list(
         "examples",
