@@ -24,7 +24,7 @@ A folder holds one kind of record:
 
 | File | What it has |
 |-|-|
-| mapping.json | Both layouts, the steps, the codes and the approval. Each edit is saved. |
+| mapping.json | Both layouts, the pieces, steps and codes, and the approval. Each edit is saved. |
 | samples.txt | A made-up record on each line, in UTF-8. Change it in any editor, and press `r`. |
 | agreed-mapping.html | The last export: the approved mapping, with examples of every remaining problem. |
 
@@ -43,6 +43,21 @@ The bottom line lists the keys that work now. `1` to `4` change the page, `n` ad
 and Esc goes back. The steps are: trim, capitals, remove accents, strip zeros, pad with zeros,
 shorten, date, amount and replace codes.
 
+### Pieces
+A new field can be joined from several pieces, such as `"+212" + TEL 2–10`. Press `p` on the field
+to see what each piece reads and gives, and the joined value. Left and Right choose the record.
+
+| Key | What it does there |
+|-|-|
+| `n` | Adds an old field, or a part of one. Leave the positions empty for all of it. |
+| `t` | Adds fixed text. |
+| `e` | Changes the piece. Its width is only for its own padding and shortening. |
+| Enter | Opens the piece's own steps, which come before the joining. The field's come after. |
+
+Among several pieces, old values lose their padding. If they all end up blank, the joined value is
+empty, fixed text and all. Whatever no piece reads is listed as not carried over. NOTES.md has the
+exact rules.
+
 With 100,000 records, an edit takes about a second and 600 MB. Terminals differ in how they order
 and join Arabic letters, so check Arabic in the export.
 
@@ -57,8 +72,16 @@ out a panic or running out of memory. They take the library's Unicode tables and
   field is made from its own source by its own steps, in order, and reports what those steps lost.
   A line of printable ASCII with the right length always fits the layout. Which other lines do is
   only tested.
+- **Pieces.** A piece gives its fixed text, or else the characters at its positions in its old
+  field, after its own steps at its own width. Among several, such a piece loses its padding, and
+  gives nothing if it's blank. They're joined in order, and the value is empty if some read and all
+  of those gave nothing. The field has its pieces' losses, or else the refusal of the first that's
+  refused. Neither the form for an old field nor mapping.json lets a part fall outside its field.
+  Which parts cut a character, that each kind of loss counts once, that no other key leaves a part
+  outside, and that pieces follow their old field, are only tested.
 - **Codes.** A code that's in its table gets its replacement. One that isn't rejects its record,
   unless the table has a default, and then a field that's filled says that it was given the default.
+  That holds for a piece's table as for a field's.
   The form for defaults sets one just if it's chosen, and editing codes leaves it alone. The form
   for a code adds one only with what was typed for it. Neither that form nor mapping.json lets in a
   code that has padding. That no other key makes a default is only tested.
@@ -75,25 +98,30 @@ out a panic or running out of memory. They take the library's Unicode tables and
   front and no loss. A number is digits with at most one point, and may have `-` or `+` in front and
   spaces around it. How many zeros, and what those steps do to other text, is only tested.
 - **Keys.** If two records differ in an old key field, and every new key field has the same text in
-  both, the mapping can't be approved, even by a file that was edited by hand. Approval is never
-  blocked for a collision otherwise. It also needs a key in both layouts, a source for every new
-  field and one converted record. Which colliding keys the screen lists is only tested.
+  both, the mapping can't be approved, even by a file that was edited by hand. An old field that a
+  new key reads, even in part, counts whole. Approval is never blocked for a collision otherwise. It
+  also needs a key in both layouts, a source for every new field and piece, and one converted
+  record. Which colliding keys the screen lists is only tested.
 - **Approval.** An edit that changes the mapping withdraws the approval. Any approval that the
   program holds, whether it's new, undone to or read from mapping.json, has the fingerprint of the
   mapping and samples that it's held with, and of each sample's new values, refusals and losses as
   this program works them out. That's a SHA-256 of JSON that has all of those. It shows a change,
   but isn't a signature: someone who edits the file could change the name or the time, or work out a
-  new fingerprint. That it leaves out the screen's wording is only tested.
+  new fingerprint. That it leaves out the screen's wording, and that approvals from before there
+  were pieces still hold, are only tested.
 - **Current samples.** An approval is given, or an export is made, only for the records that have
   just been read from samples.txt, in the same order, with a record for each of its lines. The
   reload after a change, and that unchanged samples go through, are only tested.
 - **Problems.** Each line that doesn't fit, refusal, loss, merged value, repeated old key and value
-  that isn't carried over is listed, with an example that has its record and its old value. That
-  nothing else is listed, and what an example gives as the result, are only tested.
+  that isn't carried over is listed, with an example that has its record and its old value. Each
+  visible character of a line that fits is either read by a piece or in such an example. That
+  nothing else is listed, how an example shows several pieces, and what it gives as the result, are
+  only tested.
 - **The export** writes nothing unless the mapping is approved and has just been saved. What it
   writes has a section for every listed problem, with a row for each example that has its old value,
-  and a row for every code of every table, with its replacement. A value with no invisible
-  characters is written as it is. The tables of the layouts, the defaults, the rest of an example's
+  and a row for every code of every table, with its replacement. It has a row for every piece,
+  unless the source is one plain old field. A value with no invisible characters is written as it
+  is. The tables of the layouts, what a piece's row says, the defaults, the rest of an example's
   row, and which characters are spelled out and how, are only tested.
 - **Saving** replaces mapping.json only if it has just been found to hold what this program read or
   wrote. After each key the mapping is saved, or else is marked as not saved. At the end, a mapping
