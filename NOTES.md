@@ -64,7 +64,7 @@
 - A refused piece refuses its field, with the first such piece's reason. A piece's losses are its
   field's, and each kind counts once for a record.
 - A part can't be backwards or outside its field. An old field can't be narrowed so that one is, and
-  a mapping.json with a part beyond its field's end isn't opened. Both messages name the new field.
+  a mapping.json that has one isn't opened. Both messages name the new field.
 - Pieces follow an old field that's renamed or moved. If it's deleted, they stay, with no source.
 - A new field has no source if it has no pieces, or any piece has none. It then rejects every record
   for that reason, whatever its other pieces give. Those still count as reading their old fields.

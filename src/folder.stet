@@ -56,7 +56,8 @@ pub fn read_document(folder: Path) -> (Document, KnownVersions) {
   }
 
   contents = json.decode_saved<Contents>(bytes) catch e {
-    fail Failure { message: "mapping.json isn't a valid mapping: {e}" }
+    owner = owner_of_part(bytes, e.path).map(name => "in a part that {name} reads, ") else ""
+    fail Failure { message: "mapping.json isn't a valid mapping: {owner}{e}" }
   }
 
   if contents.mapping.value.stray_part() is some(stray) {
@@ -76,6 +77,15 @@ pub fn read_document(folder: Path) -> (Document, KnownVersions) {
 
   document = Document { mapping: contents.mapping.value, approval: contents.approval }
   (document, KnownVersions { versions: [bytes] })
+}
+
+// If the path leads into a part, returns its new field's name. The path has only that field's
+// number.
+fn owner_of_part(bytes: [u8], path: Str) -> Text? {
+  if not path.contains(".reads.part") { return none }
+  (number, _) = (try path.strip_prefix("new_fields[")).cut(']')
+  whole = json.parse(bytes) catch _ { return none }
+  whole.at("new_fields").item(try number.to_int()).at("name").as_text()
 }
 
 // Fails, and leaves the file alone, if someone else has changed it.

@@ -110,6 +110,16 @@ test "a file with a part outside its old field isn't opened" with scenarios {
   })
 }
 
+test "a part that no old field could have is refused by its new field's name too" with scenarios {
+  ends = each(`"first": 0, "last": 2`, `"first": 3, "last": 2`, `"first": 1, "last": 10000`)
+  pieces = `"pieces": [{"reads": {"old_field": "NAME", "part": {` + ends + "}}}]"
+  with_folder(() => {
+    write_file("work/mapping.json", small_mapping.replace(`"source": "NAME"`, pieces))
+    ended = run_command("work")
+    expect ended.exit_code == 1 and ended.stderr.contains("in a part that name reads")
+  })
+}
+
 test "samples that aren't UTF-8 are refused, not guessed at" with scenarios {
   with_folder(() => {
     write_file("work/samples.txt", concat(["001Rabat   \n002F", [u8(0xe8)], "s     \n"]))
