@@ -1,5 +1,11 @@
 # Notes
 
+## Open questions
+- Should `s` also show hidden problems in the "What happens to" panels? I took "their usual places"
+  to include those, so it does.
+- Should a collision be hideable? The ticket makes no exception, so it is. It still blocks approval,
+  and the top line and `a` still say so.
+
 ## Rules that must always hold
 1. Every sample record is counted once, as converted or as rejected.
 2. An unknown code never gets a default unless I chose one.
@@ -16,6 +22,8 @@
 11. An approval never stands for results other than those that were approved.
 12. Whatever can be seen in a sample that fits the layout is either read by a new field or listed as
     not carried over.
+13. Hiding a problem changes no record's result, and no count of records.
+14. A problem is never hidden while it has an example that it didn't have when I hid it.
 
 ## Other rules
 - A new field's width counts bytes of UTF-8, unless the field says characters.
@@ -85,6 +93,19 @@
   each kind of loss with its own count.
 - The same old key twice is reported, even if there's no new key or it's refused, but doesn't block
   approval. Nor do merged values outside the key, or old fields that aren't carried over.
+- A problem is one field's problem of one kind. It's hidden whenever it has exactly the examples
+  that it had when I last hid it, whichever records hold them. So one that's listed again, or has
+  gone, is hidden again if those examples return. Only problems that occur are counted as hidden.
+- An example, for hiding, is all that its line says but the record numbers. That includes a remark
+  such as "needs 12 bytes". Old values that share a line, as `a|`,`b` and `a`,`|b` do, are one.
+- What's hidden goes by the name in the Field column. A renamed field's problems are listed again,
+  and are hidden again if it gets its old name back. Those of "(key)" and "(record)" have no field
+  to rename. A key field's panel counts the hidden "(key)" problems as its own.
+- Neither the Problems page nor a field's panel says that there are no problems while some of its
+  own are hidden. Hidden ones are out of sight whenever the program opens, and `u` doesn't undo `s`.
+- Hiding and bringing back are saved in mapping.json at once, as edits are, and `u` undoes them.
+  Neither they nor undoing them changes the approval, even one that was given in between.
+- A hidden problem still remains: it's counted when I approve, and it's in the export, unmarked.
 - Approval also needs a key in both layouts, a source for every new field, and one converted record.
 - An approval has a name, which nothing verifies, and a time in UTC. Any change to the mapping or
   the samples withdraws it, and undoing an edit brings it back. Undo lasts until the program ends.
