@@ -1,4 +1,5 @@
 // Says what a trial refused, cut off, merged or lost, with an example for each different value.
+import json { Json }
 import unicode
 import ./joining
 import ./key_rules
@@ -30,7 +31,7 @@ pub table Effect  | text: Str {
 }
 
 // What happened to an old value: it became another, or else `note` says why it didn't.
-pub data Change { before: Text, after: Text? = none, note: Text = "" }
+pub data Change is Json { before: Text, after: Text? = none, note: Text = "" }
 
 // `records` has the position of each record in which this happened.
 pub data Example { change: Change, records: List<Size> }

@@ -1,8 +1,10 @@
-// A mapping together with what it does to the samples, and its approval. A Review's mapping never
-// changes: an edit makes a new Review, which runs the samples again and isn't approved.
+// A mapping together with what it does to the samples, its approval and what's hidden. A Review's
+// mapping never changes: an edit makes a new Review, which runs the samples again and isn't
+// approved.
 import codec
 import json
 import sha256
+import ./hiding { Mark }
 import ./key_rules
 import ./keys
 import ./mapping { Mapping, Name, SavedMapping }
@@ -18,7 +20,7 @@ import ./trial { Trial }
 pub data Approval { by: Name, at: Moment, fingerprint: Text }
 
 // What an analyst has decided. Everything else in a Review can be worked out again from this.
-pub data Document { mapping: Mapping, approval: Approval? = none }
+pub data Document { mapping: Mapping, approval: Approval? = none, marks: List<Mark> = [] }
 
 pub table Blocker   | text: Str {
   collision         | "different keys become equal"
@@ -34,6 +36,10 @@ pub type Review {
   pub readonly trial: Frozen<Trial>,
   pub readonly problems: Frozen<List<Problem>>,
   pub readonly approval: Approval? = none,
+  // A mark stays while its problem is different or gone, since that may come back as it was.
+  pub readonly marks: List<Mark> = [],
+  // For each problem, whether it's hidden. It's kept because finding it reads the examples.
+  pub readonly is_hidden: List<Bool>,
 }
   // The trial is of this mapping, on these samples.
   claim @trial.outcomes.size == @samples.size
@@ -86,7 +92,8 @@ pub fn Review.new(take plan: Mapping, take samples: Frozen<List<Text>>) -> Revie
 
   trial = Trial(plan, samples.value)
   found = problems.find(plan, samples.value, trial)
-  Review { mapping: plan, samples, trial: Frozen.of(trial), problems: Frozen.of(found) }
+  is_hidden = List.filled(found.size, false)
+  Review { mapping: plan, samples, trial: Frozen.of(trial), problems: Frozen.of(found), is_hidden }
 }
 
 pub fn Review.open(document: Document, take samples: Frozen<List<Text>>) -> Review {
@@ -103,11 +110,27 @@ pub fn Review.open(document: Document, take samples: Frozen<List<Text>>) -> Revi
   }
 
   var review = Review(document.mapping, samples)
+  review.set_marks(document.marks)
   if document.approval is some(approval) { review.restore(approval) }
   review
 }
 
-pub fn Review.document(self) -> Document { Document { mapping: @mapping, approval: @approval } }
+pub fn Review.document(self) -> Document {
+  Document { mapping: @mapping, approval: @approval, marks: @marks }
+}
+
+// Hides the problem at this position, or brings it back if it's hidden.
+pub fn Review.toggle_hidden(edit self, at: Size) {
+  problem = @problems[at]
+  var marks = @marks.filter(mark => not mark.is_for(problem))
+  if not @is_hidden[at] { marks.push(Mark.of(problem)) }
+  @set_marks(marks)
+}
+
+pub fn Review.set_marks(edit self, take marks: List<Mark>) {
+  @is_hidden = @problems.map(problem => hiding.is_hidden(problem, marks))
+  @marks = marks
+}
 
 // `shortened` counts values, and `colliding` counts different old keys.
 pub data Counts { converted: Int, rejected: Int, shortened: Int, colliding: Int }
