@@ -4,6 +4,7 @@ import format { Flat }
 import io
 import json { Json }
 import ./codes { are_matchable }
+import ./hiding { Mark }
 import ./keys
 import ./mapping { Mapping }
 import ./piece_rules { are_parts_inside }
@@ -14,8 +15,9 @@ import ./wording { quoted }
 
 pub data Failure { message: Text }
 
-// What mapping.json holds.
-data Contents { mapping: Flat<Mapping>, approval: Approval? = none }
+// What mapping.json holds. `hidden` is left out if it's empty, so that a program from before there
+// was hiding can still open the file.
+data Contents { mapping: Flat<Mapping>, approval: Approval? = none, hidden: List<Mark>? = none }
 
 Contents is Json { is_saved = true }
 
@@ -24,7 +26,8 @@ Contents is Json { is_saved = true }
 pub type KnownVersions { versions: List<List<u8>> }
 
 pub fn encode(document: Document) -> Text {
-  contents = Contents { mapping: Flat(document.mapping), approval: document.approval }
+  hidden: List<Mark>? = if document.marks.is_empty() { none } else { document.marks }
+  contents = Contents { mapping: Flat(document.mapping), approval: document.approval, hidden }
   json.pretty(json.encode(contents)) + "\n"
 }
 
@@ -75,7 +78,12 @@ pub fn read_document(folder: Path) -> (Document, KnownVersions) {
     }
   }
 
-  document = Document { mapping: contents.mapping.value, approval: contents.approval }
+  document = Document {
+    mapping: contents.mapping.value,
+    approval: contents.approval,
+    marks: contents.hidden else [],
+  }
+
   (document, KnownVersions { versions: [bytes] })
 }
 

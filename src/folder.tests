@@ -95,3 +95,29 @@ test "a spare copy never replaces an earlier one" {
   expect io.read_text("work/unsaved-1.json") == encode(first)
   expect io.read_text("work/unsaved-2.json") == encode(second)
 }
+
+test "any marks come back as they were saved" (marks: List<Mark>) {
+  var review = review_of(towns(), [])
+  review.set_marks(marks)
+  expect reopened(review).marks == marks
+}
+
+test "a file says nothing of hiding while nothing is hidden" {
+  expect not encode(Document { mapping: towns() }).contains("hidden")
+}
+
+// The fingerprint is the SHA-256 of [{"before":"Tanger","note":"needs 6 bytes"}].
+const saved_mark = `
+  "hidden": [{
+    "subject": {"new_field": "name"},
+    "kind": {"refused": "too_long"},
+    "fingerprint": "af3ad7910d07cebe9ef614cbb5ba919c8e7bcdb0c06e2cdd46b9ba188613128c"
+  }]
+  `
+
+test "what an earlier run has hidden is still hidden" {
+  io.make_folders("work")
+  io.save("work/mapping.json", json.encode(towns()).trim_suffix("}") + "," + saved_mark + "}")
+  samples = review_of(towns(), ["001Tanger  "]).samples
+  expect Review.open(read_document("work").0, samples).is_hidden == [true]
+}
