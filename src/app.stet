@@ -3,6 +3,7 @@ import ./code_list { CodeRow }
 import ./codes { CodeTable }
 import ./field_forms
 import ./form { Form, Input, Invalid, Slot }
+import ./hiding { Mark }
 import ./mapping { Mapping, Name, NewField }
 import ./piece_forms
 import ./pieces { Piece }
@@ -22,13 +23,17 @@ pub data Cursor {
   open_piece: Size? = none,
   step: Size = 0,
   code: Size = 0,
+  // A position among all of the problems, hidden or not.
   problem: Size = 0,
   record: Size = 0,
   old_field: Size = 0,
 }
 
-// How things were just before an edit.
-pub data Earlier { document: Document, cursor: Cursor }
+// What was replaced by an edit, or by hiding a problem or bringing one back.
+pub type Replaced = document(Document) | marks(List<Mark>)
+
+// How things were just before one of those.
+pub data Earlier { replaced: Replaced, cursor: Cursor }
 
 // Work that needs files, which the workspace does once the view has run.
 pub type Request = approve(by: Name, at: Moment) | export | reload_samples
@@ -61,22 +66,35 @@ pub fn App.revise<E>(edit self, change: fn(edit Mapping) fails E) {
   var plan = copy @review.mapping
   change(edit plan)
   if plan == @review.mapping { return }
-  @earlier.push(Frozen.of(Earlier { document: @review.document(), cursor: @cursor }))
-  @show(Review(plan, @review.samples))
+  @remember(:document(@review.document()))
+  @show(Review.open(Document { mapping: plan, marks: @review.marks }, @review.samples))
+}
+
+// Hides the selected problem, or brings it back. This isn't an edit, and runs no samples.
+pub fn App.toggle_hidden(edit self) {
+  @remember(:marks(@review.marks))
+  @review.toggle_hidden(@cursor.problem)
+}
+
+fn App.remember(edit self, take replaced: Replaced) {
+  @earlier.push(Frozen.of(Earlier { replaced, cursor: @cursor }))
 }
 
 pub fn App.undo(edit self) {
   // It brings back the earlier mapping, and no approval but the one that it had then.
-  claim if (old @earlier).last() is some(last) {
-    identical(@review.mapping, last.document.mapping)
-      and (@review.approval is none or @review.approval == last.document.approval)
+  claim if (old @earlier).last() is some(last) and last.replaced is :document(document) {
+    identical(@review.mapping, document.mapping)
+      and (@review.approval is none or @review.approval == document.approval)
   }
 
   claim @review.samples == old @review.samples
 
   earlier = @earlier.pop() else return
   @cursor = earlier.cursor
-  @show(Review.open(earlier.document, @review.samples))
+  match earlier.replaced {
+    :document(document) => @show(Review.open(document, @review.samples))
+    :marks(marks) => @review.set_marks(marks)
+  }
 }
 
 // An approval lasts only if the samples are the same as before.
@@ -97,6 +115,16 @@ fn App.show(edit self, take review: Review) {
   @counts_before = @review.counts()
   @review = review
   if @cursor.page is :codes { @open_codes() }
+}
+
+// Returns the positions of the problems that are in sight, in order.
+pub fn App.listed_problems(self) -> List<Size> {
+  var listed = List<Size>()
+  for at, is_hidden in @review.is_hidden {
+    if not is_hidden { listed.push(at) }
+  }
+
+  listed
 }
 
 pub fn App.field(self) -> read NewField { @review.mapping.new_fields[@cursor.field] }

@@ -623,3 +623,106 @@ test "whatever fails, the file is whole, and a clean exit means that the edit is
     }
   })
 }
+
+// The keys that hide this row of the problems page, counting from 0.
+fn hide(row: Size) -> Text { "2\x1b[H{down.repeat(row)}h" }
+
+test "what's hidden is saved at once, and is hidden the next time" with scenarios {
+  with_folder(() => {
+    first = open("bank --new branches")
+    press(first, hide(10) + hide(7), "2 hidden")
+    first.signal(:kill)
+
+    second = open("bank")
+    press(second, "2\x1b[F", "2 hidden")
+    shown = screen(second).words().list().join(" ")
+    expect shown.contains("name_ar shortened") and not shown.contains("name shortened")
+    expect not shown.contains("TELEX")
+    expect counts(second) == "26 records: 19 converted 7 rejected 12 shortened 2 keys collide"
+  })
+}
+
+test "undoing is saved too" with scenarios {
+  with_folder(() => {
+    first = open()
+    press(first, "2h", "1 hidden")
+    press(first, "u", "too long")
+    first.signal(:kill)
+    press(open(), "2", "too long")
+  })
+}
+
+// Gives the fourth branch another ETAT.
+fn set_state(from: Str, to: Str) {
+  write_file(samples_file, branch_samples().replace("290288{from}", "290288{to}"))
+}
+
+test "a hidden code stays hidden in another record, and another code lists it again"
+    with scenarios {
+  with_folder(() => {
+    program = open("bank --new branches")
+    press(program, hide(5), "1 hidden")
+    set_state("A", "T")
+    press(program, "r", "8 rejected")
+    expect screen(program).contains("1 hidden") and not screen(program).contains("status")
+
+    set_state("T", "X")
+    press(program, "r2\x1b[H" + down.repeat(5), `#4   "X"`)
+    shown = screen(program).words().list().join(" ")
+    expect shown.contains("status unknown code rejects the record 3")
+    expect shown.contains(`#16 #23 "T"`) and not shown.contains("hidden")
+  })
+}
+
+test "hiding keeps the approval, and the export has the hidden problem" with scenarios {
+  with_folder(() => {
+    first = approved_branches()
+    press(first, "x", "Exported")
+    page = branch_export() else panic("it was exported")
+    approval = saved_approval()
+    remove_file("bank/agreed-mapping.html")
+    press(first, hide(9), "1 hidden")
+    expect screen(first).contains("Approved by Salma") and quit(first) == 0
+
+    second = open("bank")
+    press(second, "2x", "Exported agreed-mapping.html, with 10 problems.")
+    expect screen(second).contains("Approved by Salma") and screen(second).contains("1 hidden")
+    expect saved_approval() == approval
+    expect branch_export() == page and page.contains("TELEX: not carried over")
+  })
+}
+
+fn saved_approval() -> Text {
+  saved = read_file("bank/mapping.json") else panic("the mapping is missing")
+  json.parse(saved).at("approval").json() catch e { panic("{e}") }
+}
+
+test "a folder from before there was hiding has nothing hidden, and stays approved" with scenarios {
+  with_folder(() => {
+    write_file("bank/mapping.json", approved_before_pieces)
+    write_file(samples_file, Starter.branches.files().1)
+    program = open("bank")
+    press(program, "2\x1b[F", "TELEX")
+    expect not screen(program).contains("hidden")
+    press(program, "h", "1 hidden")
+    expect quit(program) == 0 and screen(open("bank")).contains("Approved by Salma on 2027-01-07")
+  })
+}
+
+test "of one analyst who hides and one who edits at once, neither's work is lost" with scenarios {
+  with_folder(() => {
+    programs = [open(), open()]
+    programs[0].type_text("2h")
+    programs[1].type_text("d")
+    expect becomes_true(
+      5s,
+      () => programs.any(program => screen(program).contains("Not saved: someone else")),
+    )
+    expect programs.map(program => quit(program) else panic("it didn't end")).sorted() == [0, 1]
+    kept = ["mapping.json", "unsaved-1.json"].map(name => {
+      (saved_fields(name), read_file("work/{name}")?.contains("hidden") == true)
+    })
+
+    expect kept.sorted() == [(["id", "name"], true), (["name"], false)]
+  })
+}

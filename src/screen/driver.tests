@@ -52,3 +52,6 @@ pub fn new_piece(old_field: Size, first: Str = "", last: Str = "", width: Str = 
 pub fn Driver.words(edit self, keys: Str = "") -> Text {
   @press(keys).lines().map(line => line.words().list().join(" ")).join("\n")
 }
+
+// The keys that go to the problems page and select this row, counting from 0.
+pub fn to_problem(row: Size) -> Text { "2\x1b[H" + down.repeat(row) }

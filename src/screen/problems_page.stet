@@ -1,4 +1,4 @@
-// Every problem, and the examples of the one that's selected.
+// The problems that aren't hidden, and the examples of the one that's selected.
 import unicode
 import extra/term_ui as ui
 import extra/tui { Run, Style }
@@ -17,39 +17,50 @@ const columns = [
 ]
 
 pub fn show(edit state: App) {
-  found = state.review.problems
-  if found.is_empty() {
-    return ui.panel(
-      "",
-      height: :fill,
-      () => ui.label("The samples show no problems.", style: styles.good),
-    )
-  }
-
-  ui.panel("", height: :fill, () => {
-    state.cursor.problem = ui.table_list(
-      "problems",
-      columns,
-      found.size,
-      state.cursor.problem,
-      (row, column) => {
-        problem = found[row]
-        match column {
-          0 => ui.label(problem.subject.label())
-          1 => ui.label(problem.kind.label())
-          2 => ui.label(problem.kind.effect().text, style: styles.of_effect(problem.kind.effect()))
-          else => ui.label("{problem.record_count}", align: :right)
-        }
-      },
-    )
+  listed = state.listed_problems()
+  hidden_count = state.review.is_hidden.count(is_hidden => is_hidden)
+  ui.panel(if hidden_count == 0 { "" } else { "{hidden_count} hidden" }, height: :fill, () => {
+    if state.review.problems.is_empty() {
+      ui.label("The samples show no problems.", style: styles.good)
+    } else if listed.is_empty() {
+      ui.label("Every problem is hidden.", style: styles.muted)
+    } else {
+      problem_table(edit state, listed)
+    }
   })
 
-  problem = found[state.cursor.problem]
+  if listed.is_empty() { return }
+  examples_panel(state.review, state.cursor.problem)
+  if ui.is_pressed(:char('h'), help: "hide") { state.toggle_hidden() }
+}
+
+// If the selected problem is out of sight, the next one is selected, or else the last.
+fn problem_table(edit state: App, listed: [Size]) {
+  next = listed.find_where(at => at >= state.cursor.problem) else (listed.size - 1)
+  selected = ui.table_list("problems", columns, listed.size, next, (row, column) => {
+    cell(state.review, listed[row], column)
+  })
+
+  state.cursor.problem = listed[selected]
+}
+
+fn cell(review: Review, at: Size, column: Size) {
+  problem = review.problems[at]
+  match column {
+    0 => ui.label(problem.subject.label())
+    1 => ui.label(problem.kind.label())
+    2 => ui.label(problem.kind.effect().text, style: styles.of_effect(problem.kind.effect()))
+    else => ui.label("{problem.record_count}", align: :right)
+  }
+}
+
+fn examples_panel(review: Review, selected: Size) {
+  problem = review.problems[selected]
 
   // In the table, a long name can leave no room for its positions.
   of_part = if problem.subject is :old_part(_, _) { " of {problem.subject.label()}" } else { "" }
   ui.panel("Examples{of_part} (Tab to scroll)", height: :fill, () => {
-    ui.component("{state.cursor.problem}", () => {
+    ui.component("{selected}", () => {
       ui.scroll_list(
         "examples",
         problem.examples.size,

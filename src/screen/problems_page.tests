@@ -1,0 +1,105 @@
+import ./driver { Driver, down, erase, left, open, to_problem, up }
+
+const end = "\x1b[F"
+
+// Returns the lines in the screen's first panel, below the table's heading.
+fn table_lines(shown: Str) -> List<Text> {
+  lines = shown.lines()[5..]
+  bottom = lines.find_where(line => line.starts_with("╰")) else panic("the panel has no end")
+  lines[..bottom]
+    .map(line => line.replace("│", " ").replace("┃", " ").words().list().join(" "))
+    .filter(line => not line.is_empty())
+}
+
+// Reads every row of the problems page, by scrolling from its top to its end.
+fn Driver.rows(edit self) -> List<Text> {
+  var rows = table_lines(@press(to_problem(0)))
+  for _ in 0..@state.review.problems.size {
+    for row in table_lines(@press(down)) { rows.push_unique(row) }
+  }
+
+  rows
+}
+
+const telex = "TELEX not carried over loses detail 5"
+const long_names = "name shortened loses detail 7"
+
+fn with_two_hidden() -> Driver {
+  var user = open(:branches)
+  _ = user.press(to_problem(10) + "h" + to_problem(7) + "h")
+  user
+}
+
+test "hidden problems leave the list, and the counts stay" {
+  var user = open(:branches)
+  (all, tallies, records) = (user.rows(), table_lines(user.press("1")), user.press("3"))
+  expect all.size == 11 and not user.press("2").contains("hidden")
+
+  user = with_two_hidden()
+  expect user.rows() == all.filter(row => row != telex and row != long_names)
+  expect user.rows().size == 9 and user.words().contains("2 hidden")
+  expect user.words().contains("26 records: 19 converted 7 rejected 12 shortened 2 keys collide")
+  expect table_lines(user.press("1")) == tallies
+  expect user.press("3").lines()[..23] == records.lines()[..23]
+}
+
+test "hiding selects the next problem, or else the last, and u goes back to the hidden one" {
+  var user = open(:branches)
+  expect user.words("2h").contains(`"090902Tiznit"`)
+  expect user.words(end + "h").contains(`#1 "الدار البيضاء المعاريف" →`)
+  expect user.words("1u").contains(`#1 "21001"`)
+  expect user.words("u").contains(`#15 "07| 417" → "00417"`) and user.rows().size == 11
+}
+
+test "h hides the problem whose examples have the focus" {
+  var user = open(:branches)
+  expect user.words("2" + end + "\th").contains("1 hidden") and not user.rows().has(telex)
+}
+
+test "other results list a problem again, and one that has gone isn't counted" {
+  var user = with_two_hidden()
+  widen = "1" + down + down + "e\t\t" + erase
+  expect user.words(widen + "25\r2").contains("1 hidden")
+  expect user.rows().has(long_names) and not user.rows().has(telex)
+  expect user.words("u2").contains("2 hidden") and not user.rows().has(long_names)
+  expect user.words(widen.replace(down, "") + "40\r2").contains("1 hidden")
+  expect user.words(widen.replace(down, "") + "24\r2").contains("2 hidden")
+}
+
+test "a renamed old field's problem is listed again" {
+  var user = with_two_hidden()
+  expect user.words("4" + end + "e2\r2").contains("1 hidden")
+  expect user.rows().has(telex.replace("TELEX", "TELEX2"))
+}
+
+test "the page doesn't say that there are no problems while they're hidden" {
+  var user = open(:branches)
+  shown = user.words("2" + "h".repeat(12))
+  expect shown.contains("11 hidden") and not shown.contains("no problems")
+  expect user.state.earlier.size == 11
+
+  user = open(:blank)
+  expect user.words("2h").contains("The samples show no problems.")
+}
+
+const region_in_key = "1" + down + "e" + up + left + "\r"
+
+test "undoing a hiding keeps the approval, whether that came before it or after" {
+  var user = open(:branches)
+  _ = user.press(region_in_key + each("aSalma\r2h", "2haSalma\r"))
+  approval = user.state.review.approval
+  shown = user.words("u")
+  expect shown.contains("Approved by Salma") and not shown.contains("hidden")
+  expect user.state.review.approval == approval
+}
+
+test "the top line goes on showing what the last edit did" {
+  var user = open(:branches)
+  expect user.words(region_in_key + "2h").contains("0 keys collide (-2)")
+  expect user.words("u").contains("0 keys collide (-2)")
+}
+
+test "whoever approves is told of the hidden problems too" {
+  var user = with_two_hidden()
+  expect user.words(region_in_key + "a").contains("10 problems and 7 rejected")
+}
