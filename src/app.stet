@@ -50,6 +50,8 @@ pub data App {
   // Why the last save failed, until one succeeds.
   save_failure: Text? = none,
   cursor: Cursor = Cursor {},
+  // This isn't in the cursor, since undo leaves it alone.
+  shows_hidden: Bool = false,
   // What the codes page lists. It's kept because finding it reads every sample.
   code_rows: Frozen<List<CodeRow>> = Frozen.of([]),
   form: Form? = none,
@@ -121,7 +123,7 @@ fn App.show(edit self, take review: Review) {
 pub fn App.listed_problems(self) -> List<Size> {
   var listed = List<Size>()
   for at, is_hidden in @review.is_hidden {
-    if not is_hidden { listed.push(at) }
+    if @shows_hidden or not is_hidden { listed.push(at) }
   }
 
   listed
@@ -181,7 +183,13 @@ pub fn App.revise_codes<E>(edit self, change: fn(edit CodeTable) fails E) {
 pub fn App.begin_approval(edit self) {
   if @review.blocker() is some(blocker) {
     @notice = "It can't be approved: {blocker.text}."
-    if blocker is :collision { (@cursor.page, @cursor.problem) = (:problems, 0) }
+    if blocker is :collision {
+      (@cursor.page, @cursor.problem) = (:problems, 0)
+      if not @listed_problems().has(0) {
+        @notice = "It can't be approved: {blocker.text}. That problem is hidden."
+      }
+    }
+
     return
   }
 

@@ -627,10 +627,10 @@ test "whatever fails, the file is whole, and a clean exit means that the edit is
 // The keys that hide this row of the problems page, counting from 0.
 fn hide(row: Size) -> Text { "2\x1b[H{down.repeat(row)}h" }
 
-test "what's hidden is saved at once, and is hidden the next time" with scenarios {
+test "what's hidden is saved at once, and is out of sight the next time" with scenarios {
   with_folder(() => {
     first = open("bank --new branches")
-    press(first, hide(10) + hide(7), "2 hidden")
+    press(first, hide(10) + hide(7) + "s", "stop showing")
     first.signal(:kill)
 
     second = open("bank")

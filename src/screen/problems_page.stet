@@ -1,4 +1,4 @@
-// The problems that aren't hidden, and the examples of the one that's selected.
+// The problems that are in sight, and the examples of the one that's selected.
 import unicode
 import extra/term_ui as ui
 import extra/tui { Run, Style }
@@ -14,6 +14,7 @@ const columns = [
   ui.TableColumn { title: "Problem" },
   ui.TableColumn { title: "Effect", width: :fit },
   ui.TableColumn { title: "Records", width: :fit, align: :right },
+  ui.TableColumn { title: "", width: :fit },  // only while hidden problems are shown
 ]
 
 pub fn show(edit state: App) {
@@ -29,15 +30,22 @@ pub fn show(edit state: App) {
     }
   })
 
-  if listed.is_empty() { return }
-  examples_panel(state.review, state.cursor.problem)
-  if ui.is_pressed(:char('h'), help: "hide") { state.toggle_hidden() }
+  if not listed.is_empty() {
+    examples_panel(state.review, state.cursor.problem)
+    action = if state.review.is_hidden[state.cursor.problem] { "bring back" } else { "hide" }
+    if ui.is_pressed(:char('h'), help: action) { state.toggle_hidden() }
+  }
+
+  if ui.is_pressed(:char('s'), help: if state.shows_hidden { "stop showing" } else { "show all" }) {
+    state.shows_hidden = not state.shows_hidden
+  }
 }
 
 // If the selected problem is out of sight, the next one is selected, or else the last.
 fn problem_table(edit state: App, listed: [Size]) {
   next = listed.find_where(at => at >= state.cursor.problem) else (listed.size - 1)
-  selected = ui.table_list("problems", columns, listed.size, next, (row, column) => {
+  shown = if state.shows_hidden { columns[..] } else { columns[..columns.size - 1] }
+  selected = ui.table_list("problems", shown, listed.size, next, (row, column) => {
     cell(state.review, listed[row], column)
   })
 
@@ -50,7 +58,8 @@ fn cell(review: Review, at: Size, column: Size) {
     0 => ui.label(problem.subject.label())
     1 => ui.label(problem.kind.label())
     2 => ui.label(problem.kind.effect().text, style: styles.of_effect(problem.kind.effect()))
-    else => ui.label("{problem.record_count}", align: :right)
+    3 => ui.label("{problem.record_count}", align: :right)
+    else => ui.label(if review.is_hidden[at] { "hidden" } else { "" }, style: styles.muted)
   }
 }
 

@@ -103,3 +103,50 @@ test "whoever approves is told of the hidden problems too" {
   var user = with_two_hidden()
   expect user.words(region_in_key + "a").contains("10 problems and 7 rejected")
 }
+
+test "s shows the hidden problems in their places, and h brings one back" {
+  var user = open(:branches)
+  all = user.rows()
+  user = with_two_hidden()
+  expect user.words("s").contains("2 hidden")
+  expect user.rows()
+    == all.map(row => if row == telex or row == long_names { "{row} hidden" } else { copy row })
+
+  expect user.words(end + "hs").contains("1 hidden")
+  expect user.rows() == all.filter(row => row != long_names)
+  expect user.words("u").contains("2 hidden") and user.rows().size == 9
+}
+
+test "s keeps the same problem selected" {
+  var user = with_two_hidden()
+  example = `#1 "الدار البيضاء المعاريف" →`
+  expect user.words(end + "s").contains(example) and user.words("s").contains(example)
+}
+
+test "s shows problems that are all hidden, and u leaves them in sight" {
+  var user = open(:branches)
+  expect user.words("2" + "h".repeat(11) + "su").contains("10 hidden") and user.rows().size == 11
+}
+
+test "both keys are in the bottom line, with all of the others" {
+  var user = open(:branches)
+  expect user.words("2").lines()[23] == "h hide s show all a approve q quit"
+  expect user.words("hs" + up).lines()[23] == "h bring back s stop showing a approve u undo q quit"
+}
+
+test "the mark is in sight beside the longest name, problem and effect" {
+  var user = open(:branches)
+  _ = user.press(down + down + "e" + "x".repeat(90) + "\r" + to_problem(1) + "hs")
+  expect user.rows()[1].ends_with("rejects the record 1 hidden")
+}
+
+test "a hidden collision still blocks approval, and a says that it's hidden" {
+  var user = open(:branches)
+  shown = user.words("2h1a")
+  expect shown.contains("Blocked: different keys become equal")
+  expect shown.contains(
+    "It can't be approved: different keys become equal. That problem is hidden."
+  )
+  expect user.words("s" + up).contains(`#15 "07| 417" → "00417"`)
+  expect not user.words("a").contains("is hidden")
+}
