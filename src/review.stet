@@ -132,6 +132,15 @@ pub fn Review.set_marks(edit self, take marks: List<Mark>) {
   @marks = marks
 }
 
+pub fn Review.hidden_count(self, is_counted: fn(Problem) -> Bool) -> Int {
+  var count = 0
+  for at, problem in @problems.value {
+    if @is_hidden[at] and is_counted(problem) { count += 1 }
+  }
+
+  count
+}
+
 // `shortened` counts values, and `colliding` counts different old keys.
 pub data Counts { converted: Int, rejected: Int, shortened: Int, colliding: Int }
 

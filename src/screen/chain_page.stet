@@ -51,7 +51,7 @@ pub fn show(edit state: App) {
     )
   })
 
-  problems_page.field_panel(state.review, state.field())
+  problems_page.field_panel(state, state.field())
   keys(edit state, chain.size)
   if state.is_adding_step {
     step_menu(edit state, Slot.below(state.cursor.step, chain.size))

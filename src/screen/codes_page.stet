@@ -26,7 +26,7 @@ pub fn show(edit state: App) {
     )
   })
 
-  problems_page.field_panel(state.review, state.field())
+  problems_page.field_panel(state, state.field())
   keys(edit state, rows.get(state.cursor.code))
 }
 

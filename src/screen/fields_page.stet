@@ -39,7 +39,7 @@ pub fn show(edit state: App) {
   }
 
   if state.review.mapping.new_fields.get(state.cursor.field) is some(field) {
-    problems_page.field_panel(state.review, field)
+    problems_page.field_panel(state, field)
     field_keys(edit state, state.cursor.field)
   }
 }

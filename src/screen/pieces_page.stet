@@ -42,7 +42,7 @@ pub fn show(edit state: App) {
     })
   })
 
-  problems_page.field_panel(state.review, field)
+  problems_page.field_panel(state, field)
   keys(edit state, field.pieces)
 }
 

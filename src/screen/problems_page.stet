@@ -19,7 +19,7 @@ const columns = [
 
 pub fn show(edit state: App) {
   listed = state.listed_problems()
-  hidden_count = state.review.is_hidden.count(is_hidden => is_hidden)
+  hidden_count = state.review.hidden_count(_ => true)
   ui.panel(if hidden_count == 0 { "" } else { "{hidden_count} hidden" }, height: :fill, () => {
     if state.review.problems.is_empty() {
       ui.label("The samples show no problems.", style: styles.good)
@@ -80,26 +80,36 @@ fn examples_panel(review: Review, selected: Size) {
 }
 
 // Shows the first examples of each of one new field's problems.
-pub fn field_panel(review: Review, field: NewField) {
+pub fn field_panel(state: App, field: NewField) {
   ui.panel("What happens to {field.name}", height: :percent(40), () => {
-    ui.scroll("problems of {field.name}", takes_focus: false, () => field_problems(review, field))
+    ui.scroll("problems of {field.name}", takes_focus: false, () => field_problems(state, field))
   })
 }
 
-fn field_problems(review: Review, field: NewField) {
-  count = review.problems.count(problem => is_about(problem, field))
-  if count == 0 { ui.label("No problems in the samples.", style: styles.good) }
-  shown = match count {
+fn field_problems(state: App, field: NewField) {
+  review = state.review
+  listed = state.listed_problems().filter(at => is_about(review.problems[at], field))
+  hidden_count = review.hidden_count(problem => is_about(problem, field))
+  if hidden_count > 0 {
+    ui.label("{hidden_count} hidden", style: styles.muted)
+  } else if listed.is_empty() {
+    ui.label("No problems in the samples.", style: styles.good)
+  }
+
+  shown = match listed.size {
+    1 if hidden_count > 0 => 5  // The count takes a line.
     1 => 6
     2 => 2
     else => 1
   }
 
-  for problem in review.problems.value {
-    if not is_about(problem, field) { continue }
+  for at in listed {
+    problem = review.problems[at]
+    records = problem.record_count.with_noun("record", "records")
+    mark = if review.is_hidden[at] { ", hidden" } else { "" }
     more = if problem.examples.size > shown { " (more under Problems)" } else { "" }
     ui.label(
-      "{problem.record_count.with_noun("record", "records")}: {problem.kind.label()}{more}",
+      "{records}: {problem.kind.label()}{mark}{more}",
       style: styles.of_effect(problem.kind.effect()),
     )
     for example in problem.examples.first_items(shown) { example_line(problem.kind, example) }
