@@ -1,4 +1,5 @@
-// Edits, approves and exports a mapping over 100,000 records, in which every name is shortened.
+// Edits, approves and exports a mapping over 100,000 records, in which every name is shortened. It
+// hides every problem too.
 import io
 import ./keyboard
 
@@ -30,11 +31,13 @@ fn main() {
   // The phone becomes "+212" and TEL 2–10, which is padded as a piece.
   user.press("1\x1b[Fe\t\t\x1513\rpe\t2\t10\r\rnp1pt+212\rK", `joined: "+212500000000"`)
   user.press("2" + down, "Examples")
+  user.press("h".repeat(9), "Every problem is hidden.")
   user.press("3\x1b[F", "Record 100000")
   user.press("aSalma\rx", "Exported")
   io.save("work/samples.txt", samples + record(11, 0))
   user.press("x", "the samples have changed")
   user.press("", "100,001 records")
+  user.press("2", "unknown code")
   user.quit()
 
   page = io.read_text("work/agreed-mapping.html")

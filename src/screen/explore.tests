@@ -66,6 +66,7 @@ table Phrase   | keys: Str {
   add_part     | "1pn\x1b[C\t2\t2\r"
   add_text     | "1pt-\r"
   piece_table  | "1p\rnr"
+  hide         | "2h"
 }
 
 fn has_default(field: NewField) -> Bool {
@@ -111,5 +112,5 @@ test "the rules hold whatever is pressed, and undo leads back to the start" (
   }
 
   while not user.state.earlier.is_empty() { user.state.undo() }
-  expect user.state.review.mapping == first
+  expect user.state.review.mapping == first and user.state.review.marks.is_empty()
 }
