@@ -7,7 +7,7 @@ import ./hiding { Mark }
 import ./mapping { Mapping, Name, NewField }
 import ./piece_forms
 import ./pieces { Piece }
-import ./review { Counts, Document, Review }
+import ./review { Counts, Document, Review, differs_only_in_hiding }
 import ./step_forms
 import ./steps { Step }
 
@@ -62,7 +62,7 @@ pub data App {
 pub fn App.revise<E>(edit self, change: fn(edit Mapping) fails E) {
   // An edit that changes the mapping withdraws the approval.
   claim identical(@review, old @review) or @review.approval is none
-  claim @review.samples == old @review.samples
+  claim @review.samples == old @review.samples and @review.marks == old @review.marks
   claim if fails { identical(self, old self) }
 
   var plan = copy @review.mapping
@@ -74,6 +74,9 @@ pub fn App.revise<E>(edit self, change: fn(edit Mapping) fails E) {
 
 // Hides the selected problem, or brings it back. This isn't an edit, and runs no samples.
 pub fn App.toggle_hidden(edit self) {
+  claim differs_only_in_hiding(@review, old @review)
+  claim @earlier.last() is some(last) and last.replaced == :marks(old @review.marks)
+
   @remember(:marks(@review.marks))
   @review.toggle_hidden(@cursor.problem)
 }
@@ -86,7 +89,13 @@ pub fn App.undo(edit self) {
   // It brings back the earlier mapping, and no approval but the one that it had then.
   claim if (old @earlier).last() is some(last) and last.replaced is :document(document) {
     identical(@review.mapping, document.mapping)
+      and @review.marks == document.marks
       and (@review.approval is none or @review.approval == document.approval)
+  }
+
+  // Undoing a hiding leaves the approval alone, even one that has been given since.
+  claim if (old @earlier).last() is some(last) and last.replaced is :marks(marks) {
+    differs_only_in_hiding(@review, old @review) and @review.marks == marks
   }
 
   claim @review.samples == old @review.samples
@@ -103,6 +112,7 @@ pub fn App.undo(edit self) {
 pub fn App.replace_samples(edit self, take samples: List<Text>) {
   claim identical(@review.mapping, old @review.mapping) and @review.samples.value == old samples
   claim @review.approval is none or @review.approval == old @review.approval
+  claim @review.marks == old @review.marks
 
   if @cursor.record >= samples.size { @cursor.record = 0 }
   @notice = "Read {samples.size.with_noun("record", "records")}."
@@ -121,6 +131,10 @@ fn App.show(edit self, take review: Review) {
 
 // Returns the positions of the problems that are in sight, in order.
 pub fn App.listed_problems(self) -> List<Size> {
+  claim every at in 0..@review.problems.size {
+    result.has(at) == (@shows_hidden or not @review.is_hidden[at])
+  }
+
   var listed = List<Size>()
   for at, is_hidden in @review.is_hidden {
     if @shows_hidden or not is_hidden { listed.push(at) }

@@ -8,7 +8,15 @@ import ./problems { Change, Kind, Problem, Subject }
 // there can be one of those for every record.
 pub data Mark { subject: Subject, kind: Kind, fingerprint: Text }
 
+pub spec fn is_mark_of(mark: Mark, problem: Problem) -> Bool {
+  mark.subject == problem.subject
+    and mark.kind == problem.kind
+    and mark.fingerprint == fingerprint_of(problem)
+}
+
 pub fn Mark.of(problem: Problem) -> Mark {
+  claim is_mark_of(result, problem)
+
   Mark { subject: problem.subject, kind: problem.kind, fingerprint: fingerprint_of(problem) }
 }
 
@@ -19,17 +27,45 @@ pub fn Mark.is_for(self, problem: Problem) -> Bool {
 
 // This takes a fingerprint only of a problem that has a mark.
 pub fn is_hidden(problem: Problem, marks: [Mark]) -> Bool {
+  claim result == any mark in marks { is_mark_of(mark, problem) }
+
   marks.any(mark => mark.is_for(problem) and mark.fingerprint == fingerprint_of(problem))
 }
 
 // Saved marks hold one of these, so a change here would list all of their problems again.
-fn fingerprint_of(problem: Problem) -> Text { codec.hex(sha256.sha256(listing(problem))) }
+fn fingerprint_of(problem: Problem) -> Text {
+  claim result == codec.hex(sha256.sha256_of(listing(problem)))
+
+  codec.hex(sha256.sha256(listing(problem)))
+}
+
+fn listing(problem: Problem) -> Text {
+  claim json.spells(result, changes_of(problem))
+
+  json.encode(changes_of(problem))
+}
 
 // The examples without their records. They're sorted, since their order comes from the records'.
-fn listing(problem: Problem) -> Text {
-  var changes: List<Change> = problem.examples.map(example => example.change)
+fn changes_of(problem: Problem) -> List<Change> {
+  claim every example in problem.examples { result.has(example.change) }
+  claim every change in result { has_example(problem, change) }
+
+  var changes = problem.examples.map(example => example.change)
   changes.sort_by(
     change => (change.before[..], change.after is none, change.after else "", change.note[..])
   )
-  json.encode(changes)
+  changes
+}
+
+spec fn has_example(problem: Problem, change: Change) -> Bool {
+  any example in problem.examples { example.change == change }
+}
+
+// So unless two texts have the same SHA-256, a mark hides only the examples that it was made from.
+pub proof fn nothing_new_is_hidden(then: Problem, now: Problem) {
+  claim if listing(then) == listing(now) {
+    json.try_decode<List<Change>>(listing(then)) == changes_of(then)
+      and changes_of(then) == changes_of(now)
+      and every example in now.examples { has_example(then, example.change) }
+  }
 }

@@ -63,6 +63,9 @@ pub type Review {
   claim if @approval is some(given) {
     is_digest_of(given.fingerprint, @mapping, @samples.value, @trial.outcomes)
   }
+  // What's hidden is worked out for these problems, and never for earlier ones.
+  claim @is_hidden.size == @problems.size
+  claim every i in 0..@problems.size { @is_hidden[i] == hiding.is_hidden(@problems[i], @marks) }
   claim every method {
     identical(@mapping, old @mapping) and @samples == old @samples
   }
@@ -89,6 +92,7 @@ spec fn is_digest_of(
 
 pub fn Review.new(take plan: Mapping, take samples: Frozen<List<Text>>) -> Review {
   claim identical(result.mapping, plan) and result.samples == samples and result.approval is none
+  claim result.marks.is_empty()
 
   trial = Trial(plan, samples.value)
   found = problems.find(plan, samples.value, trial)
@@ -98,6 +102,7 @@ pub fn Review.new(take plan: Mapping, take samples: Frozen<List<Text>>) -> Revie
 
 pub fn Review.open(document: Document, take samples: Frozen<List<Text>>) -> Review {
   claim identical(result.mapping, document.mapping) and result.samples == samples
+  claim result.marks == document.marks
 
   // A saved approval is taken up just if it has the right fingerprint, and nothing blocks it.
   claim if document.approval is some(saved)
@@ -121,6 +126,21 @@ pub fn Review.document(self) -> Document {
 
 // Hides the problem at this position, or brings it back if it's hidden.
 pub fn Review.toggle_hidden(edit self, at: Size) {
+  claim differs_only_in_hiding(self, old self)
+  claim @is_hidden[at] != (old @is_hidden)[at]
+
+  // A mark is only ever made from the problem as it is now, and replaces that problem's earlier
+  // one.
+  claim every mark in @marks {
+    if mark.is_for(@problems[at]) {
+      hiding.is_mark_of(mark, @problems[at])
+    } else {
+      (old @marks).has(mark)
+    }
+  }
+
+  claim every mark in old @marks { mark.is_for(@problems[at]) or @marks.has(mark) }
+
   problem = @problems[at]
   var marks = @marks.filter(mark => not mark.is_for(problem))
   if not @is_hidden[at] { marks.push(Mark.of(problem)) }
@@ -128,8 +148,19 @@ pub fn Review.toggle_hidden(edit self, at: Size) {
 }
 
 pub fn Review.set_marks(edit self, take marks: List<Mark>) {
+  claim differs_only_in_hiding(self, old self) and @marks == old marks
+
   @is_hidden = @problems.map(problem => hiding.is_hidden(problem, marks))
   @marks = marks
+}
+
+// Every result and every count comes from these.
+pub spec fn differs_only_in_hiding(a: Review, b: Review) -> Bool {
+  identical(a.mapping, b.mapping)
+    and a.samples == b.samples
+    and identical(a.trial, b.trial)
+    and identical(a.problems, b.problems)
+    and a.approval == b.approval
 }
 
 pub fn Review.hidden_count(self, is_counted: fn(Problem) -> Bool) -> Int {
