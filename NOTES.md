@@ -21,7 +21,7 @@
 10. A key or a required field never converts with nothing visible in it.
 11. An approval never stands for results other than those that were approved.
 12. Whatever can be seen in a sample that fits the layout is either read by a new field or listed as
-    not carried over.
+    not carried over, though I may hide that row.
 13. Hiding a problem changes no record's result, and no count of records.
 14. A problem is never hidden while it has an example that it didn't have when I hid it.
 

@@ -24,7 +24,7 @@ A folder holds one kind of record:
 
 | File | What it has |
 |-|-|
-| mapping.json | Both layouts, the pieces, steps and codes, and the approval. Each edit is saved. |
+| mapping.json | Both layouts, the pieces, steps and codes, the approval, and what's hidden. Each change is saved. |
 | samples.txt | A made-up record on each line, in UTF-8. Change it in any editor, and press `r`. |
 | agreed-mapping.html | The last export: the approved mapping, with examples of every remaining problem. |
 
@@ -42,6 +42,15 @@ The bottom line lists the keys that work now. `1` to `4` change the page, `n` ad
 `J` and `K` move a row, and `u` undoes. Enter opens a field's steps, or a step's settings or codes,
 and Esc goes back. The steps are: trim, capitals, remove accents, strip zeros, pad with zeros,
 shorten, date, amount and replace codes.
+
+### Hiding problems
+On the Problems page, `h` hides the selected problem. It leaves that list and the "What happens to"
+panels, which say how many are hidden. `s` shows the hidden ones too, until you press it again, and
+`h` on one of them brings it back. `u` undoes either use of `h`.
+
+A problem is listed again if an example is added, removed or altered, or if its field is renamed.
+Which records hold the examples doesn't matter. Hiding leaves the counts, the approval and the
+export as they are, so a hidden collision still blocks approval.
 
 ### Pieces
 A new field can be joined from several pieces, such as `"+212" + TEL 2–10`. Press `p` on the field
@@ -113,16 +122,23 @@ out a panic or running out of memory. They take the library's Unicode tables and
   just been read from samples.txt, in the same order, with a record for each of its lines. The
   reload after a change, and that unchanged samples go through, are only tested.
 - **Problems.** Each line that doesn't fit, refusal, loss, merged value, repeated old key and value
-  that isn't carried over is listed, with an example that has its record and its old value. Each
-  visible character of a line that fits is either read by a piece or in such an example. That
-  nothing else is listed, how an example shows several pieces, and what it gives as the result, are
-  only tested.
+  that isn't carried over is listed, though you may hide it, with an example that has its record and
+  its old value. Each visible character of a line that fits is either read by a piece or in such an
+  example. That nothing else is listed, how an example shows several pieces, and what it gives as
+  the result, are only tested.
+- **Hiding.** Hiding a problem, bringing it back and undoing those leave the mapping, each record's
+  result, the problems, the counts and the approval as they were. A problem is hidden just if its
+  field, its kind and the SHA-256 of its examples as they are now match what's remembered. Hiding it
+  remembers those, in place of its earlier ones, and edits and new samples leave them alone. The
+  text that's hashed differs whenever an example's old value or result is added, removed or altered.
+  That other records with the same examples stay hidden, that `h` acts on the selected row,
+  that what's hidden reads back the same, and what the screens show and count, are only tested.
 - **The export** writes nothing unless the mapping is approved and has just been saved. What it
-  writes has a section for every listed problem, with a row for each example that has its old value,
-  and a row for every code of every table, with its replacement. It has a row for every piece,
-  unless the source is one plain old field. A value with no invisible characters is written as it
-  is. The tables of the layouts, what a piece's row says, the defaults, the rest of an example's
-  row, and which characters are spelled out and how, are only tested.
+  writes has a section for every problem, hidden or not, with a row for each example that has its
+  old value, and a row for every code of every table, with its replacement. It has a row for every
+  piece, unless the source is one plain old field. A value with no invisible characters is written
+  as it is. The tables of the layouts, what a piece's row says, the defaults, the rest of an
+  example's row, and which characters are spelled out and how, are only tested.
 - **Saving** replaces mapping.json only if it has just been found to hold what this program read or
   wrote. After each key the mapping is saved, or else is marked as not saved. At the end, a mapping
   that has changed is saved, or else goes to a new file or is printed. Files are written only by
