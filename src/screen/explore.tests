@@ -3,7 +3,7 @@ import ../mapping { NewField }
 import ../records { Outcome }
 import ../review { Review }
 import ../starters { Starter }
-import ./driver { open }
+import ./driver { Driver, open }
 
 // Works from the cells alone, and uses none of the code that finds or counts problems.
 fn check_rules(review: Review) {
@@ -78,6 +78,23 @@ fn has_default(field: NewField) -> Bool {
   chain.any(step => step is :replace(lookup) and lookup.default is not none)
 }
 
+fn Driver.is_choosing_default(self) -> Bool {
+  @state.form is some(form) and form.purpose is :default and form.inputs[0].chosen == 1
+}
+
+// A phrase can move a choice and accept it, if a form happens to be open. Returns whether it chose
+// a default in that way.
+fn Driver.type_phrase(edit self, phrase: Phrase) -> Bool {
+  if @state.form is not none and phrase.keys.strip_suffix("\r") is some(before_enter) {
+    _ = @press(before_enter)
+    @session.send_keys("\r")
+    return @is_choosing_default()
+  }
+
+  @session.send_keys(phrase.keys)
+  false
+}
+
 type Action = listened_for(u8) | typed(Phrase)
 
 test "the rules hold whatever is pressed, and undo leads back to the start" (
@@ -90,15 +107,9 @@ test "the rules hold whatever is pressed, and undo leads back to the start" (
   _ = user.press()
   var may_have_chosen = false
   for action in actions.first_items(40) {
-    // The keys of `add_region` move a choice and accept it, if that form happens to be open.
-    if user.state.form is some(open_form)
-        and open_form.purpose is :default
-        and (open_form.inputs[0].chosen == 1 or action is :typed(:add_region)) {
-      may_have_chosen = true
-    }
-
+    if user.is_choosing_default() { may_have_chosen = true }
     match action {
-      :typed(phrase) => user.session.send_keys(phrase.keys)
+      :typed(phrase) => if user.type_phrase(phrase) { may_have_chosen = true }
       :listened_for(choice) => {
         events = user.session.active_events().filter(event => event is not :key(:char('q'), _))
         user.session.send_event(events[choice % events.size])
@@ -113,4 +124,14 @@ test "the rules hold whatever is pressed, and undo leads back to the start" (
 
   while not user.state.earlier.is_empty() { user.state.undo() }
   expect user.state.review.mapping == first and user.state.review.marks.is_empty()
+}
+
+test "a phrase that's typed into the form for defaults can choose one" {
+  var user = open(:products)
+  _ = user.press(Phrase.new_table.keys + Phrase.default_form.keys)
+  phrase: Phrase = each(:add_part, :add_text)
+  has_chosen = user.type_phrase(phrase)
+  _ = user.press()
+  expect has_chosen == (phrase is :add_part)
+  expect user.state.review.mapping.new_fields.any(has_default) == has_chosen
 }
