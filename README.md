@@ -71,84 +71,85 @@ With 100,000 records, an edit takes about a second and 600 MB. Terminals differ 
 and join Arabic letters, so check Arabic in the export.
 
 ## What's proved
-Each point says where its proof stops. The proofs are about calls that return, so they don't rule
-out a panic or running out of memory. They take the library's Unicode tables and SHA-256 as given.
+Each point gives a rule, and then says where its proof stops. These limits apply to all of them:
+- The screens and keys are only tested: that a key does the right thing to the selected row, and
+  that the screen shows what was worked out.
+- That mapping.json reads back as it was saved is only tested.
+- The proofs don't rule out a crash or running out of memory. They trust the library's Unicode
+  tables, and that no two texts have the same SHA-256.
 
-- **Counts.** Every sample record is counted once, as converted or as rejected, and those counts are
-  for the mapping and samples that they're kept with. A record is converted just if it fits the old
-  layout and none of its fields is refused. The other counts, and drawing them, are only tested.
+The rules:
+- **Counts.** Every sample record is counted once, as converted or as rejected, for the current
+  mapping and samples. It's converted exactly when it fits the old layout and none of its fields is
+  refused. The other counts are only tested.
 - **Records.** A record's old values are its whole line, cut at the old fields' widths. Each new
   field is made from its own source by its own steps, in order, and reports what those steps lost.
   A line of printable ASCII with the right length always fits the layout. Which other lines do is
   only tested.
-- **Pieces.** A piece gives its fixed text, or else the characters at its positions in its old
-  field, after its own steps at its own width. Among several, such a piece loses its padding, and
-  gives nothing if it's blank. They're joined in order, and the value is empty if some read and all
-  of those gave nothing. The field has its pieces' losses, or else the refusal of the first that's
-  refused. Neither the form for an old field nor mapping.json lets a part fall outside its field.
-  Which parts cut a character, that each kind of loss counts once, that no other key leaves a part
-  outside, and that pieces follow their old field, are only tested.
-- **Codes.** A code that's in its table gets its replacement. One that isn't rejects its record,
-  unless the table has a default, and then a field that's filled says that it was given the default.
-  That holds for a piece's table as for a field's.
-  The form for defaults sets one just if it's chosen, and editing codes leaves it alone. The form
-  for a code adds one only with what was typed for it. Neither that form nor mapping.json lets in a
-  code that has padding. That no other key makes a default is only tested.
-- **Shortening** keeps the start of the text, leaves text that fits alone, and gives text that fits,
-  in bytes or in characters. It never cuts inside a code point, or between what it keeps and an
-  accent or vowel mark (any nonspacing mark) that comes directly after. The shorten step does just
-  this, and reports it if more than padding is cut off a value that isn't blank. That it keeps as
-  much as fits, and keeps flags and joined emoji whole, is only tested.
-- **Blanks.** A key or a required field is never filled with only white space, control characters
-  and characters that Unicode says to ignore. An optional field whose steps leave only those comes
-  out empty. No step but a table of codes refuses a blank, or reports a loss for it. That a blank
+- **Pieces.** A piece gives its fixed text, or what it reads, put through its own steps at its own
+  width. Pieces are joined in order, with padding and blanks treated as described above. The field
+  has its pieces' losses, or is refused for the first piece that's refused. Editing an old field or
+  opening mapping.json can't leave a part outside its field.
+  Only tested: that nothing else can, which parts cut a character, that each kind of loss counts
+  once, and that pieces follow a renamed or moved old field.
+- **Codes.** A code that's in its table gets its replacement. An unknown code rejects its record,
+  unless the table has a default. A field that's filled with the help of a default reports it. The
+  form for defaults sets one only if you choose it, and editing codes leaves it alone. The form for
+  a code adds one only with the replacement that you typed. Neither that form nor mapping.json lets
+  in an old code that ends with a space. That nothing else makes a default is only tested.
+- **Shortening** keeps the start of the text, leaves text that fits alone, and gives text that fits.
+  It never cuts inside a code point, or parts a letter from its accent or Arabic vowel mark. Cutting
+  more than padding off a value that isn't blank is reported. That it keeps as much as fits, and
+  keeps flags and joined emoji whole, is only tested.
+- **Blanks.** A blank has only white space, control characters and characters that Unicode says to
+  ignore. A key or a required field is never filled with one. An optional field that ends up blank
+  comes out empty. Only a table of codes can refuse a blank, or report a loss for it. That a blank
   stays blank through the steps, and that two blanks aren't listed as merged, are only tested.
 - **Zeros.** Padding with zeros or stripping them leaves a number the same number, with no spaces in
-  front and no loss. A number is digits with at most one point, and may have `-` or `+` in front and
-  spaces around it. How many zeros, and what those steps do to other text, is only tested.
-- **Keys.** If two records differ in an old key field, and every new key field has the same text in
-  both, the mapping can't be approved, even by a file that was edited by hand. An old field that a
-  new key reads, even in part, counts whole. Approval is never blocked for a collision otherwise. It
-  also needs a key in both layouts, a source for every new field and piece, and one converted
-  record. Which colliding keys the screen lists is only tested.
-- **Approval.** An edit that changes the mapping withdraws the approval. Any approval that the
-  program holds, whether it's new, undone to or read from mapping.json, has the fingerprint of the
-  mapping and samples that it's held with, and of each sample's new values, refusals and losses as
-  this program works them out. That's a SHA-256 of JSON that has all of those. It shows a change,
-  but isn't a signature: someone who edits the file could change the name or the time, or work out a
-  new fingerprint. That it leaves out the screen's wording, and that approvals from before there
-  were pieces still hold, are only tested.
+  front and no loss. A number is the digits 0 to 9 with at most one point, and may have `-` or `+`
+  in front and spaces around it. How many zeros, and what happens to other text, is only tested.
+- **Keys.** If two samples have different old keys and the same new key, the mapping can't be
+  approved, even by editing the file. Nothing else counts as a collision. The old key includes all
+  of any field that the new key reads. How an accent is stored doesn't make two new keys different,
+  but an invisible character does. A line that doesn't fit the layout, or whose new key is refused,
+  isn't compared, so a collision there goes unseen. Approval also needs a key in both layouts, a
+  source for every new field and piece, and one converted record. Which colliding keys are listed
+  is only tested.
+- **Approval.** An edit that changes the mapping withdraws the approval. An approval holds only for
+  the mapping, the samples and the results that its fingerprint was made from, even after an undo or
+  reopening. The fingerprint is a SHA-256, and not a signature: someone who edits mapping.json could
+  change the name or the time, or work out a new one. That approvals outlast changes to the screen's
+  wording, and that those from before there were pieces still hold, are only tested.
 - **Current samples.** An approval is given, or an export is made, only for the records that have
-  just been read from samples.txt, in the same order, with a record for each of its lines. The
-  reload after a change, and that unchanged samples go through, are only tested.
-- **Problems.** Each line that doesn't fit, refusal, loss, merged value, repeated old key and value
-  that isn't carried over is listed, though you may hide it, with an example that has its record and
-  its old value. Each visible character of a line that fits is either read by a piece or in such an
-  example. That nothing else is listed, how an example shows several pieces, and what it gives as
-  the result, are only tested.
-- **Hiding.** Hiding a problem, bringing it back and undoing those leave the mapping, each record's
-  result, the problems, the counts and the approval as they were. A problem is hidden just if its
-  field, its kind and the SHA-256 of its examples as they are now match what's remembered. Hiding it
-  remembers those, in place of its earlier ones, and edits and new samples leave them alone. The
-  text that's hashed differs whenever an example's old value or result is added, removed or altered.
-  That other records with the same examples stay hidden, that `h` acts on the selected row,
-  that what's hidden reads back the same, and what the screens show and count, are only tested.
-- **The export** writes nothing unless the mapping is approved and has just been saved. What it
-  writes has a section for every problem, hidden or not, with a row for each example that has its
-  old value, and a row for every code of every table, with its replacement. It has a row for every
-  piece, unless the source is one plain old field. A value with no invisible characters is written
-  as it is. The tables of the layouts, what a piece's row says, the defaults, the rest of an
-  example's row, and which characters are spelled out and how, are only tested.
-- **Saving** replaces mapping.json only if it has just been found to hold what this program read or
-  wrote. After each key the mapping is saved, or else is marked as not saved. At the end, a mapping
-  that has changed is saved, or else goes to a new file or is printed. Files are written only by
-  saving, exporting and `--new`, which replaces none. Which file each of those writes, that a
-  mapping reads back the same, that a signal leaves time to save, and saving with crashes, a failing
-  disk and two analysts at once, are only tested.
+  just been read from samples.txt, one for each line and in the same order. That changed samples
+  are reloaded, and that unchanged ones go through, are only tested.
+- **Problems.** These are always listed, unless you hide them: lines that don't fit, refusals,
+  losses, merged values, repeated old keys and values that aren't carried over. Each has an example
+  with its record and its old value. Values that differ only in the white space around them don't
+  count as merged. Each visible character of a line that fits is either read by a new field or
+  listed as not carried over.
+  Only tested: that nothing else is listed, that an example has the right result, and that it has
+  the right old value when the source has several pieces.
+- **Hiding.** Hiding a problem, bringing it back and undoing those change no record's result, no
+  count of records and no approval. A problem is hidden only while it has the same field, kind and
+  examples as when you last hid it. Edits and new samples don't make the program forget what you
+  hid. This compares the examples as they're listed, so it relies on the parts of an example that
+  are only tested (see Problems). That a problem stays hidden when its examples move to other
+  records is only tested too.
+- **The export** is written only if the mapping is approved and has just been saved. It has every
+  problem, hidden or not, with the old value of every example. It has every code of every table,
+  with its replacement, and a row for every piece of a source that isn't just one old field.
+  Only tested: the tables of the layouts, what a piece's row says, the defaults, an example's result
+  and records, and that only invisible characters are spelled out.
+- **Saving** replaces mapping.json only after finding that nobody else has changed it. A save either
+  works or is marked as failed. At the end, a mapping that has changed is saved, or else goes to a
+  new file or is printed. Files are written only by saving, exporting and `--new`, which replaces
+  none.
+  Only tested: that a save follows each edit, that the right file is written, that a signal leaves
+  time to save, and saving with crashes, a failing disk or two analysts at once.
 
 ## What else is only tested
-- The other steps: trim, capitals, remove accents, date and amount.
-- The screens and keys.
+The other steps: trim, capitals, remove accents, date and amount, and what each reports as lost.
 
 That a value fits its new field, and isn't blank unless it may be, is checked on every conversion,
 and the record is rejected if not.
