@@ -1,5 +1,56 @@
 # Reviews
 
+## 2027-01-07, of ba93acd
+**Two bugs found.** I looked where the review below didn't. Its questions are still open.
+
+### Bugs
+1. **A line that fits is rejected if a field begins with a stray mark, and its collision is
+   approved.**
+   - Input: new branches. In record 15, put a kasra (U+0650, an easy slip on an Arabic keyboard) at
+     the start of NOM_AR, position 39, and take one space off that field's end. The line still has
+     84 characters, and NOM ends in padding.
+   - Right answer: "Blocked: different keys become equal", since records 9 and 15 both give `00417`.
+     SPEC.md says that always blocks approval. NOTES.md rejects a line of the right length where a
+     field "ends between a letter and its marks", and NOM ends in a space, which is no letter.
+   - What it did: rejected record 15 with "NOM ends inside a character", and said "0 keys collide"
+     and "Ready to approve". The form said "No keys collide", and I approved and exported it.
+   - U+200C and U+200D, which aren't marks, do the same. With U+200F there, it's rightly blocked.
+     Record 25 is rejected that way too if its optional NOM_AR is U+200C and spaces, which NOTES.md
+     calls a blank. And part 1–3 of `41`, a space, U+0650 and `سل` is refused as "cuts a character".
+   - This isn't question 1 below, which is about lines that really don't fit.
+2. **Esc is lost while an edit is running, and the keys after it edit the wrong thing.**
+   - Input: new branches, with its 26 lines repeated to make 99,996 records. Press Enter and `n`.
+     Then press `c`, Esc, `e`, `_`, `o`, `l`, `d` and Enter, 0.15 s apart, without waiting for the
+     screen.
+   - Right answer: the key gets the step "capitals" and the name `branch_id_old`. The same keys do
+     that with 26 records, or with 99,996 and a wait after `c`. README.md says that Esc goes back,
+     and gives 100,000 records as a size that works.
+   - What it did: Esc and `e` did nothing, so the page of steps stayed open, and the `d` of the name
+     deleted "capitals". That was saved, with no message, and the field wasn't renamed. It happened
+     in all five tries, with gaps from 0.1 to 0.25 s. Likewise `c`, Esc, Down and `d` deletes that
+     step, and not the field `region`.
+
+### What else I tried
+All of it was on the built program, in a terminal, and nothing else was wrong.
+- Folders that were approved by builds of 9bece22, 433ce5d and 9cc5343. The first two stay approved,
+  even after hiding. The third is from before results were covered, and rightly doesn't. Those
+  builds refuse a folder with hidden problems.
+- 20 runs of 400 random keys, clicks, pastes and resizes, each undone back to its first mapping. 20
+  more, of keys and pastes, gave the same mapping typed ahead as typed slowly, with a pause at Esc.
+- 17 hand edits of mapping.json, such as a code listed twice, a misspelled name and nulls. Codes
+  added, renamed and deleted by key, and then approved, exported and reopened.
+- A limit on file size during a save and an export, a folder in the export's place, permissions
+  after a save, getting unsaved-1.json back, odd folder names, and input or output that's redirected.
+- Samples with no line ends, or only CR, up to 100,000 records in one line. The ends of each long
+  list with 100,000 records, and 30 edits in a row, over which memory stayed at about 500 MB.
+
+### Smaller things
+- On the screen, an example of "shortened" can leave out the spaces in front of its old value, so
+  two different old values look the same.
+- A misspelled name in mapping.json, such as `is_kye`, is reported as `old_fields[0].*`, which "a
+  newer one may have saved". The message doesn't give the name.
+- At 60 by 15, the Mapping page shows no row of its table.
+
 ## 2027-01-07, of 222a639
 **No bug found.**
 
