@@ -726,3 +726,82 @@ test "of one analyst who hides and one who edits at once, neither's work is lost
     expect kept.sorted() == [(["id", "name"], true), (["name"], false)]
   })
 }
+
+// Opens new branches, with each line as `change` leaves it. It's also given the record's number.
+fn open_changed_branches(change: fn(Int, Str) -> Text) -> HostProcess {
+  lines = Starter.branches.files().1.utf8_lossy().lines().map(line => copy line)
+  write_file(samples_file, List.filled_by(lines.size, at => change(at + 1, lines[at])).join("\n"))
+  open("bank --new branches")
+}
+
+fn open_with_record(number: Int, change: fn(Str) -> Text) -> HostProcess {
+  open_changed_branches((each, line) => if each == number { change(line) } else { line })
+}
+
+fn is_blocked(program: HostProcess) -> Bool {
+  screen(program).contains("Blocked: different keys become equal")
+}
+
+test "lines that have lost the spaces at their ends still collide" with scenarios {
+  with_folder(() => {
+    program = open_changed_branches((_, line) => line.trim_end())
+    expect counts(program) == "26 records: 5 converted 21 rejected 2 shortened 2 keys collide"
+    press(program, "a", "It can't be approved: different keys become equal.")
+    expect screen(program).contains(`#9   "04|0417" → "00417"`)
+    expect screen(program).contains(`#15  "07| 417" → "00417"`)
+    press(program, "1" + down + "e\x1b[A\x1b[D\r", "Ready to approve")
+    expect counts(program) == "26 records: 5 converted 21 rejected 2 shortened 0 keys collide"
+  })
+}
+
+test "a line that's too long still collides" with scenarios {
+  with_folder(() => {
+    program = open_with_record(15, line => line + "x")
+    expect counts(program) == "26 records: 18 converted 8 rejected 12 shortened 2 keys collide"
+    expect is_blocked(program)
+  })
+}
+
+test "a line that doesn't fit is only rejected, if its key is blank or repeated" with scenarios {
+  line = each("", "040417")
+  with_folder(() => {
+    program = open_with_record(15, _ => line)
+    expect counts(program) == "26 records: 18 converted 8 rejected 12 shortened 0 keys collide"
+    expect screen(program).contains("Ready to approve")
+    press(program, "2\x1b[F", "TELEX")
+    expect not screen(program).contains("old key is repeated")
+  })
+}
+
+// Returns the branches' mapping.json, with an approval that an earlier program gave.
+fn approved_earlier(fingerprint: Str, is_region_in_key: Bool) -> Text {
+  region = `"width": 3, "unit": "bytes"}, "role": `
+  approved_before_pieces
+    .replace("9f0be8a42d8fb973e041f0e18ee51fe818de6ca8825c302ea82d7c5fe91f2b1b", fingerprint)
+    .replace(region + `"key"`, region + if is_region_in_key { `"key"` } else { `"required"` })
+}
+
+fn open_stripped_branches(mapping: Str) -> HostProcess {
+  write_file("bank/mapping.json", mapping)
+  samples = Starter.branches.files().1.utf8_lossy()
+  write_file(samples_file, samples.lines().map(line => line.trim_end()).join("\n"))
+  open("bank")
+}
+
+// These two were approved by a program that didn't compare the keys of lines that don't fit.
+test "an approval no longer holds if lines that don't fit collide" with scenarios {
+  fingerprint = "204171d3c4708902f2a609c4059ea7b2f026fd42e983a689453766850435d680"
+  with_folder(() => {
+    program = open_stripped_branches(approved_earlier(fingerprint, false))
+    expect is_blocked(program) and screen(program).contains("no longer holds")
+    press(program, "x", "Only an approved mapping can be exported.")
+    expect branch_export() is none
+  })
+}
+
+test "it still holds if they don't collide" with scenarios {
+  fingerprint = "1c940477190217aacc09f8e882618aee126bc7f3c2e4c4882658e61879bf3920"
+  with_folder(() => {
+    press(open_stripped_branches(approved_earlier(fingerprint, true)), "x", "Exported")
+  })
+}
