@@ -1,4 +1,4 @@
-import ./examples { towns }
+import ./examples { joined_from, review_of, towns, with_steps }
 import ./mapping { Mapping }
 import ./records
 import ./room { Room }
@@ -69,4 +69,63 @@ test "it agrees with comparing every pair" (codes: List<Code>) {
 
   lines = old_keys.map(key => "{key}Rabat   ")
   expect Set.of(collisions(keyed_by([:trim]), lines.map(line => line[..]))) == expected
+}
+
+table Symbol | text: Str {
+  letter     | "e"
+  space      | " "
+  accented   | "é"
+  mark       | "\u{301}"
+}
+
+type Length = Int where 0 <= it <= 7
+
+// The old layout is a key of 1 and 3 characters, and 1 more. Only those 3 feed the new key.
+data DrawnLine { symbols: [Symbol; 7], length: Length }
+
+fn DrawnLine.text(self, from: Int, to: Int) -> Text {
+  List
+    .filled_by(to - from, at => if from + at < @length { @symbols[from + at].text } else { " " })
+    .join("")
+}
+
+// The new key as a person would read it, or none if it's blank or needs more than 5 bytes.
+fn DrawnLine.new_key(self, is_trimmed: Bool) -> Text? {
+  old_value = @text(1, 4)
+  value = if is_trimmed { old_value.trim() } else { old_value.trim_end() }
+  if value.is_empty() or value.size > 5 { return none }
+  value.replace("e\u{301}", "é")
+}
+
+test "lines of any length collide just if different keys become equal at the usual positions" (
+  lines: [DrawnLine; 6],
+  is_trimmed: Bool,
+) {
+  var plan = joined_from([1, 3, 1], [with_steps("B", if is_trimmed { [:trim] } else { [] })])
+  plan.old_fields[2].is_key = false
+  plan.new_fields[0].room.width = 5
+  samples = lines.map(line => line.text(0, line.length))
+  review = review_of(plan, samples.map(sample => sample[..]))
+
+  var old_keys = Set<Text>()
+  for at, line in lines {
+    key = line.new_key(is_trimmed)
+    collides = key is not none
+      and lines.any(
+        other => other.new_key(is_trimmed) == key and other.text(0, 4) != line.text(0, 4)
+      )
+    if collides { old_keys.add(line.text(0, 4)) }
+
+    kinds = review.problems
+      .filter(problem => problem.examples.any(example => example.records.has(at)))
+      .map(problem => problem.kind)
+    expect kinds.has(:collision) == collides
+    if line.length != 5 {
+      expect kinds.filter(kind => kind is not :collision) == [:unreadable]
+    }
+  }
+
+  counts = review.counts()
+  expect counts.colliding == old_keys.size and counts.converted + counts.rejected == lines.size
+  expect (review.blocker() == :collision) == not old_keys.is_empty()
 }
