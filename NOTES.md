@@ -11,7 +11,7 @@
 2. An unknown code never gets a default unless I chose one.
 3. Shortening never breaks a character.
 4. If two different keys become equal, even by joining or by taking a part, I can't approve the
-   mapping.
+   mapping, whether or not their lines fit the old layout.
 5. The counts and the approval are for the mapping as it is now, never for an earlier one.
 6. What I export is the approved mapping, with examples of every problem that remains.
 7. My edits are never lost in silence, and never overwrite a colleague's.
@@ -88,7 +88,10 @@
   key, even in part. Old keys differ if any character does. New keys are equal if they differ only
   in padding, or in how an accent is stored.
 - A record that's rejected for another field still counts in collisions and losses. One whose new
-  key is refused, or that doesn't fit the old layout, has no new key to collide.
+  key is refused has no new key to collide.
+- A line that doesn't fit is rejected, but its key is compared. It's read at the usual positions,
+  with spaces for whatever is missing at the end, and any excess is ignored. It counts in collisions,
+  and not in losses, merged values, repeated old keys, codes or what isn't carried over.
 - Fail, Lose and Merge each count a record once for a field. The Problems page and the export list
   each kind of loss with its own count.
 - The same old key twice is reported, even if there's no new key or it's refused, but doesn't block

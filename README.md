@@ -111,8 +111,9 @@ The rules:
 - **Keys.** If two samples have different old keys and the same new key, the mapping can't be
   approved, even by editing the file. Nothing else counts as a collision. The old key includes all
   of any field that the new key reads. How an accent is stored doesn't make two new keys different,
-  but an invisible character does. A line that doesn't fit the layout, or whose new key is refused,
-  isn't compared, so a collision there goes unseen. Approval also needs a key in both layouts, a
+  but an invisible character does. A line that doesn't fit the layout is compared too, by what's at
+  the usual positions, so a key that has been shifted is misread. A record whose new key is refused
+  has none to compare. Approval also needs a key in both layouts, a
   source for every new field and piece, and one converted record. Which colliding keys are listed
   is only tested.
 - **Approval.** An edit that changes the mapping withdraws the approval. An approval holds only for

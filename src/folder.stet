@@ -161,7 +161,7 @@ pub const report_name = "agreed-mapping.html"
 pub fn save_report(folder: Path, review: Review) -> Bool {
   claim never uses files except [io.save]
   claim before io.save(_, _) {
-    review.approval is not none and not keys.has_collision(review.trial.outcomes)
+    review.approval is not none and not keys.has_collision(review.trial.key_changes)
   }
 
   // What it writes is this review's page, and it says that it wrote it only if it did.

@@ -3,7 +3,7 @@
 import unicode
 import ./keys
 import ./mapping { Mapping }
-import ./records { Cell, KeyChange, Outcome }
+import ./records { Cell, KeyChange, Record }
 import ./review { Review }
 
 // The old field at this position is marked as a key, or a piece of a new key field reads it.
@@ -58,13 +58,9 @@ pub spec fn is_key_change(
   }
 }
 
-pub spec fn has_right_keys(mapping: Mapping, outcome: Outcome) -> Bool {
-  if outcome is :read(record) {
-    is_key_change(mapping, record.old_values, record.cells, record.key_change)
-      and record.cells.size == mapping.new_fields.size
-  } else {
-    true
-  }
+pub spec fn has_right_keys(mapping: Mapping, record: Record) -> Bool {
+  is_key_change(mapping, record.old_values, record.cells, record.key_change)
+    and record.cells.size == mapping.new_fields.size
 }
 
 // Both are filled with the same text, however its accents are stored.
@@ -76,41 +72,42 @@ spec fn are_equal(a: Cell?, b: Cell?) -> Bool {
 
 // The records differ in some old key field, and yet each new key field has the same text in both.
 // This looks only at their fields, and not at the keys that the code picked out.
-spec fn become_equal(mapping: Mapping, first: Outcome, second: Outcome) -> Bool {
-  first is :read(a)
-    and second is :read(b)
-    and (any at in 0..mapping.old_fields.size {
-      is_old_key_at(mapping, at) and a.old_values.get(at) != b.old_values.get(at)
-    })
+spec fn become_equal(mapping: Mapping, a: Record, b: Record) -> Bool {
+  (any at in 0..mapping.old_fields.size {
+    is_old_key_at(mapping, at) and a.old_values.get(at) != b.old_values.get(at)
+  })
     and every at in 0..mapping.new_fields.size {
       if is_new_key_at(mapping, at) { are_equal(a.cells.get(at), b.cells.get(at)) }
     }
 }
 
 // Two records collide just if different keys become equal in them.
-pub proof fn collisions_are_exact(mapping: Mapping, first: Outcome, second: Outcome) {
-  require mapping.has_keys(), has_right_keys(mapping, first), has_right_keys(mapping, second)
-  claim keys.collide(first, second) == become_equal(mapping, first, second)
+pub proof fn collisions_are_exact(mapping: Mapping, a: Record, b: Record) {
+  require mapping.has_keys(), has_right_keys(mapping, a), has_right_keys(mapping, b)
+  claim keys.collide(a.key_change, b.key_change) == become_equal(mapping, a, b)
 
-  if first is :read(a)
-      and second is :read(b)
-      and a.key_change is some(mine)
-      and b.key_change is some(theirs) {
+  if a.key_change is some(mine) and b.key_change is some(theirs) {
     old_keys_compare(mapping, a.old_values, b.old_values, mine.old_key, theirs.old_key)
     new_keys_compare(mapping, a.cells, b.cells, mine.new_key, theirs.new_key)
+  }
+}
+
+// The sample at this position, whether or not it fits the old layout.
+spec fn record_at(review: Review, at: Size) -> Record {
+  require at < review.samples.size
+
+  match review.trial.outcomes[at] {
+    :read(record) => record
+    :unreadable(_) => records.read_anyway(review.mapping, review.samples[at])
   }
 }
 
 // An approved mapping makes no two sample records' keys equal.
 pub proof fn approved_keys_stay_apart(review: Review, first: Size, second: Size) {
   require review.approval is not none, first < review.samples.size, second < review.samples.size
-  claim not become_equal(
-    review.mapping,
-    review.trial.outcomes[first],
-    review.trial.outcomes[second],
-  )
+  claim not become_equal(review.mapping, record_at(review, first), record_at(review, second))
 
-  collisions_are_exact(review.mapping, review.trial.outcomes[first], review.trial.outcomes[second])
+  collisions_are_exact(review.mapping, record_at(review, first), record_at(review, second))
 }
 
 proof fn old_keys_compare(mapping: Mapping, a: [Text], b: [Text], a_key: [Text], b_key: [Text]) {

@@ -1,11 +1,10 @@
 import ./examples { joined_from, review_of, towns, with_steps }
 import ./mapping { Mapping }
-import ./records
 import ./room { Room }
 import ./steps { Step }
 
 fn collisions(plan: Mapping, lines: [Str]) -> List<Key> {
-  colliding_keys(lines.map(line => records.convert(plan, line))).keys()
+  review_of(plan, lines).trial.colliding_keys.keys()
 }
 
 fn keyed_by(chain: [Step], width: room.Width = 3) -> Mapping {

@@ -134,8 +134,8 @@ fn key_text(key: Key) -> Text { key.join("|") }
 
 fn add_collisions(edit found: List<Problem>, trial: Trial) {
   var collisions = Changes()
-  for at, outcome in trial.outcomes {
-    if outcome.key_change() is some(keys) and trial.colliding_keys.has(keys.new_key) {
+  for at, key_change in trial.key_changes {
+    if key_change is some(keys) and trial.colliding_keys.has(keys.new_key) {
       change = Change { before: key_text(keys.old_key), after: key_text(keys.new_key) }
       collisions.get_or_insert(change, []).push(at)
     }

@@ -38,10 +38,6 @@ pub fn Outcome.has_loss(self, field: Size) -> Bool {
   self is :read(record) and record.cells[field] is :filled(value) and not value.losses.is_empty()
 }
 
-pub fn Outcome.key_change(self) -> read KeyChange? {
-  if self is :read(record) { record.key_change } else { none }
-}
-
 // The values are the whole line, cut at the old fields' widths.
 spec fn is_split(mapping: Mapping, line: [u8], values: [Text]) -> Bool {
   values.size == mapping.old_fields.size
@@ -68,12 +64,30 @@ pub fn convert(mapping: Mapping, line: Str) -> Outcome {
   }
 
   // A record has keys just if both layouts do, and no part of its new key was refused.
-  claim key_rules.has_right_keys(mapping, result)
+  claim if result is :read(record) { key_rules.has_right_keys(mapping, record) }
 
   old_values = split(mapping, line) catch misfit { return :unreadable(misfit) }
+  :read(make_record(mapping, old_values))
+}
+
+// A line that doesn't fit has keys too, since it would clash as soon as it was mended. They aren't
+// in its outcome, which approvals cover.
+pub fn key_change_of(mapping: Mapping, line: Str, outcome: Outcome) -> KeyChange? {
+  if outcome is :read(record) { record.key_change } else { read_anyway(mapping, line).key_change }
+}
+
+// Reads a line at the usual positions, with spaces for what's missing, and without any excess.
+pub fn read_anyway(mapping: Mapping, line: Str) -> Record {
+  length = mapping.old_length()
+  make_record(mapping, cut(mapping, line.first_chars(length).pad_end(length)))
+}
+
+fn make_record(mapping: Mapping, take old_values: List<Text>) -> Record {
+  proved require old_values.size == mapping.old_fields.size
+
   cells = mapping.new_fields.map(field => make_cell(mapping, field, old_values))
   key_change = find_key_change(mapping, old_values, cells)
-  :read(Record { old_values, cells, key_change })
+  Record { old_values, cells, key_change }
 }
 
 // Returns none if the mapping has no keys, or a part of the new key was refused. Old keys differ if
@@ -108,6 +122,22 @@ fn split(mapping: Mapping, line: Str) -> List<Text> {
   length = line.char_count()
   if length != mapping.old_length() { fail Misfit.wrong_length(length) }
 
+  old_values = cut(mapping, line)
+  var end = 0
+  for at, field in mapping.old_fields {
+    invariant end == old_values[..at].flat_map(value => value.bytes).size
+
+    end += old_values[at].size
+    if unicode.grapheme_start(line, end) != end { fail Misfit.split_character(field.name) }
+  }
+
+  old_values
+}
+
+fn cut(mapping: Mapping, line: Str) -> List<Text> {
+  proved require line.char_count() == mapping.old_length()
+  claim is_split(mapping, line, result)
+
   var old_values = List<Text>(), start = 0
   for at, field in mapping.old_fields {
     invariant old_values.size == at and 0 <= start <= line.size and line.is_boundary(start)
@@ -123,7 +153,6 @@ fn split(mapping: Mapping, line: Str) -> List<Text> {
     prove mapping.old_fields[at + 1..].sum(each => each.width) >= 0
     prove text.char_count() == field.width
     start += text.size
-    if unicode.grapheme_start(line, start) != start { fail Misfit.split_character(field.name) }
     old_values.push(text)
   }
 

@@ -5,7 +5,6 @@ import codec
 import json
 import sha256
 import ./hiding { Mark }
-import ./key_rules
 import ./keys
 import ./mapping { Mapping, Name, SavedMapping }
 import ./piece_rules { is_saved_as }
@@ -44,11 +43,14 @@ pub type Review {
   // The trial is of this mapping, on these samples.
   claim @trial.outcomes.size == @samples.size
   claim every i in 0..@samples.size { @trial.outcomes[i] == records.convert(@mapping, @samples[i]) }
-  claim every outcome in @trial.outcomes { key_rules.has_right_keys(@mapping, outcome) }
+  claim @trial.key_changes.size == @samples.size
+  claim every i in 0..@samples.size {
+    @trial.key_changes[i] == records.key_change_of(@mapping, @samples[i], @trial.outcomes[i])
+  }
   // No problem of theirs is left out.
   claim problem_rules.lists_all(@problems.value, @mapping, @samples.value, @trial.outcomes)
   // An approved mapping never makes two different keys equal.
-  claim @approval is none or not keys.has_collision(@trial.outcomes)
+  claim @approval is none or not keys.has_collision(@trial.key_changes)
   // Its keys were really tried.
   claim @approval is none or (@mapping.has_keys() and @trial.converted > 0)
   claim @approval is none or every field in @mapping.new_fields {
@@ -194,7 +196,7 @@ pub fn Review.counts(self) -> Counts {
 
 // All but the first stop an approval whose keys were never really tried.
 pub fn Review.blocker(self) -> Blocker? {
-  claim (result == :collision) == keys.has_collision(@trial.outcomes)
+  claim (result == :collision) == keys.has_collision(@trial.key_changes)
 
   if not @trial.colliding_keys.is_empty() { return :collision }
   if not @mapping.has_keys() { return :no_keys }

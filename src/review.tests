@@ -39,15 +39,14 @@ test "keys that run together when they're joined block approval, until text keep
 
   plan.new_fields[0].pieces.insert(1, :fixed("-"))
   review = review_of(plan, ["1 23", "123 "])
-  expect review.trial.outcomes.map(each => each.key_change()?.new_key else [])
-    == [["1-23"], ["12-3"]]
+  expect review.trial.key_changes.map(each => each?.new_key else []) == [["1-23"], ["12-3"]]
   review.approve("Salma", Moment.epoch())
 }
 
 test "a key's piece can have a table of its own, which rejects the codes that it doesn't list" {
   first = with_steps("A", [:replace(CodeTable { codes: Map.of_pairs([("1", "X")]) })])
   review = review_of(joined_from([2, 2], [first, :fixed("-"), Piece.plain("B")]), ["1 23", "123 "])
-  expect review.trial.outcomes[0].key_change()?.new_key == ["X-23"]
+  expect review.trial.key_changes[0]?.new_key == ["X-23"]
   expect review.problems.map(each => (each.kind, each.examples[0].records))
     == [(:refused(:unknown_code), [1])]
 }

@@ -1,8 +1,7 @@
 // One run of a mapping over all of the sample records.
-import ./key_rules
 import ./keys
 import ./mapping { Mapping }
-import ./records { Key, Outcome }
+import ./records { Key, KeyChange, Outcome }
 
 pub type Trial {
   pub readonly outcomes: List<Outcome>,
@@ -10,17 +9,22 @@ pub type Trial {
   pub readonly rejected: Size,
   // For each new field, how many records lose anything in it.
   pub readonly losing: List<Int>,
+  // For each record, its keys, whether or not it fits the old layout.
+  pub readonly key_changes: List<KeyChange?>,
   pub readonly colliding_keys: Set<Key>,
 }
   claim @converted == @outcomes.count(outcome => outcome.is_converted())
   claim @converted + @rejected == @outcomes.size
-  claim @colliding_keys.is_empty() == not keys.has_collision(@outcomes)
+  claim @colliding_keys.is_empty() == not keys.has_collision(@key_changes)
 
 pub fn Trial.new(mapping: Mapping, samples: [Text]) -> Trial {
   // Every sample record is counted once, by its own outcome.
   claim result.converted + result.rejected == samples.size
   claim every i in 0..samples.size { result.outcomes[i] == records.convert(mapping, samples[i]) }
-  claim every outcome in result.outcomes { key_rules.has_right_keys(mapping, outcome) }
+  claim result.key_changes.size == samples.size
+  claim every i in 0..samples.size {
+    result.key_changes[i] == records.key_change_of(mapping, samples[i], result.outcomes[i])
+  }
 
   outcomes = samples.map(line => records.convert(mapping, line))
   converted = outcomes.count(outcome => outcome.is_converted())
@@ -29,6 +33,10 @@ pub fn Trial.new(mapping: Mapping, samples: [Text]) -> Trial {
     outcomes.count(outcome => outcome.has_loss(field))
   })
 
-  colliding_keys = keys.colliding_keys(outcomes)
-  Trial { outcomes, converted, rejected, losing, colliding_keys }
+  key_changes = List.filled_by(samples.size, at => {
+    records.key_change_of(mapping, samples[at], outcomes[at])
+  })
+
+  colliding_keys = keys.colliding_keys(key_changes)
+  Trial { outcomes, converted, rejected, losing, key_changes, colliding_keys }
 }

@@ -7,20 +7,17 @@ import ./driver { Driver, open }
 
 // Works from the cells alone, and uses none of the code that finds or counts problems.
 fn check_rules(review: Review) {
-  var rejected = 0, shortened = 0, has_collision = false
+  var rejected = 0, shortened = 0
   for at, outcome in review.trial.outcomes {
     if check_record(review, at, outcome) { rejected += 1 }
     :read(record) = outcome else continue
     shortened += record.cells.count(cell => cell is :filled(value) and value.losses.has(:shortened))
-    mine = record.key_change else continue
-    for other in review.trial.outcomes {
-      if other.key_change() is some(theirs)
-          and mine.new_key == theirs.new_key
-          and mine.old_key != theirs.old_key {
-        has_collision = true
-      }
-    }
   }
+
+  changes = review.samples.filter_map(line => records.read_anyway(review.mapping, line).key_change)
+  has_collision = changes.any(mine => changes.any(theirs => {
+    mine.new_key == theirs.new_key and mine.old_key != theirs.old_key
+  }))
 
   counts = review.counts()
   expect (counts.converted, counts.rejected) == (review.samples.size - rejected, rejected)
@@ -34,7 +31,7 @@ fn check_record(review: Review, at: Size, outcome: Outcome) -> Bool {
     .filter(problem => problem.examples.any(each => each.records.has(at)))
     .map(problem => (problem.subject, problem.kind))
   :read(record) = outcome else {
-    expect listed == [(:record, :unreadable)]
+    expect listed.filter(each => each != (:key, :collision)) == [(:record, :unreadable)]
     return true
   }
 

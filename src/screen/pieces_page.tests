@@ -45,7 +45,7 @@ test "a field of only fixed text has no problems, but can't be the key" {
   expect user.state.review.counts() == before
   _ = user.press(escape)
   shown = user.words("e" + up + left + "\r" + up + "e" + up + right + "\r")
-  expect shown.contains(`country (key) 2 bytes "MA"`) and user.state.review.counts().colliding == 25
+  expect shown.contains(`country (key) 2 bytes "MA"`) and user.state.review.counts().colliding == 26
 }
 
 test "pieces can be changed, moved and deleted, and each edit can be undone" {
