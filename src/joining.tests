@@ -69,6 +69,12 @@ test "a part can't begin or end between a letter and its marks" {
     == :refused(Refused { reason: :cuts_character, at: "\u{301}x" })
 }
 
+test "a part may end or begin directly after white space, even before a mark" {
+  line = "41 \u{650}سل"
+  expect cell(joined_from([6], [part_of("A", 1, 3)]), line) == filled("41")
+  expect cell(joined_from([6], [part_of("A", 4, 6)]), line) == filled("\u{650}سل")
+}
+
 test "a piece is padded to its own width, or else to the number of characters that it reads" {
   expect cell(joined_from([2, 4], [a, with_steps("B", [:pad_zeros])]), "07 417") == filled("070417")
   expect cell(joined_from([2, 4], [a, with_steps("B", [:pad_zeros], 6)]), "07 417")

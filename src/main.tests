@@ -805,3 +805,35 @@ test "it still holds if they don't collide" with scenarios {
     press(open_stripped_branches(approved_earlier(fingerprint, true)), "x", "Exported")
   })
 }
+
+// Puts the mark at the start of NOM_AR, and takes a space off that field's end.
+fn with_stray_mark(line: Str, mark: Str) -> Text {
+  (start, end) = (line.first_chars(38).size, line.first_chars(61).size)
+  "{line[..start]}{mark}{line[start..end]}{line[end + 1..]}"
+}
+
+test "a stray mark after a field's padding doesn't reject the line" with scenarios {
+  mark = each("\u{650}", "\u{200c}", "\u{200d}")
+  with_folder(() => {
+    program = open_with_record(15, line => with_stray_mark(line, mark))
+    shortened = if mark.size == 2 { 12 } else { 13 }  // That name has room for 2 more bytes.
+    expect counts(program)
+      == "26 records: 19 converted 7 rejected {shortened} shortened 2 keys collide"
+  })
+}
+
+test "an optional field that has only a stray U+200C comes out empty" with scenarios {
+  with_folder(() => {
+    program = open_with_record(18, line => line.replace("تطوان", "\u{200c}    "))
+    expect counts(program) == "26 records: 19 converted 7 rejected 12 shortened 2 keys collide"
+    press(program, "3" + down.repeat(17), `"‹U+200C›" → ""`)
+  })
+}
+
+test "an accent directly after the letter that fills a field still rejects the line"
+    with scenarios {
+  with_folder(() => {
+    program = open_with_record(3, line => with_stray_mark(line, "\u{301}"))
+    expect counts(program) == "26 records: 18 converted 8 rejected 11 shortened 2 keys collide"
+  })
+}
