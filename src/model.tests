@@ -71,9 +71,9 @@ fn spelled(symbols: [Symbol]) -> Text { symbols.map(symbol => symbol.text).join(
 
 fn is_unseen(text: Str) -> Bool { text.chars.all(char => char is ' ' | '\0') }
 
-// A mark that follows a control character belongs to no letter.
+// A mark that follows a space or a control character belongs to no letter.
 fn is_cut_at(symbols: [Symbol], at: Int) -> Bool {
-  0 < at < symbols.size and symbols[at] is :mark and symbols[at - 1] is not :nul
+  0 < at < symbols.size and symbols[at] is :mark and symbols[at - 1] is not :nul | :space
 }
 
 fn readings(drawn: [DrawnPiece]) -> List<DrawnReading> {
@@ -158,7 +158,7 @@ test "pieces give, refuse, merge and leave behind just what the model says" (
   drawn_lines: [Line; 12],
 ) {
   drawn = [first] + more.filter_map(piece => piece)
-  lines = drawn_lines.filter(line => line.1[0] is not :mark)
+  lines = drawn_lines.filter(line => not is_cut_at([line.0[2], line.1[0]], 1))
   samples = lines.map(line => spelled(line.0) + spelled(line.1))
   plan = joined_from([3, 3], drawn.map(piece => piece.real()), role)
   review = review_of(plan, samples.map(sample => sample[..]))

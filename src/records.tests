@@ -1,6 +1,6 @@
 import ./amounts { AmountRule }
 import ./codes { CodeTable }
-import ./examples { towns }
+import ./examples { joined_from, part_of, towns }
 import ./room { Room }
 import ./steps { Step }
 
@@ -21,6 +21,33 @@ test "a line of the wrong length is unreadable" {
 
 test "an old field can't end between a letter and its accent" {
   expect convert(towns(), "00e\u{301}Rabat  ") == :unreadable(:split_character("CODE"))
+}
+
+table Symbol | text: Str  | is_mark: Bool | takes_marks: Bool {
+  latin      | "e"        | false         | true
+  arabic     | "س"        | false         | true
+  space      | " "        | false         | false
+  no_break   | "\u{a0}"   | false         | false
+  wide_space | "\u{3000}" | false         | false
+  tab        | "\t"       | false         | false
+  nul        | "\0"       | false         | false
+  direction  | "\u{200f}" | false         | false
+  accent     | "\u{301}"  | true          | true
+  kasra      | "\u{650}"  | true          | true
+  non_joiner | "\u{200c}" | true          | true
+  joiner     | "\u{200d}" | true          | true
+}
+
+test "a field or a part may end anywhere, but between a mark and what it belongs to" {
+  (first, before, after) = (each(Symbol.all), each(Symbol.all), each(Symbol.all))
+  line = "{first.text}{before.text}{after.text}"
+  may_cut = not (before.takes_marks and after.is_mark)
+  expect (convert(joined_from([2, 1], []), line) is :read(_)) == may_cut
+
+  for part in [part_of("A", 1, 2), part_of("A", 3, 3)] {
+    :read(record) = convert(joined_from([3], [part], :optional), line) else panic("it fits")
+    expect (record.cells[0] is :filled(_)) == may_cut
+  }
 }
 
 test "Arabic that fits as characters may be too long as bytes" {
