@@ -32,6 +32,8 @@
 - Rejected records don't block approval.
 - A line that isn't exactly as long as the old layout is rejected, even a blank one. So is one in
   which an old field ends between a letter and its marks. Samples that aren't UTF-8 aren't opened.
+- An old field or a part may always end, or begin, directly after white space, even if a mark, U+200C
+  or U+200D comes next. Shortening keeps a space and such a mark together.
 - Widths are from 1 to 9,999, and amounts have up to 18 places. `chars` counts code points.
 - Spaces at the end of a value are padding, so losing them isn't a loss. Any other value that's too
   long is rejected, unless a step shortens it.

@@ -1,7 +1,6 @@
 // The pieces that a new field's source is made of.
 import json { Json }
-import unicode
-import ./room { Room, Unit, Width }
+import ./room { Room, Unit, Width, is_inside_character }
 import ./steps { Step }
 import ./wording { quoted }
 
@@ -25,13 +24,8 @@ pub fn Part.text_in(self, old_value: Str) -> Str {
 }
 
 pub fn Part.cuts_character(self, old_value: Str) -> Bool {
-  is_inside_character(old_value, @first - 1) or is_inside_character(old_value, @last)
-}
-
-// Whether the place after this many code points is between a letter and its marks.
-fn is_inside_character(text: Str, count: Int) -> Bool {
-  at = text.first_chars(count).size
-  unicode.grapheme_start(text, at) != at
+  is_inside_character(old_value, old_value.first_chars(@first - 1).size)
+    or is_inside_character(old_value, old_value.first_chars(@last).size)
 }
 
 // A piece that reads an old field. It has none if that has been deleted, and no part if it reads it

@@ -5,7 +5,7 @@ import ./blank_rules { can_be_seen }
 import ./joining
 import ./key_rules { is_key_change, is_new_key, is_old_key, new_key_places, old_key_places }
 import ./mapping { Mapping, NewField }
-import ./room { is_blank, without_padding }
+import ./room { is_blank, is_inside_character, without_padding }
 import ./steps
 import ./values { Loss, Refused, Value }
 
@@ -128,7 +128,7 @@ fn split(mapping: Mapping, line: Str) -> List<Text> {
     invariant end == old_values[..at].flat_map(value => value.bytes).size
 
     end += old_values[at].size
-    if unicode.grapheme_start(line, end) != end { fail Misfit.split_character(field.name) }
+    if is_inside_character(line, end) { fail Misfit.split_character(field.name) }
   }
 
   old_values

@@ -68,6 +68,14 @@ fn has_mark_at(text: Str, at: Size) -> Bool {
   text.decode_char(at) is some((char, _)) and unicode.category(char) is :nonspacing_mark
 }
 
+// Whether an old field or a part that ended at this byte would part a letter from its marks.
+// Unicode joins a mark to the white space before it too, but that's no letter.
+pub fn is_inside_character(text: Str, at: Size) -> Bool {
+  if unicode.grapheme_start(text, at) == at { return false }
+  var before = text[..at]
+  not (before.next_back() is some(last) and last.is_space())
+}
+
 // A blank has nothing to see. Old systems fill unset fields with NULs as well as with spaces.
 pub fn is_blank(text: Str) -> Bool {
   claim result == not can_be_seen(text)
