@@ -837,3 +837,17 @@ test "an accent directly after the letter that fills a field still rejects the l
     expect counts(program) == "26 records: 18 converted 8 rejected 11 shortened 2 keys collide"
   })
 }
+
+test "an Esc that arrives together with the next keys still goes back" with scenarios {
+  (keys, fields) = each(("e_old\r", "branch_id_old region"), (down + "d", "branch_id name"))
+
+  with_folder(() => {
+    program = open("work/bank --new branches")
+    press(program, "\rn", "Add a step")
+    program.type_text("c\x1b{keys}")
+    _ = tasks.sleep(1s)
+    expect saved_fields("bank/mapping.json").first_items(2).join(" ") == fields
+    saved = read_file("work/bank/mapping.json") else panic("the mapping is missing")
+    expect saved.words().list().join("").contains(`["trim","capitals","pad_zeros"]`)
+  })
+}
