@@ -851,3 +851,49 @@ test "an Esc that arrives together with the next keys still goes back" with scen
     expect saved.words().list().join("").contains(`["trim","capitals","pad_zeros"]`)
   })
 }
+
+// Esc has several rows, so that it often comes before each of the others.
+table Keystroke | text: Str {
+  escape        | "\x1b"
+  escape_too    | "\x1b"
+  escape_again  | "\x1b"
+  enter         | "\r"
+  tab           | "\t"
+  backspace     | "\x7f"
+  erase         | "\x15"
+  down          | "\x1b[B"
+  other_down    | "\x1bOB"
+  right         | "\x1b[C"
+  page_down     | "\x1b[6~"
+  paste         | "\x1b[200~de\x1b[201~"
+  new           | "n"
+  change        | "e"
+  delete        | "d"
+  capitals      | "c"
+  pieces        | "p"
+  move_down     | "J"
+  hide          | "h"
+  undo          | "u"
+  problems      | "2"
+  underscore    | "_"
+  arabic        | "س"
+}
+
+// Returns the screen and the saved mapping that these bursts of keys lead to.
+fn after_typing(folder: Str, bursts: [Text]) -> (Text, Text?) {
+  program = open("{folder} --new branches")
+  for burst in bursts {
+    program.type_text(burst)
+    _ = tasks.sleep(2s)
+  }
+
+  (screen(program), read_file("{folder}/mapping.json"))
+}
+
+test "keys that arrive at once do just what they do one at a time" (keys: [Keystroke; 12])
+    with scenarios {
+  texts: List<Text> = keys.map(key => key.text)
+  with_folder(() => {
+    expect after_typing("fast", [texts.join("")]) == after_typing("slow", texts)
+  })
+}
