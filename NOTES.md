@@ -24,6 +24,7 @@
     not carried over, though I may hide that row.
 13. Hiding a problem changes no record's result, and no count of records.
 14. A problem is never hidden while it has an example that it didn't have when I hid it.
+15. What my keys do never depends on how fast I type, but for the limit on Esc in README.md.
 
 ## Other rules
 - A new field's width counts bytes of UTF-8, unless the field says characters.

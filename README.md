@@ -43,6 +43,11 @@ The bottom line lists the keys that work now. `1` to `4` change the page, `n` ad
 and Esc goes back. The steps are: trim, capitals, remove accents, strip zeros, pad with zeros,
 shorten, date, amount and replace codes.
 
+You can type ahead while an edit runs, Esc included. Alt with a key counts as Esc and then that key.
+There's one limit: a terminal sends keys such as Down as Esc and more characters. So an Esc that
+arrives together with `[` or `O` is taken as the start of such a key. Likewise, Esc with `P`, `]` or
+`_G` can be taken as the start of a terminal's reply. None of those is a command here.
+
 ### Hiding problems
 On the Problems page, `h` hides the selected problem. It leaves that list and the "What happens to"
 panels, which say how many are hidden. `s` shows the hidden ones too, until you press it again, and

@@ -49,6 +49,9 @@ claim never uses files except [
 // How long the program has to finish after a signal such as SIGTERM.
 const time_to_stop = 5s
 
+// Keys wait together while an edit runs, and Esc and the next key would then be read as Alt.
+const key_options = ui.Options { uses_alt: false }
+
 fn run(path: Path, starter: Starter?) -> ui.Ending {
   // However it ends, edits that are still unsaved are dealt with.
   claim after Workspace.open(_) returned _ { Workspace.close called }
@@ -56,7 +59,7 @@ fn run(path: Path, starter: Starter?) -> ui.Ending {
   if starter is some(chosen) { folder.create(path, chosen) }
   var work = Workspace.open(path)
   (ending, received) = terminal.full_screen(time_to_stop, screen => with ScreenIo = screen.io() {
-    ui.run(edit work, (edit draft, edit provider) => with ui.View = edit provider {
+    ui.run(edit work, key_options, (edit draft, edit provider) => with ui.View = edit provider {
       view.show(edit draft.app, Clock.now())
       draft.sync(path)
 

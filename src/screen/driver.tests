@@ -28,7 +28,7 @@ pub fn open(starter: Starter) -> Driver {
 
 // Types the keys, and returns what the screen then shows.
 pub fn Driver.press(edit self, keys: Str = "") -> Text {
-  @session.send_keys(keys)
+  @session.send_keys(keys, uses_alt: false)
   frame = @session.render((edit provider) => with ui.View = edit provider {
     view.show(edit @state, Moment.epoch())
 
