@@ -806,6 +806,18 @@ test "it still holds if they don't collide" with scenarios {
   })
 }
 
+// This was approved by a program that took invisible characters to tell keys apart.
+test "an approval still holds if a key has invisible characters, but collides with no other"
+    with scenarios {
+  fingerprint = "bd47663d7f1ab99f550cfad9d7a3b6438330e815b8b61625902fcf1bf98d8136"
+  with_folder(() => {
+    write_file("bank/mapping.json", approved_earlier(fingerprint, false))
+    samples = Starter.branches.files().1.utf8_lossy()
+    write_file(samples_file, samples.replace("07 417", "07\u{200f}41\0"))
+    press(open("bank"), "x", "Exported")
+  })
+}
+
 // Puts the mark at the start of NOM_AR, and takes a space off that field's end.
 fn with_stray_mark(line: Str, mark: Str) -> Text {
   (start, end) = (line.first_chars(38).size, line.first_chars(61).size)

@@ -43,6 +43,18 @@ test "keys that run together when they're joined block approval, until text keep
   review.approve("Salma", Moment.epoch())
 }
 
+test "keys that differ only in what can't be seen block approval, and keep their values" {
+  var plan = joined_from([4], [Piece.plain("A")])
+  plan.new_fields[0].room.width = 8
+  plan.new_fields[0].chain = [:trim]
+  var review = review_of(plan, ["417 ", "417\0", "\u{200f}417"])
+  expect review.counts() == Counts { converted: 3, rejected: 0, shortened: 0, colliding: 3 }
+  expect review.problems[0].examples.map(example => example.change.after else "")
+    == ["417", "417\0", "\u{200f}417"]
+  expect review.approve("Salma", Moment.epoch()) fails :collision
+  expect review_of(plan, ["417 ", "4 17"]).blocker() is none
+}
+
 test "a key's piece can have a table of its own, which rejects the codes that it doesn't list" {
   first = with_steps("A", [:replace(CodeTable { codes: Map.of_pairs([("1", "X")]) })])
   review = review_of(joined_from([2, 2], [first, :fixed("-"), Piece.plain("B")]), ["1 23", "123 "])
