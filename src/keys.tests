@@ -1,3 +1,4 @@
+import unicode
 import ./examples { joined_from, review_of, towns, with_steps }
 import ./mapping { Mapping }
 import ./room { Room }
@@ -75,6 +76,9 @@ table Symbol | text: Str {
   space      | " "
   accented   | "é"
   mark       | "\u{301}"
+  nul        | "\0"
+  tab        | "\t"
+  direction  | "\u{200f}"
 }
 
 type Length = Int where 0 <= it <= 7
@@ -91,9 +95,10 @@ fn DrawnLine.text(self, from: Int, to: Int) -> Text {
 // The new key as a person would read it, or none if it's blank or needs more than 5 bytes.
 fn DrawnLine.new_key(self, is_trimmed: Bool) -> Text? {
   old_value = @text(1, 4)
-  value = if is_trimmed { old_value.trim() } else { old_value.trim_end() }
-  if value.is_empty() or value.size > 5 { return none }
-  value.replace("e\u{301}", "é")
+  value = if is_trimmed { old_value.trim() } else { old_value.trim_end_chars(" ") }
+  seen = value.replace("\0", "").replace("\t", "").replace("\u{200f}", "")
+  if seen.is_blank() or value.size > 5 { return none }
+  seen.trim_end().replace("e\u{301}", "é")
 }
 
 test "lines of any length collide just if different keys become equal at the usual positions" (
@@ -127,4 +132,18 @@ test "lines of any length collide just if different keys become equal at the usu
   counts = review.counts()
   expect counts.colliding == old_keys.size and counts.converted + counts.rejected == lines.size
   expect (review.blocker() == :collision) == not old_keys.is_empty()
+}
+
+test "no invisible character tells two keys apart, wherever it is in them" {
+  plan = joined_from([4], [with_steps("A", [])])
+  ranges = unicode.property_ranges(each("Cc", "Default_Ignorable_Code_Point"))
+    else panic("Unicode has both")
+  for range in ranges.chunks(2) {
+    for code in range[0]..=range[1] {
+      unseen = Char.of(u32(code)) else panic("it's a Char")
+      for key in ["{unseen}é1 ", "e{unseen}\u{301}1", "é1{unseen} ", "é1 {unseen}"] {
+        expect collisions(plan, ["é1  ", key]) == [["é1"]]
+      }
+    }
+  }
 }
