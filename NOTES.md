@@ -11,7 +11,8 @@
 2. An unknown code never gets a default unless I chose one.
 3. Shortening never breaks a character.
 4. If two different keys become equal, even by joining or by taking a part, I can't approve the
-   mapping, whether or not their lines fit the old layout.
+   mapping, whether or not their lines fit the old layout, and whatever invisible characters the new
+   keys hold.
 5. The counts and the approval are for the mapping as it is now, never for an earlier one.
 6. What I export is the approved mapping, with examples of every problem that remains.
 7. My edits are never lost in silence, and never overwrite a colleague's.
@@ -88,8 +89,10 @@
 - A two-digit year needs the analyst to say where its hundred years begin. Spare decimals are cut
   off, not rounded, and are reported unless they're zeros. Removing accents leaves Arabic marks.
 - The old key is the old fields that are marked as the key, and the whole of any that feeds the new
-  key, even in part. Old keys differ if any character does. New keys are equal if they differ only
-  in padding, or in how an accent is stored.
+  key, even in part. Old keys differ if any character does. New keys are compared without their
+  invisible characters: control characters, a tab included, and those that Unicode says to ignore
+  when showing text. They're then equal if they differ only in padding, or in how an accent is
+  stored. The values keep those characters, and a collision's examples show them.
 - A record that's rejected for another field still counts in collisions and losses. One whose new
   key is refused has no new key to collide.
 - A line that doesn't fit is rejected, but its key is compared. It's read at the usual positions,

@@ -115,8 +115,8 @@ The rules:
   in front and spaces around it. How many zeros, and what happens to other text, is only tested.
 - **Keys.** If two samples have different old keys and the same new key, the mapping can't be
   approved, even by editing the file. Nothing else counts as a collision. The old key includes all
-  of any field that the new key reads. How an accent is stored doesn't make two new keys different,
-  but an invisible character does. A line that doesn't fit the layout is compared too, by what's at
+  of any field that the new key reads. Neither an invisible character nor how an accent is stored
+  makes two new keys different. A line that doesn't fit the layout is compared too, by what's at
   the usual positions, so a key that has been shifted is misread. A record whose new key is refused
   has none to compare. Approval also needs a key in both layouts, a
   source for every new field and piece, and one converted record. Which colliding keys are listed

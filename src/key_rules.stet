@@ -3,7 +3,7 @@
 import unicode
 import ./keys
 import ./mapping { Mapping }
-import ./records { Cell, KeyChange, Record }
+import ./records { Cell, Key, KeyChange, Record }
 import ./review { Review }
 
 // The old field at this position is marked as a key, or a piece of a new key field reads it.
@@ -63,11 +63,11 @@ pub spec fn has_right_keys(mapping: Mapping, record: Record) -> Bool {
     and record.cells.size == mapping.new_fields.size
 }
 
-// Both are filled with the same text, however its accents are stored.
+// Both are filled with text that looks the same.
 spec fn are_equal(a: Cell?, b: Cell?) -> Bool {
   a is some(:filled(mine))
     and b is some(:filled(theirs))
-    and unicode.nfc_spec(mine.text) == unicode.nfc_spec(theirs.text)
+    and keys.text_as_seen(unicode.nfc(mine.text)) == keys.text_as_seen(unicode.nfc(theirs.text))
 }
 
 // The records differ in some old key field, and yet each new key field has the same text in both.
@@ -118,10 +118,10 @@ proof fn old_keys_compare(mapping: Mapping, a: [Text], b: [Text], a_key: [Text],
   }
 }
 
-proof fn new_keys_compare(mapping: Mapping, a: [Cell], b: [Cell], a_key: [Text], b_key: [Text]) {
+proof fn new_keys_compare(mapping: Mapping, a: [Cell], b: [Cell], a_key: Key, b_key: Key) {
   require is_new_key(a_key, new_key_places(mapping, mapping.new_fields.size), a)
   require is_new_key(b_key, new_key_places(mapping, mapping.new_fields.size), b)
-  claim (a_key == b_key) == every at in 0..mapping.new_fields.size {
+  claim (keys.as_seen(a_key) == keys.as_seen(b_key)) == every at in 0..mapping.new_fields.size {
     if is_new_key_at(mapping, at) { are_equal(a.get(at), b.get(at)) }
   }
 }

@@ -1,11 +1,27 @@
 // Finds different keys that became equal.
+import unicode
 import ./records { Key, KeyChange }
+import ./room { is_invisible, without_padding }
+
+// New keys are equal if they look the same.
+pub fn as_seen(new_key: Key) -> Key { new_key.map(text => text_as_seen(text)) }
+
+// Leaving out an invisible character can bare some padding, or bring a letter and its accent
+// together.
+pub fn text_as_seen(text: Str) -> Text {
+  var seen = ""
+  for char in text.chars {
+    if not is_invisible(char) { seen.push_char(char) }
+  }
+
+  unicode.nfc(without_padding(seen))
+}
 
 pub spec fn collide(a: KeyChange?, b: KeyChange?) -> Bool {
   a is some(first)
     and b is some(second)
     and first.old_key != second.old_key
-    and first.new_key == second.new_key
+    and as_seen(first.new_key) == as_seen(second.new_key)
 }
 
 pub spec fn has_collision(changes: [KeyChange?]) -> Bool {
@@ -14,8 +30,8 @@ pub spec fn has_collision(changes: [KeyChange?]) -> Bool {
   }
 }
 
-// Returns each new key that was made from more than one old key. A record that's rejected for
-// another field counts too, since it would clash as soon as that field was mended.
+// Returns each new key, as it's seen, that was made from more than one old key. A record that's
+// rejected for another field counts too, since it would clash as soon as that field was mended.
 pub fn colliding_keys(changes: [KeyChange?]) -> Set<Key> {
   claim result.is_empty() == not has_collision(changes)
 
@@ -23,20 +39,23 @@ pub fn colliding_keys(changes: [KeyChange?]) -> Set<Key> {
   for at, each in changes {
     invariant every new_key, old_key in first_old_keys {
       any i in 0..at {
-        changes[i] is some(change) and change.new_key == new_key and change.old_key == old_key
+        changes[i] is some(change)
+          and as_seen(change.new_key) == new_key
+          and change.old_key == old_key
       }
     }
 
     invariant every i in 0..at {
       if changes[i] is some(change) {
-        first_old_keys.get(change.new_key) == change.old_key or not colliding.is_empty()
+        first_old_keys.get(as_seen(change.new_key)) == change.old_key or not colliding.is_empty()
       }
     }
 
     change = each else continue
-    match first_old_keys.get(change.new_key) {
-      some(first) => if first != change.old_key { colliding.add(change.new_key) }
-      none => first_old_keys[change.new_key] = change.old_key
+    seen = as_seen(change.new_key)
+    match first_old_keys.get(seen) {
+      some(first) => if first != change.old_key { colliding.add(seen) }
+      none => first_old_keys[seen] = change.old_key
     }
   }
 

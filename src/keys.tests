@@ -35,6 +35,11 @@ test "keys that differ only in padding, or in how an accent is stored, are equal
   expect collisions(towns(), ["é  Rabat   ", "e\u{301} Safi    "]) == [["é"]]
 }
 
+test "a collision's examples are together, whatever invisible characters they have" {
+  review = review_of(joined_from([2], [with_steps("A", [])]), ["\u{200f}1", "2 ", "1 ", "\02"])
+  expect review.problems[0].examples.map(example => example.records[0]) == [0, 2, 1, 3]
+}
+
 test "leaving out part of the old key collides" {
   var plan = towns()
   plan.old_fields[1].is_key = true

@@ -3,6 +3,7 @@ import json { Json }
 import unicode
 import ./joining
 import ./key_rules
+import ./keys
 import ./mapping { Mapping, NewField, OldField }
 import ./pieces { Part }
 import ./problem_rules { befell, lists, new_text, old_text }
@@ -125,7 +126,7 @@ fn add(edit found: List<Problem>, subject: Subject, kind: Kind, take changes: Ch
   var examples = changes.map((change, records) => Example { change, records })
 
   // Values that became the same are shown together.
-  if kind is :collision | :merged { examples.sort_by(example => example.change.after else "") }
+  if kind is :merged { examples.sort_by(example => example.change.after else "") }
   record_count = examples.sum(example => example.records.size)
   found.push(Problem { subject, kind, examples, record_count })
 }
@@ -133,14 +134,21 @@ fn add(edit found: List<Problem>, subject: Subject, kind: Kind, take changes: Ch
 fn key_text(key: Key) -> Text { key.join("|") }
 
 fn add_collisions(edit found: List<Problem>, trial: Trial) {
-  var collisions = Changes()
-  for at, key_change in trial.key_changes {
-    if key_change is some(keys) and trial.colliding_keys.has(keys.new_key) {
-      change = Change { before: key_text(keys.old_key), after: key_text(keys.new_key) }
-      collisions.get_or_insert(change, []).push(at)
+  if trial.colliding_keys.is_empty() { return }
+  var colliding = List<(Text, Change, Size)>()
+  for at, each in trial.key_changes {
+    key_change = each else continue
+    seen = keys.as_seen(key_change.new_key)
+    if trial.colliding_keys.has(seen) {
+      change = Change { before: key_text(key_change.old_key), after: key_text(key_change.new_key) }
+      colliding.push((key_text(seen), change, at))
     }
   }
 
+  // Keys that look the same are shown together, each with its own invisible characters.
+  colliding.sort_by(((seen, _, _)) => seen[..])
+  var collisions = Changes()
+  for (_, change, at) in take colliding { collisions.get_or_insert(change, []).push(at) }
   add(edit found, :key, :collision, collisions)
 }
 

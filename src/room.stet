@@ -82,7 +82,10 @@ pub fn is_blank(text: Str) -> Bool {
   claim if text.bytes.all(byte => byte == ' ') { result }
   claim if text.bytes.any(byte => byte is '!'..='~') { not result }
 
-  text.chars.all(char => char.is_space() or is_control(char) or unicode.is_default_ignorable(char))
+  text.chars.all(char => char.is_space() or is_invisible(char))
 }
 
-fn is_control(char: Char) -> Bool { char < ' ' or '\x7f' <= char <= '\u{9f}' }
+// A control character, or one that Unicode says to ignore when showing text.
+pub fn is_invisible(char: Char) -> Bool {
+  char < ' ' or '\x7f' <= char <= '\u{9f}' or unicode.is_default_ignorable(char)
+}

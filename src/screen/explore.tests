@@ -1,4 +1,5 @@
 // Presses whatever keys the screen listens for, and checks the rules after each.
+import ../keys
 import ../mapping { NewField }
 import ../records { Outcome }
 import ../review { Review }
@@ -16,7 +17,7 @@ fn check_rules(review: Review) {
 
   changes = review.samples.filter_map(line => records.read_anyway(review.mapping, line).key_change)
   has_collision = changes.any(mine => changes.any(theirs => {
-    mine.new_key == theirs.new_key and mine.old_key != theirs.old_key
+    mine.old_key != theirs.old_key and keys.as_seen(mine.new_key) == keys.as_seen(theirs.new_key)
   }))
 
   counts = review.counts()
