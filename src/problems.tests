@@ -1,7 +1,7 @@
 import ./amounts { AmountRule }
 import ./codes { CodeTable }
 import ./dates { DateRule }
-import ./examples { joined_from, part_of, towns }
+import ./examples { joined_from, part_of, review_of, towns }
 import ./mapping { OldField, Role }
 import ./pieces { Piece }
 import ./room { Room }
@@ -187,4 +187,21 @@ test "without a table of codes, any blanks have just the problems that spaces ha
   found = find(plan, samples, Trial(plan, samples))
   expect found.map(problem => (problem.kind, problem.record_count))
     == if role is :optional { [] } else { [(:refused(:blank), 2)] }
+}
+
+test "zeros before a minus sign are listed, however the number is written" {
+  var plan = joined_from([6], [Piece.plain("A")], :required)
+  plan.new_fields[0].room.width = 9
+  plan.new_fields[0].chain = [:pad_zeros]
+  lines = ["\u{200f}-12  ", "-١٢   ", "\u{2212}12   ", "-12   ", "\u{200f}12   "]
+  review = review_of(plan, lines)
+  texts = review.trial.outcomes.map(outcome => {
+    if outcome is :read(record) and record.cells[0] is :filled(value) { value.text } else { "" }
+  })
+
+  expect texts == ["000\u{200f}-12", "0000-١٢", "0000\u{2212}12", "-00000012", "0000\u{200f}12"]
+  expect review.problems.map(
+    each => (each.kind, each.examples.flat_map(example => example.records))
+  ) == [(:lost(:zeros_misplaced), [0, 1, 2])]
+  expect review.trial.converted == 5 and review.trial.losing == [3]
 }
