@@ -65,6 +65,39 @@ test "zeros before a space or sign in text with a digit are reported, and no oth
     .is_empty()
 }
 
+type Look = digit | space | sign | unseen | other
+
+table Symbol   | text: Str  | look: Look {
+  latin_digit  | "1"        | :digit
+  arabic_digit | "١"        | :digit
+  wide_digit   | "\u{ff11}" | :digit
+  space        | " "        | :space
+  no_break     | "\u{a0}"   | :space
+  tab          | "\t"       | :space
+  hyphen       | "-"        | :sign
+  plus         | "+"        | :sign
+  minus        | "\u{2212}" | :sign
+  nul          | "\0"       | :unseen
+  direction    | "\u{200f}" | :unseen
+  joiner       | "\u{200d}" | :unseen
+  letter       | "A"        | :other
+  square       | "²"        | :other
+}
+
+// This reads the padded value as a person would. No symbol is a zero, so any are the padding's.
+test "a loss is reported just if a space or sign is seen after the zeros, and there's a digit" {
+  symbols = [each(Symbol.all), each(Symbol.all), each(Symbol.all)]
+  padded = after([:pad_zeros], symbols.map(symbol => symbol.text).join(""), each(1, 12))
+  (_, after_zeros) = padded.text.cut_last('0')
+  looks = (after_zeros else "").chars.map(char => {
+    (Symbol.all.first_where(symbol => symbol.text == "{char}") else panic("it was there")).look
+  })
+
+  is_spoiled =
+    looks.first_where(look => look is not :unseen) is some(:space | :sign) and looks.has(:digit)
+  expect padded.losses == if is_spoiled { [:zeros_misplaced] } else { [] }
+}
+
 test "removing accents is a loss, and leaves Arabic alone" {
   expect after([:remove_accents], each("Fès", "Fe\u{300}s"))
     == Value { text: "Fes", losses: [:accents_removed] }
