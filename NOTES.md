@@ -61,8 +61,9 @@
 - A number's sign stays in front and counts towards the width. So does a `-` or `+` at the very
   start of other text, if a digit comes directly after it. Zeros are padded or stripped after the
   sign. A zero is stripped only if a digit follows it, so `-0000` gives `-0`.
-- If padding puts zeros directly before a space, a `-` or a `+`, in a value that has a digit, that's
-  listed as a loss.
+- If padding puts zeros before white space, a `-`, a `+` or U+2212, in a value that has a decimal
+  digit of any script, that's listed as a loss. Invisible characters in between make no difference.
+  A tab counts as white space here, though it's a control character.
 - A source is one or more pieces, in order. Each is an old field, a part of one, or fixed text. A
   part's first and last positions count from 1 within its field, and both are included. Parts may
   overlap. Fixed text is kept exactly, and may be empty.

@@ -5,7 +5,7 @@ import ./blank_rules { can_be_seen }
 import ./codes { CodeTable }
 import ./dates { DateRule }
 import ./numbers { are_same_number, is_number, looks_like_number }
-import ./room { Room, is_blank, without_padding }
+import ./room { Room, is_blank, is_invisible, without_padding }
 import ./values { Loss, Refused, Value }
 
 pub type Step =
@@ -244,8 +244,10 @@ fn pad_zeros(text: Str, room: Room) -> (Text, Loss?) {
   (sign + zeros + unsigned, if is_spoiled { :zeros_misplaced } else { none })
 }
 
-// Such as " 12A" and "- 42", which become "00 12A" and "00- 42".
+// Such as " 12A" and "- 42", which become "00 12A" and "00- 42". A tab is a control character, but
+// it counts as the space.
 fn is_spoiled_by_zeros(text: Str) -> Bool {
-  (first, _) = text.decode_char(0) else return false
-  (first.is_space() or first is '-' | '+') and has_digit(text)
+  first =
+    text.chars.first_where(char => char.is_space() or not is_invisible(char)) else return false
+  (first.is_space() or first is '-' | '+' | '\u{2212}') and text.chars.any(unicode.is_digit)
 }
