@@ -3,7 +3,7 @@
 import unicode
 import ./keys
 import ./mapping { Mapping }
-import ./records { Cell, Key, KeyChange, Record }
+import ./records { Cell, KeyChange, Record, read_anyway }
 import ./review { Review }
 
 // The old field at this position is marked as a key, or a piece of a new key field reads it.
@@ -63,11 +63,49 @@ pub spec fn has_right_keys(mapping: Mapping, record: Record) -> Bool {
     and record.cells.size == mapping.new_fields.size
 }
 
+// It leaves out control characters, and those that Unicode says to ignore when showing text.
+pub spec fn without_unseen(text: [u8]) -> [u8] {
+  decreases text.size
+
+  if text.size == 0 or not utf8_whole(text, 0) { return [] }
+  (code, size) = (utf8_point(text, 0), utf8_width(text[0]))
+  is_unseen = code is 0..=0x1f | 0x7f..=0x9f or unicode.is_default_ignorable_spec(code)
+  (if is_unseen { [] } else { text[..size] }) + without_unseen(text[size..])
+}
+
+spec fn unpadded(text: [u8]) -> [u8] {
+  decreases text.size
+  claim result.size <= text.size and result == text[..result.size]
+  claim result.last() != ' ' and every at in result.size..text.size { text[at] == ' ' }
+
+  if text.last() == ' ' { unpadded(text[..text.size - 1]) } else { text }
+}
+
+// What's left of a text without its invisible characters and its padding, in one normal form.
+pub spec fn look_of(text: [u8]) -> [u8] { unicode.nfc_spec(unpadded(without_unseen(text))) }
+
+pub spec fn is_look_of(seen: [Text], key: [Text]) -> Bool {
+  opaque
+  seen.size == key.size and every at, text in key { seen[at] == look_of(text) }
+}
+
+pub spec fn look_alike(a: [Text], b: [Text]) -> Bool {
+  opaque
+  a.size == b.size and every at, text in a { look_of(text) == look_of(b[at]) }
+}
+
+pub proof fn looks_compare(seen_a: [Text], a: [Text], seen_b: [Text], b: [Text]) {
+  about is_look_of(seen_a, a), is_look_of(seen_b, b)
+  claim if is_look_of(seen_a, a) and is_look_of(seen_b, b) {
+    (seen_a == seen_b) == look_alike(a, b)
+  }
+}
+
 // Both are filled with text that looks the same.
 spec fn are_equal(a: Cell?, b: Cell?) -> Bool {
   a is some(:filled(mine))
     and b is some(:filled(theirs))
-    and keys.text_as_seen(unicode.nfc(mine.text)) == keys.text_as_seen(unicode.nfc(theirs.text))
+    and look_of(unicode.nfc_spec(mine.text)) == look_of(unicode.nfc_spec(theirs.text))
 }
 
 // The records differ in some old key field, and yet each new key field has the same text in both.
@@ -92,22 +130,18 @@ pub proof fn collisions_are_exact(mapping: Mapping, a: Record, b: Record) {
   }
 }
 
-// The sample at this position, whether or not it fits the old layout.
-spec fn record_at(review: Review, at: Size) -> Record {
-  require at < review.samples.size
-
-  match review.trial.outcomes[at] {
-    :read(record) => record
-    :unreadable(_) => records.read_anyway(review.mapping, review.samples[at])
-  }
-}
-
-// An approved mapping makes no two sample records' keys equal.
+// An approved mapping makes no two samples' keys equal, whether or not they fit the old layout.
 pub proof fn approved_keys_stay_apart(review: Review, first: Size, second: Size) {
   require review.approval is not none, first < review.samples.size, second < review.samples.size
-  claim not become_equal(review.mapping, record_at(review, first), record_at(review, second))
+  claim if read_anyway(review.mapping, review.samples[first]) returns a
+      and read_anyway(review.mapping, review.samples[second]) returns b {
+    not become_equal(review.mapping, a, b)
+  }
 
-  collisions_are_exact(review.mapping, record_at(review, first), record_at(review, second))
+  if read_anyway(review.mapping, review.samples[first]) returns a
+      and read_anyway(review.mapping, review.samples[second]) returns b {
+    collisions_are_exact(review.mapping, a, b)
+  }
 }
 
 proof fn old_keys_compare(mapping: Mapping, a: [Text], b: [Text], a_key: [Text], b_key: [Text]) {
@@ -118,10 +152,10 @@ proof fn old_keys_compare(mapping: Mapping, a: [Text], b: [Text], a_key: [Text],
   }
 }
 
-proof fn new_keys_compare(mapping: Mapping, a: [Cell], b: [Cell], a_key: Key, b_key: Key) {
+proof fn new_keys_compare(mapping: Mapping, a: [Cell], b: [Cell], a_key: [Text], b_key: [Text]) {
   require is_new_key(a_key, new_key_places(mapping, mapping.new_fields.size), a)
   require is_new_key(b_key, new_key_places(mapping, mapping.new_fields.size), b)
-  claim (keys.as_seen(a_key) == keys.as_seen(b_key)) == every at in 0..mapping.new_fields.size {
+  claim look_alike(a_key, b_key) == every at in 0..mapping.new_fields.size {
     if is_new_key_at(mapping, at) { are_equal(a.get(at), b.get(at)) }
   }
 }

@@ -66,7 +66,11 @@ pub fn convert(mapping: Mapping, line: Str) -> Outcome {
   // A record has keys just if both layouts do, and no part of its new key was refused.
   claim if result is :read(record) { key_rules.has_right_keys(mapping, record) }
 
+  // So a line that fits is read in the same way as one that doesn't.
+  claim if result is :read(record) { record == read_anyway(mapping, line) }
+
   old_values = split(mapping, line) catch misfit { return :unreadable(misfit) }
+  prove line.first_chars(mapping.old_length()).pad_end(mapping.old_length()) == line
   :read(make_record(mapping, old_values))
 }
 
@@ -78,6 +82,18 @@ pub fn key_change_of(mapping: Mapping, line: Str, outcome: Outcome) -> KeyChange
 
 // Reads a line at the usual positions, with spaces for what's missing, and without any excess.
 pub fn read_anyway(mapping: Mapping, line: Str) -> Record {
+  claim is_split(
+    mapping,
+    line.first_chars(mapping.old_length()).pad_end(mapping.old_length()),
+    result.old_values,
+  )
+
+  claim key_rules.has_right_keys(mapping, result)
+  claim every i, field in mapping.new_fields {
+    make_cell(mapping, field, result.old_values) returns _
+      and result.cells[i] == make_cell(mapping, field, result.old_values)
+  }
+
   length = mapping.old_length()
   make_record(mapping, cut(mapping, line.first_chars(length).pad_end(length)))
 }
@@ -117,6 +133,10 @@ fn find_key_change(mapping: Mapping, old_values: [Text], cells: [Cell]) -> KeyCh
 }
 
 fn split(mapping: Mapping, line: Str) -> List<Text> {
+  claim if succeeds {
+    line.char_count() == mapping.old_length() and result == cut(mapping, line)
+  }
+
   claim if succeeds { is_split(mapping, line, result) }
 
   length = line.char_count()

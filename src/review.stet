@@ -43,9 +43,12 @@ pub type Review {
   // The trial is of this mapping, on these samples.
   claim @trial.outcomes.size == @samples.size
   claim every i in 0..@samples.size { @trial.outcomes[i] == records.convert(@mapping, @samples[i]) }
+  // Every sample's keys are compared, whether or not it fits the old layout.
   claim @trial.key_changes.size == @samples.size
   claim every i in 0..@samples.size {
-    @trial.key_changes[i] == records.key_change_of(@mapping, @samples[i], @trial.outcomes[i])
+    if records.read_anyway(@mapping, @samples[i]) returns record {
+      @trial.key_changes[i] == record.key_change
+    }
   }
   // No problem of theirs is left out.
   claim problem_rules.lists_all(@problems.value, @mapping, @samples.value, @trial.outcomes)

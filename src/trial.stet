@@ -23,7 +23,9 @@ pub fn Trial.new(mapping: Mapping, samples: [Text]) -> Trial {
   claim every i in 0..samples.size { result.outcomes[i] == records.convert(mapping, samples[i]) }
   claim result.key_changes.size == samples.size
   claim every i in 0..samples.size {
-    result.key_changes[i] == records.key_change_of(mapping, samples[i], result.outcomes[i])
+    if records.read_anyway(mapping, samples[i]) returns record {
+      result.key_changes[i] == record.key_change
+    }
   }
 
   outcomes = samples.map(line => records.convert(mapping, line))
