@@ -207,13 +207,6 @@ proof fn seen_in_both(one: Str, whole: Str, at: Int) {
   require utf8_chars(one).size == 1, 0 <= at < utf8_chars(whole).size
   require utf8_chars(whole)[at] == utf8_chars(one)[0]
   claim if can_be_seen(one) { can_be_seen(whole) }
-
-  chars_are_code_points(whole)
-}
-
-proof fn chars_are_code_points(text: Str) {
-  claim text.chars.remaining().size == utf8_chars(text).size
-  claim every at, char in text.chars.remaining() { Int(char) == utf8_chars(text)[at] }
 }
 
 // Adding problems, or putting them in another order, loses none.

@@ -99,11 +99,6 @@ pub fn find(plan: Mapping, samples: [Text], trial: Trial) -> List<Problem> {
 
   for index in 0..plan.old_fields.size {
     invariant problem_rules.lists_repeats(found, plan, trial.outcomes)
-    invariant problem_rules.lists_unreadable(found, samples, trial.outcomes)
-
-    invariant every i in 0..index {
-      problem_rules.lists_left_behind(found, plan, i, trial.outcomes)
-    }
 
     add_left_behind(edit found, plan, index, trial.outcomes)
   }

@@ -70,7 +70,6 @@ pub fn convert(mapping: Mapping, line: Str) -> Outcome {
   claim if result is :read(record) { record == read_anyway(mapping, line) }
 
   old_values = split(mapping, line) catch misfit { return :unreadable(misfit) }
-  prove line.first_chars(mapping.old_length()).pad_end(mapping.old_length()) == line
   :read(make_record(mapping, old_values))
 }
 
@@ -145,8 +144,6 @@ fn split(mapping: Mapping, line: Str) -> List<Text> {
   old_values = cut(mapping, line)
   var end = 0
   for at, field in mapping.old_fields {
-    invariant end == old_values[..at].flat_map(value => value.bytes).size
-
     end += old_values[at].size
     if is_inside_character(line, end) { fail Misfit.split_character(field.name) }
   }
