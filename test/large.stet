@@ -38,6 +38,11 @@ fn main() {
   user.press("x", "the samples have changed")
   user.press("", "100,001 records")
   user.press("2", "unknown code")
+
+  // No line fits any more, and the last has the first one's key in another spelling.
+  io.save("work/samples.txt", samples.replace("\n", "x\n") + "01   0")
+  user.press("r", "Blocked: different keys become equal")
+  user.press("", "100,001 rejected")
   user.quit()
 
   page = io.read_text("work/agreed-mapping.html")
