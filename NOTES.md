@@ -1,10 +1,12 @@
 # Notes
 
 ## Open questions
-- Should `s` also show hidden problems in the "What happens to" panels? I took "their usual places"
-  to include those, so it does.
-- Should a collision be hideable? The ticket makes no exception, so it is. It still blocks approval,
-  and the top line and `a` still say so.
+- May the limit on typing ahead cover a terminal's replies too? Esc with `P`, `]` or `_G` can begin
+  one, as in Esc, `P`, `1`, and is then lost with the keys after it. None of those is a command, so
+  I took it to be part of the limit that README.md gives.
+
+The earlier questions, and those of the first review in REVIEWS.md, are settled. The rules below
+have the answers.
 
 ## Rules that must always hold
 1. Every sample record is counted once, as converted or as rejected.
@@ -34,8 +36,8 @@
 - Rejected records don't block approval.
 - A line that isn't exactly as long as the old layout is rejected, even a blank one. So is one in
   which an old field ends between a letter and its marks. Samples that aren't UTF-8 aren't opened.
-- An old field or a part may always end, or begin, directly after white space, even if a mark, U+200C
-  or U+200D comes next. Shortening keeps a space and such a mark together.
+- An old field or a part may always end, or begin, directly after white space, even if a mark,
+  U+200C or U+200D comes next. Shortening keeps a space and such a mark together.
 - Widths are from 1 to 9,999, and amounts have up to 18 places. `chars` counts code points.
 - Spaces at the end of a value are padding, so losing them isn't a loss. Any other value that's too
   long is rejected, unless a step shortens it.
@@ -84,7 +86,8 @@
 - Choosing another source in a new field's form replaces all of its pieces.
 - Values are merged if two records get the same result though some piece read different values. An
   example shows what each piece read, without its padding, and with `|` between. Fixed text reads
-  nothing, so it isn't shown there.
+  nothing, so it isn't shown there. Values that differ only in the white space around them aren't
+  merged.
 - Where only some of an old field is read, each unbroken stretch that no new field reads is listed
   as not carried over, with its positions in that field, in the records where it isn't blank.
 - A two-digit year needs the analyst to say where its hundred years begin. Spare decimals are cut
@@ -93,12 +96,13 @@
   key, even in part. Old keys differ if any character does. New keys are compared without their
   invisible characters: control characters, a tab included, and those that Unicode says to ignore
   when showing text. They're then equal if they differ only in padding, or in how an accent is
-  stored. The values keep those characters, and a collision's examples show them.
+  stored. The values keep those characters, so they take up room in padding and shortening, and a
+  collision's examples show them.
 - A record that's rejected for another field still counts in collisions and losses. One whose new
   key is refused has no new key to collide.
 - A line that doesn't fit is rejected, but its key is compared. It's read at the usual positions,
-  with spaces for whatever is missing at the end, and any excess is ignored. It counts in collisions,
-  and not in losses, merged values, repeated old keys, codes or what isn't carried over.
+  with spaces for whatever is missing at the end, and any excess is ignored. It counts in
+  collisions, and not in losses, merged values, repeated old keys, codes or what isn't carried over.
 - Fail, Lose and Merge each count a record once for a field. The Problems page and the export list
   each kind of loss with its own count.
 - The same old key twice is reported, even if there's no new key or it's refused, but doesn't block
@@ -107,14 +111,18 @@
   that it had when I last hid it, whichever records hold them. So one that's listed again, or has
   gone, is hidden again if those examples return. Only problems that occur are counted as hidden.
 - An example, for hiding, is all that its line says but the record numbers. That includes a remark
-  such as "needs 12 bytes". Old values that share a line, as `a|`,`b` and `a`,`|b` do, are one.
+  such as "needs 12 bytes". Old values that share a line, as `a|`,`b` and `a`,`|b` do, are one, so a
+  problem stays hidden if one takes the other's place.
+- `s` shows hidden problems in the "What happens to" panels too.
+- A collision can be hidden. It still blocks approval, and the top line and `a` still say so.
 - What's hidden goes by the name in the Field column. A renamed field's problems are listed again,
   and are hidden again if it gets its old name back. Those of "(key)" and "(record)" have no field
   to rename. A key field's panel counts the hidden "(key)" problems as its own.
 - Neither the Problems page nor a field's panel says that there are no problems while some of its
   own are hidden. Hidden ones are out of sight whenever the program opens, and `u` doesn't undo `s`.
 - Hiding and bringing back are saved in mapping.json at once, as edits are, and `u` undoes them.
-  Neither they nor undoing them changes the approval, even one that was given in between.
+  Neither they nor undoing them changes the approval, even one that was given in between. To a
+  colleague who has the folder open, they're a change to mapping.json like any other.
 - A hidden problem still remains: it's counted when I approve, and it's in the export, unmarked.
 - Approval also needs a key in both layouts, a source for every new field, and one converted record.
 - An approval has a name, which nothing verifies, and a time in UTC. Any change to the mapping or
@@ -123,13 +131,18 @@
   are what they were when it was approved. Their wording on the screen doesn't count. Otherwise the
   mapping opens whole but not approved, and the screen says that an earlier approval no longer
   holds. So it does for any approval that was saved before results were covered.
+- A lapsed approval may return if its mapping, samples and results do, but needn't survive a save.
+- An approval's name can be changed by hand in mapping.json, and it then opens under that name.
+- The keys of lines that don't fit, and how keys are compared, aren't among an approval's results.
+  They withdraw it only by showing a collision.
 - samples.txt is read again when I accept my name, and when I export an approved mapping. It isn't
   watched at other times. If its records or their order differ, nothing is approved or exported: the
   samples are reloaded as by `r`, and the screen tells me to look again. If it can't be read,
   nothing is approved or exported, the screen says why, and the counts and any approval stay.
 - A record ends with LF or CR LF, and the last needs neither. Changing those, or a byte order mark
   at the start of the file, doesn't change the samples.
-- An export stays in the folder until the next replaces it, even if its approval is withdrawn.
+- An export stays in the folder until the next replaces it, even if its approval is withdrawn. It
+  still says "Approved".
 - If a save fails, or someone else has changed mapping.json, the screen says so. If that's still so
   at the end, the mapping goes to unsaved-N.json, or else is printed, and the exit code is 1.
 - After a signal, or if the terminal is closed, keys that are still waiting are dropped.

@@ -35,6 +35,11 @@ To try it, on the branches:
    `PAUSED` and press Enter. Two more records convert.
 4. Press `a`, type your name and press Enter. Then `x` exports, and `q` quits.
 
+A line that doesn't fit the old layout is rejected, but its key is still compared. It's read at the
+usual positions, with spaces for whatever is missing at the end, and any excess is ignored. So if a
+character is missing or added before the key's end, the key is misread, and a collision can be
+missed or made up.
+
 Approving and exporting both read samples.txt again. If its records have changed, they stop and
 show the new counts, for you to look at and approve.
 
@@ -78,7 +83,7 @@ and join Arabic letters, so check Arabic in the export.
 ## What's proved
 Each point gives a rule, and then says where its proof stops. These limits apply to all of them:
 - The screens and keys are only tested: that a key does the right thing to the selected row, and
-  that the screen shows what was worked out.
+  that the screen shows what was worked out, however fast you type.
 - That mapping.json reads back as it was saved is only tested.
 - The proofs don't rule out a crash or running out of memory. They trust the library's Unicode
   tables, and that no two texts have the same SHA-256.
@@ -113,19 +118,20 @@ The rules:
 - **Zeros.** Padding with zeros or stripping them leaves a number the same number, with no spaces in
   front and no loss. A number is the digits 0 to 9 with at most one point, and may have `-` or `+`
   in front and spaces around it. How many zeros, and what happens to other text, is only tested.
+  That includes the listing of zeros before a space or sign.
 - **Keys.** If two samples have different old keys and the same new key, the mapping can't be
-  approved, even by editing the file. Nothing else counts as a collision. The old key includes all
-  of any field that the new key reads. Neither an invisible character nor how an accent is stored
-  makes two new keys different. A line that doesn't fit the layout is compared too, by what's at
-  the usual positions, so a key that has been shifted is misread. A record whose new key is refused
-  has none to compare. Approval also needs a key in both layouts, a
-  source for every new field and piece, and one converted record. Which colliding keys are listed
-  is only tested.
+  approved, even by editing the file, and whether or not their lines fit the layout. Nothing else
+  counts as a collision. The old key includes all of any field that the new key reads. New keys are
+  compared without their padding, control characters and characters that Unicode says to ignore,
+  and however their accents are stored. A line that doesn't fit is read at the usual positions, so
+  a shifted key is misread. A record whose new key is refused has none to compare. Approval also
+  needs a key in both layouts, a source for every new field and piece, and one converted record.
+  Which colliding keys are listed is only tested.
 - **Approval.** An edit that changes the mapping withdraws the approval. An approval holds only for
   the mapping, the samples and the results that its fingerprint was made from, even after an undo or
   reopening. The fingerprint is a SHA-256, and not a signature: someone who edits mapping.json could
   change the name or the time, or work out a new one. That approvals outlast changes to the screen's
-  wording, and that those from before there were pieces still hold, are only tested.
+  wording, and that those from earlier versions still hold, are only tested.
 - **Current samples.** An approval is given, or an export is made, only for the records that have
   just been read from samples.txt, one for each line and in the same order. That changed samples
   are reloaded, and that unchanged ones go through, are only tested.
