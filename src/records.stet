@@ -66,7 +66,7 @@ pub fn convert(mapping: Mapping, line: Str) -> Outcome {
   // A record has keys just if both layouts do, and no part of its new key was refused.
   claim if result is :read(record) { key_rules.has_right_keys(mapping, record) }
 
-  // So a line that fits is read in the same way as one that doesn't.
+  // A line that fits is read in the same way as one that doesn't.
   claim if result is :read(record) { record == read_anyway(mapping, line) }
 
   old_values = split(mapping, line) catch misfit { return :unreadable(misfit) }
@@ -106,8 +106,8 @@ fn make_record(mapping: Mapping, take old_values: List<Text>) -> Record {
 }
 
 // Returns none if the mapping has no keys, or a part of the new key was refused. Old keys differ if
-// any character does. New keys are compared in one normal form, since é is the same letter to a
-// person, and to many databases, however it's stored.
+// any character does. New keys are kept in one normal form, since é is the same letter to a person,
+// and to many databases, however it's stored. `keys.as_seen` says how they're compared.
 fn find_key_change(mapping: Mapping, old_values: [Text], cells: [Cell]) -> KeyChange? {
   proved require old_values.size == mapping.old_fields.size, cells.size == mapping.new_fields.size
   claim is_key_change(mapping, old_values, cells, result)
