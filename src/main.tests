@@ -6,6 +6,7 @@ import server/scenarios {
   HostProcess, becomes_true, main_host, read_file, remove_file, run_command, start_command,
   write_file,
 }
+import /test/keystrokes { down, end, erase, escape, interrupt, region_in_key, right, to_problem }
 
 const small_mapping = `
   {
@@ -60,7 +61,7 @@ test "the mapping is shown, and q quits" with scenarios {
 test "Ctrl-C isn't a success" with scenarios {
   with_folder(() => {
     program = open()
-    program.type_text("\x03")
+    program.type_text(interrupt)
     expect program.wait_for_exit(5s) == 130
   })
 }
@@ -167,8 +168,6 @@ test "it says how to start if there's no mapping" with scenarios {
   })
 }
 
-const down = "\x1b[B"
-
 fn quit(program: HostProcess) -> Int? {
   program.type_text("q")
   program.wait_for_exit(10s)
@@ -214,7 +213,7 @@ test "an edit is in the file by the time that the screen shows it" with scenario
 }
 
 test "an edit just before the end is saved, however it ends" with scenarios {
-  ending = each("q", "\x03", "signal")
+  ending = each("q", interrupt, "signal")
   with_folder(() => {
     program = open()
     press(program, down + "d", "3 converted")
@@ -332,7 +331,7 @@ const samples_file = "bank/samples.txt"
 // Starts from the branches, and makes `region` part of the key.
 fn open_branches() -> HostProcess {
   program = open("bank --new branches")
-  press(program, down + "e\x1b[A\x1b[D\r", "Ready to approve")
+  press(program, region_in_key, "Ready to approve")
   program
 }
 
@@ -361,15 +360,15 @@ test "an approval holds the next time, and its mapping is exported" with scenari
 // Starts from the branches. Gives `branch_id` 6 bytes, and the pieces REGION and a padded AGENCE.
 fn open_joined_branches() -> HostProcess {
   program = open("bank --new branches")
-  press(program, "e\t\t\x156\rp\rnp1pn\x1b[C\rK", `Record 1, joined: "060101"`)
+  press(program, "e\t\t{erase}6\rp\rnp1pn{right}\rK", `Record 1, joined: "060101"`)
   program
 }
 
 test "a key that's joined from two old fields is approved, exported and kept" with scenarios {
   with_folder(() => {
     program = open_joined_branches()
-    press(program, "\x1b[C".repeat(8), `Record 9, joined: "040417"`)
-    press(program, "\x1b[C".repeat(6), `Record 15, joined: "070417"`)
+    press(program, right.repeat(8), `Record 9, joined: "040417"`)
+    press(program, right.repeat(6), `Record 15, joined: "070417"`)
     expect counts(program) == "26 records: 19 converted 7 rejected 12 shortened 0 keys collide"
     press(program, "1aSalma\rx", "Exported")
     expect not screen(program).contains("region (key)") and quit(program) == 0
@@ -385,7 +384,7 @@ test "a key that's joined from two old fields is approved, exported and kept" wi
 test "a piece follows its old field's name, and outlasts the field" with scenarios {
   with_folder(() => {
     program = open_joined_branches()
-    press(program, "4" + down + "e\x15GUICHET\r1", "REGION + GUICHET")
+    press(program, "4" + down + "e{erase}GUICHET\r1", "REGION + GUICHET")
     expect counts(program) == "26 records: 19 converted 7 rejected 12 shortened 0 keys collide"
     press(program, "4d1", "REGION + none")
     press(program, "a", "It can't be approved: a new field has no source.")
@@ -625,7 +624,7 @@ test "whatever fails, the file is whole, and a clean exit means that the edit is
 }
 
 // The keys that hide this row of the problems page, counting from 0.
-fn hide(row: Size) -> Text { "2\x1b[H{down.repeat(row)}h" }
+fn hide(row: Size) -> Text { to_problem(row) + "h" }
 
 test "what's hidden is saved at once, and is out of sight the next time" with scenarios {
   with_folder(() => {
@@ -634,7 +633,7 @@ test "what's hidden is saved at once, and is out of sight the next time" with sc
     first.signal(:kill)
 
     second = open("bank")
-    press(second, "2\x1b[F", "2 hidden")
+    press(second, "2" + end, "2 hidden")
     shown = screen(second).words().list().join(" ")
     expect shown.contains("name_ar shortened") and not shown.contains("name shortened")
     expect not shown.contains("TELEX")
@@ -667,7 +666,7 @@ test "a hidden code stays hidden in another record, and another code lists it ag
     expect screen(program).contains("1 hidden") and not screen(program).contains("status")
 
     set_state("T", "X")
-    press(program, "r2\x1b[H" + down.repeat(5), `#4   "X"`)
+    press(program, "r" + to_problem(5), `#4   "X"`)
     shown = screen(program).words().list().join(" ")
     expect shown.contains("status unknown code rejects the record 3")
     expect shown.contains(`#16 #23 "T"`) and not shown.contains("hidden")
@@ -702,7 +701,7 @@ test "a folder from before there was hiding has nothing hidden, and stays approv
     write_file("bank/mapping.json", approved_before_pieces)
     write_file(samples_file, Starter.branches.files().1)
     program = open("bank")
-    press(program, "2\x1b[F", "TELEX")
+    press(program, "2" + end, "TELEX")
     expect not screen(program).contains("hidden")
     press(program, "h", "1 hidden")
     expect quit(program) == 0 and screen(open("bank")).contains("Approved by Salma on 2027-01-07")
@@ -749,7 +748,7 @@ test "lines that have lost the spaces at their ends still collide" with scenario
     press(program, "a", "It can't be approved: different keys become equal.")
     expect screen(program).contains(`#9   "04|0417" → "00417"`)
     expect screen(program).contains(`#15  "07| 417" → "00417"`)
-    press(program, "1" + down + "e\x1b[A\x1b[D\r", "Ready to approve")
+    press(program, region_in_key, "Ready to approve")
     expect counts(program) == "26 records: 5 converted 21 rejected 2 shortened 0 keys collide"
   })
 }
@@ -768,7 +767,7 @@ test "a line that doesn't fit is only rejected, if its key is blank or repeated"
     program = open_with_record(15, _ => line)
     expect counts(program) == "26 records: 18 converted 8 rejected 12 shortened 0 keys collide"
     expect screen(program).contains("Ready to approve")
-    press(program, "2\x1b[F", "TELEX")
+    press(program, "2" + end, "TELEX")
     expect not screen(program).contains("old key is repeated")
   })
 }
@@ -820,8 +819,8 @@ test "an approval still holds if a key has invisible characters, but collides wi
 
 // Puts the mark at the start of NOM_AR, and takes a space off that field's end.
 fn with_stray_mark(line: Str, mark: Str) -> Text {
-  (start, end) = (line.first_chars(38).size, line.first_chars(61).size)
-  "{line[..start]}{mark}{line[start..end]}{line[end + 1..]}"
+  (start, last) = (line.first_chars(38).size, line.first_chars(61).size)
+  "{line[..start]}{mark}{line[start..last]}{line[last + 1..]}"
 }
 
 test "a stray mark after a field's padding doesn't reject the line" with scenarios {
@@ -856,7 +855,7 @@ test "an Esc that arrives together with the next keys still goes back" with scen
   with_folder(() => {
     program = open("work/bank --new branches")
     press(program, "\rn", "Add a step")
-    program.type_text("c\x1b{keys}")
+    program.type_text("c" + escape + keys)
     _ = tasks.sleep(1s)
     expect saved_fields("bank/mapping.json").first_items(2).join(" ") == fields
     saved = read_file("work/bank/mapping.json") else panic("the mapping is missing")
@@ -866,16 +865,16 @@ test "an Esc that arrives together with the next keys still goes back" with scen
 
 // Esc has several rows, so that it often comes before each of the others.
 table Keystroke | text: Str {
-  escape        | "\x1b"
-  escape_too    | "\x1b"
-  escape_again  | "\x1b"
+  escape        | escape
+  escape_too    | escape
+  escape_again  | escape
   enter         | "\r"
   tab           | "\t"
   backspace     | "\x7f"
-  erase         | "\x15"
-  down          | "\x1b[B"
+  erase         | erase
+  down          | down
   other_down    | "\x1bOB"
-  right         | "\x1b[C"
+  right         | right
   page_down     | "\x1b[6~"
   paste         | "\x1b[200~de\x1b[201~"
   new           | "n"

@@ -2,10 +2,7 @@
 // hides every problem too.
 import io
 import ./keyboard
-
-const down = "\x1b[B"
-const left = "\x1b[D"
-const up = "\x1b[A"
+import ./keystrokes { down, end, erase, region_in_key }
 
 fn record(region: Int, branch: Int) -> Text {
   name = "Agence n° {region}-{branch} du Boulevard".pad_end(32)
@@ -25,14 +22,14 @@ fn main() {
 
   var user = keyboard.start()
   user.press("", "90,000 converted  10,000 rejected  200,000 shortened  100,000")
-  user.press(down + "e" + up + left + "\r", "Ready to approve")
+  user.press(region_in_key, "Ready to approve")
   user.press("\r\r" + down.repeat(9) + "\rGON\r", "100,000 converted")
 
   // The phone becomes "+212" and TEL 2–10, which is padded as a piece.
-  user.press("1\x1b[Fe\t\t\x1513\rpe\t2\t10\r\rnp1pt+212\rK", `joined: "+212500000000"`)
+  user.press("1{end}e\t\t{erase}13\rpe\t2\t10\r\rnp1pt+212\rK", `joined: "+212500000000"`)
   user.press("2" + down, "Examples")
   user.press("h".repeat(9), "Every problem is hidden.")
-  user.press("3\x1b[F", "Record 100000")
+  user.press("3" + end, "Record 100000")
   user.press("aSalma\rx", "Exported")
   io.save("work/samples.txt", samples + record(11, 0))
   user.press("x", "the samples have changed")

@@ -2,6 +2,7 @@
 import io
 import tasks
 import ./keyboard
+import ./keystrokes { escape }
 
 const branches: [u8] = embed "../starters/branches.txt"
 
@@ -12,7 +13,7 @@ fn main() {
   var user = keyboard.start()
   user.press("", "99,996 records")
   user.press("\rn", "Add a step")
-  for key in "c\x1be_old\r".chars {
+  for key in "c{escape}e_old\r".chars {
     user.press("{key}", "")
     _ = tasks.sleep(150ms)
   }

@@ -1,16 +1,13 @@
 // Follows the walkthrough in README.md.
 import io
 import ./keyboard
-
-const up = "\x1b[A"
-const down = "\x1b[B"
-const left = "\x1b[D"
+import ./keystrokes { down, region_in_key }
 
 fn main() {
   var user = keyboard.start()
   user.press("", "2 keys collide")
   user.press("a", "It can't be approved")
-  user.press("1" + down + "e" + up + left + "\r", "0 keys collide")
+  user.press(region_in_key, "0 keys collide")
   user.press(down.repeat(4) + "\r\r" + down + down + "\rPAUSED\r", "5 rejected")
   user.press("aSalma\r", "Approved by Salma")
   user.press("x", "Exported")

@@ -1,4 +1,5 @@
-import ./driver { down, erase, escape, left, open, right }
+import ./driver { open }
+import /test/keystrokes { down, erase, escape, left, right }
 
 test "each step shows what it makes of the record, and the arrows change the record" {
   var user = open(:branches)

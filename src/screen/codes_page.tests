@@ -1,4 +1,5 @@
-import ./driver { Driver, down, erase, escape, left, open, right }
+import ./driver { Driver, open }
+import /test/keystrokes { down, erase, escape, left, right }
 
 // Opens the table of the branches' statuses, which has A and F, but not the samples' T.
 fn open_statuses() -> Driver {

@@ -7,13 +7,6 @@ import ../review { Review }
 import ../starters { Starter }
 import ./view
 
-pub const up = "\x1b[A"
-pub const down = "\x1b[B"
-pub const right = "\x1b[C"
-pub const left = "\x1b[D"
-pub const escape = "\x1b"
-pub const erase = "\x15"  // Ctrl-U empties an input.
-
 pub data Driver { state: App, session: ui.Session }
 
 pub fn open(starter: Starter) -> Driver {
@@ -43,15 +36,7 @@ pub fn Driver.press(edit self, keys: Str = "") -> Text {
   frame.text()
 }
 
-// The keys that add a piece on the pieces page, which reads the old field with this number.
-pub fn new_piece(old_field: Size, first: Str = "", last: Str = "", width: Str = "") -> Text {
-  "n{right.repeat(old_field)}\t{first}\t{last}\t{width}\r"
-}
-
 // Like `press`, but with each run of spaces as one, so that a test doesn't depend on column widths.
 pub fn Driver.words(edit self, keys: Str = "") -> Text {
   @press(keys).lines().map(line => line.words().list().join(" ")).join("\n")
 }
-
-// The keys that go to the problems page and select this row, counting from 0.
-pub fn to_problem(row: Size) -> Text { "2\x1b[H" + down.repeat(row) }

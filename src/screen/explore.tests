@@ -5,6 +5,7 @@ import ../records { Outcome }
 import ../review { Review }
 import ../starters { Starter }
 import ./driver { Driver, open }
+import /test/keystrokes { erase, escape, home, region_in_key, right }
 
 // Works from the cells alone, and uses none of the code that finds or counts problems.
 fn check_rules(review: Review) {
@@ -50,18 +51,18 @@ fn check_record(review: Review, at: Size, outcome: Outcome) -> Bool {
 }
 
 // Typing reaches what single keys seldom do: a form that's filled in, and an approval.
-table Phrase   | keys: Str {
-  number       | "\x153\t"
-  pattern      | "\x15DDMMYYYY\t"
-  next_choice  | "\x1b[C"
+table Phrase   | keys: Text {
+  number       | erase + "3\t"
+  pattern      | erase + "DDMMYYYY\t"
+  next_choice  | right
   enter        | "\r"
-  escape       | "\x1b"
+  escape       | escape
   approve      | "aSalma\r"
-  widen_key    | "1\x1b[He\t\t\x158\r"
-  add_region   | "1\x1b[H\x1b[Be\t\t\t\t\x1b[D\r"
-  new_table    | "1\x1b[H\rnr"
+  widen_key    | "1{home}e\t\t{erase}8\r"
+  add_region   | "1" + home + region_in_key
+  new_table    | "1{home}\rnr"
   default_form | "f"
-  add_part     | "1pn\x1b[C\t2\t2\r"
+  add_part     | "1pn{right}\t2\t2\r"
   add_text     | "1pt-\r"
   piece_table  | "1p\rnr"
   hide         | "2h"

@@ -3,7 +3,8 @@ import ../codes { CodeTable }
 import ../pieces { Piece }
 import ../room { Room }
 import ../steps { Step }
-import ./driver { down, erase, escape, left, open, right }
+import ./driver { open }
+import /test/keystrokes { down, erase, escape, left, region_in_key, right, up }
 
 test "deleting a field reruns the samples and shows the difference, and u brings it back" {
   var user = open(:branches)
@@ -28,9 +29,15 @@ test "every field can be deleted" {
 
 test "making the region part of the key ends the collision" {
   var user = open(:branches)
-  shown = user.words(down + "e" + down.repeat(4) + left + "\r")
+  shown = user.words(region_in_key)
   expect shown.contains("region (key) 3 bytes REGION 9 codes")
   expect shown.contains("0 keys collide (-2)") and shown.contains("Ready to approve")
+}
+
+test "Up, Down and Tab each lead to a form's last input" {
+  var user = open(:branches)
+  _ = user.press("e" + each(up, down.repeat(4), "\t".repeat(4)) + right + "\r")
+  expect user.state.field().role is :required
 }
 
 test "counting characters instead of bytes keeps the Arabic names whole" {

@@ -1,5 +1,6 @@
 import ../examples { part_of }
-import ./driver { down, erase, left, new_piece, open, right }
+import ./driver { open }
+import /test/keystrokes { down, erase, left, new_piece, right }
 
 test "each old field shows its place, its use and its value" {
   var user = open(:branches)

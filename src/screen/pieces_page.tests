@@ -1,4 +1,5 @@
-import ./driver { Driver, down, erase, escape, left, new_piece, open, right, up }
+import ./driver { Driver, open }
+import /test/keystrokes { down, erase, escape, left, new_piece, right, up }
 
 // Gives `phone` 13 bytes, and the pieces "+212" and TEL 2–10.
 fn with_phone() -> Driver {

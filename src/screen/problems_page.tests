@@ -1,6 +1,5 @@
-import ./driver { Driver, down, erase, left, open, to_problem, up }
-
-const end = "\x1b[F"
+import ./driver { Driver, open }
+import /test/keystrokes { down, end, erase, region_in_key, to_problem, up }
 
 // Returns the lines in the screen's first panel, below the table's heading.
 fn table_lines(shown: Str) -> List<Text> {
@@ -81,8 +80,6 @@ test "the page doesn't say that there are no problems while they're hidden" {
   user = open(:blank)
   expect user.words("2h").contains("The samples show no problems.")
 }
-
-const region_in_key = "1" + down + "e" + up + left + "\r"
 
 test "undoing a hiding keeps the approval, whether that came before it or after" {
   var user = open(:branches)

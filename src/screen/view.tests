@@ -1,4 +1,5 @@
-import ./driver { Driver, down, left, open }
+import ./driver { Driver, open }
+import /test/keystrokes { down, region_in_key }
 
 test "the top of the screen has the counts, and what blocks approval" {
   var user = open(:branches)
@@ -43,13 +44,13 @@ test "a collision refuses approval, and shows the keys" {
 
 fn approved_branches() -> Driver {
   var user = open(:branches)
-  _ = user.press(down + "e" + down.repeat(4) + left + "\raSalma\r")
+  _ = user.press(region_in_key + "aSalma\r")
   user
 }
 
 test "an approval needs a name, and says what remains" {
   var user = open(:branches)
-  shown = user.words(down + "e" + down.repeat(4) + left + "\ra\r")
+  shown = user.words(region_in_key + "a\r")
   expect shown.contains("10 problems and 7 rejected")
     and shown.contains("Your name can't be blank.")
   expect user.words("Salma\r").contains("Approved by Salma on 1970-01-01")
@@ -58,7 +59,7 @@ test "an approval needs a name, and says what remains" {
 test "a name with nothing to see can't approve" {
   var user = open(:branches)
   name = each("\u{200b}", "\u{3164}", "\u{ad}")
-  shown = user.words(down + "e" + down.repeat(4) + left + "\ra{name}\r")
+  shown = user.words(region_in_key + "a{name}\r")
   expect shown.contains("Your name can't be blank.")
 }
 
