@@ -77,7 +77,7 @@ fn run(path: Path, starter: Starter?) -> ui.Ending {
   ending
 }
 
-fn main() -> u8 {
+pub fn main() -> u8 {
   options = cli.read<Options>("fieldmap") catch e { return cli.report(e) }
   ending = run(options.folder.path(), options.starter) catch e {
     return io.report(1, "fieldmap: {system.unquoted_line(e.message)}")

@@ -1,52 +1,18 @@
 // These tests run the real main on a simulated machine.
 import json
 import tasks
-import extra/tui
 import server/scenarios {
-  HostProcess, becomes_true, main_host, read_file, remove_file, run_command, start_command,
-  write_file,
+  HostProcess, becomes_true, main_host, read_file, remove_file, run_command, write_file,
+}
+import ./end_to_end/branches {
+  branch_export, branch_mapping, branch_samples, export_file, mapping_file, open_branches,
+  put_region_in_key, samples_file, samples_with, starter_samples, stripped_samples,
+}
+import ./end_to_end/program {
+  approve, counts, exported, is_blocked, open, press, quit, saved_fields, screen, small_mapping,
+  small_samples, with_folder,
 }
 import /test/keystrokes { down, end, erase, escape, interrupt, region_in_key, right, to_problem }
-
-const small_mapping = `
-  {
-    "title": "Towns",
-    "old_fields": [{"name": "CODE", "width": 3, "is_key": true}, {"name": "NAME", "width": 8}],
-    "new_fields": [
-      {"name": "id", "room": {"width": 3}, "role": "key", "source": "CODE"},
-      {"name": "name", "room": {"width": 5}, "source": "NAME"}
-    ]
-  }
-  `
-
-const small_samples = "001Rabat   \r\n002Tanger  \r\n003Safi    \r\n"
-
-fn with_folder(scene: fn()) {
-  scenarios.run(
-    main,
-    autostart: false,
-    files: [("work/mapping.json", small_mapping), ("work/samples.txt", small_samples)],
-    scene,
-  )
-}
-
-fn screen(program: HostProcess) -> Text {
-  var pane = tui.Pane.new(80, 24, 0)
-  _ = pane.push(program.terminal_output().bytes)
-  pane.frame(0).text()
-}
-
-// Types the keys, and waits for the screen to show the text.
-fn press(program: HostProcess, keys: Str, expected: Str) {
-  program.type_text(keys)
-  expect becomes_true(5s, () => screen(program).contains(expected))
-}
-
-fn open(arguments: Str = "work") -> HostProcess {
-  program = start_command(arguments, has_terminal: true)
-  press(program, "", "New field")
-  program
-}
 
 test "the mapping is shown, and q quits" with scenarios {
   with_folder(() => {
@@ -168,20 +134,6 @@ test "it says how to start if there's no mapping" with scenarios {
   })
 }
 
-fn quit(program: HostProcess) -> Int? {
-  program.type_text("q")
-  program.wait_for_exit(10s)
-}
-
-// Returns the names of the new fields in a saved mapping, in order.
-fn saved_fields(name: Str = "mapping.json") -> List<Text> {
-  saved = json.parse(read_file("work/{name}") else panic("{name} is missing")) catch e {
-    panic("{e}")
-  }
-
-  saved.at("new_fields").items().map(field => copy field.at("name").text()) catch e { panic("{e}") }
-}
-
 test "looking doesn't change the file" with scenarios {
   with_folder(() => {
     program = open()
@@ -233,7 +185,7 @@ test "of two analysts who edit at once, one is told, and neither's work is lost"
       () => programs.any(program => screen(program).contains("Not saved: someone else")),
     )
     expect programs.map(program => quit(program) else panic("it didn't end")).sorted() == [0, 1]
-    expect [saved_fields(), saved_fields("unsaved-1.json")].sorted() == [["id"], ["name"]]
+    expect [saved_fields(), saved_fields("work/unsaved-1.json")].sorted() == [["id"], ["name"]]
   })
 }
 
@@ -263,7 +215,7 @@ test "an approval is kept, until either file is changed by hand" with scenarios 
     each(("mapping.json", `"width": 5`, `"width": 6`), ("samples.txt", "Safi", "Taza"))
   with_folder(() => {
     first = open()
-    press(first, "aSalma\r", "Approved by Salma")
+    approve(first)
     expect quit(first) == 0
     second = open()
     expect screen(second).contains("Approved by Salma") and quit(second) == 0
@@ -273,8 +225,6 @@ test "an approval is kept, until either file is changed by hand" with scenarios 
     expect shown.contains("changed since Salma approved") and shown.contains("Ready to approve")
   })
 }
-
-const exported = "work/agreed-mapping.html"
 
 test "only an approved mapping is exported" with scenarios {
   with_folder(() => {
@@ -290,7 +240,7 @@ test "only an approved mapping is exported" with scenarios {
 test "an export that can't be written says so" with scenarios {
   with_folder(() => {
     program = open()
-    press(program, "aSalma\r", "Approved by Salma")
+    approve(program)
     write_file("{exported}/in the way", "")
     press(program, "x", "Not exported")
     expect screen(program).contains("agreed-mapping.html") and quit(program) == 0
@@ -300,7 +250,7 @@ test "an export that can't be written says so" with scenarios {
 test "a mapping that a colleague has since changed isn't exported" with scenarios {
   with_folder(() => {
     first = open()
-    press(first, "aSalma\r", "Approved by Salma")
+    approve(first)
     expect becomes_true(1s, () => (read_file("work/mapping.json") else "").contains("Salma"))
     second = open()
     press(second, "J", "withdrew the approval")
@@ -326,30 +276,12 @@ test "new samples are rerun, and a collision among them takes the approval away"
   })
 }
 
-const samples_file = "bank/samples.txt"
-
-// Starts from the branches, and makes `region` part of the key.
-fn open_branches() -> HostProcess {
-  program = open("bank --new branches")
-  press(program, region_in_key, "Ready to approve")
-  program
-}
-
-fn approved_branches() -> HostProcess {
-  program = open_branches()
-  press(program, "aSalma\r", "Approved by Salma")
-  program
-}
-
-fn branch_samples() -> Text {
-  read_file(samples_file) else panic("the samples are missing")
-}
-
-fn branch_export() -> Text? { read_file("bank/agreed-mapping.html") }
-
 test "an approval holds the next time, and its mapping is exported" with scenarios {
   with_folder(() => {
-    expect quit(approved_branches()) == 0
+    first = open_branches()
+    put_region_in_key(first)
+    approve(first)
+    expect quit(first) == 0
     program = open("bank")
     expect screen(program).contains("Approved by Salma")
     expect not screen(program).contains("no longer holds")
@@ -357,16 +289,15 @@ test "an approval holds the next time, and its mapping is exported" with scenari
   })
 }
 
-// Starts from the branches. Gives `branch_id` 6 bytes, and the pieces REGION and a padded AGENCE.
-fn open_joined_branches() -> HostProcess {
-  program = open("bank --new branches")
+// Gives `branch_id` 6 bytes, and the pieces REGION and a padded AGENCE.
+fn join_key(program: HostProcess) {
   press(program, "e\t\t{erase}6\rp\rnp1pn{right}\rK", `Record 1, joined: "060101"`)
-  program
 }
 
 test "a key that's joined from two old fields is approved, exported and kept" with scenarios {
   with_folder(() => {
-    program = open_joined_branches()
+    program = open_branches()
+    join_key(program)
     press(program, right.repeat(8), `Record 9, joined: "040417"`)
     press(program, right.repeat(6), `Record 15, joined: "070417"`)
     expect counts(program) == "26 records: 19 converted 7 rejected 12 shortened 0 keys collide"
@@ -383,7 +314,8 @@ test "a key that's joined from two old fields is approved, exported and kept" wi
 
 test "a piece follows its old field's name, and outlasts the field" with scenarios {
   with_folder(() => {
-    program = open_joined_branches()
+    program = open_branches()
+    join_key(program)
     press(program, "4" + down + "e{erase}GUICHET\r1", "REGION + GUICHET")
     expect counts(program) == "26 records: 19 converted 7 rejected 12 shortened 0 keys collide"
     press(program, "4d1", "REGION + none")
@@ -436,9 +368,7 @@ const approved_before_pieces = `
 
 test "a folder that was approved before there were pieces is still approved" with scenarios {
   with_folder(() => {
-    write_file("bank/mapping.json", approved_before_pieces)
-    write_file(samples_file, Starter.branches.files().1)
-    program = open("bank")
+    program = open_branches(mapping: approved_before_pieces)
     expect screen(program).contains("Approved by Salma on 2027-01-07")
     expect counts(program) == "26 records: 19 converted 7 rejected 12 shortened 0 keys collide"
     press(program, "x", "Exported agreed-mapping.html, with 10 problems.")
@@ -450,10 +380,13 @@ const earlier_fingerprint = "659aaaa32acfc341ebec32134b53719f7abe733cc51e7e3574e
 
 test "an approval that doesn't say which results it was for no longer holds" with scenarios {
   with_folder(() => {
-    expect quit(approved_branches()) == 0
-    saved = read_file("bank/mapping.json") else panic("the mapping is missing")
+    first = open_branches()
+    put_region_in_key(first)
+    approve(first)
+    expect quit(first) == 0
+    saved = branch_mapping()
     fingerprint = copy json.parse(saved).at("approval").at("fingerprint").text()
-    write_file("bank/mapping.json", saved.replace(fingerprint, earlier_fingerprint))
+    write_file(mapping_file, saved.replace(fingerprint, earlier_fingerprint))
 
     program = open("bank")
     shown = screen(program)
@@ -473,15 +406,12 @@ fn add_branch(key: Str) {
   write_file(samples_file, samples + samples.lines()[0].replace("060101", key) + "\n")
 }
 
-// The line of counts, without how much each has changed.
-fn counts(program: HostProcess) -> Text {
-  screen(program).lines()[1].words().filter(word => not word.starts_with("(")).join(" ")
-}
-
 test "an export finds that the samples have changed, and shows their collision" with scenarios {
   has_exported = each(false, true)
   with_folder(() => {
-    program = approved_branches()
+    program = open_branches()
+    put_region_in_key(program)
+    approve(program)
     if has_exported { press(program, "x", "Exported") }
     earlier = branch_export()
     add_branch("06 101")
@@ -489,13 +419,14 @@ test "an export finds that the samples have changed, and shows their collision" 
     expect branch_export() == earlier
     expect counts(program) == "27 records: 20 converted 7 rejected 13 shortened 2 keys collide"
     expect screen(program).contains("Blocked: different keys become equal")
-    expect quit(program) == 0 and read_file("bank/mapping.json")?.contains("Salma") == false
+    expect quit(program) == 0 and read_file(mapping_file)?.contains("Salma") == false
   })
 }
 
 test "samples that change while a name is typed have to be approved again" with scenarios {
   with_folder(() => {
     program = open_branches()
+    put_region_in_key(program)
     press(program, "aSalma", "Salma")
     add_branch("060199")
     press(program, "\r", "Not approved: the samples have changed. Look again before approving.")
@@ -508,7 +439,9 @@ test "samples that change while a name is typed have to be approved again" with 
 
 test "the same records with other line endings haven't changed" with scenarios {
   with_folder(() => {
-    program = approved_branches()
+    program = open_branches()
+    put_region_in_key(program)
+    approve(program)
     write_file(samples_file, branch_samples().replace("\n", "\r\n"))
     press(program, "x", "Exported")
     expect branch_export()?.contains("Sample records: 26.") == true
@@ -518,7 +451,9 @@ test "the same records with other line endings haven't changed" with scenarios {
 
 test "nothing is exported while the samples are missing" with scenarios {
   with_folder(() => {
-    program = approved_branches()
+    program = open_branches()
+    put_region_in_key(program)
+    approve(program)
     samples = branch_samples()
     remove_file(samples_file)
     press(program, "x", "Not exported: the samples can't be read")
@@ -532,6 +467,7 @@ test "nothing is exported while the samples are missing" with scenarios {
 test "nothing is approved while the samples can't be read" with scenarios {
   with_folder(() => {
     program = open_branches()
+    put_region_in_key(program)
     press(program, "aSalma", "Salma")
     write_file(samples_file, [u8(0xff)])
     press(
@@ -582,11 +518,7 @@ test "an approval or an export goes ahead just if the records are the same, in t
   with_folder(() => {
     write_towns(first_towns, :unix)
     program = open()
-    if is_export {
-      press(program, "aSalma\r", "Approved by")
-    } else {
-      press(program, "aSalma", "Salma")
-    }
+    if is_export { approve(program) } else { press(program, "aSalma", "Salma") }
 
     write_towns(towns, line_end)
     is_same = towns == first_towns
@@ -628,7 +560,7 @@ fn hide(row: Size) -> Text { to_problem(row) + "h" }
 
 test "what's hidden is saved at once, and is out of sight the next time" with scenarios {
   with_folder(() => {
-    first = open("bank --new branches")
+    first = open_branches()
     press(first, hide(10) + hide(7) + "s", "stop showing")
     first.signal(:kill)
 
@@ -659,7 +591,7 @@ fn set_state(from: Str, to: Str) {
 test "a hidden code stays hidden in another record, and another code lists it again"
     with scenarios {
   with_folder(() => {
-    program = open("bank --new branches")
+    program = open_branches()
     press(program, hide(5), "1 hidden")
     set_state("A", "T")
     press(program, "r", "8 rejected")
@@ -675,11 +607,13 @@ test "a hidden code stays hidden in another record, and another code lists it ag
 
 test "hiding keeps the approval, and the export has the hidden problem" with scenarios {
   with_folder(() => {
-    first = approved_branches()
+    first = open_branches()
+    put_region_in_key(first)
+    approve(first)
     press(first, "x", "Exported")
     page = branch_export() else panic("it was exported")
     approval = saved_approval()
-    remove_file("bank/agreed-mapping.html")
+    remove_file(export_file)
     press(first, hide(9), "1 hidden")
     expect screen(first).contains("Approved by Salma") and quit(first) == 0
 
@@ -692,15 +626,13 @@ test "hiding keeps the approval, and the export has the hidden problem" with sce
 }
 
 fn saved_approval() -> Text {
-  saved = read_file("bank/mapping.json") else panic("the mapping is missing")
+  saved = branch_mapping()
   json.parse(saved).at("approval").json() catch e { panic("{e}") }
 }
 
 test "a folder from before there was hiding has nothing hidden, and stays approved" with scenarios {
   with_folder(() => {
-    write_file("bank/mapping.json", approved_before_pieces)
-    write_file(samples_file, Starter.branches.files().1)
-    program = open("bank")
+    program = open_branches(mapping: approved_before_pieces)
     press(program, "2" + end, "TELEX")
     expect not screen(program).contains("hidden")
     press(program, "h", "1 hidden")
@@ -718,32 +650,17 @@ test "of one analyst who hides and one who edits at once, neither's work is lost
       () => programs.any(program => screen(program).contains("Not saved: someone else")),
     )
     expect programs.map(program => quit(program) else panic("it didn't end")).sorted() == [0, 1]
-    kept = ["mapping.json", "unsaved-1.json"].map(name => {
-      (saved_fields(name), read_file("work/{name}")?.contains("hidden") == true)
+    kept = ["work/mapping.json", "work/unsaved-1.json"].map(file => {
+      (saved_fields(file), read_file(file)?.contains("hidden") == true)
     })
 
     expect kept.sorted() == [(["id", "name"], true), (["name"], false)]
   })
 }
 
-// Opens new branches, with each line as `change` leaves it. It's also given the record's number.
-fn open_changed_branches(change: fn(Int, Str) -> Text) -> HostProcess {
-  lines = Starter.branches.files().1.utf8_lossy().lines().map(line => copy line)
-  write_file(samples_file, List.filled_by(lines.size, at => change(at + 1, lines[at])).join("\n"))
-  open("bank --new branches")
-}
-
-fn open_with_record(number: Int, change: fn(Str) -> Text) -> HostProcess {
-  open_changed_branches((each, line) => if each == number { change(line) } else { line })
-}
-
-fn is_blocked(program: HostProcess) -> Bool {
-  screen(program).contains("Blocked: different keys become equal")
-}
-
 test "lines that have lost the spaces at their ends still collide" with scenarios {
   with_folder(() => {
-    program = open_changed_branches((_, line) => line.trim_end())
+    program = open_branches(stripped_samples())
     expect counts(program) == "26 records: 5 converted 21 rejected 2 shortened 2 keys collide"
     press(program, "a", "It can't be approved: different keys become equal.")
     expect screen(program).contains(`#9   "04|0417" → "00417"`)
@@ -755,7 +672,7 @@ test "lines that have lost the spaces at their ends still collide" with scenario
 
 test "a line that's too long still collides" with scenarios {
   with_folder(() => {
-    program = open_with_record(15, line => line + "x")
+    program = open_branches(samples_with(15, line => line + "x"))
     expect counts(program) == "26 records: 18 converted 8 rejected 12 shortened 2 keys collide"
     expect is_blocked(program)
   })
@@ -764,7 +681,7 @@ test "a line that's too long still collides" with scenarios {
 test "a line that doesn't fit is only rejected, if its key is blank or repeated" with scenarios {
   line = each("", "040417")
   with_folder(() => {
-    program = open_with_record(15, _ => line)
+    program = open_branches(samples_with(15, _ => line))
     expect counts(program) == "26 records: 18 converted 8 rejected 12 shortened 0 keys collide"
     expect screen(program).contains("Ready to approve")
     press(program, "2" + end, "TELEX")
@@ -780,18 +697,11 @@ fn approved_earlier(fingerprint: Str, is_region_in_key: Bool) -> Text {
     .replace(region + `"key"`, region + if is_region_in_key { `"key"` } else { `"required"` })
 }
 
-fn open_stripped_branches(mapping: Str) -> HostProcess {
-  write_file("bank/mapping.json", mapping)
-  samples = Starter.branches.files().1.utf8_lossy()
-  write_file(samples_file, samples.lines().map(line => line.trim_end()).join("\n"))
-  open("bank")
-}
-
 // These two were approved by a program that didn't compare the keys of lines that don't fit.
 test "an approval no longer holds if lines that don't fit collide" with scenarios {
   fingerprint = "204171d3c4708902f2a609c4059ea7b2f026fd42e983a689453766850435d680"
   with_folder(() => {
-    program = open_stripped_branches(approved_earlier(fingerprint, false))
+    program = open_branches(stripped_samples(), approved_earlier(fingerprint, false))
     expect is_blocked(program) and screen(program).contains("no longer holds")
     press(program, "x", "Only an approved mapping can be exported.")
     expect branch_export() is none
@@ -801,7 +711,7 @@ test "an approval no longer holds if lines that don't fit collide" with scenario
 test "it still holds if they don't collide" with scenarios {
   fingerprint = "1c940477190217aacc09f8e882618aee126bc7f3c2e4c4882658e61879bf3920"
   with_folder(() => {
-    press(open_stripped_branches(approved_earlier(fingerprint, true)), "x", "Exported")
+    press(open_branches(stripped_samples(), approved_earlier(fingerprint, true)), "x", "Exported")
   })
 }
 
@@ -810,10 +720,8 @@ test "an approval still holds if a key has invisible characters, but collides wi
     with scenarios {
   fingerprint = "bd47663d7f1ab99f550cfad9d7a3b6438330e815b8b61625902fcf1bf98d8136"
   with_folder(() => {
-    write_file("bank/mapping.json", approved_earlier(fingerprint, false))
-    samples = Starter.branches.files().1.utf8_lossy()
-    write_file(samples_file, samples.replace("07 417", "07\u{200f}41\0"))
-    press(open("bank"), "x", "Exported")
+    samples = starter_samples().replace("07 417", "07\u{200f}41\0")
+    press(open_branches(samples, approved_earlier(fingerprint, false)), "x", "Exported")
   })
 }
 
@@ -826,7 +734,7 @@ fn with_stray_mark(line: Str, mark: Str) -> Text {
 test "a stray mark after a field's padding doesn't reject the line" with scenarios {
   mark = each("\u{650}", "\u{200c}", "\u{200d}")
   with_folder(() => {
-    program = open_with_record(15, line => with_stray_mark(line, mark))
+    program = open_branches(samples_with(15, line => with_stray_mark(line, mark)))
     shortened = if mark.size == 2 { 12 } else { 13 }  // That name has room for 2 more bytes.
     expect counts(program)
       == "26 records: 19 converted 7 rejected {shortened} shortened 2 keys collide"
@@ -835,7 +743,7 @@ test "a stray mark after a field's padding doesn't reject the line" with scenari
 
 test "an optional field that has only a stray U+200C comes out empty" with scenarios {
   with_folder(() => {
-    program = open_with_record(18, line => line.replace("تطوان", "\u{200c}    "))
+    program = open_branches(samples_with(18, line => line.replace("تطوان", "\u{200c}    ")))
     expect counts(program) == "26 records: 19 converted 7 rejected 12 shortened 2 keys collide"
     press(program, "3" + down.repeat(17), `"‹U+200C›" → ""`)
   })
@@ -844,7 +752,7 @@ test "an optional field that has only a stray U+200C comes out empty" with scena
 test "an accent directly after the letter that fills a field still rejects the line"
     with scenarios {
   with_folder(() => {
-    program = open_with_record(3, line => with_stray_mark(line, "\u{301}"))
+    program = open_branches(samples_with(3, line => with_stray_mark(line, "\u{301}")))
     expect counts(program) == "26 records: 18 converted 8 rejected 11 shortened 2 keys collide"
   })
 }
@@ -853,13 +761,12 @@ test "an Esc that arrives together with the next keys still goes back" with scen
   (keys, fields) = each(("e_old\r", "branch_id_old region"), (down + "d", "branch_id name"))
 
   with_folder(() => {
-    program = open("work/bank --new branches")
+    program = open_branches()
     press(program, "\rn", "Add a step")
     program.type_text("c" + escape + keys)
     _ = tasks.sleep(1s)
-    expect saved_fields("bank/mapping.json").first_items(2).join(" ") == fields
-    saved = read_file("work/bank/mapping.json") else panic("the mapping is missing")
-    expect saved.words().list().join("").contains(`["trim","capitals","pad_zeros"]`)
+    expect saved_fields(mapping_file).first_items(2).join(" ") == fields
+    expect branch_mapping().words().list().join("").contains(`["trim","capitals","pad_zeros"]`)
   })
 }
 
