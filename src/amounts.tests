@@ -2,7 +2,7 @@ fn amount(text: Str, old_places: Places, new_places: Places) -> (Text, Loss?)? {
   AmountRule { old_places, new_places }.convert(text)
 }
 
-test "the point is put in" {
+test "an amount gets its decimal point" {
   expect amount("0012550", 2, 2) == ("125.50", none)
   expect amount("+5", 2, 3) == ("0.050", none)
   expect amount("-0700", 2, 0) == ("-7", none)
@@ -21,7 +21,11 @@ test "what isn't a number is refused" {
 
 type FewPlaces = Int where 0 <= it <= 6
 
-test "it agrees with arithmetic" (units: i32, old_places: FewPlaces, new_places: FewPlaces) {
+test "converting an amount agrees with arithmetic" (
+  units: i32,
+  old_places: FewPlaces,
+  new_places: FewPlaces,
+) {
   (text, loss) = amount("{units}", old_places, new_places) else panic("it's a number")
   scaled = Int(units) * 10.pow(new_places)
   expect text.replace(".", "").to_int() == scaled / 10.pow(old_places)

@@ -1,9 +1,11 @@
-// Small mappings that several tests share.
+// Small mappings and values that several tests share.
 import ./mapping { Mapping, NewField, OldField, Role }
 import ./pieces { Part, Piece, Reading }
+import ./records { Cell }
 import ./review { Review }
 import ./room { Room, Width }
 import ./steps { Step }
+import ./values { Value }
 
 // An old record is a code of three characters and a name of eight.
 pub fn towns() -> Mapping {
@@ -39,6 +41,9 @@ pub fn part_of(old_field: Str, first: Width, last: Width) -> Piece {
 pub fn with_steps(old_field: Str, chain: [Step], width: Width? = none) -> Piece {
   :reads(Reading { old_field, width, chain })
 }
+
+// A cell that has lost nothing.
+pub fn filled(text: Str) -> Cell { :filled(Value { text }) }
 
 pub fn review_of(plan: Mapping, lines: [Str]) -> Review {
   Review(plan, Frozen.of(lines.map(line => copy line)))

@@ -29,13 +29,13 @@ test "a problem is hidden by itself, and can be brought back" {
   expect review.is_hidden == [false, false, false] and review.marks.is_empty()
 }
 
-test "it stays hidden whichever records hold its examples" {
+test "a problem stays hidden whichever records hold its examples" {
   review = with_first_hidden(shortening(), long_names)
   lines = ["007Meknes  ", "008Taza    ", "009Tanger  ", "001Meknes  "]
   expect review.moved_to(shortening(), lines).is_hidden == [true]
 }
 
-test "it's listed again if an example is added, removed or has another old value" {
+test "a hidden problem is listed again if an example is added, removed or has another old value" {
   review = with_first_hidden(shortening(), long_names)
   lines = each(
     ["001Tanger  ", "002Meknes  ", "003Agadir  "],
@@ -45,21 +45,21 @@ test "it's listed again if an example is added, removed or has another old value
   expect review.moved_to(shortening(), lines).is_hidden == [false]
 }
 
-test "it's listed again if an example has another result" {
+test "a hidden problem is listed again if an example has another result" {
   var plan = shortening()
   review = with_first_hidden(plan, long_names)
   plan.new_fields[1].chain.push(:capitals)
   expect review.moved_to(plan, long_names).is_hidden == [false]
 }
 
-test "it's listed again if a refusal says something else" {
+test "a hidden problem is listed again if a refusal says something else" {
   var plan = towns()
   review = with_first_hidden(plan, ["001Kénitra "])
   plan.new_fields[1].chain = [:remove_accents]
   expect review.moved_to(plan, ["001Kénitra "]).is_hidden == [false]
 }
 
-test "the same examples in another field aren't hidden" {
+test "hiding a problem doesn't hide the same examples in another field" {
   var plan = shortening()
   plan.new_fields.push(mapping.NewField { ..plan.new_fields[1], name: "town" })
   review = with_first_hidden(plan, long_names)
@@ -67,13 +67,13 @@ test "the same examples in another field aren't hidden" {
   expect review.is_hidden == [true, false]
 }
 
-test "the same examples of another kind aren't hidden" {
+test "hiding a problem doesn't hide the same examples of another kind" {
   review = with_first_hidden(shortening(), ["001Tanger  ", "002Tangero "])
   expect review.problems[0].examples == review.problems[1].examples
   expect review.is_hidden == [true, false]
 }
 
-test "only the last time that it was hidden counts" {
+test "only the last time that a problem was hidden counts" {
   var review = with_first_hidden(shortening(), long_names).moved_to(shortening(), ["001Agadir  "])
   expect review.moved_to(shortening(), long_names).is_hidden == [true]
   review.toggle_hidden(0)

@@ -1,6 +1,6 @@
 import ./codes { CodeTable }
 import ./dates { DateRule }
-import ./examples { joined_from, part_of, with_steps }
+import ./examples { filled, joined_from, part_of, with_steps }
 import ./pieces { Part }
 import ./records { Cell }
 
@@ -8,8 +8,6 @@ fn cell(plan: Mapping, line: Str) -> Cell {
   :read(record) = records.convert(plan, line) else panic("it's readable")
   record.cells[0]
 }
-
-fn filled(text: Str) -> Cell { :filled(Value { text }) }
 
 const a = Piece.plain("A")
 const b = Piece.plain("B")

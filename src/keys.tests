@@ -62,7 +62,7 @@ test "the parts of a key don't run together" {
 type Letter = zero | one | space
 type Code = (Letter, Letter, Letter)
 
-test "it agrees with comparing every pair" (codes: List<Code>) {
+test "the colliding keys are those found by comparing every pair" (codes: List<Code>) {
   old_keys =
     codes.map(((a, b, c)) => [a, b, c].map(letter => ["0", "1", " "][Int(letter)]).join(""))
   var expected = Set<Key>()

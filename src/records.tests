@@ -1,10 +1,8 @@
 import ./amounts { AmountRule }
 import ./codes { CodeTable }
-import ./examples { joined_from, part_of, towns }
+import ./examples { filled, joined_from, part_of, towns }
 import ./room { Room }
 import ./steps { Step }
-
-fn filled(text: Str) -> Cell { :filled(Value { text }) }
 
 test "a line is split by characters, and loses its padding" {
   expect convert(towns(), "001Fès     ") == :read(Record {

@@ -11,7 +11,7 @@ fn row(cells: [Str]) -> Text { cells.map(cell => "<td><bdi>{cell}</bdi></td>").j
 
 fn plain(html: Str) -> Text { html.replace("&quot;", "\"").replace("&#34;", "\"") }
 
-test "it has the whole mapping, its codes and its default" {
+test "the export has the whole mapping, its codes and its default" {
   var plan = towns()
   lookup = CodeTable { codes: Map.of_pairs([("Rabat", "RBA")]), default: "OTHER" }
   plan.new_fields[1].chain = [:trim, :replace(lookup)]
@@ -32,7 +32,7 @@ test "it has the whole mapping, its codes and its default" {
   expect html.contains(row([`"3"`, "has 1 character, not 11", "#3"]))
 }
 
-test "it has every piece, with its positions, width, steps, codes and default" {
+test "the export has every piece, with its positions, width, steps, codes and default" {
   var plan = towns()
   lookup = CodeTable { codes: Map.of_pairs([("1", "X")]), default: "Y" }
   plan.new_fields[1].room.unit = :chars

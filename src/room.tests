@@ -42,7 +42,7 @@ table Piece | text: Str {
 
 type SmallWidth = Int where 1 <= it <= 40
 
-test "it keeps as many whole characters as fit" (
+test "shortening keeps as many whole characters as fit" (
   pieces: List<Piece>,
   width: SmallWidth,
   unit: Unit,

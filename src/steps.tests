@@ -8,7 +8,7 @@ test "steps run in order" {
   expect after([:trim, :capitals], "\u{a0}Fès ") == Value { text: "FÈS" }
 }
 
-test "zeros" {
+test "zeros are stripped down to one digit, and pad a value that isn't blank to its width" {
   expect after([:strip_zeros], "00120").text == "120"
   expect after([:strip_zeros], "000").text == "0"
   expect after([:strip_zeros], "00.5").text == "0.5"

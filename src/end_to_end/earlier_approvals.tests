@@ -101,8 +101,8 @@ test "an approval that doesn't say which results it was for no longer holds" wit
   })
 }
 
-// These two were approved by a program that didn't compare the keys of lines that don't fit.
-test "an approval no longer holds if lines that don't fit collide" with scenarios {
+// This was approved by a program that didn't compare the keys of lines that don't fit.
+test "an earlier approval no longer holds if lines that don't fit collide" with scenarios {
   fingerprint = "204171d3c4708902f2a609c4059ea7b2f026fd42e983a689453766850435d680"
   with_folder(() => {
     program = open_branches(stripped_samples(), approved_earlier(fingerprint, false))
@@ -112,7 +112,8 @@ test "an approval no longer holds if lines that don't fit collide" with scenario
   })
 }
 
-test "it still holds if they don't collide" with scenarios {
+// This was approved by a program that didn't compare the keys of lines that don't fit.
+test "an earlier approval holds if lines that don't fit have no collision" with scenarios {
   fingerprint = "1c940477190217aacc09f8e882618aee126bc7f3c2e4c4882658e61879bf3920"
   with_folder(() => {
     press(open_branches(stripped_samples(), approved_earlier(fingerprint, true)), "x", "Exported")
@@ -120,7 +121,7 @@ test "it still holds if they don't collide" with scenarios {
 }
 
 // This was approved by a program that took invisible characters to tell keys apart.
-test "an approval still holds if a key has invisible characters, but collides with no other"
+test "an earlier approval holds if a key has invisible characters, but collides with no other"
     with scenarios {
   fingerprint = "bd47663d7f1ab99f550cfad9d7a3b6438330e815b8b61625902fcf1bf98d8136"
   with_folder(() => {

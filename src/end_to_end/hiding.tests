@@ -36,7 +36,7 @@ test "what's hidden is saved at once, and is out of sight the next time" with sc
   })
 }
 
-test "undoing is saved too" with scenarios {
+test "undoing a hiding is saved at once" with scenarios {
   with_folder(() => {
     first = open()
     press(first, "2h", "1 hidden")

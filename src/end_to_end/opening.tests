@@ -28,7 +28,7 @@ test "Ctrl-C isn't a success" with scenarios {
   })
 }
 
-test "it says so if there's no terminal" with scenarios {
+test "the program says so if there's no terminal" with scenarios {
   with_folder(() => {
     ended = run_command("work")
     expect ended.exit_code == 1 and ended.stderr.contains("can't use the terminal")
@@ -53,7 +53,7 @@ test "a file can't list a code with its padding, which no record would match" wi
   })
 }
 
-test "nor can it list one in a piece's table" with scenarios {
+test "a file can't list a code with its padding in a piece's table" with scenarios {
   chain = `"chain": [{"replace": {"codes": {"Safi ": "SAF"}}}]`
   pieces = `"pieces": [{"reads": {"old_field": "NAME", ` + chain + "}}]"
   with_folder(() => {
@@ -73,7 +73,8 @@ test "a file with a part outside its old field isn't opened" with scenarios {
   })
 }
 
-test "a part that no old field could have is refused by its new field's name too" with scenarios {
+test "a file with a part that no old field could have is refused by its new field's name"
+    with scenarios {
   ends = each(`"first": 0, "last": 2`, `"first": 3, "last": 2`, `"first": 1, "last": 10000`)
   pieces = `"pieces": [{"reads": {"old_field": "NAME", "part": {` + ends + "}}}]"
   with_folder(() => {
@@ -117,7 +118,7 @@ test "starting anew doesn't put the starter's samples beside another mapping" wi
   })
 }
 
-test "it says how to start if there's no mapping" with scenarios {
+test "the program says how to start if there's no mapping" with scenarios {
   with_folder(() => {
     ended = run_command("elsewhere")
     expect ended.exit_code == 1 and ended.stderr.contains("--new branches")

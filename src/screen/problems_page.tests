@@ -55,7 +55,7 @@ test "h hides the problem whose examples have the focus" {
   expect user.words("2" + end + "\th").contains("1 hidden") and not user.rows().has(telex)
 }
 
-test "other results list a problem again, and one that has gone isn't counted" {
+test "other results list a hidden problem again, and one that has gone isn't counted" {
   var user = with_two_hidden()
   widen = "1" + down + down + "e\t\t" + erase
   expect user.words(widen + "25\r2").contains("1 hidden")
@@ -90,7 +90,7 @@ test "undoing a hiding keeps the approval, whether that came before it or after"
   expect user.state.review.approval == approval
 }
 
-test "the top line goes on showing what the last edit did" {
+test "after hiding, the counts go on showing what the last edit did" {
   var user = open(:branches)
   expect user.words(region_in_key + "2h").contains("0 keys collide (-2)")
   expect user.words("u").contains("0 keys collide (-2)")
@@ -125,13 +125,13 @@ test "s shows problems that are all hidden, and u leaves them in sight" {
   expect user.words("2" + "h".repeat(11) + "su").contains("10 hidden") and user.rows().size == 11
 }
 
-test "both keys are in the bottom line, with all of the others" {
+test "h and s are in the bottom line, with all of the other keys" {
   var user = open(:branches)
   expect user.words("2").lines()[23] == "h hide s show all a approve q quit"
   expect user.words("hs" + up).lines()[23] == "h bring back s stop showing a approve u undo q quit"
 }
 
-test "the mark is in sight beside the longest name, problem and effect" {
+test "the word hidden is in sight beside the longest name, problem and effect" {
   var user = open(:branches)
   _ = user.press(down + down + "e" + "x".repeat(90) + "\r" + to_problem(1) + "hs")
   expect user.rows()[1].ends_with("rejects the record 1 hidden")
@@ -164,7 +164,7 @@ test "a field's panel leaves out its hidden problems, and counts only its own" {
   expect panel_lines(user.words("1" + end)) == ["No problems in the samples."]
 }
 
-test "the panel beside a table of codes does too" {
+test "the panel beside a table of codes leaves out its field's hidden problems" {
   var user = open(:branches)
   expect panel_lines(user.words(to_problem(5) + "h1" + down.repeat(5) + "\r\r")) == ["1 hidden"]
 }
@@ -191,7 +191,7 @@ test "a key field's panel counts a hidden collision" {
   expect panel_lines(user.words("2h1")) == ["1 hidden", "2 records: different values merged"]
 }
 
-test "the count leaves room for the examples that a panel shows" {
+test "a panel's count of hidden problems leaves room for the examples that it shows" {
   var user = open(:branches)
   shown = user.words(to_problem(8) + "h" + to_problem(3) + "h1" + down + down)
   expect panel_lines(shown) == ["2 hidden", "7 records: shortened (more under Problems)"]

@@ -1,6 +1,9 @@
 // Compares hiding with a slow model, which remembers the examples themselves.
+import ./app { App }
 import ./examples { review_of, towns }
+import ./pieces { Piece }
 import ./problems { Change, Kind, Problem, Subject }
+import ./steps { Step }
 
 type Remembered = Map<(Subject, Kind), Set<Change>>
 
