@@ -1,7 +1,9 @@
 // Approving a mapping and exporting it.
 import server/scenarios { becomes_true, read_file, write_file }
 import ./branches { open_branches, put_region_in_key }
-import ./program { approve, exported, open, press, quit, saved_fields, screen, with_folder }
+import ./program {
+  approve, exported, open, press, quit, saved_fields, screen, small_mapping, with_folder,
+}
 
 test "an approval holds the next time, and its mapping is exported" with scenarios {
   with_folder(() => {
@@ -63,5 +65,17 @@ test "a mapping that a colleague has since changed isn't exported" with scenario
     expect quit(second) == 0
     press(first, "x", "Not exported: someone else has changed mapping.json")
     expect read_file(exported) is none and saved_fields() == ["name", "id"]
+  })
+}
+
+test "an example names two of its records on the screen, and ten in the export" with scenarios {
+  shortening = `{"width": 2}, "chain": ["shorten"]`
+  with_folder(() => {
+    write_file("work/mapping.json", small_mapping.replace(`{"width": 5}`, shortening))
+    write_file("work/samples.txt", List.filled_by(12, at => "{at.zero_pad(3)}abc     \n").join(""))
+    program = open()
+    press(program, "2", `  #1 #2 +10 "abc" → "ab"`)
+    press(program, "aSalma\rx", "Exported")
+    expect read_file(exported)?.contains(">#1 #2 #3 #4 #5 #6 #7 #8 #9 #10 +2<") == true
   })
 }

@@ -90,6 +90,33 @@ test "the same records with other line endings haven't changed" with scenarios {
   })
 }
 
+test "a byte order mark and no last line end change nothing, and an export outlasts its approval"
+    with scenarios {
+  with_folder(() => {
+    program = open_branches()
+    put_region_in_key(program)
+    approve(program)
+    write_file(samples_file, "\u{feff}" + branch_samples().trim_suffix("\n"))
+    press(program, "x", "Exported")
+    expect counts(program) == "26 records: 19 converted 7 rejected 12 shortened 0 keys collide"
+
+    page = branch_export() else panic("it was exported")
+    press(program, "J", "That change withdrew the approval.")
+    expect quit(program) == 0 and branch_export() == page
+  })
+}
+
+test "a blank mapping asks for records, and r reads them" with scenarios {
+  with_folder(() => {
+    program = open("fresh --new blank")
+    press(program, "3", "There are no records. Put some in samples.txt, and press r.")
+    write_file("fresh/samples.txt", "abc\n")
+    press(program, "r", "Read 1 record.")
+    expect counts(program) == "1 record: 0 converted 1 rejected 0 shortened 0 keys collide"
+    expect screen(program).contains("It doesn't fit the old layout: has 3 characters, not 0.")
+  })
+}
+
 test "nothing is exported while the samples are missing" with scenarios {
   with_folder(() => {
     program = open_branches()

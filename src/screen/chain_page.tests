@@ -1,4 +1,5 @@
-import ./driver { open }
+import ../examples { review_of, towns }
+import ./driver { open, open_review }
 import /test/keystrokes { down, erase, escape, left, right }
 
 test "each step shows what it makes of the record, and the arrows change the record" {
@@ -8,6 +9,23 @@ test "each step shows what it makes of the record, and the arrows change the rec
   expect shown.contains(`2. shorten "Casablanca Boulevard Moh" shortened`)
   expect user.words(left + left).contains("Record 26 has no value to try.")
   expect user.words(escape).contains("New field")
+}
+
+test "each step shows its own loss, and the records page shows them all" {
+  var plan = towns()
+  plan.old_fields[1].width = 6
+  plan.new_fields[1].room.width = 4
+  plan.new_fields[1].chain = [:remove_accents, :shorten]
+  var user = open_review(review_of(plan, ["1  Meknès"]))
+  expect user.words().contains("name 4 bytes NAME remove accents › shorten · 1 ·")
+
+  steps = user.words(down + "\r")
+  expect steps.contains(`│1. remove accents "Meknes" accents removed │`)
+  expect steps.contains(`│2. shorten "Mekn" shortened │`)
+
+  record = user.words("3")
+  expect record.contains(`│name "Meknès" → "Mekn" accents removed, shortened │`)
+  expect record.contains(`│id "1" │`)
 }
 
 test "steps can be added, moved and deleted" {

@@ -13,10 +13,11 @@ pub fn open(starter: Starter) -> Driver {
   (mapping_bytes, samples_bytes) = starter.files()
   plan = json.decode_strict<Mapping>(mapping_bytes) catch e { panic("{e}") }
   samples = samples_bytes.utf8_lossy().lines().map(line => copy line)
-  Driver {
-    state: App { review: Review(plan, Frozen.of(samples)) },
-    session: ui.Session.new((80, 24)),
-  }
+  open_review(Review(plan, Frozen.of(samples)))
+}
+
+pub fn open_review(take review: Review) -> Driver {
+  Driver { state: App { review }, session: ui.Session.new((80, 24)) }
 }
 
 // Types the keys, and returns what the screen then shows.

@@ -10,6 +10,14 @@ test "each old field shows its place, its use and its value" {
   expect user.words(left).contains("84 characters, and record 26 has 12.")
 }
 
+test "a line that's too short shows just what it has, with no spaces added" {
+  var user = open(:branches)
+  shown = user.press("4" + left)
+  expect shown.contains("record 26 has 12.")
+  expect shown.lines().filter_map(line => line.split('"').get(1))
+    == ["09", "0902", "Tiznit", "", "", "", "", ""]
+}
+
 test "an old field shows every new field that it goes to, each once" {
   var user = open(:branches)
   _ = user.press("p" + new_piece(1) + new_piece(1, "1", "1"))
