@@ -1,9 +1,9 @@
 // What a record's keys are, and the rule on collisions in terms of its fields. Only proofs are
 // here.
 import unicode
-import ./keys
+import ./keys { KeyChange }
 import ./mapping { Mapping }
-import ./records { Cell, KeyChange, Record, read_anyway }
+import ./records { Cell, Record, read_at_usual_positions }
 import ./review { Review }
 
 // The old field at this position is marked as a key, or a piece of a new key field reads it.
@@ -133,13 +133,13 @@ pub proof fn collisions_are_exact(mapping: Mapping, a: Record, b: Record) {
 // An approved mapping makes no two samples' keys equal, whether or not they fit the old layout.
 pub proof fn approved_keys_stay_apart(review: Review, first: Size, second: Size) {
   require review.approval is not none, first < review.samples.size, second < review.samples.size
-  claim if read_anyway(review.mapping, review.samples[first]) returns a
-      and read_anyway(review.mapping, review.samples[second]) returns b {
+  claim if read_at_usual_positions(review.mapping, review.samples[first]) returns a
+      and read_at_usual_positions(review.mapping, review.samples[second]) returns b {
     not become_equal(review.mapping, a, b)
   }
 
-  if read_anyway(review.mapping, review.samples[first]) returns a
-      and read_anyway(review.mapping, review.samples[second]) returns b {
+  if read_at_usual_positions(review.mapping, review.samples[first]) returns a
+      and read_at_usual_positions(review.mapping, review.samples[second]) returns b {
     collisions_are_exact(review.mapping, a, b)
   }
 }

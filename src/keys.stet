@@ -1,8 +1,81 @@
-// Finds different keys that became equal.
+// What a line's keys are, and how they're compared. key_rules.stet says the same for the proofs.
 import unicode
-import ./key_rules { is_look_of, look_alike, look_of, without_unseen }
-import ./records { Key, KeyChange }
+import ./key_rules { is_key_change, is_look_of, is_new_key, look_alike, look_of, without_unseen }
+import ./mapping { Mapping, OldField }
+import ./records { Cell, Outcome }
 import ./room { is_invisible, without_padding }
+
+// The values of a line's key fields, in order.
+pub type Key = List<Text>
+
+pub data KeyChange { old_key: Key, new_key: Key }
+
+// Returns any line's keys. One that doesn't fit has them too, since it would clash as soon as it
+// was mended. `Trial.key_changes` keeps these, and is the place to look them up.
+//
+// A Record holds its keys as well, only because an approval's fingerprint is made from the
+// outcomes. Taking them out of a Record, or adding them to a Misfit, would withdraw saved
+// approvals.
+pub fn of_line(plan: Mapping, line: Str, outcome: Outcome) -> KeyChange? {
+  match outcome {
+    :read(record) => record.key_change
+    :unreadable(_) => records.read_at_usual_positions(plan, line).key_change
+  }
+}
+
+// Picks the keys out of a line's fields. Returns none if the mapping has no keys, or a part of the
+// new key was refused.
+pub fn of_fields(plan: Mapping, old_values: [Text], cells: [Cell]) -> KeyChange? {
+  proved require old_values.size == plan.old_fields.size, cells.size == plan.new_fields.size
+  claim is_key_change(plan, old_values, cells, result)
+
+  if not plan.has_keys() { return none }
+  new_key = try pick_new_key(plan, cells)
+  KeyChange { old_key: pick_old_key(find_old_key_fields(plan), old_values), new_key }
+}
+
+// Whatever feeds the new key counts as part of the old one, whole, so that a field that was marked
+// wrongly can't hide a collision.
+fn is_in_old_key(plan: Mapping, field: OldField) -> Bool {
+  field.is_key or plan.new_fields.any(each => each.role is :key and each.reads(field.name))
+}
+
+// Returns their positions, for `pick_old_key`.
+pub fn find_old_key_fields(plan: Mapping) -> List<Int> {
+  claim result == key_rules.old_key_places(plan, plan.old_fields.size)
+
+  var positions = List<Int>()
+  for at, field in plan.old_fields {
+    invariant positions == key_rules.old_key_places(plan, at)
+
+    if is_in_old_key(plan, field) { positions.push(at) }
+  }
+
+  positions
+}
+
+// An old key is compared as it is, so two differ if any character does.
+pub fn pick_old_key(key_fields: [Int], old_values: [Text]) -> Key {
+  key_fields.map(at => old_values[at])
+}
+
+// A new key is kept in one normal form, since é is the same letter to a person, and to many
+// databases, however it's stored. This is the form that examples show and fingerprints cover, so it
+// keeps its invisible characters. It's compared by `as_seen`.
+fn pick_new_key(plan: Mapping, cells: [Cell]) -> Key? {
+  proved require cells.size == plan.new_fields.size
+
+  var key = Key()
+  for index, field in plan.new_fields {
+    invariant is_new_key(key, key_rules.new_key_places(plan, index), cells)
+
+    if field.role is not :key { continue }
+    :filled(value) = cells[index] else return none
+    key.push(unicode.nfc(value.text))
+  }
+
+  key
+}
 
 // New keys are equal if they look the same.
 pub fn as_seen(new_key: Key) -> Key {
@@ -12,7 +85,7 @@ pub fn as_seen(new_key: Key) -> Key {
 }
 
 // Leaving out an invisible character can bare some padding, or bring a letter and its accent
-// together.
+// together. So the text is unpadded and put in normal form again.
 fn text_as_seen(text: Str) -> Text {
   claim result == look_of(text)
 

@@ -207,12 +207,6 @@ pub fn Mapping.has_keys(self) -> Bool {
 
 pub fn Mapping.old_length(self) -> Int { @old_fields.sum(field => field.width) }
 
-// Whatever feeds the new key counts as part of the old one, whole, so that a field that was marked
-// wrongly can't hide a collision.
-pub fn Mapping.is_in_old_key(self, field: OldField) -> Bool {
-  field.is_key or @new_fields.any(each => each.role is :key and each.reads(field.name))
-}
-
 // Changes or removes an old field. The pieces that read it follow it, or are left with no source.
 pub fn Mapping.replace_old_field(edit self, at: Size, replacement: OldField?) {
   var old_fields = copy @old_fields, new_fields = copy @new_fields

@@ -2,12 +2,11 @@
 import json { Json }
 import unicode
 import ./joining
-import ./key_rules
-import ./keys
+import ./keys { Key }
 import ./mapping { Mapping, NewField, OldField }
 import ./pieces { Part }
 import ./problem_rules { befell, lists, new_text, old_text }
-import ./records { Cell, Key, Misfit, Outcome }
+import ./records { Cell, Misfit, Outcome }
 import ./room { is_blank, without_padding }
 import ./trial { Trial }
 import ./values { Loss, Refusal }
@@ -152,7 +151,7 @@ fn add_repeated_keys(edit found: List<Problem>, plan: Mapping, outcomes: [Outcom
   claim problem_rules.lists_repeats(found, plan, outcomes)
 
   if not plan.old_fields.any(field => field.is_key) { return }
-  places = old_key_places(plan)
+  key_fields = keys.find_old_key_fields(plan)
   var uses = Changes()
   for at, outcome in outcomes {
     invariant every i in 0..at {
@@ -167,26 +166,13 @@ fn add_repeated_keys(edit found: List<Problem>, plan: Mapping, outcomes: [Outcom
     }
 
     :read(record) = outcome else continue
-    old_key: Key = places.map(place => record.old_values[place])
+    old_key = keys.pick_old_key(key_fields, record.old_values)
     prove old_key == problem_rules.old_key_of(plan, record)
     uses.get_or_insert(Change { before: key_text(old_key) }, []).push(at)
   }
 
   uses.retain((_, records) => records.size > 1)
   add(edit found, :key, :repeated_key, uses)
-}
-
-fn old_key_places(plan: Mapping) -> List<Int> {
-  claim result == key_rules.old_key_places(plan, plan.old_fields.size)
-
-  var places = List<Int>()
-  for at, field in plan.old_fields {
-    invariant places == key_rules.old_key_places(plan, at)
-
-    if plan.is_in_old_key(field) { places.push(at) }
-  }
-
-  places
 }
 
 pub fn explain(misfit: Misfit, plan: Mapping) -> Text {

@@ -1,9 +1,9 @@
 // Converts one record.
 import json { Json }
-import unicode
 import ./blank_rules { can_be_seen }
 import ./joining
-import ./key_rules { is_key_change, is_new_key, is_old_key, new_key_places, old_key_places }
+import ./key_rules
+import ./keys { KeyChange }
 import ./mapping { Mapping, NewField }
 import ./room { is_blank, is_inside_character, without_padding }
 import ./steps
@@ -15,12 +15,8 @@ pub type Misfit = wrong_length(Size) | split_character(field: Text)
 // What became of one new field.
 pub type Cell = filled(Value) | refused(Refused)
 
-// The values of a record's key fields, in order.
-pub type Key = List<Text>
-
-pub data KeyChange { old_key: Key, new_key: Key }
-
-// There's an old value for each old field, and a cell for each new field.
+// There's an old value for each old field, and a cell for each new field. keys.stet says why it
+// holds its keys.
 pub data Record { old_values: List<Text>, cells: List<Cell>, key_change: KeyChange? }
 
 pub type Outcome = unreadable(Misfit) | read(Record)
@@ -67,20 +63,14 @@ pub fn convert(mapping: Mapping, line: Str) -> Outcome {
   claim if result is :read(record) { key_rules.has_right_keys(mapping, record) }
 
   // A line that fits is read in the same way as one that doesn't.
-  claim if result is :read(record) { record == read_anyway(mapping, line) }
+  claim if result is :read(record) { record == read_at_usual_positions(mapping, line) }
 
   old_values = split(mapping, line) catch misfit { return :unreadable(misfit) }
   :read(make_record(mapping, old_values))
 }
 
-// A line that doesn't fit has keys too, since it would clash as soon as it was mended. They aren't
-// in its outcome, which approvals cover.
-pub fn key_change_of(mapping: Mapping, line: Str, outcome: Outcome) -> KeyChange? {
-  if outcome is :read(record) { record.key_change } else { read_anyway(mapping, line).key_change }
-}
-
-// Reads a line at the usual positions, with spaces for what's missing, and without any excess.
-pub fn read_anyway(mapping: Mapping, line: Str) -> Record {
+// Reads a line whether or not it fits, with spaces for what's missing, and without any excess.
+pub fn read_at_usual_positions(mapping: Mapping, line: Str) -> Record {
   claim is_split(
     mapping,
     line.first_chars(mapping.old_length()).pad_end(mapping.old_length()),
@@ -101,34 +91,8 @@ fn make_record(mapping: Mapping, take old_values: List<Text>) -> Record {
   proved require old_values.size == mapping.old_fields.size
 
   cells = mapping.new_fields.map(field => make_cell(mapping, field, old_values))
-  key_change = find_key_change(mapping, old_values, cells)
+  key_change = keys.of_fields(mapping, old_values, cells)
   Record { old_values, cells, key_change }
-}
-
-// Returns none if the mapping has no keys, or a part of the new key was refused. Old keys differ if
-// any character does. New keys are kept in one normal form, since é is the same letter to a person,
-// and to many databases, however it's stored. `keys.as_seen` says how they're compared.
-fn find_key_change(mapping: Mapping, old_values: [Text], cells: [Cell]) -> KeyChange? {
-  proved require old_values.size == mapping.old_fields.size, cells.size == mapping.new_fields.size
-  claim is_key_change(mapping, old_values, cells, result)
-
-  if not mapping.has_keys() { return none }
-  var change = KeyChange { old_key: [], new_key: [] }
-  for index, field in mapping.old_fields {
-    invariant is_old_key(change.old_key, old_key_places(mapping, index), old_values)
-
-    if mapping.is_in_old_key(field) { change.old_key.push(old_values[index]) }
-  }
-
-  for index, field in mapping.new_fields {
-    invariant is_new_key(change.new_key, new_key_places(mapping, index), cells)
-
-    if field.role is not :key { continue }
-    :filled(value) = cells[index] else return none
-    change.new_key.push(unicode.nfc(value.text))
-  }
-
-  change
 }
 
 fn split(mapping: Mapping, line: Str) -> List<Text> {

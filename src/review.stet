@@ -46,7 +46,7 @@ pub type Review {
   // Every sample's keys are compared, whether or not it fits the old layout.
   claim @trial.key_changes.size == @samples.size
   claim every i in 0..@samples.size {
-    if records.read_anyway(@mapping, @samples[i]) returns record {
+    if records.read_at_usual_positions(@mapping, @samples[i]) returns record {
       @trial.key_changes[i] == record.key_change
     }
   }

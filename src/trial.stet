@@ -1,7 +1,7 @@
 // One run of a mapping over all of the sample records.
-import ./keys
+import ./keys { Key, KeyChange }
 import ./mapping { Mapping }
-import ./records { Key, KeyChange, Outcome }
+import ./records { Outcome }
 
 pub type Trial {
   pub readonly outcomes: List<Outcome>,
@@ -23,7 +23,7 @@ pub fn Trial.new(mapping: Mapping, samples: [Text]) -> Trial {
   claim every i in 0..samples.size { result.outcomes[i] == records.convert(mapping, samples[i]) }
   claim result.key_changes.size == samples.size
   claim every i in 0..samples.size {
-    if records.read_anyway(mapping, samples[i]) returns record {
+    if records.read_at_usual_positions(mapping, samples[i]) returns record {
       result.key_changes[i] == record.key_change
     }
   }
@@ -35,9 +35,8 @@ pub fn Trial.new(mapping: Mapping, samples: [Text]) -> Trial {
     outcomes.count(outcome => outcome.has_loss(field))
   })
 
-  key_changes = List.filled_by(samples.size, at => {
-    records.key_change_of(mapping, samples[at], outcomes[at])
-  })
+  key_changes =
+    List.filled_by(samples.size, at => { keys.of_line(mapping, samples[at], outcomes[at]) })
 
   colliding_keys = keys.colliding_keys(key_changes)
   Trial { outcomes, converted, rejected, losing, key_changes, colliding_keys }

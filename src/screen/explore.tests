@@ -16,7 +16,9 @@ fn check_rules(review: Review) {
     shortened += record.cells.count(cell => cell is :filled(value) and value.losses.has(:shortened))
   }
 
-  changes = review.samples.filter_map(line => records.read_anyway(review.mapping, line).key_change)
+  changes = review.samples.filter_map(
+    line => records.read_at_usual_positions(review.mapping, line).key_change
+  )
   has_collision = changes.any(mine => changes.any(theirs => {
     mine.old_key != theirs.old_key and keys.as_seen(mine.new_key) == keys.as_seen(theirs.new_key)
   }))
