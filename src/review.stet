@@ -12,6 +12,7 @@ import ./pieces { Reading }
 import ./problem_rules
 import ./problems { Problem }
 import ./records { Outcome }
+import ./search/all_problems
 import ./trial { Trial }
 
 // The fingerprint says which mapping, samples and results were approved, since files can be edited
@@ -100,7 +101,7 @@ pub fn Review.new(take plan: Mapping, take samples: Frozen<List<Text>>) -> Revie
   claim result.marks.is_empty()
 
   trial = Trial(plan, samples.value)
-  found = problems.find(plan, samples.value, trial)
+  found = all_problems.find(plan, samples.value, trial)
   is_hidden = List.filled(found.size, false)
   Review { mapping: plan, samples, trial: Frozen.of(trial), problems: Frozen.of(found), is_hidden }
 }

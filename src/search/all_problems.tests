@@ -1,11 +1,13 @@
-import ./amounts { AmountRule }
-import ./codes { CodeTable }
-import ./dates { DateRule }
-import ./examples { joined_from, part_of, review_of, towns }
-import ./mapping { OldField, Role }
-import ./pieces { Piece }
-import ./room { Room }
-import ./steps { Step }
+import ../amounts { AmountRule }
+import ../codes { CodeTable }
+import ../dates { DateRule }
+import ../examples { joined_from, part_of, review_of, towns }
+import ../mapping { OldField, Role }
+import ../pieces { Piece }
+import ../records
+import ../room { Room }
+import ../steps { Step }
+import ../values
 
 // Describes each problem in a line.
 fn listed(plan: Mapping, lines: [Str]) -> List<Text> {

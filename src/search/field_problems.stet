@@ -1,0 +1,136 @@
+// Lists what one new field refuses, loses and merges.
+import unicode
+import ../joining
+import ../mapping { Mapping, NewField }
+import ../problem_rules { befell, lists, new_text, old_text }
+import ../problems { Change, Kind, Problem, Subject }
+import ../records { Outcome }
+import ../room { is_blank }
+import ./findings { Changes, add_problem, is_noted }
+
+spec fn is_noted_as(by_kind: Map<Kind, Changes>, kind: Kind, before: [u8], at: Int) -> Bool {
+  by_kind.get(kind) is some(changes) and is_noted(changes, before, at)
+}
+
+fn note(edit by_kind: Map<Kind, Changes>, kind: Kind, take change: Change, at: Size) {
+  claim is_noted_as(by_kind, kind, old change.before, at)
+  claim every other: Kind {
+    every before: Text {
+      every i: Size {
+        if is_noted_as(old by_kind, other, before, i) { is_noted_as(by_kind, other, before, i) }
+      }
+    }
+  }
+
+  by_kind.get_or_insert(kind, Changes()).get_or_insert(change, []).push(at)
+}
+
+// Two blanks aren't counted as different values, and nor are two that differ only in the spaces
+// around them.
+fn gist_of(value: Str) -> Str? {
+  if is_blank(value) { none } else { unicode.trim(value) }
+}
+
+// The pieces are compared one by one, since a value can have a | of its own.
+fn reads_the_same(plan: Mapping, field: NewField, a: [Text], b: [Text]) -> Bool {
+  field.pieces.all(piece => {
+    :reads(reading) = piece else return true
+    (mine, theirs) = (joining.text_read(plan, reading, a), joining.text_read(plan, reading, b))
+    mine == theirs or gist_of(mine) == gist_of(theirs)
+  })
+}
+
+pub fn add_field_problems(
+  edit found: List<Problem>,
+  plan: Mapping,
+  index: Size,
+  outcomes: [Outcome],
+) {
+  claim (old found).is_prefix_of(found)
+  claim problem_rules.lists_field(found, plan, index, outcomes)
+
+  field = plan.new_fields[index]
+  var by_kind = Map<Kind, Changes>(), first_records = Map<Str, [Text]>(), merged = Set<Str>()
+  for at, outcome in outcomes {
+    invariant are_noted(by_kind, outcomes, at, index, plan, field)
+    invariant every i in 0..at {
+      if new_text(outcomes[i], index) is some(text) {
+        first_records.get(text) is some(first)
+          and outcomes[i] is :read(record)
+          and (merged.has(text) or reads_the_same(plan, field, first, record.old_values))
+      }
+    }
+
+    :read(record) = outcome else continue
+    match record.cells[index] {
+      :refused(refused) => {
+        before = joining.old_value(plan, field, record.old_values)
+        change = Change { before, note: refused.note(before, field.room) }
+        note(edit by_kind, :refused(refused.reason), change, at)
+      }
+      :filled(value) => {
+        for done, loss in value.losses {
+          invariant are_noted(by_kind, outcomes, at, index, plan, field)
+          invariant every i in 0..done {
+            is_noted_as(by_kind, :lost(value.losses[i]), old_text(outcome, plan, field), at)
+          }
+
+          before = joining.old_value(plan, field, record.old_values)
+          note(edit by_kind, :lost(loss), Change { before, after: value.text }, at)
+        }
+
+        first = first_records.get_or_insert(value.text, record.old_values)
+        if not reads_the_same(plan, field, first, record.old_values) { merged.add(value.text) }
+      }
+    }
+  }
+
+  if merged.is_empty() { return add_each(edit found, :new_field(field.name), by_kind) }
+  for at, outcome in outcomes {
+    invariant are_noted(by_kind, outcomes, outcomes.size, index, plan, field)
+    invariant every i in 0..at {
+      if new_text(outcomes[i], index) is some(text) and merged.has(text) {
+        is_noted_as(by_kind, :merged, old_text(outcomes[i], plan, field), i)
+      }
+    }
+
+    if outcome is :read(record)
+        and record.cells[index] is :filled(value)
+        and merged.has(value.text) {
+      before = joining.old_value(plan, field, record.old_values)
+      note(edit by_kind, :merged, Change { before, after: value.text }, at)
+    }
+  }
+
+  add_each(edit found, :new_field(field.name), by_kind)
+}
+
+spec fn are_noted(
+  by_kind: Map<Kind, Changes>,
+  outcomes: [Outcome],
+  count: Int,
+  index: Int,
+  plan: Mapping,
+  field: NewField,
+) -> Bool {
+  every at, outcome in outcomes {
+    every kind: Kind {
+      if at < count and befell(kind, outcome, index) {
+        is_noted_as(by_kind, kind, old_text(outcome, plan, field), at)
+      }
+    }
+  }
+}
+
+fn add_each(edit found: List<Problem>, subject: Subject, take by_kind: Map<Kind, Changes>) {
+  claim (old found).is_prefix_of(found)
+  claim every kind: Kind {
+    every before: Text {
+      every at: Size {
+        if is_noted_as(old by_kind, kind, before, at) { lists(found, subject, kind, before, at) }
+      }
+    }
+  }
+
+  for kind, changes in take by_kind { add_problem(edit found, subject, kind, changes) }
+}
