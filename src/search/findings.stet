@@ -11,6 +11,11 @@ pub spec fn is_noted(changes: Changes, before: [u8], at: Int) -> Bool {
   }
 }
 
+// Notes that the change happened in the record at `at`. Nothing is listed until `add_problem`.
+pub fn note_change(edit changes: Changes, take change: Change, at: Size) {
+  changes.get_or_insert(change, []).push(at)
+}
+
 // Makes one problem of these changes, with an example for each, unless there are none.
 pub fn add_problem(edit found: List<Problem>, subject: Subject, kind: Kind, take changes: Changes) {
   claim (old found).is_prefix_of(found)

@@ -5,7 +5,7 @@ import ../problem_rules
 import ../problems { Change, Problem }
 import ../records { Outcome }
 import ../trial { Trial }
-import ./findings { Changes, add_problem }
+import ./findings { Changes, add_problem, note_change }
 
 fn key_text(key: Key) -> Text { key.join("|") }
 
@@ -24,7 +24,7 @@ pub fn add_collisions(edit found: List<Problem>, trial: Trial) {
   // Keys that look the same are shown together, each with its own invisible characters.
   colliding.sort_by(((seen, _, _)) => seen[..])
   var collisions = Changes()
-  for (_, change, at) in take colliding { collisions.get_or_insert(change, []).push(at) }
+  for (_, change, at) in take colliding { note_change(edit collisions, change, at) }
   add_problem(edit found, :key, :collision, collisions)
 }
 
@@ -50,7 +50,7 @@ pub fn add_repeated_keys(edit found: List<Problem>, plan: Mapping, outcomes: [Ou
     :read(record) = outcome else continue
     old_key = keys.pick_old_key(key_fields, record.old_values)
     prove old_key == problem_rules.old_key_of(plan, record)
-    uses.get_or_insert(Change { before: key_text(old_key) }, []).push(at)
+    note_change(edit uses, Change { before: key_text(old_key) }, at)
   }
 
   uses.retain((_, records) => records.size > 1)

@@ -5,7 +5,7 @@ import ../problem_rules
 import ../problems { Change, Problem, explain, subject_of }
 import ../records { Outcome }
 import ../room { is_blank, without_padding }
-import ./findings { Changes, add_problem, is_noted }
+import ./findings { Changes, add_problem, is_noted, note_change }
 
 pub fn add_unreadable(
   edit found: List<Problem>,
@@ -23,7 +23,7 @@ pub fn add_unreadable(
     }
 
     :unreadable(misfit) = outcome else continue
-    changes.get_or_insert(Change { before: samples[at], note: explain(misfit, plan) }, []).push(at)
+    note_change(edit changes, Change { before: samples[at], note: explain(misfit, plan) }, at)
   }
 
   add_problem(edit found, :record, :unreadable, changes)
@@ -61,7 +61,7 @@ fn texts_in(part: Part, index: Size, outcomes: [Outcome]) -> Changes {
     :read(record) = outcome else continue
     text = part.text_in(record.old_values[index])
     if not is_blank(text) {
-      changes.get_or_insert(Change { before: without_padding(text) }, []).push(at)
+      note_change(edit changes, Change { before: without_padding(text) }, at)
     }
   }
 
