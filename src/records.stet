@@ -30,10 +30,6 @@ pub fn Outcome.is_converted(self) -> Bool {
   self is :read(record) and record.cells.all(cell => cell is :filled(_))
 }
 
-pub fn Outcome.has_loss(self, field: Size) -> Bool {
-  self is :read(record) and record.cells[field] is :filled(value) and not value.losses.is_empty()
-}
-
 // The values are the whole line, cut at the old fields' widths.
 spec fn is_split(mapping: Mapping, line: [u8], values: [Text]) -> Bool {
   values.size == mapping.old_fields.size

@@ -13,6 +13,7 @@ import ./problem_rules
 import ./problems { Problem }
 import ./records { Outcome }
 import ./search/all_problems
+import ./tallies { Tally }
 import ./trial { Trial }
 
 // The fingerprint says which mapping, samples and results were approved, since files can be edited
@@ -35,6 +36,8 @@ pub type Review {
   pub readonly samples: Frozen<List<Text>>,
   pub readonly trial: Frozen<Trial>,
   pub readonly problems: Frozen<List<Problem>>,
+  // For each new field. They're kept because counting reads the examples.
+  pub readonly tallies: List<Tally>,
   pub readonly approval: Approval? = none,
   // A mark stays while its problem is different or gone, since that may come back as it was.
   pub readonly marks: List<Mark> = [],
@@ -102,8 +105,16 @@ pub fn Review.new(take plan: Mapping, take samples: Frozen<List<Text>>) -> Revie
 
   trial = Trial(plan, samples.value)
   found = all_problems.find(plan, samples.value, trial)
+  tallies = plan.new_fields.map(field => Tally.of(field, found, samples.size))
   is_hidden = List.filled(found.size, false)
-  Review { mapping: plan, samples, trial: Frozen.of(trial), problems: Frozen.of(found), is_hidden }
+  Review {
+    mapping: plan,
+    samples,
+    trial: Frozen.of(trial),
+    problems: Frozen.of(found),
+    tallies,
+    is_hidden,
+  }
 }
 
 pub fn Review.open(document: Document, take samples: Frozen<List<Text>>) -> Review {
@@ -166,6 +177,7 @@ pub spec fn differs_only_in_hiding(a: Review, b: Review) -> Bool {
     and a.samples == b.samples
     and identical(a.trial, b.trial)
     and identical(a.problems, b.problems)
+    and a.tallies == b.tallies
     and a.approval == b.approval
 }
 

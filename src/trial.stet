@@ -7,8 +7,6 @@ pub type Trial {
   pub readonly outcomes: List<Outcome>,
   pub readonly converted: Size,
   pub readonly rejected: Size,
-  // For each new field, how many records lose anything in it.
-  pub readonly losing: List<Int>,
   // For each record, its keys, whether or not it fits the old layout.
   pub readonly key_changes: List<KeyChange?>,
   pub readonly colliding_keys: Set<Key>,
@@ -31,13 +29,9 @@ pub fn Trial.new(mapping: Mapping, samples: [Text]) -> Trial {
   outcomes = samples.map(line => records.convert(mapping, line))
   converted = outcomes.count(outcome => outcome.is_converted())
   rejected = outcomes.count(outcome => not outcome.is_converted())
-  losing = List.filled_by(mapping.new_fields.size, field => {
-    outcomes.count(outcome => outcome.has_loss(field))
-  })
-
   key_changes =
     List.filled_by(samples.size, at => { keys.of_line(mapping, samples[at], outcomes[at]) })
 
   colliding_keys = keys.colliding_keys(key_changes)
-  Trial { outcomes, converted, rejected, losing, key_changes, colliding_keys }
+  Trial { outcomes, converted, rejected, key_changes, colliding_keys }
 }

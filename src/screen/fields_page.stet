@@ -4,8 +4,6 @@ import extra/tui { Style }
 import ../app { App }
 import ../field_forms
 import ../form { Slot }
-import ../mapping { NewField }
-import ../problems { Kind }
 import ../review { Review }
 import ./list_keys
 import ./problems_page
@@ -74,24 +72,13 @@ fn cell(review: Review, row: Size, column: Size) {
       style: if field.has_source() { styles.plain } else { styles.bad },
     )
     3 => ui.label(field.chain.map(step => step.description()).join(" › "))
-    4 => tally(count_records(review, field, kind => kind is :refused(_)), styles.bad)
-    5 => tally(review.trial.losing[row], styles.lossy)
-    else => tally(count_records(review, field, kind => kind is :merged), styles.lossy)
+    4 => count_label(review.tallies[row].failing, styles.bad)
+    5 => count_label(review.tallies[row].losing, styles.lossy)
+    else => count_label(review.tallies[row].merged, styles.lossy)
   }
 }
 
-// This is only for kinds that no record has two of. It can have several losses in one field.
-fn count_records(review: Review, field: NewField, is_counted: fn(Kind) -> Bool) -> Int {
-  review.problems.sum(problem => {
-    if problem.subject == :new_field(field.name) and is_counted(problem.kind) {
-      problem.record_count
-    } else {
-      0
-    }
-  })
-}
-
-fn tally(count: Int, style: Style) {
+fn count_label(count: Int, style: Style) {
   if count == 0 { return ui.label("·", style: styles.muted, align: :right) }
   ui.label("{count}", style: style, align: :right)
 }

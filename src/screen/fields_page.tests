@@ -1,5 +1,6 @@
 import ../amounts { AmountRule }
 import ../codes { CodeTable }
+import ../mapping { NewField }
 import ../pieces { Piece }
 import ../room { Room }
 import ../steps { Step }
@@ -134,4 +135,7 @@ test "Fail, Lose and Merge each count the records that are listed, once" (
 
   expect tallies(user.words(down.repeat(at)), name)
     == ["{failing.size}", "{losing.size}", "{merged.size}"]
+  expect losing.size == user.state.review.trial.outcomes.count(outcome => {
+    outcome is :read(record) and record.cells[at] is :filled(value) and not value.losses.is_empty()
+  })
 }

@@ -205,5 +205,5 @@ test "zeros before a minus sign are listed, however the number is written" {
   expect review.problems.map(
     each => (each.kind, each.examples.flat_map(example => example.records))
   ) == [(:lost(:zeros_misplaced), [0, 1, 2])]
-  expect review.trial.converted == 5 and review.trial.losing == [3]
+  expect review.trial.converted == 5 and review.tallies.map(tally => tally.losing) == [3]
 }
