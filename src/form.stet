@@ -1,6 +1,6 @@
 // A few questions that are answered together, in a dialog.
 import unicode
-import ./room { is_blank }
+import ./characters { looks_blank }
 
 pub data Invalid { message: Text }
 
@@ -40,9 +40,10 @@ pub data Form {
   error: Text = "",
 }
 
+// A name that's typed has to have something to see. `Name` asks less, for the sake of saved files.
 pub fn Input.name(self) -> Text {
   name = unicode.trim(@text)
-  if is_blank(name) { fail Invalid { message: "{@label} can't be blank." } }
+  if looks_blank(name) { fail Invalid { message: "{@label} can't be blank." } }
   name
 }
 

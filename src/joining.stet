@@ -1,9 +1,10 @@
 // Reads a new field's pieces from a record's old values, and joins them.
-import ./blank_rules { can_be_seen }
+import ./character_rules { can_be_seen }
+import ./characters { looks_blank }
 import ./mapping { Mapping, NewField }
 import ./piece_rules { is_joined, room_of }
 import ./pieces { Piece, Reading }
-import ./room { Room, is_blank, without_padding }
+import ./room { Room, without_padding }
 import ./steps
 import ./values { Loss, Refused, Value }
 
@@ -44,7 +45,7 @@ pub fn run_piece(plan: Mapping, field: NewField, piece: Piece, old_values: [Text
       (text, room) = read_piece(plan, field, reading, old_values)
       made = steps.run_chain(reading.chain, text, room)
       if field.pieces.size == 1 { return made }
-      Value { ..made, text: if is_blank(made.text) { "" } else { without_padding(made.text) } }
+      Value { ..made, text: if looks_blank(made.text) { "" } else { without_padding(made.text) } }
     }
   }
 }

@@ -1,6 +1,7 @@
 // What a record's keys are, and the rule on collisions in terms of its fields. Only proofs are
 // here.
 import unicode
+import ./character_rules { without_invisible }
 import ./keys { KeyChange }
 import ./mapping { Mapping }
 import ./records { Cell, Record, read_at_usual_positions }
@@ -63,16 +64,6 @@ pub spec fn has_right_keys(mapping: Mapping, record: Record) -> Bool {
     and record.cells.size == mapping.new_fields.size
 }
 
-// It leaves out control characters, and those that Unicode says to ignore when showing text.
-pub spec fn without_unseen(text: [u8]) -> [u8] {
-  decreases text.size
-
-  if text.size == 0 or not utf8_whole(text, 0) { return [] }
-  (code, size) = (utf8_point(text, 0), utf8_width(text[0]))
-  is_unseen = code is 0..=0x1f | 0x7f..=0x9f or unicode.is_default_ignorable_spec(code)
-  (if is_unseen { [] } else { text[..size] }) + without_unseen(text[size..])
-}
-
 spec fn unpadded(text: [u8]) -> [u8] {
   decreases text.size
   claim result.size <= text.size and result == text[..result.size]
@@ -82,7 +73,7 @@ spec fn unpadded(text: [u8]) -> [u8] {
 }
 
 // What's left of a text without its invisible characters and its padding, in one normal form.
-pub spec fn look_of(text: [u8]) -> [u8] { unicode.nfc_spec(unpadded(without_unseen(text))) }
+pub spec fn look_of(text: [u8]) -> [u8] { unicode.nfc_spec(unpadded(without_invisible(text))) }
 
 pub spec fn is_look_of(seen: [Text], key: [Text]) -> Bool {
   opaque

@@ -1,9 +1,11 @@
 // What a line's keys are, and how they're compared. key_rules.stet says the same for the proofs.
 import unicode
-import ./key_rules { is_key_change, is_look_of, is_new_key, look_alike, look_of, without_unseen }
+import ./character_rules { without_invisible }
+import ./characters { is_invisible }
+import ./key_rules { is_key_change, is_look_of, is_new_key, look_alike, look_of }
 import ./mapping { Mapping, OldField }
 import ./records { Cell, Outcome }
-import ./room { is_invisible, without_padding }
+import ./room { without_padding }
 
 // The values of a line's key fields, in order.
 pub type Key = List<Text>
@@ -91,7 +93,7 @@ fn text_as_seen(text: Str) -> Text {
 
   var seen = ""
   for char in text.chars {
-    invariant seen.bytes + without_unseen(_rest) == without_unseen(text)
+    invariant seen.bytes + without_invisible(_rest) == without_invisible(text)
 
     if not is_invisible(char) { seen.push_char(char) }
   }

@@ -145,8 +145,8 @@ test "no invisible character tells two keys apart, wherever it is in them" {
     else panic("Unicode has both")
   for range in ranges.chunks(2) {
     for code in range[0]..=range[1] {
-      unseen = Char.of(u32(code)) else panic("it's a Char")
-      for key in ["{unseen}é1 ", "e{unseen}\u{301}1", "é1{unseen} ", "é1 {unseen}"] {
+      invisible = Char.of(u32(code)) else panic("it's a Char")
+      for key in ["{invisible}é1 ", "e{invisible}\u{301}1", "é1{invisible} ", "é1 {invisible}"] {
         expect collisions(plan, ["é1  ", key]) == [["é1"]]
       }
     }

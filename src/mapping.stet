@@ -5,6 +5,8 @@ import ./pieces { Part, Piece, Reading }
 import ./room { Room, Width }
 import ./steps { Step }
 
+// This is the library's narrower test, and not `looks_blank` as in the forms. It's applied to every
+// mapping.json that's opened, and one from before the forms were stricter has to go on opening.
 pub type Name = Text where not it.is_blank(), "can't be blank"
 
 // The old fields follow each other with no gaps, so a field's position comes from the widths.

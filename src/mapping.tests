@@ -27,6 +27,10 @@ test "a file that doesn't make sense is refused" {
   expect decode(`{"name":"CODE","width":4,"is_kye":true}`, "") fails json.Error { .. }
 }
 
+test "a file may have a name that a form would refuse as blank" {
+  expect decode(`{"name":"\u200f","width":4}`, "").old_fields[0].name == "\u{200f}"
+}
+
 test "a file can't give one code two replacements" {
   field = `{"name":"id","room":{"width":4},"chain":[{"replace":{"codes":{"A":"1","B":"2"}}}]}`
   expect decode(code, field).new_fields[0].chain[0].description() == "2 codes"

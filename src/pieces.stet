@@ -1,6 +1,7 @@
 // The pieces that a new field's source is made of.
 import json { Json }
-import ./room { Room, Unit, Width, is_inside_character }
+import ./characters { is_inside_character }
+import ./room { Room, Unit, Width }
 import ./steps { Step }
 import ./wording { quoted }
 

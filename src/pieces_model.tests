@@ -69,7 +69,7 @@ fn DrawnPiece.real(self) -> Piece {
 
 fn spelled(symbols: [Symbol]) -> Text { symbols.map(symbol => symbol.text).join("") }
 
-fn is_unseen(text: Str) -> Bool { text.chars.all(char => char is ' ' | '\0') }
+fn is_spaces_and_nuls(text: Str) -> Bool { text.chars.all(char => char is ' ' | '\0') }
 
 // A mark that follows a space or a control character belongs to no letter.
 fn is_cut_at(symbols: [Symbol], at: Int) -> Bool {
@@ -95,13 +95,17 @@ fn expected_value(drawn: [DrawnPiece], role: Role, line: Line) -> (Text, Set<Los
         room = Room { width: reading.width else (last - first + 1) }
         made = steps.run_chain(reading.chain(), reading.text(line), room)
         losses.extend(made.losses)
-        if is_unseen(made.text) { blanks += 1 } else { texts.push(made.text.trim_end_chars(" ")) }
+        if is_spaces_and_nuls(made.text) {
+          blanks += 1
+        } else {
+          texts.push(made.text.trim_end_chars(" "))
+        }
       }
     }
   }
 
   joined = texts.join("")
-  if is_unseen(joined) or (blanks > 0 and blanks == readings(drawn).size) {
+  if is_spaces_and_nuls(joined) or (blanks > 0 and blanks == readings(drawn).size) {
     if role is :optional { return ("", losses) }
     fail Refused { reason: :blank, at: "" }
   }
@@ -114,7 +118,7 @@ fn expected_value(drawn: [DrawnPiece], role: Role, line: Line) -> (Text, Set<Los
 fn were_different(drawn: [DrawnPiece], a: Line, b: Line) -> Bool {
   readings(drawn).any(reading => {
     (mine, theirs) = (reading.text(a), reading.text(b))
-    mine.trim() != theirs.trim() and not (is_unseen(mine) and is_unseen(theirs))
+    mine.trim() != theirs.trim() and not (is_spaces_and_nuls(mine) and is_spaces_and_nuls(theirs))
   })
 }
 
@@ -130,7 +134,7 @@ fn expected_left_behind(drawn: [DrawnPiece], line: Line) -> Set<(Text, Text)> {
       while unread.has(last + 1) { last += 1 }
       text = spelled(symbols[first - 1..last])
       label = if spans.is_empty() { "{name}" } else { "{name} {first}–{last}" }
-      if not is_unseen(text) { left.add((label, text.trim_end_chars(" "))) }
+      if not is_spaces_and_nuls(text) { left.add((label, text.trim_end_chars(" "))) }
     }
   }
 

@@ -1,6 +1,7 @@
 // What it means for a list of problems to leave nothing out. Only proofs are here.
 import unicode
-import ./blank_rules { can_be_seen }
+import ./character_rules { can_be_seen }
+import ./characters { looks_blank }
 import ./joining
 import ./key_rules { old_key_places }
 import ./mapping { Mapping, NewField, OldField }
@@ -9,7 +10,7 @@ import ./pieces { Part }
 import ./problems { Example, Kind, Problem, Subject }
 import ./records { Outcome, Record }
 import ./review { Review }
-import ./room { Width, is_blank, without_padding }
+import ./room { Width, without_padding }
 
 // Every problem of every record is among those found, with an example of that record's old value.
 pub spec fn lists_all(
@@ -93,7 +94,7 @@ pub spec fn befell(kind: Kind, outcome: Outcome, index: Int) -> Bool {
 
 // Spaces around a value don't count, and two blanks aren't different.
 spec fn are_different(a: Str, b: Str) -> Bool {
-  unicode.trim(a) != unicode.trim(b) and not (is_blank(a) and is_blank(b))
+  unicode.trim(a) != unicode.trim(b) and not (looks_blank(a) and looks_blank(b))
 }
 
 // Two records have the same new value, though some piece read different old ones.
@@ -152,7 +153,7 @@ pub spec fn lists_part(
 pub spec fn seen_in(outcome: Outcome, index: Int, part: Part) -> Str? {
   :read(record) = outcome else return none
   text = part.text_in(try record.old_values.get(index))
-  if is_blank(text) { none } else { without_padding(text) }
+  if looks_blank(text) { none } else { without_padding(text) }
 }
 
 // Whatever can be seen in a sample that fits the layout is read by a new field, or else is in an

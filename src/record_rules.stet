@@ -1,5 +1,5 @@
 // The rules on codes and shortening, for a whole record. Only proofs are here.
-import ./blank_rules { can_be_seen }
+import ./character_rules { can_be_seen }
 import ./joining
 import ./mapping { Mapping, NewField }
 import ./piece_rules { room_of }

@@ -1,11 +1,12 @@
 // Converts one record.
 import json { Json }
-import ./blank_rules { can_be_seen }
+import ./character_rules { can_be_seen }
+import ./characters { is_inside_character, looks_blank }
 import ./joining
 import ./key_rules
 import ./keys { KeyChange }
 import ./mapping { Mapping, NewField }
-import ./room { is_blank, is_inside_character, without_padding }
+import ./room { without_padding }
 import ./steps
 import ./values { Loss, Refused, Value }
 
@@ -215,7 +216,7 @@ pub fn fill(field: NewField, old_value: Str) -> Cell {
   }
 
   text = without_padding(made.text)
-  if is_blank(text) {
+  if looks_blank(text) {
     if field.role is :optional { return :filled(Value { text: "", losses: made.losses }) }
     return :refused(Refused { reason: :blank, at: text })
   }

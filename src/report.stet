@@ -7,7 +7,7 @@ import ./pieces { Part }
 import ./problems { Example, Problem }
 import ./review { Approval, Review }
 import ./steps { Step }
-import ./wording { quoted, record_numbers, visible }
+import ./wording { quoted, record_numbers, spelled_out }
 
 const style: Html = embed "report_style.html"
 
@@ -28,7 +28,7 @@ pub fn page(review: Review, approval: Approval) -> Html {
   claim every problem in review.problems { shows(result, problem_section(problem)) }
   claim every problem in review.problems {
     every example in problem.examples {
-      has_text(result, visible(quoted(example.change.before)).html_escaped())
+      has_text(result, spelled_out(quoted(example.change.before)).html_escaped())
     }
   }
 
@@ -86,16 +86,16 @@ fn grid(headings: [Str], rows: [List<Text>]) -> Html {
 }
 
 fn grid_row(cells: [Text]) -> Html {
-  claim every cell in cells { has_text(result, visible(cell).html_escaped()) }
+  claim every cell in cells { has_text(result, spelled_out(cell).html_escaped()) }
 
   body = joined(cells.map(cell => grid_cell(cell)))
   joined(["<tr>", body, "</tr>\n"])
 }
 
 fn grid_cell(text: Str) -> Html {
-  claim has_text(result, visible(text).html_escaped())
+  claim has_text(result, spelled_out(text).html_escaped())
 
-  "<td><bdi>{visible(text)}</bdi></td>"
+  "<td><bdi>{spelled_out(text)}</bdi></td>"
 }
 
 fn joined(pieces: [Html]) -> Html {
@@ -248,7 +248,7 @@ fn problem_section(problem: Problem) -> Html {
   claim has_text(result, problem.kind.label().html_escaped())
   claim every example in problem.examples { shows(result, grid_row(example_cells(example))) }
   claim every example in problem.examples {
-    has_text(result, visible(quoted(example.change.before)).html_escaped())
+    has_text(result, spelled_out(quoted(example.change.before)).html_escaped())
   }
 
   rows = problem.examples.map(example => example_cells(example))

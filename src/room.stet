@@ -1,7 +1,7 @@
 // How much text a field has room for.
 import json { Json }
 import unicode
-import ./blank_rules { can_be_seen }
+import ./characters { has_mark_at }
 
 pub const max_width = 9999
 
@@ -62,30 +62,4 @@ pub fn Room.shorten(self, text: Str) -> Str {
   var end = unicode.grapheme_start(text, limit)
   while end > 0 and has_mark_at(text, end) { end = unicode.grapheme_start(text, end - 1) }
   text[..end]
-}
-
-fn has_mark_at(text: Str, at: Size) -> Bool {
-  text.decode_char(at) is some((char, _)) and unicode.category(char) is :nonspacing_mark
-}
-
-// Whether an old field or a part that ended at this byte would part a letter from its marks.
-// Unicode joins a mark to the white space before it too, but that's no letter.
-pub fn is_inside_character(text: Str, at: Size) -> Bool {
-  if unicode.grapheme_start(text, at) == at { return false }
-  var before = text[..at]
-  not (before.next_back() is some(last) and last.is_space())
-}
-
-// A blank has nothing to see. Old systems fill unset fields with NULs as well as with spaces.
-pub fn is_blank(text: Str) -> Bool {
-  claim result == not can_be_seen(text)
-  claim if text.bytes.all(byte => byte == ' ') { result }
-  claim if text.bytes.any(byte => byte is '!'..='~') { not result }
-
-  text.chars.all(char => char.is_space() or is_invisible(char))
-}
-
-// A control character, or one that Unicode says to ignore when showing text.
-pub fn is_invisible(char: Char) -> Bool {
-  char < ' ' or '\x7f' <= char <= '\u{9f}' or unicode.is_default_ignorable(char)
 }

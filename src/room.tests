@@ -15,18 +15,6 @@ test "a control character is cut off with a stray mark that follows it" {
   expect Room { width: 3, unit: :chars }.shorten("فم\u{200f}\u{64e}س") == "فم"
 }
 
-// The claim on `shorten` takes the library's word for what a mark is.
-test "every accent and Arabic vowel mark counts as a mark, and no letter does" {
-  for code in 0x300..=0x36f { expect is_mark(code) }
-  for code in 0x64b..=0x65f { expect is_mark(code) }
-  for code in 0x20..=0x17f { expect not is_mark(code) }
-  for code in 0x621..=0x64a { expect not is_mark(code) }
-}
-
-fn is_mark(code: Int) -> Bool {
-  has_mark_at("{Char.of(u32(code)) else panic("it's a Char")}", 0)
-}
-
 // Each piece is one whole character, whichever pieces are beside it.
 table Piece | text: Str {
   latin     | "a"

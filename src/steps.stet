@@ -1,11 +1,12 @@
 // The steps that a value can be put through.
 import unicode
 import ./amounts { AmountRule }
-import ./blank_rules { can_be_seen }
+import ./character_rules { can_be_seen }
+import ./characters { is_invisible, looks_blank }
 import ./codes { CodeTable }
 import ./dates { DateRule }
 import ./numbers { are_same_number, is_number, looks_like_number }
-import ./room { Room, is_blank, is_invisible, without_padding }
+import ./room { Room, without_padding }
 import ./values { Loss, Refused, Value }
 
 pub type Step =
@@ -145,12 +146,12 @@ fn Step.apply(self, text: Str, room: Room) -> (Text, Loss?) {
     :pad_zeros => pad_zeros(text, room)
     :shorten => {
       kept = room.shorten(text)
-      is_whole = without_padding(kept) == without_padding(text) or is_blank(text)
+      is_whole = without_padding(kept) == without_padding(text) or looks_blank(text)
       (kept, if is_whole { none } else { :shortened })
     }
     :replace(lookup) => lookup.replace(without_padding(text))
     // A blank isn't a wrong date or amount. The field's role says whether it may be blank.
-    :date(_) | :amount(_) if is_blank(text) => ("", none)
+    :date(_) | :amount(_) if looks_blank(text) => ("", none)
     :date(rule) => {
       date = rule.convert(unicode.trim(text)) else fail Refused { reason: :bad_date, at: text }
       (date, none)
@@ -173,7 +174,7 @@ fn remove_accents(text: Str) -> (Text, Loss?) {
   if plain == parts { return (text, none) }
 
   // A blank has nothing to lose, though U+034F, which can't be seen, is among the accents.
-  (unicode.nfc(plain), if is_blank(text) { none } else { :accents_removed })
+  (unicode.nfc(plain), if looks_blank(text) { none } else { :accents_removed })
 }
 
 fn is_numeric(text: Str) -> Bool {
@@ -237,7 +238,7 @@ fn pad_zeros(text: Str, room: Room) -> (Text, Loss?) {
   }
 
   value = without_padding(text)
-  if is_blank(text) { return (value, none) }
+  if looks_blank(text) { return (value, none) }
   (sign, unsigned) = split_sign(value)
   zeros = "0".repeat(max(room.width - sign.size - room.measure(unsigned), 0))
   is_spoiled = not zeros.is_empty() and is_spoiled_by_zeros(unsigned)

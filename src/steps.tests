@@ -65,7 +65,7 @@ test "zeros before a space or sign in text with a digit are reported, and no oth
     .is_empty()
 }
 
-type Look = digit | space | sign | unseen | other
+type Look = digit | space | sign | invisible | other
 
 table Symbol   | text: Str  | look: Look {
   latin_digit  | "1"        | :digit
@@ -77,9 +77,9 @@ table Symbol   | text: Str  | look: Look {
   hyphen       | "-"        | :sign
   plus         | "+"        | :sign
   minus        | "\u{2212}" | :sign
-  nul          | "\0"       | :unseen
-  direction    | "\u{200f}" | :unseen
-  joiner       | "\u{200d}" | :unseen
+  nul          | "\0"       | :invisible
+  direction    | "\u{200f}" | :invisible
+  joiner       | "\u{200d}" | :invisible
   letter       | "A"        | :other
   square       | "²"        | :other
 }
@@ -94,7 +94,7 @@ test "a loss is reported just if a space or sign is seen after the zeros, and th
   })
 
   is_spoiled =
-    looks.first_where(look => look is not :unseen) is some(:space | :sign) and looks.has(:digit)
+    looks.first_where(look => look is not :invisible) is some(:space | :sign) and looks.has(:digit)
   expect padded.losses == if is_spoiled { [:zeros_misplaced] } else { [] }
 }
 

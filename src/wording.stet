@@ -1,15 +1,17 @@
 // How values are written for people, on the screen and in the export.
-import unicode
+import ./characters { needs_spelling_out }
 
 // Spells out whatever couldn't be seen, or could disturb the text around it.
-pub fn visible(text: Str) -> Text {
-  claim if is_all_visible(text) { result == text }
+pub fn spelled_out(text: Str) -> Text {
+  claim if needs_no_spelling_out(text) { result == text }
 
   var shown = ""
   for char in text.chars {
-    invariant if is_all_visible(text) { is_all_visible(_rest) and shown + _rest == text }
+    invariant if needs_no_spelling_out(text) {
+      needs_no_spelling_out(_rest) and shown + _rest == text
+    }
 
-    if is_hidden(char) {
+    if needs_spelling_out(char) {
       shown.add("‹U+{Int(char).hex(4).upper_ascii()}›")
     } else {
       shown.push_char(char)
@@ -19,20 +21,14 @@ pub fn visible(text: Str) -> Text {
   shown
 }
 
-spec fn is_all_visible(text: Str) -> Bool {
-  every char in text.chars { not is_hidden(char) }
-}
-
-fn is_hidden(char: Char) -> Bool {
-  char.is_unsafe_to_print()
-    or unicode.is_default_ignorable(char)
-    or (char.is_space() and char != ' ')
+spec fn needs_no_spelling_out(text: Str) -> Bool {
+  every char in text.chars { not needs_spelling_out(char) }
 }
 
 pub fn quoted(text: Str) -> Text {
-  claim result == "\"" + visible(text) + "\""
+  claim result == "\"" + spelled_out(text) + "\""
 
-  "\"{visible(text)}\""
+  "\"{spelled_out(text)}\""
 }
 
 // Records are numbered as the lines of samples.txt are.

@@ -6,7 +6,7 @@ import ../app { App }
 import ../mapping { NewField }
 import ../problems { Example, Kind, Problem }
 import ../review { Review }
-import ../wording { quoted, record_numbers, visible }
+import ../wording { quoted, record_numbers, spelled_out }
 import ./styles
 
 const columns = [
@@ -127,7 +127,7 @@ fn example_line(kind: Kind, example: Example) {
   ]
   runs.append(old_value_runs(kind, change.before, change.after else ""))
   if change.after is some(after) { runs.push(Run { text: " → {quoted(after)}" }) }
-  runs.push(Run { text: " {visible(change.note)}", style: styles.muted })
+  runs.push(Run { text: " {spelled_out(change.note)}", style: styles.muted })
   ui.styled_text(runs)
 }
 
@@ -135,8 +135,8 @@ fn example_line(kind: Kind, example: Example) {
 fn old_value_runs(kind: Kind, before: Str, after: Str) -> List<Run> {
   if kind == :lost(:shortened) and unicode.trim(before).strip_prefix(after) is some(cut) {
     return [
-      Run { text: "\"{visible(after)}" },
-      Run { text: visible(cut), style: Style { ..styles.bad, underline: true } },
+      Run { text: "\"{spelled_out(after)}" },
+      Run { text: spelled_out(cut), style: Style { ..styles.bad, underline: true } },
       Run { text: "\"" },
     ]
   }

@@ -5,7 +5,7 @@ import ../joining
 import ../problems
 import ../records { Cell }
 import ../review { Review }
-import ../wording { quoted, visible }
+import ../wording { quoted, spelled_out }
 import ./styles
 
 const columns = [
@@ -44,7 +44,7 @@ fn record_cell(review: Review, row: Size, column: Size) {
     0 => ui.label("{row + 1}", align: :right)
     1 if review.trial.outcomes[row].is_converted() => ui.label("converted", style: styles.good)
     1 => ui.label("rejected", style: styles.bad)
-    else => ui.label(visible(review.samples[row]))
+    else => ui.label(spelled_out(review.samples[row]))
   }
 }
 

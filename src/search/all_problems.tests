@@ -139,7 +139,7 @@ test "an old field with nothing to see isn't lost" {
   expect listed(plan, ["001\0\0\0\0\0\0\0\0", "002\u{feff}       "]).is_empty()
 }
 
-table Unseen     | text: Str {
+table BlankChar  | text: Str {
   space          | " "
   tab            | "\t"
   no_break_space | "\u{a0}"
@@ -168,7 +168,7 @@ table Plain      | step: Step {
 type SmallWidth = Int where 1 <= it <= 12
 
 test "without a table of codes, any blanks have just the problems that spaces have" (
-  blanks: ([Unseen; 4], [Unseen; 4]),
+  blanks: ([BlankChar; 4], [BlankChar; 4]),
   chain: List<Plain>,
   role: Role,
   width: SmallWidth,

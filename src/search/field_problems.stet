@@ -1,11 +1,11 @@
 // Lists what one new field refuses, loses and merges.
 import unicode
+import ../characters { looks_blank }
 import ../joining
 import ../mapping { Mapping, NewField }
 import ../problem_rules { are_merged, befell, new_text, old_text }
 import ../problems { Change, Kind, Problem, Subject }
 import ../records { Outcome }
-import ../room { is_blank }
 import ./findings { Changes, add_problem, is_noted, note_change }
 
 pub fn add_field_problems(
@@ -166,5 +166,5 @@ fn reads_the_same(plan: Mapping, field: NewField, a: [Text], b: [Text]) -> Bool 
 // Two blanks aren't counted as different values, and nor are two that differ only in the spaces
 // around them.
 fn gist_of(value: Str) -> Str? {
-  if is_blank(value) { none } else { unicode.trim(value) }
+  if looks_blank(value) { none } else { unicode.trim(value) }
 }

@@ -1,10 +1,11 @@
 // Lists the lines that don't fit the old layout, and the parts of it that no new field reads.
+import ../characters { looks_blank }
 import ../mapping { Mapping }
 import ../pieces { Part }
 import ../problem_rules
 import ../problems { Change, Problem, explain, subject_of }
 import ../records { Outcome }
-import ../room { is_blank, without_padding }
+import ../room { without_padding }
 import ./findings { Changes, add_problem, is_noted, note_change }
 
 pub fn add_unreadable(
@@ -60,7 +61,7 @@ fn texts_in(part: Part, index: Size, outcomes: [Outcome]) -> Changes {
 
     :read(record) = outcome else continue
     text = part.text_in(record.old_values[index])
-    if not is_blank(text) {
+    if not looks_blank(text) {
       note_change(edit changes, Change { before: without_padding(text) }, at)
     }
   }
