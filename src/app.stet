@@ -3,7 +3,7 @@ import ./code_list { CodeRow }
 import ./codes { CodeTable }
 import ./field_forms
 import ./form { Form, Input, Invalid, Slot }
-import ./hiding { Mark }
+import ./hiding { Hiding }
 import ./mapping { Mapping, Name, NewField }
 import ./piece_forms
 import ./pieces { Piece }
@@ -30,7 +30,7 @@ pub data Cursor {
 }
 
 // What was replaced by an edit, or by hiding a problem or bringing one back.
-pub type Replaced = document(Document) | marks(List<Mark>)
+pub type Replaced = document(Document) | hidings(List<Hiding>)
 
 // How things were just before one of those.
 pub data Earlier { replaced: Replaced, cursor: Cursor }
@@ -62,22 +62,22 @@ pub data App {
 pub fn App.revise<E>(edit self, change: fn(edit Mapping) fails E) {
   // An edit that changes the mapping withdraws the approval.
   claim identical(@review, old @review) or @review.approval is none
-  claim @review.samples == old @review.samples and @review.marks == old @review.marks
+  claim @review.samples == old @review.samples and @review.hidings == old @review.hidings
   claim if fails { identical(self, old self) }
 
   var plan = copy @review.mapping
   change(edit plan)
   if plan == @review.mapping { return }
   @remember(:document(@review.document()))
-  @show(Review.open(Document { mapping: plan, marks: @review.marks }, @review.samples))
+  @show(Review.open(Document { mapping: plan, hidings: @review.hidings }, @review.samples))
 }
 
 // Hides the selected problem, or brings it back. This isn't an edit, and runs no samples.
 pub fn App.toggle_hidden(edit self) {
   claim differs_only_in_hiding(@review, old @review)
-  claim @earlier.last() is some(last) and last.replaced == :marks(old @review.marks)
+  claim @earlier.last() is some(last) and last.replaced == :hidings(old @review.hidings)
 
-  @remember(:marks(@review.marks))
+  @remember(:hidings(@review.hidings))
   @review.toggle_hidden(@cursor.problem)
 }
 
@@ -89,13 +89,13 @@ pub fn App.undo(edit self) {
   // It brings back the earlier mapping, and no approval but the one that it had then.
   claim if (old @earlier).last() is some(last) and last.replaced is :document(document) {
     identical(@review.mapping, document.mapping)
-      and @review.marks == document.marks
+      and @review.hidings == document.hidings
       and (@review.approval is none or @review.approval == document.approval)
   }
 
   // Undoing a hiding leaves the approval alone, even one that has been given since.
-  claim if (old @earlier).last() is some(last) and last.replaced is :marks(marks) {
-    differs_only_in_hiding(@review, old @review) and @review.marks == marks
+  claim if (old @earlier).last() is some(last) and last.replaced is :hidings(hidings) {
+    differs_only_in_hiding(@review, old @review) and @review.hidings == hidings
   }
 
   claim @review.samples == old @review.samples
@@ -104,7 +104,7 @@ pub fn App.undo(edit self) {
   @cursor = earlier.cursor
   match earlier.replaced {
     :document(document) => @show(Review.open(document, @review.samples))
-    :marks(marks) => @review.set_marks(marks)
+    :hidings(hidings) => @review.set_hidings(hidings)
   }
 }
 
@@ -112,7 +112,7 @@ pub fn App.undo(edit self) {
 pub fn App.replace_samples(edit self, take samples: List<Text>) {
   claim identical(@review.mapping, old @review.mapping) and @review.samples.value == old samples
   claim @review.approval is none or @review.approval == old @review.approval
-  claim @review.marks == old @review.marks
+  claim @review.hidings == old @review.hidings
 
   if @cursor.record >= samples.size { @cursor.record = 0 }
   @notice = "Read {samples.size.with_noun("record", "records")}."

@@ -4,7 +4,7 @@ import format { Flat }
 import io
 import json { Json }
 import ./codes { are_matchable }
-import ./hiding { Mark }
+import ./hiding { Hiding }
 import ./keys
 import ./mapping { Mapping }
 import ./piece_rules { are_parts_inside }
@@ -17,7 +17,7 @@ pub data Failure { message: Text }
 
 // What mapping.json holds. `hidden` is left out if it's empty, so that a program from before there
 // was hiding can still open the file.
-data Contents { mapping: Flat<Mapping>, approval: Approval? = none, hidden: List<Mark>? = none }
+data Contents { mapping: Flat<Mapping>, approval: Approval? = none, hidden: List<Hiding>? = none }
 
 Contents is Json { is_saved = true }
 
@@ -26,7 +26,7 @@ Contents is Json { is_saved = true }
 pub type KnownVersions { versions: List<List<u8>> }
 
 pub fn encode(document: Document) -> Text {
-  hidden: List<Mark>? = if document.marks.is_empty() { none } else { document.marks }
+  hidden: List<Hiding>? = if document.hidings.is_empty() { none } else { document.hidings }
   contents = Contents { mapping: Flat(document.mapping), approval: document.approval, hidden }
   json.pretty(json.encode(contents)) + "\n"
 }
@@ -81,7 +81,7 @@ pub fn read_document(folder: Path) -> (Document, KnownVersions) {
   document = Document {
     mapping: contents.mapping.value,
     approval: contents.approval,
-    marks: contents.hidden else [],
+    hidings: contents.hidden else [],
   }
 
   (document, KnownVersions { versions: [bytes] })

@@ -96,10 +96,10 @@ test "a spare copy never replaces an earlier one" {
   expect io.read_text("work/unsaved-2.json") == encode(second)
 }
 
-test "any marks come back as they were saved" (marks: List<Mark>) {
+test "any hidings come back as they were saved" (hidings: List<Hiding>) {
   var review = review_of(towns(), [])
-  review.set_marks(marks)
-  expect reopened(review).marks == marks
+  review.set_hidings(hidings)
+  expect reopened(review).hidings == hidings
 }
 
 test "a file says nothing of hiding while nothing is hidden" {
@@ -107,7 +107,7 @@ test "a file says nothing of hiding while nothing is hidden" {
 }
 
 // The fingerprint is the SHA-256 of [{"before":"Tanger","note":"needs 6 bytes"}].
-const saved_mark = `
+const saved_hiding = `
   "hidden": [{
     "subject": {"new_field": "name"},
     "kind": {"refused": "too_long"},
@@ -117,7 +117,7 @@ const saved_mark = `
 
 test "what an earlier run has hidden is still hidden" {
   io.make_folders("work")
-  io.save("work/mapping.json", json.encode(towns()).trim_suffix("}") + "," + saved_mark + "}")
+  io.save("work/mapping.json", json.encode(towns()).trim_suffix("}") + "," + saved_hiding + "}")
   samples = review_of(towns(), ["001Tanger  "]).samples
   expect Review.open(read_document("work").0, samples).is_hidden == [true]
 }

@@ -6,33 +6,33 @@ import ./problems { Change, Kind, Problem, Subject }
 
 // A problem as it was when it was hidden. It has a fingerprint in place of the examples, since
 // there can be one of those for every record.
-pub data Mark { subject: Subject, kind: Kind, fingerprint: Text }
+pub data Hiding { subject: Subject, kind: Kind, fingerprint: Text }
 
-pub spec fn is_mark_of(mark: Mark, problem: Problem) -> Bool {
-  mark.subject == problem.subject
-    and mark.kind == problem.kind
-    and mark.fingerprint == fingerprint_of(problem)
+pub spec fn is_hiding_of(hiding: Hiding, problem: Problem) -> Bool {
+  hiding.subject == problem.subject
+    and hiding.kind == problem.kind
+    and hiding.fingerprint == fingerprint_of(problem)
 }
 
-pub fn Mark.of(problem: Problem) -> Mark {
-  claim is_mark_of(result, problem)
+pub fn Hiding.of(problem: Problem) -> Hiding {
+  claim is_hiding_of(result, problem)
 
-  Mark { subject: problem.subject, kind: problem.kind, fingerprint: fingerprint_of(problem) }
+  Hiding { subject: problem.subject, kind: problem.kind, fingerprint: fingerprint_of(problem) }
 }
 
 // Whether it's for this field and kind, whatever the examples are now.
-pub fn Mark.is_for(self, problem: Problem) -> Bool {
+pub fn Hiding.is_for(self, problem: Problem) -> Bool {
   @subject == problem.subject and @kind == problem.kind
 }
 
-// This takes a fingerprint only of a problem that has a mark.
-pub fn is_hidden(problem: Problem, marks: [Mark]) -> Bool {
-  claim result == any mark in marks { is_mark_of(mark, problem) }
+// This takes a fingerprint only of a problem that has a hiding.
+pub fn is_hidden(problem: Problem, hidings: [Hiding]) -> Bool {
+  claim result == any each in hidings { is_hiding_of(each, problem) }
 
-  marks.any(mark => mark.is_for(problem) and mark.fingerprint == fingerprint_of(problem))
+  hidings.any(each => each.is_for(problem) and each.fingerprint == fingerprint_of(problem))
 }
 
-// Saved marks hold one of these, so a change here would list all of their problems again.
+// Saved hidings hold one of these, so a change here would list all of their problems again.
 fn fingerprint_of(problem: Problem) -> Text {
   claim result == codec.hex(sha256.sha256_of(listing(problem)))
 
@@ -61,7 +61,8 @@ spec fn has_example(problem: Problem, change: Change) -> Bool {
   any example in problem.examples { example.change == change }
 }
 
-// So unless two texts have the same SHA-256, a mark hides only the examples that it was made from.
+// So unless two texts have the same SHA-256, a hiding hides only the examples that it was made
+// from.
 pub proof fn nothing_new_is_hidden(then: Problem, now: Problem) {
   claim if listing(then) == listing(now) {
     json.try_decode<List<Change>>(listing(then)) == changes_of(then)

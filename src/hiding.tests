@@ -16,9 +16,9 @@ fn with_first_hidden(plan: Mapping, lines: [Str]) -> Review {
   review
 }
 
-// Returns what the same marks hide in another trial.
+// Returns what the same hidings hide in another trial.
 fn Review.moved_to(self, plan: Mapping, lines: [Str]) -> Review {
-  Review.open(Document { mapping: plan, marks: @marks }, review_of(plan, lines).samples)
+  Review.open(Document { mapping: plan, hidings: @hidings }, review_of(plan, lines).samples)
 }
 
 test "a problem is hidden by itself, and can be brought back" {
@@ -26,7 +26,7 @@ test "a problem is hidden by itself, and can be brought back" {
   review.toggle_hidden(1)
   expect review.is_hidden == [false, true, false]
   review.toggle_hidden(1)
-  expect review.is_hidden == [false, false, false] and review.marks.is_empty()
+  expect review.is_hidden == [false, false, false] and review.hidings.is_empty()
 }
 
 test "a problem stays hidden whichever records hold its examples" {

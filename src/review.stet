@@ -4,7 +4,7 @@
 import codec
 import json
 import sha256
-import ./hiding { Mark }
+import ./hiding { Hiding }
 import ./keys
 import ./mapping { Mapping, Name, SavedMapping }
 import ./piece_rules { is_saved_as }
@@ -21,7 +21,7 @@ import ./trial { Trial }
 pub data Approval { by: Name, at: Moment, fingerprint: Text }
 
 // What an analyst has decided. Everything else in a Review can be worked out again from this.
-pub data Document { mapping: Mapping, approval: Approval? = none, marks: List<Mark> = [] }
+pub data Document { mapping: Mapping, approval: Approval? = none, hidings: List<Hiding> = [] }
 
 pub table Blocker   | text: Str {
   collision         | "different keys become equal"
@@ -39,8 +39,8 @@ pub type Review {
   // For each new field. They're kept because counting reads the examples.
   pub readonly tallies: List<Tally>,
   pub readonly approval: Approval? = none,
-  // A mark stays while its problem is different or gone, since that may come back as it was.
-  pub readonly marks: List<Mark> = [],
+  // A hiding stays while its problem is different or gone, since that may come back as it was.
+  pub readonly hidings: List<Hiding> = [],
   // For each problem, whether it's hidden. It's kept because finding it reads the examples.
   pub readonly is_hidden: List<Bool>,
 }
@@ -74,7 +74,7 @@ pub type Review {
   }
   // What's hidden is worked out for these problems, and never for earlier ones.
   claim @is_hidden.size == @problems.size
-  claim every i in 0..@problems.size { @is_hidden[i] == hiding.is_hidden(@problems[i], @marks) }
+  claim every i in 0..@problems.size { @is_hidden[i] == hiding.is_hidden(@problems[i], @hidings) }
   claim every method {
     identical(@mapping, old @mapping) and @samples == old @samples
   }
@@ -101,7 +101,7 @@ spec fn is_digest_of(
 
 pub fn Review.new(take plan: Mapping, take samples: Frozen<List<Text>>) -> Review {
   claim identical(result.mapping, plan) and result.samples == samples and result.approval is none
-  claim result.marks.is_empty()
+  claim result.hidings.is_empty()
 
   trial = Trial(plan, samples.value)
   found = all_problems.find(plan, samples.value, trial)
@@ -119,7 +119,7 @@ pub fn Review.new(take plan: Mapping, take samples: Frozen<List<Text>>) -> Revie
 
 pub fn Review.open(document: Document, take samples: Frozen<List<Text>>) -> Review {
   claim identical(result.mapping, document.mapping) and result.samples == samples
-  claim result.marks == document.marks
+  claim result.hidings == document.hidings
 
   // A saved approval is taken up just if it has the right fingerprint, and nothing blocks it.
   claim if document.approval is some(saved)
@@ -132,13 +132,13 @@ pub fn Review.open(document: Document, take samples: Frozen<List<Text>>) -> Revi
   }
 
   var review = Review(document.mapping, samples)
-  review.set_marks(document.marks)
+  review.set_hidings(document.hidings)
   if document.approval is some(approval) { review.restore(approval) }
   review
 }
 
 pub fn Review.document(self) -> Document {
-  Document { mapping: @mapping, approval: @approval, marks: @marks }
+  Document { mapping: @mapping, approval: @approval, hidings: @hidings }
 }
 
 // Hides the problem at this position, or brings it back if it's hidden.
@@ -146,29 +146,29 @@ pub fn Review.toggle_hidden(edit self, at: Size) {
   claim differs_only_in_hiding(self, old self)
   claim @is_hidden[at] != (old @is_hidden)[at]
 
-  // A mark is only ever made from the problem as it is now, and replaces that problem's earlier
+  // A hiding is only ever made from the problem as it is now, and replaces that problem's earlier
   // one.
-  claim every mark in @marks {
-    if mark.is_for(@problems[at]) {
-      hiding.is_mark_of(mark, @problems[at])
+  claim every each in @hidings {
+    if each.is_for(@problems[at]) {
+      hiding.is_hiding_of(each, @problems[at])
     } else {
-      (old @marks).has(mark)
+      (old @hidings).has(each)
     }
   }
 
-  claim every mark in old @marks { mark.is_for(@problems[at]) or @marks.has(mark) }
+  claim every each in old @hidings { each.is_for(@problems[at]) or @hidings.has(each) }
 
   problem = @problems[at]
-  var marks = @marks.filter(mark => not mark.is_for(problem))
-  if not @is_hidden[at] { marks.push(Mark.of(problem)) }
-  @set_marks(marks)
+  var hidings = @hidings.filter(each => not each.is_for(problem))
+  if not @is_hidden[at] { hidings.push(Hiding.of(problem)) }
+  @set_hidings(hidings)
 }
 
-pub fn Review.set_marks(edit self, take marks: List<Mark>) {
-  claim differs_only_in_hiding(self, old self) and @marks == old marks
+pub fn Review.set_hidings(edit self, take hidings: List<Hiding>) {
+  claim differs_only_in_hiding(self, old self) and @hidings == old hidings
 
-  @is_hidden = @problems.map(problem => hiding.is_hidden(problem, marks))
-  @marks = marks
+  @is_hidden = @problems.map(problem => hiding.is_hidden(problem, hidings))
+  @hidings = hidings
 }
 
 // Every result and every count comes from these.

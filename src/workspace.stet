@@ -18,7 +18,7 @@ pub fn Workspace.open(path: Path) -> Workspace {
     (last folder.read_samples(_) returned samples and samples == opened.samples.value)
       and last folder.read_document(_) returned (document, _)
       and identical(document.mapping, opened.mapping)
-      and document.marks == opened.marks
+      and document.hidings == opened.hidings
       and (opened.approval is none or opened.approval == document.approval)
   }
 

@@ -124,7 +124,7 @@ test "the rules hold whatever is pressed, and undo leads back to the start" (
   }
 
   while not user.state.earlier.is_empty() { user.state.undo() }
-  expect user.state.review.mapping == first and user.state.review.marks.is_empty()
+  expect user.state.review.mapping == first and user.state.review.hidings.is_empty()
 }
 
 test "a phrase that's typed into the form for defaults can choose one" {

@@ -106,10 +106,10 @@ fn field_problems(state: App, field: NewField) {
   for at in listed {
     problem = review.problems[at]
     records = problem.record_count.with_noun("record", "records")
-    mark = if review.is_hidden[at] { ", hidden" } else { "" }
+    hidden = if review.is_hidden[at] { ", hidden" } else { "" }
     more = if problem.examples.size > shown { " (more under Problems)" } else { "" }
     ui.label(
-      "{records}: {problem.kind.label()}{mark}{more}",
+      "{records}: {problem.kind.label()}{hidden}{more}",
       style: styles.of_effect(problem.kind.effect()),
     )
     for example in problem.examples.first_items(shown) { example_line(problem.kind, example) }
@@ -131,7 +131,7 @@ fn example_line(kind: Kind, example: Example) {
   ui.styled_text(runs)
 }
 
-// The part that's cut off is marked, if the rest was left as it was.
+// The part that's cut off is underlined, if the rest was left as it was.
 fn old_value_runs(kind: Kind, before: Str, after: Str) -> List<Run> {
   if kind == :lost(:shortened) and unicode.trim(before).strip_prefix(after) is some(cut) {
     return [
