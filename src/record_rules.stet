@@ -7,58 +7,51 @@ import ./pieces { Piece }
 import ./records { Cell, convert }
 import ./room { Room, without_padding }
 import ./steps { Step, text_after }
+import ./values { Value }
 
-// The new field at `target` is filled from just the old one at `source`.
-spec fn is_fed(mapping: Mapping, target: Size, source: Size) -> Bool {
-  target < mapping.new_fields.size
-    and source < mapping.old_fields.size
-    and mapping.new_fields[target].plain_source() == mapping.old_fields[source].name
-}
-
-// A record in which an unknown code reaches a table is rejected, unless that table has a default.
-// Then the field is refused for some other reason, or else says that it was given the default.
-pub proof fn unknown_code(mapping: Mapping, line: Str, target: Size, source: Size, at: Size) {
-  claim if convert(mapping, line) is :read(record) and is_fed(mapping, target, source) {
-    field = mapping.new_fields[target]
-    if field.chain.get(at) is some(:replace(lookup))
-        and text_after(field.chain, at, record.old_values[source], field.room) is some(code)
-        and not lookup.codes.has(without_padding(code))
-        and record.cells[target] is :filled(value) {
-      lookup.default is not none and value.losses.has(:defaulted)
-    }
-  }
-
-  if convert(mapping, line) is :read(record) and is_fed(mapping, target, source) {
-    field = mapping.new_fields[target]
-    old_value = record.old_values[source]
-    if field.chain.get(at) is some(:replace(lookup))
-        and text_after(field.chain, at, old_value, field.room) is some(code)
-        and not lookup.codes.has(without_padding(code))
-        and record.cells[target] is :filled(value) {
-      prove text_after(field.chain, at + 1, old_value, field.room) is not none
-      prove steps.loss_at(field.chain, at, old_value, field.room) == :defaulted
-    }
+// Returns the text that the field's own steps start from, whatever its source is. The program
+// doesn't call `join` for a plain source, so the rules on one mustn't suppose that `join` returns.
+fn source_text(mapping: Mapping, field: NewField, old_values: [Text]) -> Text {
+  match mapping.old_fields.find_where(source => field.plain_source() == source.name) {
+    some(at) => old_values[at]
+    none => joining.join(mapping, field, old_values).text
   }
 }
 
-// The same goes for a field's own table, whatever its pieces are.
-pub proof fn unknown_code_after_joining(mapping: Mapping, line: Str, target: Size, at: Size) {
+// So a rule that begins with `source_text` leaves out neither kind of source.
+pub proof fn every_source_is_covered(mapping: Mapping, field: NewField, old_values: [Text]) {
+  require old_values.size == mapping.old_fields.size
+  claim every at, source in mapping.old_fields {
+    if field.plain_source() == source.name {
+      source_text(mapping, field, old_values) returns text and text == old_values[at]
+    }
+  }
+
+  claim if joining.join(mapping, field, old_values) returns joined {
+    source_text(mapping, field, old_values) returns text and text == joined.text
+  }
+}
+
+// A record in which an unknown code reaches a field's table is rejected, unless that table has a
+// default. Then the field is refused for some other reason, or says that it was given the default.
+pub proof fn unknown_code(mapping: Mapping, line: Str, target: Size, at: Size) {
   claim if convert(mapping, line) is :read(record)
       and mapping.new_fields.get(target) is some(field)
-      and joining.join(mapping, field, record.old_values) returns joined
-      and is_unknown_at(field.chain, at, joined.text, field.room)
+      and source_text(mapping, field, record.old_values) returns text
+      and is_unknown_at(field.chain, at, text, field.room)
       and record.cells[target] is :filled(value) {
-    has_default_at(field.chain, at) and value.losses.has(:defaulted)
+    reports_default(field.chain, at, value)
   }
 
   if convert(mapping, line) is :read(record)
       and mapping.new_fields.get(target) is some(field)
-      and joining.join(mapping, field, record.old_values) returns joined {
-    unknown_code_in_chain(field.chain, at, joined.text, field.room)
+      and source_text(mapping, field, record.old_values) returns text {
+    filled_by_own_steps(mapping, field, record.old_values)
+    unknown_code_in_chain(field.chain, at, text, field.room)
   }
 }
 
-// And so it does for a piece's table, even if the joined value ends up empty.
+// The same goes for a piece's table, even if the joined value ends up empty.
 pub proof fn unknown_code_in_piece(
   mapping: Mapping,
   line: Str,
@@ -79,7 +72,7 @@ pub proof fn unknown_code_in_piece(
         room_of(reading, old_field, field),
       )
       and record.cells[target] is :filled(value) {
-    has_default_at(reading.chain, at) and value.losses.has(:defaulted)
+    reports_default(reading.chain, at, value)
   }
 
   if convert(mapping, line) is :read(record)
@@ -99,14 +92,17 @@ spec fn is_unknown_at(chain: [Step], at: Int, text: Str, room: Room) -> Bool {
     and not lookup.codes.has(without_padding(code))
 }
 
-spec fn has_default_at(chain: [Step], at: Int) -> Bool {
-  chain.get(at) is some(:replace(lookup)) and lookup.default is not none
+// The table at this position has a default, and the value says that it was given one.
+spec fn reports_default(chain: [Step], at: Int, value: Value) -> Bool {
+  chain.get(at) is some(:replace(lookup))
+    and lookup.default is not none
+    and value.losses.has(:defaulted)
 }
 
 proof fn unknown_code_in_chain(chain: [Step], at: Size, text: Str, room: Room) {
   claim if is_unknown_at(chain, at, text, room)
       and steps.run_chain(chain, text, room) returns made {
-    has_default_at(chain, at) and made.losses.has(:defaulted)
+    reports_default(chain, at, made)
   }
 
   if is_unknown_at(chain, at, text, room) and steps.run_chain(chain, text, room) returns _ {
@@ -158,46 +154,32 @@ proof fn default_in_cell(mapping: Mapping, field: NewField, old_values: [Text]) 
 }
 
 // A field whose last step shortens has what `Room.shorten` keeps, or is empty if that's blank.
-pub proof fn shortened_last(mapping: Mapping, line: Str, target: Size, source: Size) {
-  claim if convert(mapping, line) is :read(record) and is_fed(mapping, target, source) {
-    field = mapping.new_fields[target]
-    if field.chain.last() is some(:shorten)
-        and text_after(field.chain, field.chain.size - 1, record.old_values[source], field.room)
-          is some(long)
-        and record.cells[target] is :filled(value) {
-      kept = without_padding(field.room.shorten(long))
-      value.text == (if can_be_seen(kept) { kept } else { "" })
-        and (kept == without_padding(long) or not can_be_seen(long) or value.losses.has(:shortened))
-    }
-  }
-}
-
-// So it does after joining.
-pub proof fn shortened_last_after_joining(mapping: Mapping, line: Str, target: Size) {
+// Cutting off more than padding is reported, unless the text was blank.
+pub proof fn shortened_last(mapping: Mapping, line: Str, target: Size) {
   claim if convert(mapping, line) is :read(record)
       and mapping.new_fields.get(target) is some(field)
-      and joining.join(mapping, field, record.old_values) returns joined
+      and source_text(mapping, field, record.old_values) returns text
       and field.chain.last() is some(:shorten)
-      and text_after(field.chain, field.chain.size - 1, joined.text, field.room) is some(long)
+      and text_after(field.chain, field.chain.size - 1, text, field.room) is some(long)
       and record.cells[target] is :filled(value) {
     kept = without_padding(field.room.shorten(long))
     value.text == (if can_be_seen(kept) { kept } else { "" })
       and (kept == without_padding(long) or not can_be_seen(long) or value.losses.has(:shortened))
   }
 
-  if convert(mapping, line) is :read(record)
-      and mapping.new_fields.get(target) is some(field)
-      and joining.join(mapping, field, record.old_values) returns joined {
-    shortened_in_fill(field, joined.text)
+  if convert(mapping, line) is :read(record) and mapping.new_fields.get(target) is some(field) {
+    filled_by_own_steps(mapping, field, record.old_values)
   }
 }
 
-proof fn shortened_in_fill(field: NewField, text: Str) {
-  claim if records.fill(field, text) is :filled(value)
-      and field.chain.last() is some(:shorten)
-      and text_after(field.chain, field.chain.size - 1, text, field.room) is some(long) {
-    kept = without_padding(field.room.shorten(long))
-    value.text == (if can_be_seen(kept) { kept } else { "" })
-      and (kept == without_padding(long) or not can_be_seen(long) or value.losses.has(:shortened))
+// Whatever its source, a field that's filled has what its own steps made, and their losses.
+proof fn filled_by_own_steps(mapping: Mapping, field: NewField, old_values: [Text]) {
+  claim if records.make_cell(mapping, field, old_values) returns cell
+      and cell is :filled(value)
+      and source_text(mapping, field, old_values) returns text {
+    records.fill(field, text) returns _
+      and records.fill(field, text) is :filled(own)
+      and own.text == value.text
+      and every loss in own.losses { value.losses.has(loss) }
   }
 }
