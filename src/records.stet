@@ -16,6 +16,11 @@ pub type Misfit = wrong_length(Size) | split_character(field: Text)
 // What became of one new field.
 pub type Cell = filled(Value) | refused(Refused)
 
+pub fn Cell.of(make: fn() -> Value fails Refused) -> Cell {
+  value = make() catch refused { return :refused(refused) }
+  :filled(value)
+}
+
 // There's an old value for each old field, and a cell for each new field. keys.stet says why it
 // holds its keys.
 pub data Record { old_values: List<Text>, cells: List<Cell>, key_change: KeyChange? }

@@ -4,12 +4,14 @@ import ../app { App }
 import ../codes { CodeTable }
 import ../form { Slot }
 import ../joining
+import ../records { Cell }
 import ../room { Room }
 import ../step_forms
 import ../steps { Step }
 import ../wording { quoted }
 import ./list_keys
 import ./problems_page
+import ./results
 import ./styles
 
 table Offer      | key: Char | title: Str {
@@ -46,7 +48,7 @@ pub fn show(edit state: App) {
       state.cursor.step,
       (row, column) => {
         if column == 0 { return ui.label("{row + 1}. {chain[row].description()} ") }
-        if sample is some((text, room)) { value_after(chain, row, text, room) }
+        if sample is some((text, room)) { step_result(chain, row, text, room) }
       },
     )
   })
@@ -81,14 +83,12 @@ fn sample_input(state: App) -> (Text, Room)? {
   }
 }
 
-fn value_after(chain: [Step], step: Size, old_value: Str, room: Room) {
+// Shows nothing if an earlier step refuses the value.
+fn step_result(chain: [Step], step: Size, old_value: Str, room: Room) {
   before = steps.run_chain(chain[..step], old_value, room) catch _ { return }
-  value = steps.run_chain(chain[step..step + 1], before.text, room) catch refused {
-    return ui.label(refused.reason.text, style: styles.bad)
-  }
-
-  if value.losses.is_empty() { return ui.label(quoted(value.text)) }
-  ui.label("{quoted(value.text)} {value.losses[0].text}", style: styles.lossy)
+  made = Cell.of(() => steps.run_chain(chain[step..step + 1], before.text, room))
+  (text, style) = results.describe(made)
+  ui.label(text, style: style)
 }
 
 fn keys(edit state: App, count: Size) {

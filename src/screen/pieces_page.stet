@@ -6,10 +6,11 @@ import ../joining
 import ../mapping { Mapping, NewField }
 import ../piece_forms
 import ../pieces { Piece, Reading }
-import ../values { Refused, Value }
+import ../records { Cell }
 import ../wording { quoted }
 import ./list_keys
 import ./problems_page
+import ./results
 import ./styles
 
 // A long value is cut short, so that it can't push the pieces off the screen.
@@ -23,7 +24,7 @@ pub fn show(edit state: App) {
     record = "Record {state.cursor.record + 1}"
     if old_values is some(values) {
       ui.row(height: most_rows, () => {
-        result_text("{record}, joined: ", () => joining.join(plan, field, values))
+        results.show("{record}, joined: ", Cell.of(() => joining.join(plan, field, values)))
       })
     } else {
       ui.label("{record} has no value to try.", style: styles.muted)
@@ -36,7 +37,7 @@ pub fn show(edit state: App) {
       if piece is :reads(reading) and old_values is some(values) {
         ui.row(height: most_rows, () => {
           ui.text("   {quoted(joining.text_read(plan, reading, values))}", width: :fill)
-          result_text("→ ", () => joining.run_piece(plan, field, piece, values))
+          results.show("→ ", Cell.of(() => joining.run_piece(plan, field, piece, values)))
         })
       }
     })
@@ -52,16 +53,6 @@ fn settings(plan: Mapping, field: NewField, piece: Piece) -> Text {
   if reading.chain.is_empty() and reading.width is none { return "" }
   room = plan.piece_room(field, reading).map(each => " ({each})") else ""
   room + reading.chain.map(step => " › {step.description()}").join("")
-}
-
-fn result_text(start: Str, make: fn() -> Value fails Refused) {
-  value = make() catch refused {
-    return ui.text("{start}{refused.reason.text}", style: styles.bad, width: :fill)
-  }
-
-  if value.losses.is_empty() { return ui.text("{start}{quoted(value.text)}", width: :fill) }
-  losses = value.losses.map(loss => loss.text).join(", ")
-  ui.text("{start}{quoted(value.text)} {losses}", style: styles.lossy, width: :fill)
 }
 
 fn keys(edit state: App, pieces: [Piece]) {

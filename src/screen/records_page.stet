@@ -6,6 +6,7 @@ import ../problems
 import ../records { Cell }
 import ../review { Review }
 import ../wording { quoted, spelled_out }
+import ./results
 import ./styles
 
 const columns = [
@@ -58,21 +59,14 @@ fn fields(review: Review, at: Size) {
       before = joining.old_value(review.mapping, field, record.old_values)
       ui.row(gap: 1, () => {
         ui.label(field.name, style: styles.strong, width: :fixed(14))
-        cell_text(before, record.cells[index])
+        change_text(before, record.cells[index])
       })
     }
   }
 }
 
-fn cell_text(before: Str, cell: Cell) {
-  match cell {
-    :refused(refused) =>
-      ui.text("{quoted(before)} → {refused.reason.text}", style: styles.bad, width: :fill)
-    :filled(value) if not value.losses.is_empty() => {
-      losses = value.losses.map(loss => loss.text).join(", ")
-      ui.text("{quoted(before)} → {quoted(value.text)} {losses}", style: styles.lossy, width: :fill)
-    }
-    :filled(value) if value.text == before => ui.text(quoted(before), width: :fill)
-    :filled(value) => ui.text("{quoted(before)} → {quoted(value.text)}", width: :fill)
-  }
+// A value that comes through as it was is shown just once.
+fn change_text(before: Str, cell: Cell) {
+  is_unchanged = cell is :filled(value) and value.text == before and value.losses.is_empty()
+  results.show(if is_unchanged { "" } else { "{quoted(before)} → " }, cell)
 }
