@@ -6,7 +6,7 @@ import ./mapping { Mapping, NewField }
 import ./pieces { Part }
 import ./problems { Example, Problem }
 import ./review { Approval, Review }
-import ./steps { Step }
+import ./steps { Step, describe_chain }
 import ./wording { quoted, record_numbers, spelled_out }
 
 const style: Html = embed "report_style.html"
@@ -121,13 +121,11 @@ fn new_fields(plan: Mapping) -> Html {
     "{field.room}",
     field.role.name,
     field.source_description(),
-    steps_text(field.chain),
+    describe_chain(field.chain),
   ])
 
   grid(["Name", "Room", "Role", "Source", "Steps"], rows)
 }
-
-fn steps_text(chain: [Step]) -> Text { chain.map(step => step.description()).join(" › ") }
 
 const joining_rules: Html = """
   <h3>How pieces are joined</h3>
@@ -177,7 +175,7 @@ fn piece_cells(plan: Mapping, field: NewField, at: Size) -> List<Text> {
         source.name,
         "{reading.part else Part { first: 1, last: source.width }}",
         "{reading.room(source.width, field.room.unit)}",
-        steps_text(reading.chain),
+        describe_chain(reading.chain),
       ]
     }
   }

@@ -34,6 +34,8 @@ pub fn Step.description(self) -> Text {
   }
 }
 
+pub fn describe_chain(chain: [Step]) -> Text { chain.map(step => step.description()).join(" › ") }
+
 // The text that the first `count` steps make, or none if one of them refuses it.
 pub spec fn text_after(chain: [Step], count: Int, old_value: Str, room: Room) -> Text? {
   require 0 <= count <= chain.size, old_value.size <= Size.max_items()

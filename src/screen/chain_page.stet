@@ -97,8 +97,7 @@ fn keys(edit state: App, count: Size) {
   }
 
   if ui.is_pressed(:char('n'), help: "new") { state.is_adding_step = true }
-  if ui.is_pressed(:left) { state.select_record_by(-1) }
-  if ui.is_pressed(:right, help: "record") { state.select_record_by(1) }
+  list_keys.choose_record(edit state)
 
   at = state.cursor.step
   step = copy state.chain().get(at) else return

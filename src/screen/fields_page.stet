@@ -5,6 +5,7 @@ import ../app { App }
 import ../field_forms
 import ../form { Slot }
 import ../review { Review }
+import ../steps { describe_chain }
 import ./list_keys
 import ./problems_page
 import ./styles
@@ -71,7 +72,7 @@ fn cell(review: Review, row: Size, column: Size) {
       field.source_description(),
       style: if field.has_source() { styles.plain } else { styles.bad },
     )
-    3 => ui.label(field.chain.map(step => step.description()).join(" › "))
+    3 => ui.label(describe_chain(field.chain))
     4 => count_label(review.tallies[row].failing, styles.bad)
     5 => count_label(review.tallies[row].losing, styles.lossy)
     else => count_label(review.tallies[row].merged, styles.lossy)

@@ -71,8 +71,7 @@ fn keys(edit state: App, plan: Mapping, at: Size) {
   }
 
   if ui.is_pressed(:char('t'), help: "title") { state.form = field_forms.for_title(plan) }
-  if ui.is_pressed(:left) { state.select_record_by(-1) }
-  if ui.is_pressed(:right, help: "record") { state.select_record_by(1) }
+  list_keys.choose_record(edit state)
   if count == 0 { return }
 
   if ui.is_pressed(:char('e'), help: "edit") or ui.is_pressed(:enter) {

@@ -7,6 +7,7 @@ import ../mapping { Mapping, NewField }
 import ../piece_forms
 import ../pieces { Piece, Reading }
 import ../records { Cell }
+import ../steps { describe_chain }
 import ../wording { quoted }
 import ./list_keys
 import ./problems_page
@@ -52,7 +53,7 @@ fn settings(plan: Mapping, field: NewField, piece: Piece) -> Text {
   :reads(reading) = piece else return ""
   if reading.chain.is_empty() and reading.width is none { return "" }
   room = plan.piece_room(field, reading).map(each => " ({each})") else ""
-  room + reading.chain.map(step => " › {step.description()}").join("")
+  if reading.chain.is_empty() { room } else { "{room} › {describe_chain(reading.chain)}" }
 }
 
 fn keys(edit state: App, pieces: [Piece]) {
@@ -64,8 +65,7 @@ fn keys(edit state: App, pieces: [Piece]) {
   }
 
   if ui.is_pressed(:char('t'), help: "text") { state.form = piece_forms.for_fixed_text(below, "") }
-  if ui.is_pressed(:left) { state.select_record_by(-1) }
-  if ui.is_pressed(:right, help: "record") { state.select_record_by(1) }
+  list_keys.choose_record(edit state)
 
   piece = pieces.get(at) else return
   if piece is :reads(_) and ui.is_pressed(:enter, help: "steps") { state.open_chain(at) }
