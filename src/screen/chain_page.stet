@@ -9,8 +9,8 @@ import ../room { Room }
 import ../step_forms
 import ../steps { Step }
 import ../wording { quoted }
+import ./field_panel
 import ./list_keys
-import ./problems_page
 import ./results
 import ./styles
 
@@ -53,7 +53,7 @@ pub fn show(edit state: App) {
     )
   })
 
-  problems_page.field_panel(state, state.field())
+  field_panel.show(state, state.field())
   keys(edit state, chain.size)
   if state.is_adding_step {
     step_menu(edit state, Slot.below(state.cursor.step, chain.size))

@@ -3,7 +3,7 @@ import extra/term_ui as ui
 import ../app { App }
 import ../code_list { CodeRow }
 import ../wording { quoted }
-import ./problems_page
+import ./field_panel
 import ./styles
 
 const columns = [
@@ -26,7 +26,7 @@ pub fn show(edit state: App) {
     )
   })
 
-  problems_page.field_panel(state, state.field())
+  field_panel.show(state, state.field())
   keys(edit state, rows.get(state.cursor.code))
 }
 

@@ -6,6 +6,7 @@ import ../mapping { Mapping }
 import ../review { Review }
 import ../starters { Starter }
 import ./view
+import /test/keystrokes { down, to_problem }
 
 pub data Driver { state: App, session: ui.Session }
 
@@ -18,6 +19,13 @@ pub fn open(starter: Starter) -> Driver {
 
 pub fn open_review(take review: Review) -> Driver {
   Driver { state: App { review }, session: ui.Session.new((80, 24)) }
+}
+
+// The branches, with TELEX's problem and the shortened names hidden.
+pub fn with_two_hidden() -> Driver {
+  var user = open(:branches)
+  _ = user.press(to_problem(10) + "h" + to_problem(7) + "h")
+  user
 }
 
 // Types the keys, and returns what the screen then shows.
@@ -40,4 +48,23 @@ pub fn Driver.press(edit self, keys: Str = "") -> Text {
 // Like `press`, but with each run of spaces as one, so that a test doesn't depend on column widths.
 pub fn Driver.words(edit self, keys: Str = "") -> Text {
   @press(keys).lines().map(line => line.words().list().join(" ")).join("\n")
+}
+
+// Returns the lines in the screen's first panel, below the table's heading.
+pub fn table_lines(shown: Str) -> List<Text> {
+  lines = shown.lines()[5..]
+  bottom = lines.find_where(line => line.starts_with("╰")) else panic("the panel has no end")
+  lines[..bottom]
+    .map(line => line.replace("│", " ").replace("┃", " ").words().list().join(" "))
+    .filter(line => not line.is_empty())
+}
+
+// Reads every row of the problems page, by scrolling from its top to its end.
+pub fn Driver.rows(edit self) -> List<Text> {
+  var rows = table_lines(@press(to_problem(0)))
+  for _ in 0..@state.review.problems.size {
+    for row in table_lines(@press(down)) { rows.push_unique(row) }
+  }
+
+  rows
 }

@@ -6,8 +6,8 @@ import ../field_forms
 import ../form { Slot }
 import ../review { Review }
 import ../steps { describe_chain }
+import ./field_panel
 import ./list_keys
-import ./problems_page
 import ./styles
 
 const columns = [
@@ -38,7 +38,7 @@ pub fn show(edit state: App) {
   }
 
   if state.review.mapping.new_fields.get(state.cursor.field) is some(field) {
-    problems_page.field_panel(state, field)
+    field_panel.show(state, field)
     field_keys(edit state, state.cursor.field)
   }
 }

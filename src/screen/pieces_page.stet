@@ -9,8 +9,8 @@ import ../pieces { Piece, Reading }
 import ../records { Cell }
 import ../steps { describe_chain }
 import ../wording { quoted }
+import ./field_panel
 import ./list_keys
-import ./problems_page
 import ./results
 import ./styles
 
@@ -44,7 +44,7 @@ pub fn show(edit state: App) {
     })
   })
 
-  problems_page.field_panel(state, field)
+  field_panel.show(state, field)
   keys(edit state, field.pieces)
 }
 

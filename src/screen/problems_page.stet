@@ -1,12 +1,8 @@
 // The problems that are in sight, and the examples of the one that's selected.
-import unicode
 import extra/term_ui as ui
-import extra/tui { Run, Style }
 import ../app { App }
-import ../mapping { NewField }
-import ../problems { Example, Kind, Problem }
 import ../review { Review }
-import ../wording { quoted, record_numbers, spelled_out }
+import ./example_line
 import ./styles
 
 const columns = [
@@ -73,73 +69,8 @@ fn examples_panel(review: Review, selected: Size) {
       ui.scroll_list(
         "examples",
         problem.examples.size,
-        at => example_line(problem.kind, problem.examples[at]),
+        at => example_line.show(problem.kind, problem.examples[at]),
       )
     })
   })
-}
-
-// Shows the first examples of each of one new field's problems.
-pub fn field_panel(state: App, field: NewField) {
-  ui.panel("What happens to {field.name}", height: :percent(40), () => {
-    ui.scroll("problems of {field.name}", takes_focus: false, () => field_problems(state, field))
-  })
-}
-
-fn field_problems(state: App, field: NewField) {
-  review = state.review
-  listed = state.listed_problems().filter(at => is_about(review.problems[at], field))
-  hidden_count = review.hidden_count(problem => is_about(problem, field))
-  if hidden_count > 0 {
-    ui.label("{hidden_count} hidden", style: styles.muted)
-  } else if listed.is_empty() {
-    ui.label("No problems in the samples.", style: styles.good)
-  }
-
-  shown = match listed.size {
-    1 if hidden_count > 0 => 5  // The count takes a line.
-    1 => 6
-    2 => 2
-    else => 1
-  }
-
-  for at in listed {
-    problem = review.problems[at]
-    records = problem.record_count.with_noun("record", "records")
-    hidden = if review.is_hidden[at] { ", hidden" } else { "" }
-    more = if problem.examples.size > shown { " (more under Problems)" } else { "" }
-    ui.label(
-      "{records}: {problem.kind.label()}{hidden}{more}",
-      style: styles.of_effect(problem.kind.effect()),
-    )
-    for example in problem.examples.first_items(shown) { example_line(problem.kind, example) }
-  }
-}
-
-fn is_about(problem: Problem, field: NewField) -> Bool {
-  problem.subject == :new_field(field.name) or (problem.subject is :key and field.role is :key)
-}
-
-fn example_line(kind: Kind, example: Example) {
-  change = example.change
-  var runs: List<Run> = [
-    Run { text: "  {record_numbers(example.records, 2).pad_end(4)} ", style: styles.muted },
-  ]
-  runs.append(old_value_runs(kind, change.before, change.after else ""))
-  if change.after is some(after) { runs.push(Run { text: " → {quoted(after)}" }) }
-  runs.push(Run { text: " {spelled_out(change.note)}", style: styles.muted })
-  ui.styled_text(runs)
-}
-
-// The part that's cut off is underlined, if the rest was left as it was.
-fn old_value_runs(kind: Kind, before: Str, after: Str) -> List<Run> {
-  if kind == :lost(:shortened) and unicode.trim(before).strip_prefix(after) is some(cut) {
-    return [
-      Run { text: "\"{spelled_out(after)}" },
-      Run { text: spelled_out(cut), style: Style { ..styles.bad, underline: true } },
-      Run { text: "\"" },
-    ]
-  }
-
-  [Run { text: quoted(before) }]
 }

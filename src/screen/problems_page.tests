@@ -1,33 +1,8 @@
-import ./driver { Driver, open }
+import ./driver { open, table_lines, with_two_hidden }
 import /test/keystrokes { down, end, erase, region_in_key, to_problem, up }
-
-// Returns the lines in the screen's first panel, below the table's heading.
-fn table_lines(shown: Str) -> List<Text> {
-  lines = shown.lines()[5..]
-  bottom = lines.find_where(line => line.starts_with("╰")) else panic("the panel has no end")
-  lines[..bottom]
-    .map(line => line.replace("│", " ").replace("┃", " ").words().list().join(" "))
-    .filter(line => not line.is_empty())
-}
-
-// Reads every row of the problems page, by scrolling from its top to its end.
-fn Driver.rows(edit self) -> List<Text> {
-  var rows = table_lines(@press(to_problem(0)))
-  for _ in 0..@state.review.problems.size {
-    for row in table_lines(@press(down)) { rows.push_unique(row) }
-  }
-
-  rows
-}
 
 const telex = "TELEX not carried over loses detail 5"
 const long_names = "name shortened loses detail 7"
-
-fn with_two_hidden() -> Driver {
-  var user = open(:branches)
-  _ = user.press(to_problem(10) + "h" + to_problem(7) + "h")
-  user
-}
 
 test "hidden problems leave the list, and the counts stay" {
   var user = open(:branches)
@@ -146,54 +121,4 @@ test "a hidden collision still blocks approval, and a says that it's hidden" {
   )
   expect user.words("s" + up).contains(`#15 "07| 417" → "00417"`)
   expect not user.words("a").contains("is hidden")
-}
-
-// Returns what's in the "What happens to" panel, but for the examples.
-fn panel_lines(shown: Str) -> List<Text> {
-  top = shown.lines().find_where(line => line.contains("What happens to")) else panic("no panel")
-  shown.lines()[top..]
-    .filter(line => line.starts_with("│") and not line.contains("#"))
-    .map(line => copy line.replace("│", "").trim())
-    .filter(line => not line.is_empty())
-}
-
-test "a field's panel leaves out its hidden problems, and counts only its own" {
-  var user = with_two_hidden()
-  expect panel_lines(user.words("1" + down + down + each("", "\r", "p")))
-    == ["1 hidden", "1 record: blank", "2 records: different values merged"]
-  expect panel_lines(user.words("1" + end)) == ["No problems in the samples."]
-}
-
-test "the panel beside a table of codes leaves out its field's hidden problems" {
-  var user = open(:branches)
-  expect panel_lines(user.words(to_problem(5) + "h1" + down.repeat(5) + "\r\r")) == ["1 hidden"]
-}
-
-test "after s, a panel has its hidden problems too" {
-  var user = with_two_hidden()
-  expect panel_lines(user.words("s1" + down + down)) == [
-    "1 hidden",
-    "1 record: blank",
-    "7 records: shortened, hidden (more under Problems)",
-    "2 records: different values merged (more under Problems)",
-  ]
-}
-
-test "a panel whose only problem is hidden says so, until the field is renamed" {
-  var user = open(:branches)
-  expect panel_lines(user.words(to_problem(9) + "h1" + down.repeat(3))) == ["1 hidden"]
-  expect panel_lines(user.words("e" + erase + "nom_ar\r")) == ["5 records: shortened"]
-  expect user.rows().has("nom_ar shortened loses detail 5") and not user.words().contains("hidden")
-}
-
-test "a key field's panel counts a hidden collision" {
-  var user = open(:branches)
-  expect panel_lines(user.words("2h1")) == ["1 hidden", "2 records: different values merged"]
-}
-
-test "a panel's count of hidden problems leaves room for the examples that it shows" {
-  var user = open(:branches)
-  shown = user.words(to_problem(8) + "h" + to_problem(3) + "h1" + down + down)
-  expect panel_lines(shown) == ["2 hidden", "7 records: shortened (more under Problems)"]
-  expect shown.count("→") == 5
 }
