@@ -158,6 +158,10 @@ fn find_merged_results(plan: Mapping, index: Size, outcomes: [Outcome]) -> Set<S
 fn reads_the_same(plan: Mapping, field: NewField, a: [Text], b: [Text]) -> Bool {
   field.pieces.all(piece => {
     :reads(reading) = piece else return true
+    source = plan.source_index(reading) else return true
+
+    // Most are equal as they stand, which saves taking their padding off.
+    if a[source] == b[source] { return true }
     (mine, theirs) = (joining.text_read(plan, reading, a), joining.text_read(plan, reading, b))
     mine == theirs or gist_of(mine) == gist_of(theirs)
   })
