@@ -79,16 +79,14 @@ These are the ones that neither SPEC.md nor README.md gives.
 - Choosing another source in a new field's form replaces all of its pieces.
 
 ### Keys
-- The old key is the old fields that are marked as the key, and the whole of any that feeds the new
-  key, even in part. Old keys differ if any character does, and new keys are case-sensitive too.
+- Old keys differ if any character does, and new keys are case-sensitive too.
 - A new key keeps the invisible characters that its comparison leaves out, a tab included. So they
   take up room in padding and shortening, and a collision's examples show them.
 - The same old key twice is reported, even if there's no new key or it's refused.
 
 ### Problems
 - A problem is one field's problem of one kind. Each kind of loss is a problem of its own, and
-  counts a record once, however many steps or pieces caused it. Fail, Lose and Merge each count a
-  record once for a field.
+  counts a record once, however many steps or pieces caused it.
 - A record that's rejected for another field still counts in collisions and losses. A line that
   doesn't fit counts in collisions, and not in losses, merged values, repeated old keys, codes or
   what isn't carried over.

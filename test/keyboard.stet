@@ -5,8 +5,10 @@ import extra/tui
 
 pub type Keyboard { child: exec.Child, screen: tui.Pane }
 
-// Starts a new mapping of branches in the folder `work`.
-pub fn start() -> Keyboard {
+pub type Starter = branches | blank
+
+// Starts a new mapping in the folder `work`.
+pub fn start(starter: Starter = :branches) -> Keyboard {
   program = Env.get("PROGRAM") else panic("PROGRAM isn't set")
   options = exec.Start {
     input: :terminal,
@@ -16,8 +18,12 @@ pub fn start() -> Keyboard {
     input_permit: exec.any_input(),
   }
 
-  :started(child) =
-    exec.start("{program} work --new branches", options) else panic("it didn't start")
+  started = match starter {
+    :branches => exec.start("{program} work --new branches", options)
+    :blank => exec.start("{program} work --new blank", options)
+  }
+
+  :started(child) = take started else panic("it didn't start")
   Keyboard { child, screen: tui.Pane.new(80, 24, 0) }
 }
 

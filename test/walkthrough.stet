@@ -1,4 +1,4 @@
-// Follows the walkthrough in README.md.
+// Follows the example of the branches in README.md.
 import io
 import ./keyboard
 import ./keystrokes { down, region_in_key }
