@@ -46,7 +46,6 @@ pub proof fn unknown_code(mapping: Mapping, line: Str, target: Size, at: Size) {
   if convert(mapping, line) is :read(record)
       and mapping.new_fields.get(target) is some(field)
       and source_text(mapping, field, record.old_values) returns text {
-    filled_by_own_steps(mapping, field, record.old_values)
     unknown_code_in_chain(field.chain, at, text, field.room)
   }
 }

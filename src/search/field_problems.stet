@@ -29,6 +29,7 @@ fn find_refusals_and_losses(plan: Mapping, index: Size, outcomes: [Outcome]) -> 
   field = plan.new_fields[index]
   var by_kind = Map<Kind, Changes>()
   for at, outcome in outcomes {
+    // Every refusal and loss of the records before this one has been noted.
     invariant are_noted(by_kind, outcomes, at, index, plan, field)
 
     :read(record) = outcome else continue
