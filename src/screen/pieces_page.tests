@@ -1,5 +1,5 @@
 import ./driver { Driver, open }
-import /test/keystrokes { down, erase, escape, left, new_piece, right, up }
+import /test/keystrokes { down, end, erase, escape, left, new_piece, right, up }
 
 // Gives `phone` 13 bytes, and the pieces "+212" and TEL 2–10.
 fn with_phone() -> Driver {
@@ -18,15 +18,15 @@ test "each piece shows what it reads and gives, and the arrows change the record
   expect user.words(left.repeat(5)).contains(`Record 21, joined: ""`)
   expect user.words(left.repeat(8)).contains(`Record 13, joined: ""`)
   expect user.words(escape).contains(`phone 13 bytes "+212" + TEL 2–10 trim · · ·`)
-  expect user.words("3" + up.repeat(12) + "\t\x1b[F")
+  expect user.words("3" + up.repeat(12) + "\t" + end)
     .contains(`phone "500000101" → "+212500000101"`)
 }
 
 test "a phone's first digit isn't carried over, until another new field reads it" {
   var user = with_phone()
-  expect user.words("2\x1b[F").contains("TEL 1–1 not carried over loses detail 23")
+  expect user.words("2" + end).contains("TEL 1–1 not carried over loses detail 23")
   _ = user.press("1ntrunk\t\t1\t\t" + right + "\rp" + new_piece(7, "1", "1"))
-  shown = user.words("2\x1b[F")
+  shown = user.words("2" + end)
   expect shown.contains("TELEX not carried over") and not shown.contains("TEL 1–1")
 }
 
