@@ -42,8 +42,7 @@ Put your records in samples.txt, one on each line, and start a blank mapping bes
 In a form, Tab goes to the next question, Left and Right change a choice, and Enter accepts it all.
 
 1. Press `4` for the old fields, which you add in the order that a line has them. Press `n`, and add
-   `CODE`, with a width of 3, as part of the key. Press `n` again, and add `NAME`, with a width of
-   8.
+   `CODE`, with a width of 3, as part of the key. Then add `NAME`, with a width of 8.
 2. Press `1` for the new fields. Press `n`, and add `id`, with the source `CODE`, a width of 3 and
    the role `key`.
 3. Add `name`, with the source `NAME` and a width of 5. Its Fail is 1, since `Tanger` is too long.
